@@ -11,11 +11,30 @@ pub type Event =
   | stop   // Staging can spare this unit. It's ignored unless `can_stop`.
   | quit
   | report(Int, Answer)  // The equipment answers the command that has this number.
+  | flow_lost
+  | tripped  // The chiller's own protection has found a fault.
+  | reset    // The operator puts a failed unit back in service.
+
+pub type Alarm =
+  | no_answer
+  | valve_not_open
+  | pump_not_running
+  | no_flow
+  | chiller_not_running
+  | not_run_down
+  | pump_not_stopped
+  | valve_not_closed
+  | flow_lost
+  | tripped
 
 // Only this module can make a command. A retry has the same number, and a new command a higher one.
 pub type Command { pub readonly unit: Text, pub readonly number: Int, pub readonly action: Action }
 
-pub data Reaction { command: Command? = none }
+pub data Reaction {
+  command: Command?,
+  alarm: Alarm?,
+  needs_standby: Bool,  // The unit was on duty, and has just failed.
+}
 
 pub type Unit {
   pub readonly config: UnitConfig,
@@ -24,6 +43,8 @@ pub type Unit {
   since: Duration = 0s,  // when this phase began
   number: Int = 1,       // of the latest command
   sent_at: Duration? = none,
+  is_overdue: Bool = false,                  // This phase's timeout has already raised its alarm.
+  pub readonly is_locked_out: Bool = false,  // It has failed, and hasn't been reset.
   // The time that it has spent running, apart from the current run.
   earlier_run_time: Duration = 0s,
 }
@@ -37,7 +58,7 @@ pub fn Unit.is_on_duty(self) -> Bool {
 }
 
 pub fn Unit.can_start(self, now: Duration) -> Bool {
-  @phase is :idle and now - @since >= @config.min_rest_seconds
+  @phase is :idle and not @is_locked_out and now - @since >= @config.min_rest_seconds
 }
 
 pub fn Unit.can_stop(self, now: Duration) -> Bool {
@@ -63,16 +84,70 @@ table phase_after(action: Action, answer: Answer) -> Phase? {
   _              | _                => none
 }
 
+table timeout_alarm(action: Action) -> Alarm {
+  :check         => :no_answer
+  :open_valve    => :valve_not_open
+  :start_pump    => :pump_not_running
+  :confirm_flow  => :no_flow
+  :start_chiller => :chiller_not_running
+  :stop_chiller  => :not_run_down
+  :stop_pump     => :pump_not_stopped
+  :close_valve   => :valve_not_closed
+}
+
+fn time_allowed(action: Action, timeouts: Timeouts) -> Duration {
+  match action {
+    :confirm_flow => timeouts.flow_seconds
+    :stop_chiller => timeouts.run_down_seconds
+    :check | :open_valve | :start_pump | :start_chiller | :stop_pump | :close_valve =>
+      timeouts.answer_seconds
+  }
+}
+
 pub fn Unit.handle(edit self, event: Event, now: Duration) -> Reaction {
+  was_on_duty = @is_on_duty()
+  var alarm: Alarm? = none
   match event {
-    :tick => {}
+    :tick => alarm = @check_timeout(now)
     :start => if @can_start(now) { @enter(:awaiting(:open_valve), now) }
     :stop => if @can_stop(now) { @enter(:awaiting(:stop_chiller), now) }
     :quit => @shut_down(now)
     :report(number, answer) => @hear(number, answer, now)
+    :flow_lost => alarm = @lose_flow(now)
+    :tripped => alarm = @back_out(:tripped, now)
+    :reset => @is_locked_out = false
   }
 
-  Reaction { command: @command_due(now) }
+  Reaction { command: @command_due(now), alarm, needs_standby: was_on_duty and @is_locked_out }
+}
+
+// A start that's late is abandoned. Any other step can't be skipped, so it goes on being retried.
+fn Unit.check_timeout(edit self, now: Duration) -> Alarm? {
+  :awaiting(action) = @phase else return none
+  if @is_overdue or now - @since < time_allowed(action, @timeouts) { return none }
+  if @is_on_duty() { return @back_out(timeout_alarm(action), now) }
+  @is_overdue = true
+  timeout_alarm(action)
+}
+
+fn Unit.lose_flow(edit self, now: Duration) -> Alarm? {
+  match @phase {
+    :running | :awaiting(:start_chiller | :stop_chiller) => return @back_out(:flow_lost, now)
+    // Flow may flutter as a pump starts. Asking anew voids any confirmation that's on its way, and
+    // doesn't extend the timeout.
+    :awaiting(:check | :confirm_flow) => @begin_command()
+    :idle | :awaiting(:open_valve | :start_pump | :stop_pump | :close_valve) => {}
+  }
+
+  none
+}
+
+// Takes a failed unit out of service. Only its first fault raises an alarm.
+fn Unit.back_out(edit self, cause: Alarm, now: Duration) -> Alarm? {
+  @shut_down(now)
+  if @is_locked_out { return none }
+  @is_locked_out = true
+  cause
 }
 
 // Retries bring repeated and late answers, so only one to the latest command counts.
@@ -91,6 +166,7 @@ fn Unit.enter(edit self, phase: Phase, now: Duration) {
   @earlier_run_time = @run_time(now)
   @phase = phase
   @since = now
+  @is_overdue = false
   if phase is :awaiting(_) { @begin_command() }
 }
 

@@ -88,3 +88,70 @@ test "only the right answer to the latest command lets the pump stop" {
   expected: Action? = if number == unit.number and answer is :run_down { :stop_pump } else { none }
   expect unit.action_at(:report(number, answer), 602s) == expected
 }
+
+test "a start that's late at any step is backed out" {
+  (answer_count, limit, alarm) = each(
+    (0, 60s, Alarm.valve_not_open),
+    (1, 60s, Alarm.pump_not_running),
+    (2, 30s, Alarm.no_flow),
+    (3, 60s, Alarm.chiller_not_running),
+  )
+  var unit = started(answer_count)
+  late_answer = Event.report(unit.number, start_answers[answer_count])
+  expect unit.handle(:tick, 600s + limit - 1ms).alarm is none
+  reaction = unit.handle(:tick, 600s + limit)
+  expect reaction.alarm == alarm and reaction.needs_standby
+  expect reaction.command?.action == :stop_chiller
+  expect unit.action_at(late_answer, 600s + limit) is none
+  expect unit.phase == :awaiting(:stop_chiller)
+}
+
+test "a chiller that never runs down keeps its pump, and raises one alarm" {
+  var unit = started(4), alarms = List<(Int, Alarm)>()
+  _ = unit.handle(:quit, 600s)
+  for second in 610..5000 by 10 {
+    reaction = unit.handle(:tick, second * 1s)
+    expect reaction.command?.action == :stop_chiller and not reaction.needs_standby
+    if reaction.alarm is some(alarm) { alarms.push((second, alarm)) }
+  }
+
+  expect alarms == [(840, Alarm.not_run_down)]
+}
+
+test "a fault stops a chiller at once, and locks it out until it's reset" {
+  (event, alarm) = each((Event.flow_lost, Alarm.flow_lost), (Event.tripped, Alarm.tripped))
+  var unit = started(each(3, 4))
+  reaction = unit.handle(event, 601s)
+  expect reaction.command?.action == :stop_chiller
+  expect reaction.alarm == alarm and reaction.needs_standby
+  expect unit.handle(event, 602s) == Reaction { command: none, alarm: none, needs_standby: false }
+
+  for answer in [Answer.run_down, :pump_stopped, :valve_closed] { _ = unit.answer(answer, 700s) }
+  expect unit.phase == :idle and not unit.can_start(24h)
+  _ = unit.handle(:reset, 701s)
+  expect not unit.can_start(1299s) and unit.can_start(1300s)
+}
+
+test "flow that flutters has to be confirmed again, by the same deadline" {
+  var unit = started(2)
+  stale = Event.report(unit.number, :flow_confirmed)
+  expect unit.action_at(:flow_lost, 625s) == :confirm_flow
+  expect unit.action_at(stale, 626s) is none
+  expect unit.handle(:tick, 630s).alarm == :no_flow
+}
+
+test "an idle unit ignores its flow, but a trip locks it out" {
+  var unit = found(:found_off)
+  expect unit.handle(:flow_lost, 1s).alarm is none and unit.can_start(600s)
+  expect unit.handle(:tripped, 1s)
+    == Reaction { command: none, alarm: :tripped, needs_standby: false }
+  expect not unit.can_start(600s)
+}
+
+test "a unit that's slow to answer its check is left alone until it does" {
+  var unit = new_unit()
+  _ = unit.handle(:tick, 0s)
+  reaction = unit.handle(:tick, 60s)
+  expect reaction.alarm == :no_answer and reaction.command?.action == :check
+  expect unit.answer(:found_running, 61s) is none and unit.phase == :running
+}
