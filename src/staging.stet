@@ -1,0 +1,65 @@
+// Decides whether to add or remove a chiller, and which one. Units are named by their positions.
+import ./config { Kw, Thresholds }
+import ./demand { Lasting }
+import ./unit { Unit }
+
+// A unit that's starting counts, or another would be started for the same demand.
+fn capacity_on_duty(units: [Unit]) -> Int {
+  units.sum(unit => if unit.is_on_duty() { Int(unit.config.capacity_kw) } else { 0 })
+}
+
+fn capacity_running(units: [Unit]) -> Int {
+  units.sum(unit => if unit.phase is :running { Int(unit.config.capacity_kw) } else { 0 })
+}
+
+fn is_above(kw: Kw, percent: Int, capacity: Int) -> Bool {
+  i128(kw) * 100 > i128(percent) * i128(capacity)
+}
+
+// Whether demand has been above the start threshold for the whole start delay.
+pub fn is_short(units: [Unit], demand: Lasting, thresholds: Thresholds) -> Bool {
+  demand.at_least is some(kw)
+    and is_above(kw, thresholds.start_above_percent, capacity_on_duty(units))
+}
+
+// Whether demand has been within the stop threshold of this capacity for the whole stop delay.
+fn is_ample(capacity: Int, demand: Lasting, thresholds: Thresholds) -> Bool {
+  demand.at_most is some(kw) and not is_above(kw, thresholds.stop_below_percent, capacity)
+}
+
+// Whether the units on duty can do without one that has just failed.
+pub fn is_covered(units: [Unit], demand: Lasting, thresholds: Thresholds) -> Bool {
+  is_ample(capacity_on_duty(units), demand, thresholds)
+}
+
+// The best unit has the lowest rank. Within a priority, this evens out the wear.
+fn rank(unit: Unit, position: Int, now: Duration) -> (Int, Duration, Int) {
+  (unit.config.priority, unit.run_time(now), position)
+}
+
+// Returns the best unit that can start.
+pub fn best_standby(units: [Unit], now: Duration) -> Int? {
+  var best: Int? = none
+  for at, unit in units {
+    if not unit.can_start(now) { continue }
+    if best is some(other) and rank(units[other], other, now) < rank(unit, at, now) { continue }
+    best = at
+  }
+
+  best
+}
+
+// Returns the worst unit that can stop and isn't needed. Only units that are already running can
+// take over its load, since one that's starting may yet fail.
+pub fn worst_spare(units: [Unit], demand: Lasting, thresholds: Thresholds, now: Duration) -> Int? {
+  running = capacity_running(units)
+  var worst: Int? = none
+  for at, unit in units {
+    if not unit.can_stop(now) { continue }
+    if not is_ample(running - unit.config.capacity_kw, demand, thresholds) { continue }
+    if worst is some(other) and rank(units[other], other, now) > rank(unit, at, now) { continue }
+    worst = at
+  }
+
+  worst
+}

@@ -1,0 +1,75 @@
+import ./config { Timeouts, UnitConfig }
+import ./equipment { Answer }
+
+const thresholds = Thresholds {
+  start_above_percent: 90,
+  start_delay_seconds: 60s,
+  stop_below_percent: 70,
+  stop_delay_seconds: 60s,
+}
+
+// Returns a unit that was found in this state at time 0. Both its minimum times are 100 s.
+fn found(answer: Answer, capacity_kw: Kw, priority: Int = 0) -> Unit {
+  var made = Unit.new(
+    UnitConfig { name: "A", capacity_kw, priority, min_run_seconds: 100s, min_rest_seconds: 100s },
+    Timeouts { retry_seconds: 1s, answer_seconds: 9s, flow_seconds: 9s, run_down_seconds: 9s },
+  )
+  _ = made.handle(:tick, 0s)
+  _ = made.handle(:report(1, answer), 0s)
+  made
+}
+
+fn steady(kw: Kw) -> Lasting { Lasting { at_least: kw, at_most: kw } }
+
+test "the plant is short above the start threshold, counting units that are starting" {
+  var units = [found(:found_running, 1000), found(:found_off, 1000)]
+  expect not is_short(units, steady(900), thresholds) and is_short(units, steady(901), thresholds)
+  _ = units[1].handle(:start, 100s)
+  expect not is_short(units, steady(1800), thresholds) and is_short(units, steady(1801), thresholds)
+}
+
+test "any lasting demand needs a first chiller, and only none releases the last" {
+  off = [found(:found_off, 1000)]
+  expect not is_short(off, steady(0), thresholds) and is_short(off, steady(1), thresholds)
+  on = [found(:found_running, 1000)]
+  expect worst_spare(on, steady(1), thresholds, 100s) is none
+  expect worst_spare(on, steady(0), thresholds, 100s) == 0
+}
+
+test "unknown demand changes nothing" {
+  units = [found(each(Answer.found_off, Answer.found_running), 1000)]
+  unknown = Lasting { at_least: none, at_most: none }
+  expect not is_short(units, unknown, thresholds) and not is_covered(units, unknown, thresholds)
+  expect worst_spare(units, unknown, thresholds, 100s) is none
+}
+
+test "standbys rank by priority, then run time, then position" {
+  var worn = found(:found_running, 1000)
+  _ = worn.handle(:stop, 100s)
+  for at, answer in [Answer.run_down, :pump_stopped, :valve_closed] {
+    _ = worn.handle(:report(2 + at, answer), 100s)
+  }
+
+  var units = [found(:found_off, 1000, 1), worn, found(:found_off, 1000), found(:found_off, 1000)]
+  expect best_standby(units, 99s) is none
+  for expected in [2, 3, 1, 0] {
+    expect best_standby(units, 200s) == expected
+    _ = units[expected].handle(:tripped, 200s)
+  }
+
+  expect best_standby(units, 200s) is none
+}
+
+test "the worst unit that the others can do without stops first" {
+  units = [found(:found_running, 500), found(:found_running, 1000, 1)]
+  expect worst_spare(units, steady(350), thresholds, 99s) is none
+  expect worst_spare(units, steady(350), thresholds, 100s) == 1
+  expect worst_spare(units, steady(each(351, 700)), thresholds, 100s) == 0
+  expect worst_spare(units, steady(701), thresholds, 100s) is none
+}
+
+test "a unit that's still starting doesn't relieve one that's running" {
+  var units = [found(:found_running, 500), found(:found_off, 1000)]
+  _ = units[1].handle(:start, 100s)
+  expect worst_spare(units, steady(100), thresholds, 100s) is none
+}
