@@ -1,0 +1,119 @@
+import ./equipment { Action, Answer }
+
+// A and B have 1000 kW each, and C, which ranks last, has 500.
+const example: [u8] = embed "../example/plant.json"
+
+fn Supervisor.answer(
+  edit self,
+  name: Str,
+  number: Int,
+  answer: Answer,
+  now: Duration,
+) -> List<Output> {
+  @handle(:for_unit(name, :report(number, answer)), now)
+}
+
+// Returns the example plant, with these units found running at time 0 and the others off.
+fn plant(running: [Str], kw: Kw) -> Supervisor {
+  var made = Supervisor.new(config.parse(example))
+  expect commands(made.handle(:demand(kw), 0s)) == "A check, B check, C check"
+  for name in ["A", "B", "C"] {
+    _ = made.answer(name, 1, if running.has(name) { :found_running } else { :found_off }, 0s)
+  }
+
+  made
+}
+
+fn commands(outputs: [Output]) -> Text {
+  outputs
+    .filter_map(output => {
+      :command(command) = output else return none
+      "{command.unit} {command.action.name}"
+    })
+    .join(", ")
+}
+
+fn notices(outputs: [Output]) -> List<Output> {
+  outputs.filter(output => output is not :command(_))
+}
+
+test "a lasting jump in demand starts as many units as it needs, together" {
+  var supervisor = plant([], 0)
+  _ = supervisor.handle(:demand(1500), 600s)
+  expect supervisor.handle(:tick, 719s) == []
+  expect commands(supervisor.handle(:tick, 720s)) == "A open_valve, B open_valve"
+  expect commands(supervisor.answer("B", 2, :valve_open, 721s)) == "B start_pump"
+  expect commands(supervisor.handle(:tick, 730s)) == "A open_valve"
+}
+
+test "a spike at the end of the delay starts nothing extra" {
+  var supervisor = plant([], 0)
+  _ = supervisor.handle(:demand(500), 600s)
+  expect commands(supervisor.handle(:demand(2400), 720s)) == "A open_valve"
+}
+
+test "swings that are just shorter than the delays change nothing" {
+  var supervisor = plant(["A"], 800)
+  for start in 1000..20_000 by 420 {
+    for (after, kw) in [(0, 2500), (119, 2500), (119, 0), (418, 0), (418, 800)] {
+      expect supervisor.handle(:demand(u32(kw)), (start + after) * 1s) == []
+    }
+  }
+}
+
+test "units stop when demand stays low, but not before their minimum run" {
+  var supervisor = plant(["A", "B", "C"], 700)
+  expect supervisor.handle(:tick, 899s) == []
+  expect commands(supervisor.handle(:tick, 900s)) == "C stop_chiller, B stop_chiller"
+}
+
+test "standbys take over in turn, until an alarm says that none is left" {
+  var supervisor = plant(["A"], 400)
+  var outputs = supervisor.handle(:for_unit("A", :flow_lost), 600s)
+  expect commands(outputs) == "A stop_chiller, B open_valve"
+  expect notices(outputs) == [Output.alarm("A", :flow_lost), :standby("A", "B")]
+
+  _ = supervisor.answer("B", 2, :valve_open, 600s)
+  _ = supervisor.answer("B", 3, :pump_running, 600s)
+  outputs = supervisor.handle(:tick, 630s)
+  expect commands(outputs) == "A stop_chiller, B stop_chiller, C open_valve"
+  expect notices(outputs) == [Output.alarm("B", :no_flow), :standby("B", "C")]
+
+  expect notices(supervisor.handle(:for_unit("C", :tripped), 631s))
+    == [Output.alarm("C", :tripped), :no_standby("C"), :shortage_began]
+}
+
+test "a standby starts even during a brief dip, and replaces only one unit" {
+  var supervisor = plant(["A", "B"], 1500)
+  _ = supervisor.handle(:demand(0), 600s)
+  expect notices(supervisor.handle(:for_unit("A", :tripped), 601s)).has(:standby("A", "C"))
+  expect notices(supervisor.handle(:for_unit("B", :tripped), 601s)).has(:no_standby("B"))
+}
+
+test "a resting unit isn't a standby, but starts when its rest is over" {
+  var supervisor = plant(["A"], 800)
+  expect notices(supervisor.handle(:for_unit("A", :flow_lost), 599s))
+    == [Output.alarm("A", :flow_lost), :no_standby("A"), :shortage_began]
+  outputs = supervisor.handle(:tick, 600s)
+  expect commands(outputs) == "B open_valve" and notices(outputs) == [Output.shortage_ended]
+}
+
+test "a failed unit that's no longer needed isn't replaced" {
+  var supervisor = plant(["A", "B"], 700)
+  outputs = supervisor.handle(:for_unit("A", :tripped), 600s)
+  expect commands(outputs) == "A stop_chiller" and notices(outputs) == [Output.alarm("A", :tripped)]
+}
+
+test "quitting starts nothing, and finishes when the last valve has closed" {
+  var supervisor = plant(["A"], 2500)
+  expect commands(supervisor.handle(:quit, 1s)) == "A stop_chiller"
+  expect commands(supervisor.answer("A", 2, :run_down, 1000s)) == "A stop_pump"
+  expect commands(supervisor.answer("A", 3, :pump_stopped, 1000s)) == "A close_valve"
+  expect not supervisor.is_finished()
+  expect supervisor.answer("A", 4, :valve_closed, 1000s) == [Output.finished]
+}
+
+test "an unknown unit is refused" {
+  var supervisor = plant([], 0)
+  expect supervisor.handle(:for_unit("Z", :tripped), 0s) fails UnknownUnit { name: "Z" }
+}
