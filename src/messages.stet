@@ -1,0 +1,61 @@
+// The messages on the channel: one on each line, made of words. README.md lists them.
+import ./config { Kw }
+import ./equipment { Answer }
+import ./supervisor { Input, Output }
+import ./unit { Phase }
+
+pub type Message = time(Duration) | input(Input)
+
+pub table Problem | reason: Str {
+  unknown_message | "not a known message"
+  bad_time        | "the time must be a number of seconds"
+  bad_demand      | "demand must be a whole number of kW, from 0 to 4294967295"
+  bad_number      | "a command's number must be a whole number"
+  unknown_answer  | "not a known answer"
+}
+
+// Returns none for a blank line or a comment.
+pub fn parse(line: [u8]) -> Message? {
+  if line.trim().is_empty() or line.trim().starts_with("#") { return none }
+  text = line.utf8() else fail Problem.unknown_message
+  match text.words().list() {
+    ["time", seconds] => :time(parse_time(seconds) else fail Problem.bad_time)
+    ["demand", kw] => :input(:demand(parse_kw(kw) else fail Problem.bad_demand))
+    ["report", name, digits, word] => {
+      number = digits.parse_digits(10) else fail Problem.bad_number
+      answer = Answer.from_name(word) else fail Problem.unknown_answer
+      :input(:for_unit(name, :report(number, answer)))
+    }
+    ["flow_lost", name] => :input(:for_unit(name, :flow_lost))
+    ["tripped", name] => :input(:for_unit(name, :tripped))
+    ["reset", name] => :input(:for_unit(name, :reset))
+    ["status"] => :input(:status)
+    ["quit"] => :input(:quit)
+    else => fail Problem.unknown_message
+  }
+}
+
+fn parse_time(seconds: Str) -> Duration? { Duration.from_float_seconds(try seconds.to_float()) }
+fn parse_kw(digits: Str) -> Kw? { Kw.of(try digits.parse_digits(10)) }
+
+pub fn format(output: Output) -> Text {
+  match output {
+    :command(command) => "command {command.unit} {command.number} {command.action.name}"
+    :alarm(name, alarm) => "alarm {alarm.name} {name}"
+    :standby(failed, replacement) => "standby {replacement} replaces {failed}"
+    :no_standby(name) => "alarm no_standby {name}"
+    :shortage_began => "alarm short_of_capacity"
+    :shortage_ended => "cleared short_of_capacity"
+    :status(name, phase, false) => "status {name} {describe(phase)}"
+    :status(name, phase, true) => "status {name} {describe(phase)} locked_out"
+    :finished => "finished"
+  }
+}
+
+fn describe(phase: Phase) -> Text {
+  match phase {
+    :idle => "idle"
+    :running => "running"
+    :awaiting(action) => "awaiting {action.name}"
+  }
+}
