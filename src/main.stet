@@ -1,18 +1,64 @@
-// chillers CONFIG
+// chillers CONFIG [--manual-clock]
+//
+// Reads demand and the equipment's reports on standard input, and writes commands and alarms on
+// standard output.
 import cli
 import io
+import sockets
+import tasks
 import ./config
+import ./session { Session }
 
 // Starts and stops chillers as cooling demand changes.
 data Options {
-  config: cli.File,  // the plant's settings, in JSON
+  config: cli.File,    // the plant's settings, in JSON
+  manual_clock: Bool,  // take the time from "time" messages, for tests
 }
 
 Options is cli.Cli { config as "CONFIG" }
 
+// How often the timers are checked while nothing arrives.
+const tick_interval = 100ms
+
+// A signal is only a request to quit, however often it's sent. It mustn't cancel anything, because
+// the shutdown needs the channel for as long as the chillers take to run down.
+fn supervise(edit session: Session, signals: sockets.SignalQueue) -> u8 {
+  started = Clock.monotonic()
+  var is_input_open = true
+  loop {
+    unsent = session.take_unsent()
+    if not unsent.is_empty() {
+      io.write_stdout(unsent) catch e { return abandon("commands can't be sent ({e})") }
+    }
+
+    if session.is_finished() { return 0 }
+    if not is_input_open { return abandon("the input has ended") }
+
+    (input, signal, _) =
+      tasks.race(() => Stdin.read(1 << 16), () => signals.next(), () => tasks.sleep(tick_interval))
+    session.note_elapsed(Clock.monotonic() - started)
+    if signal is not none { session.quit() }
+    match take input {
+      :ok(bytes) => session.receive(bytes, false)
+      :timed_out | :canceled => session.tick()
+      // The chillers can be told to stop, but with no reports their pumps have to stay on.
+      :closed | :failed(_) | :malformed => {
+        is_input_open = false
+        session.receive([], true)
+        session.quit()
+      }
+    }
+  }
+}
+
+fn abandon(reason: LogLine) -> u8 {
+  io.report(1, "chillers: {reason}, so equipment may have been left on")
+}
+
 fn main() -> u8 {
   options = cli.read<Options>("chillers") catch e { return cli.report(e) }
   source = io.read(options.config.path()) catch e { return io.report(2, "chillers: {e}") }
-  _ = config.parse(source) catch e { return io.report(2, "chillers: {options.config}: {e}") }
-  0
+  plant = config.parse(source) catch e { return io.report(2, "chillers: {options.config}: {e}") }
+  var session = Session.new(plant, options.manual_clock)
+  sockets.receive_signals([:int, :term, :hup, :quit], signals => supervise(edit session, signals))
 }

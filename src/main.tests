@@ -1,5 +1,7 @@
 // These tests run the real main on a simulated machine.
-import server/scenarios { CommandResult, run_command }
+import tasks
+import unix
+import server/scenarios { CommandResult, HostProcess, becomes_true, run_command, start_command }
 
 const example: [u8] = embed "../example/plant.json"
 
@@ -14,5 +16,97 @@ test "a bad command line or configuration exits with 2, and sends nothing" with 
     bad = run_command("bad.json")
     expect bad.exit_code == 2 and bad.stdout == "" and bad.stderr.contains("bad.json")
     expect run_command("").exit_code == 2
+  })
+}
+
+const checks = "command A 1 check\ncommand B 1 check\ncommand C 1 check\n"
+const a_is_running = "report A 1 found_running\nreport B 1 found_off\nreport C 1 found_off\n"
+
+fn run_manually(input: Str) -> CommandResult {
+  run_command("plant.json --manual-clock", input: input)
+}
+
+fn expect_last_line(process: HostProcess, line: Str) {
+  expect becomes_true(1s, () => process.stdout().ends_with("{line}\n"))
+}
+
+test "quitting shuts a unit down in order, and nothing is read afterward" with scenarios {
+  answers = "report A 2 run_down\nreport A 3 pump_stopped\r\nreport A 4 valve_closed\nstatus\n"
+  commands = "command A 2 stop_chiller\ncommand A 3 stop_pump\ncommand A 4 close_valve\n"
+  with_tool(() => {
+    expect run_manually("{a_is_running}quit\n{answers}")
+      == CommandResult { stdout: "{checks}{commands}finished\n" }
+  })
+}
+
+test "when the input ends, chillers are stopped and their pumps are left on" with scenarios {
+  with_tool(() => {
+    expect run_manually(a_is_running.trim()) == CommandResult {
+      exit_code: 1,
+      stdout: "{checks}command A 2 stop_chiller\n",
+      stderr: "chillers: the input has ended, so equipment may have been left on\n",
+    }
+
+    expect run_manually(a_is_running.replace("running", "off"))
+      == CommandResult { stdout: "{checks}finished\n" }
+  })
+}
+
+test "bad lines are reported and skipped" with scenarios {
+  with_tool(() => {
+    input = "time 5\ntime 4\n\nreset Z\nhello\n{a_is_running.replace("running", "off")}status\n"
+    expect run_manually(input).stdout == checks + """
+      error line 2: the time can't go back
+      error line 4: no unit has that name
+      error line 5: not a known message
+      status A idle
+      status B idle
+      status C idle
+      finished
+
+      """
+    expect run_command("plant.json", input: "time 5\n").stdout
+      .contains("error line 1: the time can only be set with --manual-clock\n")
+  })
+}
+
+test "signals, however many, wait for the chiller to run down" with scenarios {
+  signal = each(unix.SignalKind.term, :int, :hup, :quit)
+  with_tool(() => {
+    process = start_command("plant.json")
+    process.type_text("{a_is_running}status\n")
+    expect_last_line(process, "status C idle")
+    for _ in 0..3 {
+      process.signal(signal)
+      expect process.wait_for_exit(100s) is none
+    }
+
+    expect process.stdout().count("command A 2 stop_chiller\n") == 30
+    expect process.stdout().count("alarm not_run_down A\n") == 1
+    expect not process.stdout().contains("stop_pump")
+
+    // A message may arrive in pieces.
+    process.type_text("report A 2 run_")
+    _ = tasks.sleep(1s)
+    process.type_text("down\nreport A 3 pump_stopped\nreport A 4 valve_closed\n")
+    expect process.wait_for_exit(1s) == 0
+    expect_last_line(process, "finished")
+  })
+}
+
+test "a manual clock stands still until it's set" with scenarios {
+  with_tool(() => {
+    process = start_command("plant.json --manual-clock")
+    expect process.wait_for_exit(1m) is none and process.stdout() == checks
+    process.type_text("time 10\n")
+    expect becomes_true(1s, () => process.stdout() == checks + checks)
+  })
+}
+
+test "it exits with 1 if its commands can't be sent" with scenarios {
+  with_tool(() => {
+    process = start_command("plant.json")
+    process.close_output()
+    expect process.wait_for_exit(1m) == 1 and process.stderr().contains("commands can't be sent")
   })
 }
