@@ -1,5 +1,7 @@
 // One unit's sequences for starting and stopping. A unit waits for at most one answer at a time,
 // and knows nothing of the other units. Times are measured from the supervisor's start.
+part safety
+
 import ./config { Timeouts, UnitConfig }
 import ./equipment { Action, Answer }
 
@@ -50,7 +52,11 @@ pub type Unit {
 }
 
 // An earlier supervisor may have left the equipment in any state, so a unit begins by asking.
-pub fn Unit.new(take config: UnitConfig, timeouts: Timeouts) -> Unit { Unit { config, timeouts } }
+pub fn Unit.new(take config: UnitConfig, timeouts: Timeouts) -> Unit {
+  claim result.agrees_with(Listener {})
+
+  Unit { config, timeouts }
+}
 
 // Whether the unit is running or on its way to running.
 pub fn Unit.is_on_duty(self) -> Bool {
@@ -105,6 +111,33 @@ fn time_allowed(action: Action, timeouts: Timeouts) -> Duration {
 }
 
 pub fn Unit.handle(edit self, event: Event, now: Duration) -> Reaction {
+  claim @config == old @config and @timeouts == old @timeouts
+  claim every listener: Listener {
+    if (old self).agrees_with(listener) and listener.now <= now {
+      heard = listener.after_event(event, now)
+      next = heard.after_command(result.command)
+      @agrees_with(next)
+        // Every command is safe, and a unit is only idle once all of it has been reported off.
+        and (if result.command is some(command) { heard.allows(command, @config) })
+        and (if @phase is :idle { next.is_all_off() })
+        // An unanswered command is never left for a whole retry interval.
+        and (if next.is_awaited { now - next.sent_at < @timeouts.retry_seconds })
+        // Flow that isn't confirmed in time backs the unit out, and calls for a standby.
+        and (if event is :tick
+            and old @phase is :awaiting(:confirm_flow)
+            and now - old @since >= @timeouts.flow_seconds {
+              result.command?.action == :stop_chiller
+                and result.alarm == :no_flow
+                and result.needs_standby
+            })
+    }
+  }
+
+  // Only quitting or a fault interrupts a start.
+  claim if old @is_on_duty() and not @is_on_duty() {
+    event is :quit or @is_locked_out or old @phase is :running
+  }
+
   was_on_duty = @is_on_duty()
   var alarm: Alarm? = none
   match event {

@@ -1,0 +1,142 @@
+// The safety rules, as someone listening to one unit's messages would check them. `Unit.handle`
+// proves that such a listener never objects. None of this runs.
+part of unit
+
+// What the messages so far have established.
+data Listener {
+  now: Duration = 0s,
+  // The latest command, and whether it has been answered.
+  number: Int = 0,
+  action: Action = :check,
+  sent_at: Duration = 0s,
+  is_awaited: Bool = false,
+  // Each is set by a report, and cleared by anything that could undo it.
+  is_valve_open: Bool = false,
+  is_valve_closed: Bool = false,
+  is_pump_running: Bool = false,
+  is_pump_stopped: Bool = false,
+  has_flow: Bool = false,
+  has_run_down: Bool = false,
+  rest_began: Duration? = none,
+  run_began: Duration? = none,  // It's none once there's a reason to stop at once.
+}
+
+spec fn Listener.allows(self, command: Command, config: UnitConfig) -> Bool {
+  // A number is never used for two commands, so an old report can't pass for a new one.
+  is_retry = command.number == @number and command.action == @action and @is_awaited
+  command.unit == config.name and (is_retry or command.number > @number) and match command.action {
+    :check | :open_valve | :confirm_flow => true
+    :start_pump => @is_valve_open
+    :start_chiller => @is_valve_open
+      and @is_pump_running
+      and @has_flow
+      and @rest_began is some(began)
+      and @now - began >= config.min_rest_seconds
+    :stop_chiller => if @run_began is some(began) {
+      @now - began >= config.min_run_seconds
+    } else {
+      true
+    }
+    :stop_pump => @has_run_down
+    :close_valve => @has_run_down and @is_pump_stopped
+  }
+}
+
+spec fn Listener.is_all_off(self) -> Bool {
+  @has_run_down and @is_pump_stopped and @is_valve_closed
+}
+
+spec fn Listener.after_event(self, event: Event, now: Duration) -> Listener {
+  later = Listener { ..self, now }
+  match event {
+    :report(number, answer) if @is_awaited and number == @number => later.after_answer(answer)
+    :flow_lost => Listener { ..later, has_flow: false, run_began: none }
+    :tripped | :quit => Listener { ..later, run_began: none }
+    :report(_, _) | :tick | :start | :stop | :reset => later
+  }
+}
+
+spec fn Listener.after_answer(self, answer: Answer) -> Listener {
+  done = Listener { ..self, is_awaited: false }
+  match (@action, answer) {
+    (:check, :found_off) => Listener {
+      ..done,
+      has_run_down: true,
+      is_pump_stopped: true,
+      is_valve_closed: true,
+      rest_began: @now,
+    }
+    (:check, :found_running) | (:start_chiller, :chiller_running) => Listener {
+      ..done,
+      run_began: @now,
+    }
+    (:check, :found_partway) => done
+    (:open_valve, :valve_open) => Listener { ..done, is_valve_open: true }
+    (:start_pump, :pump_running) => Listener { ..done, is_pump_running: true }
+    (:confirm_flow, :flow_confirmed) => Listener {
+      ..done,
+      has_flow: @is_valve_open and @is_pump_running,
+    }
+    (:stop_chiller, :run_down) => Listener { ..done, has_run_down: true, rest_began: @now }
+    (:stop_pump, :pump_stopped) => Listener { ..done, is_pump_stopped: true }
+    (:close_valve, :valve_closed) => Listener { ..done, is_valve_closed: true }
+    else => self
+  }
+}
+
+spec fn Listener.after_command(self, sent: Command?) -> Listener {
+  command = sent else return self
+  next = Listener {
+    ..self,
+    number: command.number,
+    action: command.action,
+    sent_at: @now,
+    is_awaited: true,
+  }
+
+  match command.action {
+    :check | :confirm_flow => next
+    :open_valve => Listener { ..next, is_valve_closed: false }
+    :start_pump => Listener { ..next, is_pump_stopped: false }
+    :start_chiller => Listener { ..next, has_run_down: false }
+    :stop_chiller => Listener { ..next, run_began: none, rest_began: none }
+    :stop_pump => Listener { ..next, is_pump_running: false, has_flow: false }
+    :close_valve => Listener { ..next, is_valve_open: false, has_flow: false }
+  }
+}
+
+// Whether this listener could have heard the unit's whole history. It's true of a new unit and a
+// new listener, and `handle`, the only way to change a unit, keeps it true.
+spec fn Unit.agrees_with(self, listener: Listener) -> Bool {
+  has_rested =
+    listener.rest_began is some(began) and listener.now - began >= @config.min_rest_seconds
+  is_in_step = match @phase {
+    :awaiting(action) if @sent_at is some(sent) => listener.is_awaited
+      and listener.number == @number
+      and listener.action == action
+      and listener.sent_at == sent
+    :awaiting(action) => action is :check and not listener.is_awaited and listener.number < @number
+    :idle | :running => not listener.is_awaited and listener.number == @number
+  }
+
+  is_in_step
+    and 0s <= @since <= listener.now
+    and (not @is_on_duty() or not (@is_locked_out or @is_overdue))
+    and (@phase is not :awaiting(:check) or not @is_locked_out)
+    and (listener.run_began is none or (@phase is :running and listener.run_began == @since))
+    and match @phase {
+      :idle => listener.is_all_off() and listener.rest_began is some(began) and began <= @since
+      :running | :awaiting(:check | :stop_chiller) => true
+      :awaiting(:open_valve) => has_rested
+      :awaiting(:start_pump) => has_rested and listener.is_valve_open
+      :awaiting(:confirm_flow) => has_rested and listener.is_valve_open and listener.is_pump_running
+      :awaiting(:start_chiller) =>
+        has_rested and listener.is_valve_open and listener.is_pump_running and listener.has_flow
+      :awaiting(:stop_pump) =>
+        listener.has_run_down and listener.rest_began is some(began) and began <= @since
+      :awaiting(:close_valve) => listener.has_run_down
+        and listener.is_pump_stopped
+        and listener.rest_began is some(began)
+        and began <= @since
+    }
+}
