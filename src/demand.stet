@@ -67,15 +67,7 @@ fn Window.record(edit self, kw: Kw, now: Duration) {
   require now >= @now
 
   if @current is some(ended) {
-    while @past.last() is some(newest) and newest.kw >= ended {
-      invariant is_rising(@past.items(), now)
-      invariant every reading in @history {
-        (reading.kw >= ended and 0s <= reading.until <= now)
-          or is_accounted_for(reading, @past.items(), now, @span)
-      }
-
-      _ = @past.pop_back()
-    }
+    while @past.last() is some(newest) and newest.kw >= ended { _ = @past.pop_back() }
 
     @past.push_back(PastReading { kw: ended, until: now })
     @history = proof_only(@history + [PastReading { kw: ended, until: now }])
@@ -85,12 +77,7 @@ fn Window.record(edit self, kw: Kw, now: Duration) {
 
   @current = kw
   @now = now
-  while @past.first() is some(oldest) and now - oldest.until >= @span {
-    invariant is_rising(@past.items(), now)
-    invariant every reading in @history { is_accounted_for(reading, @past.items(), now, @span) }
-
-    _ = @past.pop_front()
-  }
+  while @past.first() is some(oldest) and now - oldest.until >= @span { _ = @past.pop_front() }
 }
 
 fn Window.lowest(self, now: Duration) -> Kw? {

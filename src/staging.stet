@@ -37,31 +37,21 @@ fn rank(unit: Unit, position: Int, now: Duration) -> (Int, Duration, Int) {
   (unit.config.priority, unit.run_time(now), position)
 }
 
-// Whether the chosen unit is idle and in service, and none of the first `count` that can start has
-// a better priority.
-spec fn is_best_of(units: [Unit], count: Int, chosen: Int, now: Duration) -> Bool {
-  0 <= chosen < count <= units.size
-    and units[chosen].can_start(now)
-    and units[chosen].phase is :idle
-    and not units[chosen].is_locked_out
-    and every i in 0..count {
-      if units[i].can_start(now) { units[chosen].config.priority <= units[i].config.priority }
-    }
-}
-
 // Returns the best unit that can start.
 pub fn best_standby(units: [Unit], now: Duration) -> Int? {
   claim (result is not none) == any unit in units { unit.can_start(now) }
-  claim if result is some(chosen) { is_best_of(units, units.size, chosen, now) }
+  claim if result is some(chosen) {
+    0 <= chosen < units.size
+      and units[chosen].can_start(now)
+      and units[chosen].phase is :idle
+      and not units[chosen].is_locked_out
+      and every unit in units {
+        if unit.can_start(now) { units[chosen].config.priority <= unit.config.priority }
+      }
+  }
 
   var best: Int? = none
   for at, unit in units {
-    invariant if best is some(chosen) {
-      is_best_of(units, at, chosen, now)
-    } else {
-      every i in 0..at { not units[i].can_start(now) }
-    }
-
     if not unit.can_start(now) { continue }
     if best is some(other) and rank(units[other], other, now) < rank(unit, at, now) { continue }
     best = at
@@ -95,8 +85,6 @@ pub fn worst_spare(units: [Unit], demand: Lasting, thresholds: Thresholds, now: 
   running = capacity_running(units)
   var worst: Int? = none
   for at, unit in units {
-    invariant if worst is some(chosen) { is_safe_to_lose(units, chosen, demand, thresholds) }
-
     if not unit.can_stop(now) { continue }
     if not is_ample(running - unit.config.capacity_kw, demand, thresholds) { continue }
     if worst is some(other) and rank(units[other], other, now) > rank(unit, at, now) { continue }
