@@ -13,3 +13,18 @@
 5. A unit whose flow fails is backed out, and an eligible standby takes its place, or an alarm says that none is left.
 6. A command is repeated until it's answered or the unit is backed out, and one slow unit never holds up another.
 7. The supervisor only says that it has finished when every chiller, pump and valve is off.
+
+## Other rules
+- Nothing is saved. Lockouts and run times are forgotten at a restart.
+- A unit that's found running is kept running, and its minimum run begins then. One that's found off begins its minimum rest then, so a cold start waits for that. One that's found partway is shut down at once, and isn't locked out.
+- A minimum rest begins when the valve has closed, even after a back-out.
+- Nothing is staged until there have been readings for a whole delay. The latest reading holds however old it is.
+- Any lasting demand above 0 starts the first unit, and the last one only stops at 0.
+- A start isn't abandoned because demand has fallen.
+- A standby starts at once, without the start delay. A unit that becomes eligible after `no_standby` starts by the usual thresholds.
+- `flow_lost` while flow is being confirmed, or the unit checked, repeats the question under a new number, with the same deadline. While the chiller is starting or stopping, it's a fault. At any other step, or when idle, it's ignored.
+- `tripped` locks a unit out in any state. Further faults raise no alarm until it's reset, but a late stop always does.
+- A report that isn't the awaited answer is ignored silently.
+- A jump of the manual clock is one instant, so it brings at most one retry for each unit.
+- A second signal doesn't hurry a shutdown, and a unit that never answers keeps it waiting forever. SIGKILL ends the supervisor, and leaves the equipment as it is.
+- If the input ends, each chiller that may be on is told once to stop, unless it has been already, and its pump and valve are left as they are.
