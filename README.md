@@ -64,7 +64,7 @@ For one unit, whatever reports arrive and in whatever order (src/safety.stet):
 - Its chiller is only told to start after its valve, its pump and then its flow were confirmed, with no loss of flow reported since, and after its minimum rest.
 - A chiller that has reported running gets its minimum run, unless it trips, loses flow or the supervisor quits.
 - It only counts as idle once its chiller, pump and valve have all been reported off.
-- Whenever it's given the time, it repeats a command that's due for a retry, and if flow is overdue it backs out, raises the alarm and asks for a standby.
+- At each tick of the clock, it repeats a command that's due for a retry, and if flow is overdue it backs out, raises the alarm and asks for a standby.
 
 For staging:
 - A standby is found whenever a unit can start. It's idle, isn't locked out, and has the best priority of those that can.
