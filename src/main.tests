@@ -5,8 +5,24 @@ import server/scenarios { CommandResult, HostProcess, becomes_true, run_command,
 
 const example: [u8] = embed "../example/plant.json"
 
+// Returns the example with no minimum rest, a start delay of 2 s, a retry after 1 s, and 1.5 s to
+// confirm flow.
+fn quick_example() -> List<u8> {
+  example
+    .replace(": 600", ": 0")
+    .replace(": 120", ": 2")
+    .replace(": 10,", ": 1,")
+    .replace(": 30,", ": 1.5,")
+}
+
 fn with_tool(scene: fn()) {
-  scenarios.run(main, autostart: false, files: [("plant.json", example), ("bad.json", "[]")], scene)
+  quick = quick_example()
+  scenarios.run(
+    main,
+    autostart: false,
+    files: [("plant.json", example), ("quick.json", quick), ("bad.json", "[]")],
+    scene,
+  )
 }
 
 test "a bad command line or configuration exits with 2, and sends nothing" with scenarios {
@@ -108,5 +124,56 @@ test "it exits with 1 if its commands can't be sent" with scenarios {
     process = start_command("plant.json")
     process.close_output()
     expect process.wait_for_exit(1m) == 1 and process.stderr().contains("commands can't be sent")
+  })
+}
+
+// Lines that are skipped, the pieces of one that never ends, valid lines, and silence.
+const chatter: [Str] = [
+  "\n",
+  "# alive\n",
+  "demand 512.5\n",
+  "report Z 1 run_down\n",
+  "time 5\n",
+  "#",
+  "demand 800\n",
+  "report A 1 found_off\n",
+  "",
+]
+
+// Types the text more often than the supervisor would wake by itself. Returns what it sent
+// meanwhile, apart from complaints about the text.
+fn chat(process: HostProcess, text: Str, span: Duration) -> List<Text> {
+  seen = process.stdout().size
+  for _ in 0..span / 50ms {
+    if not text.is_empty() { process.type_text(text) }
+    _ = tasks.sleep(50ms)
+  }
+
+  process.stdout()[seen..]
+    .lines()
+    .filter(line => not line.starts_with("error"))
+    .map(line => "{line}")
+}
+
+test "the real clock's timers keep going, whatever the input is doing" with scenarios {
+  text = chatter[each(0..chatter.size)]
+  with_tool(() => {
+    process = start_command("quick.json")
+    expect_last_line(process, "command C 1 check")
+    process.type_text("{a_is_running.replace("running", "off")}demand 800\n")
+    expect chat(process, text, 1900ms) == []
+    expect chat(process, text, 250ms) == ["command A 2 open_valve"]
+
+    // Each timer is seen not to have fired 0.1 s before it's due, and to have fired soon after.
+    process.type_text("\nreport A 2 valve_open\nreport A 3 pump_running\n")
+    expect chat(process, text, 900ms) == ["command A 3 start_pump", "command A 4 confirm_flow"]
+    expect chat(process, text, 250ms) == ["command A 4 confirm_flow"]
+    expect chat(process, text, 250ms) == []
+    expect chat(process, text, 250ms) == [
+      "alarm no_flow A",
+      "command A 5 stop_chiller",
+      "command B 2 open_valve",
+      "standby B replaces A",
+    ]
   })
 }

@@ -52,6 +52,9 @@ pub fn Session.receive(edit self, take bytes: List<u8>, is_last: Bool) {
       @unsent.add("error line {@lines.number}: {reason}\n")
     }
   }
+
+  // Time has passed even if the bytes held no message, and more of them may always be waiting.
+  @tick()
 }
 
 fn Session.next_line(edit self, edit bytes: List<u8>, is_last: Bool) -> Bool {
