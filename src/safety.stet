@@ -9,6 +9,7 @@ data Listener {
   number: Int = 0,
   action: Action = :check,
   sent_at: Duration = 0s,
+  first_sent_at: Duration = 0s,  // when that action was first asked for
   is_awaited: Bool = false,
   // Each is set by a report, and cleared by anything that could undo it.
   is_valve_open: Bool = false,
@@ -91,6 +92,7 @@ spec fn Listener.after_command(self, sent: Command?) -> Listener {
     number: command.number,
     action: command.action,
     sent_at: @now,
+    first_sent_at: if command.action == @action { @first_sent_at } else { @now },
     is_awaited: true,
   }
 
@@ -102,6 +104,34 @@ spec fn Listener.after_command(self, sent: Command?) -> Listener {
     :stop_chiller => Listener { ..next, run_began: none, rest_began: none }
     :stop_pump => Listener { ..next, is_pump_running: false, has_flow: false }
     :close_valve => Listener { ..next, is_valve_open: false, has_flow: false }
+  }
+}
+
+// The alarm for the awaited step, if its time is up.
+spec fn Unit.lateness(self, now: Duration) -> Alarm? {
+  :awaiting(action) = @phase else return none
+  (limit, alarm) = match action {
+    :check => (@timeouts.answer_seconds, Alarm.no_answer)
+    :open_valve => (@timeouts.answer_seconds, Alarm.valve_not_open)
+    :start_pump => (@timeouts.answer_seconds, Alarm.pump_not_running)
+    :confirm_flow => (@timeouts.flow_seconds, Alarm.no_flow)
+    :start_chiller => (@timeouts.answer_seconds, Alarm.chiller_not_running)
+    :stop_chiller => (@timeouts.run_down_seconds, Alarm.not_run_down)
+    :stop_pump => (@timeouts.answer_seconds, Alarm.pump_not_stopped)
+    :close_valve => (@timeouts.answer_seconds, Alarm.valve_not_closed)
+  }
+
+  if now - @since >= limit { alarm } else { none }
+}
+
+// How a unit that's starting or running fails at this event, if it does.
+spec fn Unit.fault(self, event: Event, now: Duration) -> Alarm? {
+  match (@phase, event) {
+    (:idle | :awaiting(:check | :stop_chiller | :stop_pump | :close_valve), _) => none
+    (_, :tripped) => :tripped
+    (:running | :awaiting(:start_chiller), :flow_lost) => :flow_lost
+    (_, :tick) => @lateness(now)
+    else => none
   }
 }
 
@@ -122,6 +152,9 @@ spec fn Unit.agrees_with(self, listener: Listener) -> Bool {
   is_in_step
     and 0s <= @since <= listener.now
     and (not @is_on_duty() or not (@is_locked_out or @is_overdue))
+    // Neither a retry nor flow that flutters puts off a start's deadline.
+    and (not @is_on_duty() or @phase is :running or listener.first_sent_at == @since)
+    and (@phase is not :idle or listener.action is :check | :close_valve)
     and (@phase is not :awaiting(:check) or not @is_locked_out)
     and (listener.run_began is none or (@phase is :running and listener.run_began == @since))
     and match @phase {

@@ -122,14 +122,22 @@ pub fn Unit.handle(edit self, event: Event, now: Duration) -> Reaction {
         and (if @phase is :idle { next.is_all_off() })
         // An unanswered command is never left for a whole retry interval.
         and (if next.is_awaited { now - next.sent_at < @timeouts.retry_seconds })
-        // Flow that isn't confirmed in time backs the unit out, and calls for a standby.
-        and (if event is :tick
-            and old @phase is :awaiting(:confirm_flow)
-            and now - old @since >= @timeouts.flow_seconds {
-              result.command?.action == :stop_chiller
-                and result.alarm == :no_flow
-                and result.needs_standby
-            })
+        // Any step that's late raises its alarm, once.
+        and (if event is :tick {
+          result.alarm == if old @is_overdue { none } else { (old self).lateness(now) }
+        })
+        and @is_overdue
+          == (@phase == old @phase
+            and (old @is_overdue or (event is :tick and result.alarm is not none)))
+        // A unit on duty that fails is backed out and locked out, with an alarm, and calls for a
+        // standby. Nothing else calls for one.
+        and result.needs_standby == ((old self).fault(event, now) is not none)
+        and (if (old self).fault(event, now) is some(cause) {
+          @phase is :awaiting(:stop_chiller)
+            and @is_locked_out
+            and result.command?.action == :stop_chiller
+            and result.alarm == cause
+        })
     }
   }
 
