@@ -7,9 +7,54 @@ pub data Lasting {
   at_most: Kw?,   // the highest reading during the stop delay
 }
 
-pub type Demand { lows: Window, highs: Window }
+pub data Reading { kw: Kw, at: Duration }
+
+pub type Demand {
+  pub readonly readings: ProofOnly<List<Reading>> = proof_only([]),  // every one so far
+  lows: Window,
+  highs: Window,
+}
+  claim @lows.readings == @readings and @highs.readings.size == @readings.size
+  claim every i, reading in @readings {
+    @highs.readings[i].at == reading.at and @highs.readings[i].kw == u32.max_value() - reading.kw
+  }
+
+// Whether the readings go back for the whole of the last `span`.
+pub spec fn covers(readings: [Reading], span: Duration, now: Duration) -> Bool {
+  readings.size > 0 and now - readings[0].at >= span
+}
+
+// Whether this reading held at any time during the last `span`.
+pub spec fn is_recent(readings: [Reading], i: Int, span: Duration, now: Duration) -> Bool {
+  if 0 <= i < readings.size - 1 { now - readings[i + 1].at < span } else { i == readings.size - 1 }
+}
+
+spec fn is_lowest(answer: Kw?, readings: [Reading], span: Duration, now: Duration) -> Bool {
+  kw = answer else return not covers(readings, span, now)
+  covers(readings, span, now)
+    and (every i, reading in readings {
+      if is_recent(readings, i, span, now) { reading.kw >= kw }
+    })
+    and (any i, reading in readings { is_recent(readings, i, span, now) and reading.kw == kw })
+}
+
+spec fn is_highest(answer: Kw?, readings: [Reading], span: Duration, now: Duration) -> Bool {
+  kw = answer else return not covers(readings, span, now)
+  covers(readings, span, now)
+    and (every i, reading in readings {
+      if is_recent(readings, i, span, now) { reading.kw <= kw }
+    })
+    and (any i, reading in readings { is_recent(readings, i, span, now) and reading.kw == kw })
+}
+
+pub spec fn Demand.start_delay(self) -> Duration { @lows.span }
+pub spec fn Demand.stop_delay(self) -> Duration { @highs.span }
 
 pub fn Demand.new(thresholds: Thresholds) -> Demand {
+  claim result.readings.size == 0
+    and result.start_delay() == thresholds.start_delay_seconds
+    and result.stop_delay() == thresholds.stop_delay_seconds
+
   Demand {
     lows: Window { span: thresholds.start_delay_seconds },
     highs: Window { span: thresholds.stop_delay_seconds },
@@ -20,11 +65,18 @@ pub fn Demand.new(thresholds: Thresholds) -> Demand {
 fn flip(kw: Kw) -> Kw { u32.max_value() - kw }
 
 pub fn Demand.record(edit self, kw: Kw, now: Duration) {
+  claim @readings == old @readings + [Reading { kw, at: now }]
+  claim @start_delay() == old @start_delay() and @stop_delay() == old @stop_delay()
+
+  @readings = proof_only(@readings + [Reading { kw, at: now }])
   @lows.record(kw, now)
   @highs.record(flip(kw), now)
 }
 
 pub fn Demand.lasting(self, now: Duration) -> Lasting {
+  claim is_lowest(result.at_least, @readings, @start_delay(), now)
+  claim is_highest(result.at_most, @readings, @stop_delay(), now)
+
   Lasting { at_least: @lows.lowest(now), at_most: @highs.lowest(now).map(kw => flip(kw)) }
 }
 
@@ -38,12 +90,28 @@ type Window {
   // Oldest first, and so lowest first: a reading is dropped once a later one is as low.
   past: Deque<PastReading> = Deque(),
   now: Duration = 0s,
-  history: ProofOnly<List<PastReading>> = proof_only([]),  // every reading that has ended
+  readings: ProofOnly<List<Reading>> = proof_only([]),
 }
   claim 0s <= @first_at <= @now
-  claim if @current is none { @history.size == 0 }
+  claim if @readings.size == 0 {
+    @current is none
+  } else {
+    @current == @readings[@readings.size - 1].kw and @first_at == @readings[0].at
+  }
   claim is_rising(@past.items(), @now)
-  claim every reading in @history { is_accounted_for(reading, @past.items(), @now, @span) }
+  claim every i in 1..@readings.size {
+    is_accounted_for(ended_by(@readings, i), @past.items(), @now, @span)
+  }
+  claim every kept in @past.items() {
+    any i in 1..@readings.size { kept == ended_by(@readings, i) }
+  }
+
+// The reading that this one replaced.
+spec fn ended_by(readings: [Reading], i: Int) -> PastReading {
+  require 1 <= i < readings.size
+
+  PastReading { kw: readings[i - 1].kw, until: readings[i].at }
+}
 
 spec fn is_rising(past: [PastReading], now: Duration) -> Bool {
   every i in 0..past.size {
@@ -66,15 +134,17 @@ spec fn is_accounted_for(
 fn Window.record(edit self, kw: Kw, now: Duration) {
   require now >= @now
 
+  claim @readings == old @readings + [Reading { kw, at: now }] and @span == old @span
+
   if @current is some(ended) {
     while @past.last() is some(newest) and newest.kw >= ended { _ = @past.pop_back() }
 
     @past.push_back(PastReading { kw: ended, until: now })
-    @history = proof_only(@history + [PastReading { kw: ended, until: now }])
   } else {
     @first_at = now
   }
 
+  @readings = proof_only(@readings + [Reading { kw, at: now }])
   @current = kw
   @now = now
   while @past.first() is some(oldest) and now - oldest.until >= @span { _ = @past.pop_front() }
@@ -83,15 +153,7 @@ fn Window.record(edit self, kw: Kw, now: Duration) {
 fn Window.lowest(self, now: Duration) -> Kw? {
   require now >= @now
 
-  // No reading that held at any time during the span is lower than the result.
-  claim if result is some(lowest) {
-    now - @first_at >= @span
-      and @current is some(kw)
-      and lowest <= kw
-      and every reading in @history {
-        if now - reading.until < @span { lowest <= reading.kw }
-      }
-  }
+  claim is_lowest(result, @readings, @span, now)
 
   current = try @current
   if now - @first_at < @span { return none }
