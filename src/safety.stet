@@ -3,7 +3,7 @@
 part of unit
 
 // What the messages so far have established.
-data Listener {
+pub data Listener {
   now: Duration = 0s,
   // The latest command, and whether it has been answered.
   number: Int = 0,
@@ -22,7 +22,7 @@ data Listener {
   run_began: Duration? = none,  // It's none once there's a reason to stop at once.
 }
 
-spec fn Listener.allows(self, command: Command, config: UnitConfig) -> Bool {
+pub spec fn Listener.allows(self, command: Command, config: UnitConfig) -> Bool {
   // A number is never used for two commands, so an old report can't pass for a new one.
   is_retry = command.number == @number and command.action == @action and @is_awaited
   command.unit == config.name and (is_retry or command.number > @number) and match command.action {
@@ -43,11 +43,11 @@ spec fn Listener.allows(self, command: Command, config: UnitConfig) -> Bool {
   }
 }
 
-spec fn Listener.is_all_off(self) -> Bool {
+pub spec fn Listener.is_all_off(self) -> Bool {
   @has_run_down and @is_pump_stopped and @is_valve_closed
 }
 
-spec fn Listener.after_event(self, event: Event, now: Duration) -> Listener {
+pub spec fn Listener.after_event(self, event: Event, now: Duration) -> Listener {
   later = Listener { ..self, now }
   match event {
     :report(number, answer) if @is_awaited and number == @number => later.after_answer(answer)
@@ -85,7 +85,7 @@ spec fn Listener.after_answer(self, answer: Answer) -> Listener {
   }
 }
 
-spec fn Listener.after_command(self, sent: Command?) -> Listener {
+pub spec fn Listener.after_command(self, sent: Command?) -> Listener {
   command = sent else return self
   next = Listener {
     ..self,
@@ -137,7 +137,7 @@ spec fn Unit.fault(self, event: Event, now: Duration) -> Alarm? {
 
 // Whether this listener could have heard the unit's whole history. It's true of a new unit and a
 // new listener, and `handle`, the only way to change a unit, keeps it true.
-spec fn Unit.agrees_with(self, listener: Listener) -> Bool {
+pub spec fn Unit.agrees_with(self, listener: Listener) -> Bool {
   has_rested =
     listener.rest_began is some(began) and listener.now - began >= @config.min_rest_seconds
   is_in_step = match @phase {

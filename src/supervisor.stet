@@ -1,11 +1,16 @@
 // The whole plant. It takes one input and the time, and returns what to send. It never waits, so
 // any number of sequences can be underway at once.
-import ./config { Config, Kw, Thresholds }
+part channel_rules
+
+import ./config { Config, Kw, Thresholds, UnitConfig }
 import ./demand { Demand }
 import ./staging
-import ./unit { Alarm, Command, Event, Phase, Unit }
+import ./unit { Alarm, Command, Event, Listener, Phase, Unit }
 
-pub type Input = tick | demand(Kw) | for_unit(Text, Event) | status | quit
+// What the channel can say about a unit. Only staging can start or stop one.
+pub type News = Event where it is :report(_, _) | :flow_lost | :tripped | :reset
+
+pub type Input = tick | demand(Kw) | for_unit(Text, News) | status | quit
 
 pub type Output =
   | command(Command)
@@ -25,64 +30,152 @@ pub type Supervisor {
   demand: Demand,
   is_quitting: Bool = false,
   has_shortage: Bool = false,
+  now: Duration = 0s,
+  listeners: ProofOnly<List<Listener>>,  // one for each unit
 }
+  claim are_named_apart(@units)
+  claim @listeners.size == @units.size and every i, unit in @units {
+    unit.agrees_with(@listeners[i]) and @listeners[i].now == @now
+  }
+  claim every method {
+    @units.size == old @units.size
+      and every i, unit in @units { unit.config == (old @units)[i].config }
+  }
 
 // What one input has led to so far.
 type Turn {
-  now: Duration,
   outputs: List<Output> = [],
-  failed: List<Text> = [],  // the units that need a standby
-}
-
-fn Turn.tell(edit self, edit unit: Unit, event: Event) {
-  reaction = unit.handle(event, @now)
-  if reaction.alarm is some(alarm) { @outputs.push(:alarm(unit.config.name, alarm)) }
-  if reaction.command is some(command) { @outputs.push(:command(command)) }
-  if reaction.needs_standby { @failed.push(unit.config.name) }
+  failed: List<Text> = [],               // the units that need a standby
+  listeners: ProofOnly<List<Listener>>,  // They've heard the input, and none of the outputs.
 }
 
 pub fn Supervisor.new(config: Config) -> Supervisor {
+  claim every listener in result.listeners { listener == Listener {} }
+
   Supervisor {
     thresholds: config.staging,
     units: config.units.map(each => Unit.new(each, config.timeouts)),
     demand: Demand.new(config.staging),
+    listeners: proof_only(config.units.map(_ => Listener {})),
   }
 }
 
 pub fn Supervisor.is_finished(self) -> Bool {
+  claim result == (@is_quitting and every unit in @units { unit.phase is :idle })
+  claim if result {
+    every listener in @listeners { listener.is_all_off() }
+  }
+
   @is_quitting and @units.all(unit => unit.phase is :idle)
 }
 
-// `now` is the time since the supervisor started, and never goes back.
+// `now` is the time since the supervisor started.
 pub fn Supervisor.handle(edit self, input: Input, now: Duration) -> List<Output> {
-  var turn = Turn { now }
-  match input {
-    :tick => {}
-    :demand(kw) => @demand.record(kw, now)
-    :for_unit(name, event) => {
-      at = @units.find_where(unit => unit.config.name == name) else fail UnknownUnit { name }
-      turn.tell(edit @units[at], event)
-    }
-    :status => for unit in @units {
-      turn.outputs.push(:status(unit.config.name, unit.phase, unit.is_locked_out))
-    }
-    :quit => {
-      @is_quitting = true
-      for edit unit in @units { turn.tell(edit unit, :quit) }
+  require now >= @now
+
+  // Each unit's listener hears just the messages that name it, and doesn't object to any.
+  claim if succeeds {
+    every i, unit in @units {
+      heard = after_input((old @listeners)[i], unit.config, input, now)
+      after_outputs(heard, unit.config, result) == @listeners[i]
     }
   }
 
-  for edit unit in @units { turn.tell(edit unit, :tick) }
+  claim if succeeds { result.has(:finished) == @is_finished() }
+  claim @is_quitting == (old @is_quitting or input is :quit) and @now == now
+
+  // Only news of a unit that doesn't exist is refused, and it changes no unit.
+  claim fails == (input is :for_unit(name, _) and every unit in @units { unit.config.name != name })
+  claim if fails {
+    identical(@units, old @units)
+      and every i, listener in old @listeners { @listeners[i] == Listener { ..listener, now } }
+  }
+
+  @now = now
+  @listeners = proof_only(@listeners.map(listener => Listener { ..listener, now }))
+  var turn = Turn {
+    listeners: proof_only(
+      range_list(0, @units.size).map(i => after_input(@listeners[i], @units[i].config, input, now))
+    ),
+  }
+
+  match input {
+    :tick => {}
+    :demand(kw) => @demand.record(kw, now)
+    :for_unit(name, news) => {
+      at = @units.find_where(unit => unit.config.name == name) else fail UnknownUnit { name }
+      @tell(edit turn, at, news)
+    }
+    :status => @report_status(edit turn)
+    :quit => {
+      @is_quitting = true
+      @tell_all(edit turn, :quit)
+    }
+  }
+
+  @tell_all(edit turn, :tick)
   if not @is_quitting { @stage(edit turn) }
   if @is_finished() { turn.outputs.push(:finished) }
   turn.outputs
 }
 
+fn Supervisor.report_status(self, edit turn: Turn) {
+  proved require @is_heard(turn)
+  claim @is_heard(turn) and turn.listeners == old turn.listeners
+
+  for unit in @units {
+    invariant @is_heard(turn)
+
+    turn.outputs.push(:status(unit.config.name, unit.phase, unit.is_locked_out))
+  }
+}
+
+fn Supervisor.tell(edit self, edit turn: Turn, at: Int, event: Event) {
+  proved require 0 <= at < @units.size == turn.listeners.size
+  proved require @heard(turn, at) == @listeners[at].after_event(event, @now)
+  claim turn.listeners == old turn.listeners
+    and turn.outputs.has(:finished) == (old turn.outputs).has(:finished)
+  claim @heard(turn, at) == @listeners[at]
+  claim every i in 0..@units.size {
+    if i != at {
+      @heard(turn, i) == (old self).heard(old turn, i) and @listeners[i] == (old @listeners)[i]
+    }
+  }
+
+  reaction = @units[at].handle(event, @now)
+  @listeners = proof_only(
+    @listeners.with_item_at(
+      at,
+      @listeners[at].after_event(event, @now).after_command(reaction.command),
+    )
+  )
+  name = @units[at].config.name
+  if reaction.alarm is some(alarm) { turn.outputs.push(:alarm(name, alarm)) }
+  if reaction.command is some(command) { turn.outputs.push(:command(command)) }
+  if reaction.needs_standby { turn.failed.push(name) }
+}
+
+fn Supervisor.tell_all(edit self, edit turn: Turn, event: Event) {
+  proved require @is_heard_from(turn, 0, event)
+  claim @is_heard(turn) and turn.listeners == old turn.listeners
+
+  for at in 0..@units.size {
+    invariant @is_heard_from(turn, at, event)
+
+    @tell(edit turn, at, event)
+  }
+}
+
 fn Supervisor.stage(edit self, edit turn: Turn) {
-  demand = @demand.lasting(turn.now)
+  proved require @is_heard(turn)
+  claim @is_heard(turn) and turn.listeners == old turn.listeners
+
+  demand = @demand.lasting(@now)
 
   // A standby doesn't wait for the start delay, which the failed unit has already served.
   for failed in replace(edit turn.failed, []) {
+    invariant @is_heard(turn)
+
     if staging.is_covered(@units, demand, @thresholds) { break }
     turn.outputs.push(match @start_standby(edit turn) {
       some(replacement) => :standby(failed, replacement)
@@ -91,11 +184,15 @@ fn Supervisor.stage(edit self, edit turn: Turn) {
   }
 
   while staging.is_short(@units, demand, @thresholds) {
+    invariant @is_heard(turn)
+
     if @start_standby(edit turn) is none { break }
   }
 
-  while staging.worst_spare(@units, demand, @thresholds, turn.now) is some(at) {
-    turn.tell(edit @units[at], :stop)
+  while staging.worst_spare(@units, demand, @thresholds, @now) is some(at) {
+    invariant @is_heard(turn)
+
+    @tell(edit turn, at, :stop)
   }
 
   is_short = staging.is_short(@units, demand, @thresholds)
@@ -107,7 +204,10 @@ fn Supervisor.stage(edit self, edit turn: Turn) {
 
 // Starts the best unit that can start, and returns its name.
 fn Supervisor.start_standby(edit self, edit turn: Turn) -> Text? {
-  at = try staging.best_standby(@units, turn.now)
-  turn.tell(edit @units[at], :start)
+  proved require @is_heard(turn)
+  claim @is_heard(turn) and turn.listeners == old turn.listeners
+
+  at = try staging.best_standby(@units, @now)
+  @tell(edit turn, at, :start)
   @units[at].config.name
 }

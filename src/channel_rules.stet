@@ -1,0 +1,56 @@
+// Gives each unit one of safety.stet's listeners, on the channel that all the units share. A
+// listener goes by the names in the messages, as the equipment does. None of this runs.
+part of supervisor
+
+spec fn are_named_apart(units: [Unit]) -> Bool {
+  every i in 0..units.size {
+    every j in 0..i { units[i].config.name != units[j].config.name }
+  }
+}
+
+// What an input means for one unit. If it's about something else, only time has passed.
+spec fn event_for(config: UnitConfig, input: Input) -> Event {
+  match input {
+    :for_unit(name, news) if name == config.name => news
+    :quit => :quit
+    :for_unit(_, _) | :tick | :demand(_) | :status => :tick
+  }
+}
+
+spec fn after_input(
+  listener: Listener,
+  config: UnitConfig,
+  input: Input,
+  now: Duration,
+) -> Listener {
+  listener.after_event(event_for(config, input), now)
+}
+
+// It's none if the listener objects to one of its unit's commands.
+spec fn after_outputs(listener: Listener, config: UnitConfig, outputs: [Output]) -> Listener? {
+  last = outputs.last() else return listener
+  earlier = try after_outputs(listener, config, outputs[..outputs.size - 1])
+  :command(command) = last else return earlier
+  if command.unit != config.name { return earlier }
+  if earlier.allows(command, config) { earlier.after_command(command) } else { none }
+}
+
+// One unit's listener, once it has heard the turn so far.
+spec fn Supervisor.heard(self, turn: Turn, at: Int) -> Listener? {
+  require 0 <= at < @units.size == turn.listeners.size
+
+  after_outputs(turn.listeners[at], @units[at].config, turn.outputs)
+}
+
+spec fn Supervisor.is_heard(self, turn: Turn) -> Bool { @is_heard_from(turn, @units.size, :tick) }
+
+// Whether the turn holds all that the units have done, when those from `next` on have yet to be
+// told of the event.
+spec fn Supervisor.is_heard_from(self, turn: Turn, next: Int, event: Event) -> Bool {
+  turn.listeners.size == @units.size
+    and not turn.outputs.has(:finished)
+    and every i in 0..@units.size {
+      @heard(turn, i)
+        == if i < next { @listeners[i] } else { @listeners[i].after_event(event, @now) }
+    }
+}
