@@ -29,7 +29,7 @@ pub spec fn is_recent(readings: [Reading], i: Int, span: Duration, now: Duration
   if 0 <= i < readings.size - 1 { now - readings[i + 1].at < span } else { i == readings.size - 1 }
 }
 
-spec fn is_lowest(answer: Kw?, readings: [Reading], span: Duration, now: Duration) -> Bool {
+pub spec fn is_lowest(answer: Kw?, readings: [Reading], span: Duration, now: Duration) -> Bool {
   kw = answer else return not covers(readings, span, now)
   covers(readings, span, now)
     and (every i, reading in readings {
@@ -38,7 +38,7 @@ spec fn is_lowest(answer: Kw?, readings: [Reading], span: Duration, now: Duratio
     and (any i, reading in readings { is_recent(readings, i, span, now) and reading.kw == kw })
 }
 
-spec fn is_highest(answer: Kw?, readings: [Reading], span: Duration, now: Duration) -> Bool {
+pub spec fn is_highest(answer: Kw?, readings: [Reading], span: Duration, now: Duration) -> Bool {
   kw = answer else return not covers(readings, span, now)
   covers(readings, span, now)
     and (every i, reading in readings {

@@ -3,12 +3,32 @@ import ./config { Kw, Thresholds }
 import ./demand { Lasting }
 import ./unit { Unit }
 
+// These two are for the claims, so that those don't share a slip in the next two.
+pub spec fn on_duty_kw(units: [Unit]) -> Int {
+  units.sum(
+    unit => if unit.phase is :running
+        | :awaiting(:open_valve | :start_pump | :confirm_flow | :start_chiller) {
+      Int(unit.config.capacity_kw)
+    } else {
+      0
+    }
+  )
+}
+
+pub spec fn running_kw(units: [Unit]) -> Int {
+  units.sum(unit => if unit.phase is :running { Int(unit.config.capacity_kw) } else { 0 })
+}
+
 // A unit that's starting counts, or another would be started for the same demand.
 fn capacity_on_duty(units: [Unit]) -> Int {
+  claim result == on_duty_kw(units)
+
   units.sum(unit => if unit.is_on_duty() { Int(unit.config.capacity_kw) } else { 0 })
 }
 
 fn capacity_running(units: [Unit]) -> Int {
+  claim result == running_kw(units)
+
   units.sum(unit => if unit.phase is :running { Int(unit.config.capacity_kw) } else { 0 })
 }
 
@@ -77,10 +97,29 @@ spec fn is_safe_to_lose(
     and peak * 100 <= left * thresholds.start_above_percent
 }
 
+spec fn is_spare(
+  unit: Unit,
+  running: Int,
+  demand: Lasting,
+  thresholds: Thresholds,
+  now: Duration,
+) -> Bool {
+  unit.can_stop(now)
+    and demand.at_most is some(peak)
+    and peak * 100 <= thresholds.stop_below_percent * (running - unit.config.capacity_kw)
+}
+
 // Returns the worst unit that can stop and isn't needed. Only units that are already running can
 // take over its load, since one that's starting may yet fail.
 pub fn worst_spare(units: [Unit], demand: Lasting, thresholds: Thresholds, now: Duration) -> Int? {
   claim if result is some(chosen) { is_safe_to_lose(units, chosen, demand, thresholds) }
+  claim if result is some(chosen) {
+    0 <= chosen < units.size and is_spare(units[chosen], running_kw(units), demand, thresholds, now)
+  } else {
+    every unit in units {
+      not is_spare(unit, running_kw(units), demand, thresholds, now)
+    }
+  }
 
   running = capacity_running(units)
   var worst: Int? = none

@@ -1,10 +1,11 @@
 // The whole plant. It takes one input and the time, and returns what to send. It never waits, so
 // any number of sequences can be underway at once.
-part channel_rules
+part channel_rules, staging_rules
 
 import ./config { Config, Kw, Thresholds, UnitConfig }
-import ./demand { Demand }
-import ./staging
+import ./demand { Demand, Lasting, Reading, covers, is_highest, is_lowest, is_recent }
+import ./equipment { Action }
+import ./staging { on_duty_kw, running_kw }
 import ./unit { Alarm, Command, Event, Listener, Phase, Unit }
 
 // What the channel can say about a unit. Only staging can start or stop one.
@@ -37,9 +38,12 @@ pub type Supervisor {
   claim @listeners.size == @units.size and every i, unit in @units {
     unit.agrees_with(@listeners[i]) and @listeners[i].now == @now
   }
+  claim @demand.start_delay() == @thresholds.start_delay_seconds
+    and @demand.stop_delay() == @thresholds.stop_delay_seconds
   claim every method {
-    @units.size == old @units.size
-      and every i, unit in @units { unit.config == (old @units)[i].config }
+    @thresholds == old @thresholds and @units.size == old @units.size and every i, unit in @units {
+      unit.config == (old @units)[i].config and unit.timeouts == (old @units)[i].timeouts
+    }
   }
 
 // What one input has led to so far.
@@ -50,7 +54,13 @@ type Turn {
 }
 
 pub fn Supervisor.new(config: Config) -> Supervisor {
+  claim result.thresholds == config.staging and result.units.size == config.units.size
+  claim every i, unit in result.units {
+    unit.config == config.units[i] and unit.timeouts == config.timeouts
+  }
+
   claim every listener in result.listeners { listener == Listener {} }
+  claim result.demand.readings.size == 0 and not result.is_quitting
 
   Supervisor {
     thresholds: config.staging,
@@ -80,6 +90,17 @@ pub fn Supervisor.handle(edit self, input: Input, now: Duration) -> List<Output>
       after_outputs(heard, unit.config, result) == @listeners[i]
     }
   }
+
+  // A brief swing in demand never starts or stops a chiller.
+  claim @demand.readings
+    == if input is :demand(kw) {
+      old @demand.readings + [Reading { kw, at: now }]
+    } else {
+      old @demand.readings
+    }
+
+  claim if succeeds { @has_reason_for_starts(old @units, result) }
+  claim if succeeds { @has_reason_for_stops(old @units, input, result) }
 
   claim if succeeds { result.has(:finished) == @is_finished() }
   claim @is_quitting == (old @is_quitting or input is :quit) and @now == now
@@ -114,6 +135,16 @@ pub fn Supervisor.handle(edit self, input: Input, now: Duration) -> List<Output>
   }
 
   @tell_all(edit turn, :tick)
+  prove every i, unit in @units {
+    (if is_told(turn.outputs, unit, :open_valve) or unit.phase is :awaiting(:open_valve) {
+      (old @units)[i].phase is :awaiting(:open_valve)
+    })
+      and (if is_told(turn.outputs, unit, :stop_chiller)
+          and (old @units)[i].phase is not :awaiting(:stop_chiller) {
+            @must_stop(unit, input)
+          })
+  }
+
   if not @is_quitting { @stage(edit turn) }
   if @is_finished() { turn.outputs.push(:finished) }
   turn.outputs
@@ -121,10 +152,12 @@ pub fn Supervisor.handle(edit self, input: Input, now: Duration) -> List<Output>
 
 fn Supervisor.report_status(self, edit turn: Turn) {
   proved require @is_heard(turn)
+  claim @is_in_effect(old turn.outputs, turn.outputs)
   claim @is_heard(turn) and turn.listeners == old turn.listeners
 
   for unit in @units {
     invariant @is_heard(turn)
+    invariant @is_in_effect(old turn.outputs, turn.outputs)
 
     turn.outputs.push(:status(unit.config.name, unit.phase, unit.is_locked_out))
   }
@@ -136,6 +169,9 @@ fn Supervisor.tell(edit self, edit turn: Turn, at: Int, event: Event) {
   claim turn.listeners == old turn.listeners
     and turn.outputs.has(:finished) == (old turn.outputs).has(:finished)
   claim @heard(turn, at) == @listeners[at]
+  claim @is_in_effect(old turn.outputs, turn.outputs)
+  claim has_handled((old @units)[at], event, @now, @units[at])
+  claim @units == (old @units).with_item_at(at, @units[at])
   claim every i in 0..@units.size {
     if i != at {
       @heard(turn, i) == (old self).heard(old turn, i) and @listeners[i] == (old @listeners)[i]
@@ -158,9 +194,21 @@ fn Supervisor.tell(edit self, edit turn: Turn, at: Int, event: Event) {
 fn Supervisor.tell_all(edit self, edit turn: Turn, event: Event) {
   proved require @is_heard_from(turn, 0, event)
   claim @is_heard(turn) and turn.listeners == old turn.listeners
+  claim @is_in_effect(old turn.outputs, turn.outputs)
+  claim every i, unit in @units { has_handled((old @units)[i], event, @now, unit) }
 
   for at in 0..@units.size {
     invariant @is_heard_from(turn, at, event)
+    invariant @is_in_effect(old turn.outputs, turn.outputs)
+    invariant every k in (old turn.outputs).size..turn.outputs.size {
+      if turn.outputs[k] is :command(command) {
+        any i in 0..at { @units[i].config.name == command.unit }
+      }
+    }
+
+    invariant every i, unit in @units {
+      if i < at { has_handled((old @units)[i], event, @now, unit) } else { unit == (old @units)[i] }
+    }
 
     @tell(edit turn, at, event)
   }
@@ -169,31 +217,26 @@ fn Supervisor.tell_all(edit self, edit turn: Turn, event: Event) {
 fn Supervisor.stage(edit self, edit turn: Turn) {
   proved require @is_heard(turn)
   claim @is_heard(turn) and turn.listeners == old turn.listeners
+  claim @is_in_effect(old turn.outputs, turn.outputs)
+  claim every i, unit in @units {
+    before = (old @units)[i]
+    unit == before or is_started(before, unit, @now) or is_stopped(before, unit, @now)
+  }
+
+  claim every i, unit in @units {
+    if is_started((old @units)[i], unit, @now) {
+      is_standby(turn.outputs, unit) or @needs_all_started(old @units)
+    }
+  }
+
+  claim every i, unit in @units {
+    if is_stopped((old @units)[i], unit, @now) { @stayed_within(running_kw(@units)) }
+  }
 
   demand = @demand.lasting(@now)
-
-  // A standby doesn't wait for the start delay, which the failed unit has already served.
-  for failed in replace(edit turn.failed, []) {
-    invariant @is_heard(turn)
-
-    if staging.is_covered(@units, demand, @thresholds) { break }
-    turn.outputs.push(match @start_standby(edit turn) {
-      some(replacement) => :standby(failed, replacement)
-      none => :no_standby(failed)
-    })
-  }
-
-  while staging.is_short(@units, demand, @thresholds) {
-    invariant @is_heard(turn)
-
-    if @start_standby(edit turn) is none { break }
-  }
-
-  while staging.worst_spare(@units, demand, @thresholds, @now) is some(at) {
-    invariant @is_heard(turn)
-
-    @tell(edit turn, at, :stop)
-  }
+  @replace_failed(edit turn, demand)
+  @add_units(edit turn, demand)
+  @remove_spares(edit turn, demand)
 
   is_short = staging.is_short(@units, demand, @thresholds)
   if is_short != @has_shortage {
@@ -202,12 +245,97 @@ fn Supervisor.stage(edit self, edit turn: Turn) {
   }
 }
 
-// Starts the best unit that can start, and returns its name.
-fn Supervisor.start_standby(edit self, edit turn: Turn) -> Text? {
+// A standby doesn't wait for the start delay, which the failed unit has already served.
+fn Supervisor.replace_failed(edit self, edit turn: Turn, demand: Lasting) {
   proved require @is_heard(turn)
   claim @is_heard(turn) and turn.listeners == old turn.listeners
+  claim @is_in_effect(old turn.outputs, turn.outputs)
+  claim every i, unit in @units {
+    unit == (old @units)[i]
+      or (is_started((old @units)[i], unit, @now) and is_standby(turn.outputs, unit))
+  }
+
+  for failed in replace(edit turn.failed, []) {
+    invariant @is_heard(turn)
+    invariant @is_in_effect(old turn.outputs, turn.outputs)
+    invariant every i, unit in @units {
+      unit == (old @units)[i]
+        or (is_started((old @units)[i], unit, @now) and is_standby(turn.outputs, unit))
+    }
+
+    if staging.is_covered(@units, demand, @thresholds) { break }
+    turn.outputs.push(match @start_standby(edit turn) {
+      some(at) => :standby(failed, @units[at].config.name)
+      none => :no_standby(failed)
+    })
+  }
+}
+
+fn Supervisor.add_units(edit self, edit turn: Turn, demand: Lasting) {
+  proved require @is_heard(turn) and @is_summed_up_by(demand)
+  claim @is_heard(turn) and turn.listeners == old turn.listeners
+  claim @is_in_effect(old turn.outputs, turn.outputs)
+  claim every i, unit in @units {
+    unit == (old @units)[i] or is_started((old @units)[i], unit, @now)
+  }
+
+  claim @units == old @units or @needs_all_started(old @units)
+
+  while staging.is_short(@units, demand, @thresholds) {
+    invariant @is_heard(turn)
+    invariant @is_in_effect(old turn.outputs, turn.outputs)
+    invariant every i, unit in @units {
+      unit == (old @units)[i] or is_started((old @units)[i], unit, @now)
+    }
+
+    invariant @units == old @units or @needs_all_started(old @units)
+
+    if @start_standby(edit turn) is none { break }
+  }
+}
+
+fn Supervisor.remove_spares(edit self, edit turn: Turn, demand: Lasting) {
+  proved require @is_heard(turn) and @is_summed_up_by(demand)
+  claim @is_heard(turn) and turn.listeners == old turn.listeners
+  claim @is_in_effect(old turn.outputs, turn.outputs)
+  claim every i, unit in @units {
+    unit == (old @units)[i] or is_stopped((old @units)[i], unit, @now)
+  }
+
+  claim @units == old @units or @stayed_within(running_kw(@units))
+  claim on_duty_kw(@units) <= on_duty_kw(old @units)
+
+  while staging.worst_spare(@units, demand, @thresholds, @now) is some(at) {
+    invariant @is_heard(turn)
+    invariant @is_in_effect(old turn.outputs, turn.outputs)
+    invariant every i, unit in @units {
+      unit == (old @units)[i] or is_stopped((old @units)[i], unit, @now)
+    }
+
+    invariant @units == old @units or @stayed_within(running_kw(@units))
+    invariant on_duty_kw(@units) <= on_duty_kw(old @units)
+
+    spec left = running_kw(@units) - @units[at].config.capacity_kw
+    prove demand.at_most is some(peak) and peak * 100 <= @thresholds.stop_below_percent * left
+    @tell(edit turn, at, :stop)
+    prove running_kw(@units) == left
+  }
+}
+
+// Starts the best unit that can start, and returns its position.
+fn Supervisor.start_standby(edit self, edit turn: Turn) -> Int? {
+  proved require @is_heard(turn)
+  claim @is_heard(turn) and turn.listeners == old turn.listeners
+  claim @is_in_effect(old turn.outputs, turn.outputs)
+  claim if result is some(at) {
+    0 <= at < @units.size
+      and @units == (old @units).with_item_at(at, @units[at])
+      and is_started((old @units)[at], @units[at], @now)
+  } else {
+    @units == old @units and every unit in @units { not unit.can_start(@now) }
+  }
 
   at = try staging.best_standby(@units, @now)
   @tell(edit turn, at, :start)
-  @units[at].config.name
+  at
 }

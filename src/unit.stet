@@ -40,7 +40,7 @@ pub data Reaction {
 
 pub type Unit {
   pub readonly config: UnitConfig,
-  timeouts: Timeouts,
+  pub readonly timeouts: Timeouts,
   pub readonly phase: Phase = :awaiting(:check),
   since: Duration = 0s,  // when this phase began
   number: Int = 1,       // of the latest command

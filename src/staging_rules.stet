@@ -1,0 +1,121 @@
+// When the plant may start or stop a unit, in terms of the demand that it was told and the commands
+// that it sends. None of this runs, and it calls none of staging's arithmetic.
+part of supervisor
+
+// Whether demand has been above the start threshold of this capacity for the whole start delay.
+spec fn Supervisor.stayed_above(self, capacity: Int) -> Bool {
+  delay = @thresholds.start_delay_seconds
+  covers(@demand.readings, delay, @now) and every i, reading in @demand.readings {
+    if is_recent(@demand.readings, i, delay, @now) {
+      reading.kw * 100 > @thresholds.start_above_percent * capacity
+    }
+  }
+}
+
+// Whether demand has been within the stop threshold of this capacity for the whole stop delay.
+spec fn Supervisor.stayed_within(self, capacity: Int) -> Bool {
+  delay = @thresholds.stop_delay_seconds
+  covers(@demand.readings, delay, @now) and every i, reading in @demand.readings {
+    if is_recent(@demand.readings, i, delay, @now) {
+      reading.kw * 100 <= @thresholds.stop_below_percent * capacity
+    }
+  }
+}
+
+spec fn is_told(outputs: [Output], unit: Unit, action: Action) -> Bool {
+  any output in outputs {
+    output is :command(command) and command.unit == unit.config.name and command.action == action
+  }
+}
+
+spec fn is_standby(outputs: [Output], unit: Unit) -> Bool {
+  any output in outputs {
+    output is :standby(_, replacement) and replacement == unit.config.name
+  }
+}
+
+// A start begins with the valve. Unless that's a retry, it's for a standby or for lasting demand.
+spec fn Supervisor.has_reason_for_starts(self, before: [Unit], outputs: [Output]) -> Bool {
+  before.size == @units.size and every i, unit in @units {
+    if is_told(outputs, unit, :open_valve) and before[i].phase is not :awaiting(:open_valve) {
+      not @is_quitting and (is_standby(outputs, unit) or @needs_all_started(before))
+    }
+  }
+}
+
+// Whether the plant would still be short with one fewer of the units that it has just started. So a
+// spike at the end of the delay doesn't start any extra.
+spec fn Supervisor.needs_all_started(self, before: [Unit]) -> Bool {
+  before.size == @units.size and any i, unit in @units {
+    unit.phase is :awaiting(:open_valve)
+      and before[i].phase is not :awaiting(:open_valve)
+      and @stayed_above(on_duty_kw(@units) - unit.config.capacity_kw)
+  }
+}
+
+// A stop begins with the chiller. Unless that's a retry or is forced, demand has stayed low enough
+// for the units that are left running.
+spec fn Supervisor.has_reason_for_stops(
+  self,
+  before: [Unit],
+  input: Input,
+  outputs: [Output],
+) -> Bool {
+  before.size == @units.size and every i, unit in @units {
+    if is_told(outputs, unit, :stop_chiller) and before[i].phase is not :awaiting(:stop_chiller) {
+      @must_stop(unit, input) or @stayed_within(running_kw(@units))
+    }
+  }
+}
+
+spec fn Supervisor.must_stop(self, unit: Unit, input: Input) -> Bool {
+  input is :quit
+    or unit.is_locked_out
+    or event_for(unit.config, input) is :report(_, :found_partway)
+}
+
+// The rest of this file is what the parts of a turn tell each other.
+
+spec fn Supervisor.is_summed_up_by(self, demand: Lasting) -> Bool {
+  is_lowest(demand.at_least, @demand.readings, @thresholds.start_delay_seconds, @now)
+    and is_highest(demand.at_most, @demand.readings, @thresholds.stop_delay_seconds, @now)
+}
+
+// Whether outputs have only been added, and each new command is the one that its unit now awaits.
+spec fn Supervisor.is_in_effect(self, earlier: [Output], outputs: [Output]) -> Bool {
+  earlier.is_prefix_of(outputs) and every k in earlier.size..outputs.size {
+    if outputs[k] is :command(command) {
+      every unit in @units {
+        if unit.config.name == command.unit { unit.phase == :awaiting(command.action) }
+      }
+    }
+  }
+}
+
+spec fn is_started(before: Unit, after: Unit, now: Duration) -> Bool {
+  before.can_start(now) and after.phase is :awaiting(:open_valve) and not after.is_locked_out
+}
+
+spec fn is_stopped(before: Unit, after: Unit, now: Duration) -> Bool {
+  before.can_stop(now) and after.phase is :awaiting(:stop_chiller) and not after.is_locked_out
+}
+
+spec fn has_handled(before: Unit, event: Event, now: Duration, after: Unit) -> Bool {
+  is_new = after.phase != before.phase
+  match event {
+    :start => if before.can_start(now) { is_started(before, after, now) } else { true }
+    :stop => if before.can_stop(now) { is_stopped(before, after, now) } else { true }
+    :quit => after.is_locked_out == before.is_locked_out
+      and not after.is_on_duty()
+      and (if is_new { after.phase is :awaiting(:stop_chiller) })
+    :tick | :flow_lost | :tripped => (if before.is_locked_out { after.is_locked_out })
+      and (if is_new {
+        after.phase is :awaiting(:stop_chiller) and after.is_locked_out
+      })
+    :reset => not is_new
+    :report(_, answer) => if is_new {
+      after.phase is not :awaiting(:open_valve)
+        and (if after.phase is :awaiting(:stop_chiller) { answer is :found_partway })
+    }
+  }
+}
