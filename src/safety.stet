@@ -125,7 +125,7 @@ spec fn Unit.lateness(self, now: Duration) -> Alarm? {
 }
 
 // How a unit that's starting or running fails at this event, if it does.
-spec fn Unit.fault(self, event: Event, now: Duration) -> Alarm? {
+pub spec fn Unit.fault(self, event: Event, now: Duration) -> Alarm? {
   match (@phase, event) {
     (:idle | :awaiting(:check | :stop_chiller | :stop_pump | :close_valve), _) => none
     (_, :tripped) => :tripped

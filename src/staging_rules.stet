@@ -101,21 +101,15 @@ spec fn is_stopped(before: Unit, after: Unit, now: Duration) -> Bool {
 }
 
 spec fn has_handled(before: Unit, event: Event, now: Duration, after: Unit) -> Bool {
-  is_new = after.phase != before.phase
-  match event {
-    :start => if before.can_start(now) { is_started(before, after, now) } else { true }
-    :stop => if before.can_stop(now) { is_stopped(before, after, now) } else { true }
-    :quit => after.is_locked_out == before.is_locked_out
-      and not after.is_on_duty()
-      and (if is_new { after.phase is :awaiting(:stop_chiller) })
-    :tick | :flow_lost | :tripped => (if before.is_locked_out { after.is_locked_out })
-      and (if is_new {
-        after.phase is :awaiting(:stop_chiller) and after.is_locked_out
-      })
-    :reset => not is_new
-    :report(_, answer) => if is_new {
-      after.phase is not :awaiting(:open_valve)
-        and (if after.phase is :awaiting(:stop_chiller) { answer is :found_partway })
-    }
+  is_same = after.phase == before.phase
+  is_stopping = after.phase is :awaiting(:stop_chiller)
+  has_right_lockout(before, event, before.fault(event, now), after) and match event {
+    :start => if before.can_start(now) { is_started(before, after, now) }
+    :stop => if before.can_stop(now) { is_stopped(before, after, now) }
+    :quit => (is_same or is_stopping) and not after.is_on_duty()
+    :tick | :flow_lost | :tripped => is_same or (is_stopping and after.is_locked_out)
+    :reset => is_same
+    :report(_, answer) => is_same
+      or (after.phase is not :awaiting(:open_valve) and is_stopping == (answer is :found_partway))
   }
 }

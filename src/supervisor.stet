@@ -1,6 +1,6 @@
 // The whole plant. It takes one input and the time, and returns what to send. It never waits, so
 // any number of sequences can be underway at once.
-part channel_rules, staging_rules
+part channel_rules, staging_rules, standby_rules
 
 import ./config { Config, Kw, Thresholds, UnitConfig }
 import ./demand { Demand, Lasting, Reading, covers, is_highest, is_lowest, is_recent }
@@ -49,7 +49,7 @@ pub type Supervisor {
 // What one input has led to so far.
 type Turn {
   outputs: List<Output> = [],
-  failed: List<Text> = [],               // the units that need a standby
+  failed: List<Int> = [],                // the positions of the units that need a standby
   listeners: ProofOnly<List<Listener>>,  // They've heard the input, and none of the outputs.
 }
 
@@ -102,6 +102,18 @@ pub fn Supervisor.handle(edit self, input: Input, now: Duration) -> List<Output>
   claim if succeeds { @has_reason_for_starts(old @units, result) }
   claim if succeeds { @has_reason_for_stops(old @units, input, result) }
 
+  // A unit that fails is backed out, and gets a standby or an alarm. No other unit gets one.
+  claim if succeeds {
+    every i in 0..@units.size {
+      cause = (old self).fault(i, input, now)
+      @has_dealt_with(i, cause, result)
+        and standby_count(result, @units[i]) <= if cause is none { 0 } else { 1 }
+        and has_right_lockout((old @units)[i], event_for(@units[i].config, input), cause, @units[i])
+    }
+  }
+
+  claim if succeeds { @are_standby_notices_true(result) }
+
   claim if succeeds { result.has(:finished) == @is_finished() }
   claim @is_quitting == (old @is_quitting or input is :quit) and @now == now
 
@@ -134,7 +146,26 @@ pub fn Supervisor.handle(edit self, input: Input, now: Duration) -> List<Output>
     }
   }
 
+  prove every i, unit in @units {
+    first = if input is :tick | :demand(_) | :status or event_for(unit.config, input) is :tick {
+      none
+    } else {
+      (old @units)[i].fault(event_for(unit.config, input), now)
+    }
+
+    turn.failed.count_of(i) == (if first is none { 0 } else { 1 })
+      and (old self).fault(i, input, now) == (first else unit.fault(:tick, now))
+      and (if first is some(cause) { is_backed_out(unit, cause, turn.outputs) })
+  }
+
   @tell_all(edit turn, :tick)
+  prove every i, unit in @units {
+    cause = (old self).fault(i, input, now)
+    turn.failed.count_of(i) == (if cause is none { 0 } else { 1 })
+      and (if cause is some(alarm) { is_backed_out(unit, alarm, turn.outputs) })
+      and has_right_lockout((old @units)[i], event_for(unit.config, input), cause, unit)
+  }
+
   prove every i, unit in @units {
     (if is_told(turn.outputs, unit, :open_valve) or unit.phase is :awaiting(:open_valve) {
       (old @units)[i].phase is :awaiting(:open_valve)
@@ -152,6 +183,7 @@ pub fn Supervisor.handle(edit self, input: Input, now: Duration) -> List<Output>
 
 fn Supervisor.report_status(self, edit turn: Turn) {
   proved require @is_heard(turn)
+  claim standby_notices(turn.outputs) == standby_notices(old turn.outputs)
   claim @is_in_effect(old turn.outputs, turn.outputs)
   claim @is_heard(turn) and turn.listeners == old turn.listeners
 
@@ -171,6 +203,13 @@ fn Supervisor.tell(edit self, edit turn: Turn, at: Int, event: Event) {
   claim @heard(turn, at) == @listeners[at]
   claim @is_in_effect(old turn.outputs, turn.outputs)
   claim has_handled((old @units)[at], event, @now, @units[at])
+  claim standby_notices(turn.outputs) == standby_notices(old turn.outputs)
+  claim if (old @units)[at].fault(event, @now) is some(cause) {
+    is_backed_out(@units[at], cause, turn.outputs) and turn.failed == old turn.failed + [at]
+  } else {
+    turn.failed == old turn.failed
+  }
+
   claim @units == (old @units).with_item_at(at, @units[at])
   claim every i in 0..@units.size {
     if i != at {
@@ -188,7 +227,7 @@ fn Supervisor.tell(edit self, edit turn: Turn, at: Int, event: Event) {
   name = @units[at].config.name
   if reaction.alarm is some(alarm) { turn.outputs.push(:alarm(name, alarm)) }
   if reaction.command is some(command) { turn.outputs.push(:command(command)) }
-  if reaction.needs_standby { turn.failed.push(name) }
+  if reaction.needs_standby { turn.failed.push(at) }
 }
 
 fn Supervisor.tell_all(edit self, edit turn: Turn, event: Event) {
@@ -196,9 +235,12 @@ fn Supervisor.tell_all(edit self, edit turn: Turn, event: Event) {
   claim @is_heard(turn) and turn.listeners == old turn.listeners
   claim @is_in_effect(old turn.outputs, turn.outputs)
   claim every i, unit in @units { has_handled((old @units)[i], event, @now, unit) }
+  claim standby_notices(turn.outputs) == standby_notices(old turn.outputs)
+  claim @has_noted_faults(old @units, old turn.failed, turn, @units.size, event)
 
   for at in 0..@units.size {
     invariant @is_heard_from(turn, at, event)
+    invariant @has_noted_faults(old @units, old turn.failed, turn, at, event)
     invariant @is_in_effect(old turn.outputs, turn.outputs)
     invariant every k in (old turn.outputs).size..turn.outputs.size {
       if turn.outputs[k] is :command(command) {
@@ -215,7 +257,8 @@ fn Supervisor.tell_all(edit self, edit turn: Turn, event: Event) {
 }
 
 fn Supervisor.stage(edit self, edit turn: Turn) {
-  proved require @is_heard(turn)
+  proved require @is_heard(turn) and standby_notices(turn.outputs).size == 0
+  claim @has_replaced(old turn.failed, turn.outputs)
   claim @is_heard(turn) and turn.listeners == old turn.listeners
   claim @is_in_effect(old turn.outputs, turn.outputs)
   claim every i, unit in @units {
@@ -248,6 +291,9 @@ fn Supervisor.stage(edit self, edit turn: Turn) {
 // A standby doesn't wait for the start delay, which the failed unit has already served.
 fn Supervisor.replace_failed(edit self, edit turn: Turn, demand: Lasting) {
   proved require @is_heard(turn)
+    and @is_summed_up_by(demand)
+    and standby_notices(turn.outputs).size == 0
+  claim @has_replaced(old turn.failed, turn.outputs)
   claim @is_heard(turn) and turn.listeners == old turn.listeners
   claim @is_in_effect(old turn.outputs, turn.outputs)
   claim every i, unit in @units {
@@ -255,7 +301,8 @@ fn Supervisor.replace_failed(edit self, edit turn: Turn, demand: Lasting) {
       or (is_started((old @units)[i], unit, @now) and is_standby(turn.outputs, unit))
   }
 
-  for failed in replace(edit turn.failed, []) {
+  for done, failed in replace(edit turn.failed, []) {
+    invariant @has_replaced((old turn.failed)[..done], turn.outputs)
     invariant @is_heard(turn)
     invariant @is_in_effect(old turn.outputs, turn.outputs)
     invariant every i, unit in @units {
@@ -264,9 +311,10 @@ fn Supervisor.replace_failed(edit self, edit turn: Turn, demand: Lasting) {
     }
 
     if staging.is_covered(@units, demand, @thresholds) { break }
+    name = @units[failed].config.name
     turn.outputs.push(match @start_standby(edit turn) {
-      some(at) => :standby(failed, @units[at].config.name)
-      none => :no_standby(failed)
+      some(at) => :standby(name, @units[at].config.name)
+      none => :no_standby(name)
     })
   }
 }
@@ -280,6 +328,8 @@ fn Supervisor.add_units(edit self, edit turn: Turn, demand: Lasting) {
   }
 
   claim @units == old @units or @needs_all_started(old @units)
+  claim on_duty_kw(@units) >= on_duty_kw(old @units)
+  claim standby_notices(turn.outputs) == standby_notices(old turn.outputs)
 
   while staging.is_short(@units, demand, @thresholds) {
     invariant @is_heard(turn)
@@ -303,7 +353,8 @@ fn Supervisor.remove_spares(edit self, edit turn: Turn, demand: Lasting) {
   }
 
   claim @units == old @units or @stayed_within(running_kw(@units))
-  claim on_duty_kw(@units) <= on_duty_kw(old @units)
+  claim running_kw(@units) <= on_duty_kw(@units) <= on_duty_kw(old @units)
+  claim standby_notices(turn.outputs) == standby_notices(old turn.outputs)
 
   while staging.worst_spare(@units, demand, @thresholds, @now) is some(at) {
     invariant @is_heard(turn)
@@ -327,6 +378,7 @@ fn Supervisor.start_standby(edit self, edit turn: Turn) -> Int? {
   proved require @is_heard(turn)
   claim @is_heard(turn) and turn.listeners == old turn.listeners
   claim @is_in_effect(old turn.outputs, turn.outputs)
+  claim standby_notices(turn.outputs) == standby_notices(old turn.outputs)
   claim if result is some(at) {
     0 <= at < @units.size
       and @units == (old @units).with_item_at(at, @units[at])

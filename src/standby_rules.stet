@@ -1,0 +1,100 @@
+// What the plant has to do about a unit that fails. None of this runs.
+part of supervisor
+
+// How a unit on duty fails, if it does, when this input comes. Any input may find a start's step
+// late, unless it's that step's answer or it ends the start.
+spec fn Supervisor.fault(self, at: Int, input: Input, now: Duration) -> Alarm? {
+  require 0 <= at < @units.size
+
+  unit = @units[at]
+  event = event_for(unit.config, input)
+  if unit.fault(event, now) is some(cause) { return cause }
+  if event is :quit or not @listeners[at].after_event(event, now).is_awaited { return none }
+  unit.fault(:tick, now)
+}
+
+spec fn is_backed_out(unit: Unit, cause: Alarm, outputs: [Output]) -> Bool {
+  unit.phase is :awaiting(:stop_chiller)
+    and unit.is_locked_out
+    and is_told(outputs, unit, :stop_chiller)
+    and any output in outputs {
+      output is :alarm(name, alarm) and name == unit.config.name and alarm == cause
+    }
+}
+
+spec fn Supervisor.has_dealt_with(self, at: Int, fault: Alarm?, outputs: [Output]) -> Bool {
+  require 0 <= at < @units.size
+
+  cause = fault else return true
+  is_backed_out(@units[at], cause, outputs)
+    and (@is_quitting
+      or standby_count(outputs, @units[at]) > 0
+      or @stayed_within(on_duty_kw(@units)))
+}
+
+// Only a unit's own faults lock it out, and only its own reset ends that.
+spec fn has_right_lockout(before: Unit, event: Event, fault: Alarm?, after: Unit) -> Bool {
+  after.is_locked_out
+    == (fault is not none or match event {
+      :reset => false
+      :tripped => true
+      :flow_lost if before.phase is :awaiting(:stop_chiller) => true
+      else => before.is_locked_out
+    })
+}
+
+spec fn standby_notices(outputs: [Output]) -> [Output] {
+  outputs.filter(output => output is :standby(_, _) | :no_standby(_))
+}
+
+spec fn is_about(notice: Output, unit: Unit) -> Bool {
+  notice is :standby(failed, _) | :no_standby(failed) and failed == unit.config.name
+}
+
+// How many notices say what became of this unit's duty.
+spec fn standby_count(outputs: [Output], unit: Unit) -> Int {
+  standby_notices(outputs).count(notice => is_about(notice, unit))
+}
+
+// A unit that's named as a standby is starting, and the alarm means that no unit can.
+spec fn Supervisor.are_standby_notices_true(self, outputs: [Output]) -> Bool {
+  every notice in standby_notices(outputs) {
+    (any unit in @units { is_about(notice, unit) })
+      and if notice is :standby(_, replacement) {
+        any unit in @units {
+          unit.config.name == replacement
+            and unit.phase is :awaiting(:open_valve)
+            and not unit.is_locked_out
+        }
+      } else {
+        every unit in @units { not unit.can_start(@now) }
+      }
+  }
+}
+
+// The rest of this file is what the parts of a turn tell each other.
+
+// Whether the units before `next` have been told of the event, and the turn has noted their faults.
+spec fn Supervisor.has_noted_faults(
+  self,
+  before: [Unit],
+  failed: [Int],
+  turn: Turn,
+  next: Int,
+  event: Event,
+) -> Bool {
+  before.size == @units.size and every i, unit in @units {
+    if i < next and before[i].fault(event, @now) is some(cause) {
+      is_backed_out(unit, cause, turn.outputs) and turn.failed.count_of(i) == failed.count_of(i) + 1
+    } else {
+      turn.failed.count_of(i) == failed.count_of(i)
+    }
+  }
+}
+
+spec fn Supervisor.has_replaced(self, failed: [Int], outputs: [Output]) -> Bool {
+  @are_standby_notices_true(outputs) and every i, unit in @units {
+    standby_count(outputs, unit) <= failed.count_of(i)
+      and (standby_count(outputs, unit) == failed.count_of(i) or @stayed_within(on_duty_kw(@units)))
+  }
+}
