@@ -11,6 +11,7 @@ pub data Listener {
   sent_at: Duration = 0s,
   first_sent_at: Duration = 0s,  // when that action was first asked for
   is_awaited: Bool = false,
+  answered_at: Duration = 0s,
   // Each is set by a report, and cleared by anything that could undo it.
   is_valve_open: Bool = false,
   is_valve_closed: Bool = false,
@@ -58,7 +59,7 @@ pub spec fn Listener.after_event(self, event: Event, now: Duration) -> Listener 
 }
 
 spec fn Listener.after_answer(self, answer: Answer) -> Listener {
-  done = Listener { ..self, is_awaited: false }
+  done = Listener { ..self, is_awaited: false, answered_at: @now }
   match (@action, answer) {
     (:check, :found_off) => Listener {
       ..done,
@@ -108,7 +109,7 @@ pub spec fn Listener.after_command(self, sent: Command?) -> Listener {
 }
 
 // The alarm for the awaited step, if its time is up.
-spec fn Unit.lateness(self, now: Duration) -> Alarm? {
+pub spec fn Unit.lateness(self, now: Duration) -> Alarm? {
   :awaiting(action) = @phase else return none
   (limit, alarm) = match action {
     :check => (@timeouts.answer_seconds, Alarm.no_answer)
@@ -135,6 +136,16 @@ pub spec fn Unit.fault(self, event: Event, now: Duration) -> Alarm? {
   }
 }
 
+// Whether no timer is due: an awaited command was sent within the retry interval, no start is late,
+// and any other step that's late has raised its alarm.
+pub spec fn Unit.is_up_to_date(self, now: Duration) -> Bool {
+  if @phase is :awaiting(_) {
+    @sent_at is some(sent)
+      and now - sent < @timeouts.retry_seconds
+      and (@lateness(now) is none or (@is_overdue and not @is_on_duty()))
+  }
+}
+
 // Whether this listener could have heard the unit's whole history. It's true of a new unit and a
 // new listener, and `handle`, the only way to change a unit, keeps it true.
 pub spec fn Unit.agrees_with(self, listener: Listener) -> Bool {
@@ -146,7 +157,8 @@ pub spec fn Unit.agrees_with(self, listener: Listener) -> Bool {
       and listener.action == action
       and listener.sent_at == sent
     :awaiting(action) => action is :check and not listener.is_awaited and listener.number < @number
-    :idle | :running => not listener.is_awaited and listener.number == @number
+    :idle | :running =>
+      not listener.is_awaited and listener.number == @number and listener.answered_at == @since
   }
 
   is_in_step

@@ -74,6 +74,23 @@ spec fn Supervisor.must_stop(self, unit: Unit, input: Input) -> Bool {
     or event_for(unit.config, input) is :report(_, :found_partway)
 }
 
+// The rules above would allow a plant that never did anything, and this one doesn't.
+spec fn Supervisor.follows_demand(self) -> Bool { @has_started_enough() and @has_stopped_enough() }
+
+spec fn Supervisor.has_started_enough(self) -> Bool {
+  if @stayed_above(on_duty_kw(@units)) {
+    every unit in @units { not unit.can_start(@now) }
+  }
+}
+
+spec fn Supervisor.has_stopped_enough(self) -> Bool {
+  every unit in @units {
+    if unit.can_stop(@now) {
+      not @stayed_within(running_kw(@units) - unit.config.capacity_kw)
+    }
+  }
+}
+
 // The rest of this file is what the parts of a turn tell each other.
 
 spec fn Supervisor.is_summed_up_by(self, demand: Lasting) -> Bool {
@@ -93,11 +110,17 @@ spec fn Supervisor.is_in_effect(self, earlier: [Output], outputs: [Output]) -> B
 }
 
 spec fn is_started(before: Unit, after: Unit, now: Duration) -> Bool {
-  before.can_start(now) and after.phase is :awaiting(:open_valve) and not after.is_locked_out
+  before.can_start(now)
+    and after.phase is :awaiting(:open_valve)
+    and not after.is_locked_out
+    and after.is_up_to_date(now)
 }
 
 spec fn is_stopped(before: Unit, after: Unit, now: Duration) -> Bool {
-  before.can_stop(now) and after.phase is :awaiting(:stop_chiller) and not after.is_locked_out
+  before.can_stop(now)
+    and after.phase is :awaiting(:stop_chiller)
+    and not after.is_locked_out
+    and after.is_up_to_date(now)
 }
 
 spec fn has_handled(before: Unit, event: Event, now: Duration, after: Unit) -> Bool {
@@ -106,7 +129,8 @@ spec fn has_handled(before: Unit, event: Event, now: Duration, after: Unit) -> B
   has_right_lockout(before, event, before.fault(event, now), after) and match event {
     :start => if before.can_start(now) { is_started(before, after, now) }
     :stop => if before.can_stop(now) { is_stopped(before, after, now) }
-    :quit => (is_same or is_stopping) and not after.is_on_duty()
+    :quit => (is_same or is_stopping)
+      and after.phase is :idle | :awaiting(:stop_chiller | :stop_pump | :close_valve)
     :tick | :flow_lost | :tripped => is_same or (is_stopping and after.is_locked_out)
     :reset => is_same
     :report(_, answer) => is_same

@@ -79,6 +79,10 @@ pub fn Supervisor.is_finished(self) -> Bool {
   @is_quitting and @units.all(unit => unit.phase is :idle)
 }
 
+pub spec fn Supervisor.is_up_to_date(self, now: Duration) -> Bool {
+  every unit in @units { unit.is_up_to_date(now) }
+}
+
 // `now` is the time since the supervisor started.
 pub fn Supervisor.handle(edit self, input: Input, now: Duration) -> List<Output> {
   require now >= @now
@@ -113,6 +117,15 @@ pub fn Supervisor.handle(edit self, input: Input, now: Duration) -> List<Output>
   }
 
   claim if succeeds { @are_standby_notices_true(result) }
+
+  // Whatever the input, and whatever the other units are waiting for, nothing is left undone.
+  claim if succeeds { @is_up_to_date(now) }
+  claim if succeeds and not @is_quitting { @follows_demand() }
+  claim if input is :quit {
+    every unit in @units {
+      unit.phase is :idle | :awaiting(:stop_chiller | :stop_pump | :close_valve)
+    }
+  }
 
   claim if succeeds { result.has(:finished) == @is_finished() }
   claim @is_quitting == (old @is_quitting or input is :quit) and @now == now
@@ -203,6 +216,7 @@ fn Supervisor.tell(edit self, edit turn: Turn, at: Int, event: Event) {
   claim @heard(turn, at) == @listeners[at]
   claim @is_in_effect(old turn.outputs, turn.outputs)
   claim has_handled((old @units)[at], event, @now, @units[at])
+  claim if event is :tick or (old @units)[at].is_up_to_date(@now) { @units[at].is_up_to_date(@now) }
   claim standby_notices(turn.outputs) == standby_notices(old turn.outputs)
   claim if (old @units)[at].fault(event, @now) is some(cause) {
     is_backed_out(@units[at], cause, turn.outputs) and turn.failed == old turn.failed + [at]
@@ -237,6 +251,7 @@ fn Supervisor.tell_all(edit self, edit turn: Turn, event: Event) {
   claim every i, unit in @units { has_handled((old @units)[i], event, @now, unit) }
   claim standby_notices(turn.outputs) == standby_notices(old turn.outputs)
   claim @has_noted_faults(old @units, old turn.failed, turn, @units.size, event)
+  claim if event is :tick { @is_up_to_date(@now) }
 
   for at in 0..@units.size {
     invariant @is_heard_from(turn, at, event)
@@ -259,6 +274,7 @@ fn Supervisor.tell_all(edit self, edit turn: Turn, event: Event) {
 fn Supervisor.stage(edit self, edit turn: Turn) {
   proved require @is_heard(turn) and standby_notices(turn.outputs).size == 0
   claim @has_replaced(old turn.failed, turn.outputs)
+  claim @follows_demand()
   claim @is_heard(turn) and turn.listeners == old turn.listeners
   claim @is_in_effect(old turn.outputs, turn.outputs)
   claim every i, unit in @units {
@@ -329,6 +345,7 @@ fn Supervisor.add_units(edit self, edit turn: Turn, demand: Lasting) {
 
   claim @units == old @units or @needs_all_started(old @units)
   claim on_duty_kw(@units) >= on_duty_kw(old @units)
+  claim @has_started_enough()
   claim standby_notices(turn.outputs) == standby_notices(old turn.outputs)
 
   while staging.is_short(@units, demand, @thresholds) {
@@ -354,6 +371,7 @@ fn Supervisor.remove_spares(edit self, edit turn: Turn, demand: Lasting) {
 
   claim @units == old @units or @stayed_within(running_kw(@units))
   claim running_kw(@units) <= on_duty_kw(@units) <= on_duty_kw(old @units)
+  claim @has_stopped_enough()
   claim standby_notices(turn.outputs) == standby_notices(old turn.outputs)
 
   while staging.worst_spare(@units, demand, @thresholds, @now) is some(at) {

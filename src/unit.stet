@@ -63,11 +63,27 @@ pub fn Unit.is_on_duty(self) -> Bool {
   @phase is :running | :awaiting(:open_valve | :start_pump | :confirm_flow | :start_chiller)
 }
 
+// The plant's claims rely on these two, so each is tied to the report that began the wait.
 pub fn Unit.can_start(self, now: Duration) -> Bool {
+  claim every listener: Listener {
+    if @agrees_with(listener) {
+      result
+        == (@phase is :idle
+          and not @is_locked_out
+          and now - listener.answered_at >= @config.min_rest_seconds)
+    }
+  }
+
   @phase is :idle and not @is_locked_out and now - @since >= @config.min_rest_seconds
 }
 
 pub fn Unit.can_stop(self, now: Duration) -> Bool {
+  claim every listener: Listener {
+    if @agrees_with(listener) {
+      result == (@phase is :running and now - listener.answered_at >= @config.min_run_seconds)
+    }
+  }
+
   @phase is :running and now - @since >= @config.min_run_seconds
 }
 
