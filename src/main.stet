@@ -8,6 +8,10 @@ import sockets
 import tasks
 import ./config
 import ./session { Session }
+import ./supervisor
+
+// The session sends on all that the supervisor says, so nothing else may talk to the supervisor.
+claim never uses supervisor.Supervisor.handle except [Session.handle]
 
 // Starts and stops chillers as cooling demand changes.
 data Options {
@@ -23,6 +27,12 @@ const tick_interval = 100ms
 // A signal is only a request to quit, however often it's sent. It mustn't cancel anything, because
 // the shutdown needs the channel for as long as the chillers take to run down.
 fn supervise(edit session: Session, signals: sockets.SignalQueue) -> u8 {
+  proved require session.is_up_to_date()
+  claim if result == 0 { session.is_finished() }
+  claim after Session.take_unsent(_) returned text {
+    text.is_empty() or io.write_stdout(text.bytes) called
+  }
+
   started = Clock.monotonic()
   var is_input_open = true
   loop {

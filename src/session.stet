@@ -3,7 +3,7 @@ import streams
 import system
 import ./config { Config }
 import ./messages
-import ./supervisor { Input, Supervisor, UnknownUnit }
+import ./supervisor { Input, Output, Supervisor, UnknownUnit }
 
 type ClockProblem = not_manual | backward
 
@@ -15,14 +15,30 @@ pub unique type Session {
   unsent: Text = "",
 }
 
+// Whether every retry and timeout that's due by the session's clock has been dealt with.
+pub spec fn Session.is_up_to_date(self) -> Bool { @supervisor.is_up_to_date(@now) }
+
 pub fn Session.new(config: Config, has_manual_clock: Bool) -> Session {
+  claim result.is_up_to_date()
+
   var session = Session { supervisor: Supervisor.new(config), has_manual_clock }
   session.tick()  // This asks each unit what state it's in.
   session
 }
 
-pub fn Session.is_finished(self) -> Bool { @supervisor.is_finished() }
-pub fn Session.take_unsent(edit self) -> Text { replace(edit @unsent, "") }
+pub fn Session.is_finished(self) -> Bool {
+  claim if result { @supervisor.is_all_off() }
+
+  @supervisor.is_finished()
+}
+
+// The main loop calls this before each wait, so it can't leave the timers out of any round.
+pub fn Session.take_unsent(edit self) -> Text {
+  proved require @is_up_to_date()
+  claim result == old @unsent and @unsent == ""
+
+  replace(edit @unsent, "")
+}
 
 // Tells the session how long it has really been running. A manual clock ignores that.
 pub fn Session.note_elapsed(edit self, elapsed: Duration) {
@@ -40,6 +56,9 @@ pub fn Session.quit(edit self) {
 // Handles each line that these bytes complete. A bad line is reported and skipped, since the plant
 // still needs its supervisor.
 pub fn Session.receive(edit self, take bytes: List<u8>, is_last: Bool) {
+  claim @is_up_to_date()
+  claim (old @unsent).bytes.is_prefix_of(@unsent.bytes)
+
   while @next_line(edit bytes, is_last) {
     @handle_line() catch e {
       reason = match e {
@@ -63,6 +82,17 @@ fn Session.next_line(edit self, edit bytes: List<u8>, is_last: Bool) -> Bool {
 }
 
 fn Session.handle_line(edit self) {
+  // A line that holds an input is passed on as it was read, and no other input is made up.
+  claim Session.handle.calls.size <= 1
+  claim if messages.parse((old @lines).line()) returns some(:input(input)) {
+    Session.handle(_, input) called
+  }
+
+  claim before Session.handle(_, input) {
+    input is :tick
+      or (messages.parse((old @lines).line()) returns some(:input(parsed)) and parsed == input)
+  }
+
   match messages.parse(@lines.line()) else return {
     :input(input) => @handle(input)
     :time(time) => {
@@ -74,7 +104,30 @@ fn Session.handle_line(edit self) {
   }
 }
 
+spec fn as_lines(outputs: [Output]) -> [u8] {
+  outputs.flat_map(output => messages.format(output).bytes + ['\n'])
+}
+
+fn add_lines(edit text: Text, outputs: [Output]) {
+  claim text.bytes == (old text).bytes + as_lines(outputs)
+
+  for at, output in outputs {
+    invariant text.bytes == (old text).bytes + as_lines(outputs[..at])
+
+    text.add("{messages.format(output)}\n")
+  }
+}
+
 fn Session.handle(edit self, input: Input) {
+  claim if succeeds { @is_up_to_date() }
+
+  // The supervisor gets the input once, and all that it says is sent on, in order.
+  claim Supervisor.handle.calls.size == if (old self).is_finished() { 0 } else { 1 }
+  claim before Supervisor.handle(_, given, time) { given == input and time == old @now }
+  claim every Supervisor.handle(_, _, _) returned outputs {
+    @unsent.bytes == (old @unsent).bytes + as_lines(outputs)
+  }
+
   if @is_finished() { return }
-  for output in @supervisor.handle(input, @now) { @unsent.add("{messages.format(output)}\n") }
+  add_lines(edit @unsent, @supervisor.handle(input, @now))
 }

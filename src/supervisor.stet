@@ -72,11 +72,14 @@ pub fn Supervisor.new(config: Config) -> Supervisor {
 
 pub fn Supervisor.is_finished(self) -> Bool {
   claim result == (@is_quitting and every unit in @units { unit.phase is :idle })
-  claim if result {
-    every listener in @listeners { listener.is_all_off() }
-  }
+  claim if result { @is_all_off() }
 
   @is_quitting and @units.all(unit => unit.phase is :idle)
+}
+
+// Whether every chiller, pump and valve has been reported off, and not told to start since.
+pub spec fn Supervisor.is_all_off(self) -> Bool {
+  every listener in @listeners { listener.is_all_off() }
 }
 
 pub spec fn Supervisor.is_up_to_date(self, now: Duration) -> Bool {
