@@ -63,12 +63,12 @@ spec fn Supervisor.has_reason_for_stops(
 ) -> Bool {
   before.size == @units.size and every i, unit in @units {
     if is_told(outputs, unit, :stop_chiller) and before[i].phase is not :awaiting(:stop_chiller) {
-      @must_stop(unit, input) or @stayed_within(running_kw(@units))
+      must_stop(unit, input) or @stayed_within(running_kw(@units))
     }
   }
 }
 
-spec fn Supervisor.must_stop(self, unit: Unit, input: Input) -> Bool {
+spec fn must_stop(unit: Unit, input: Input) -> Bool {
   input is :quit
     or unit.is_locked_out
     or event_for(unit.config, input) is :report(_, :found_partway)
@@ -96,6 +96,21 @@ spec fn Supervisor.has_stopped_enough(self) -> Bool {
 spec fn Supervisor.is_summed_up_by(self, demand: Lasting) -> Bool {
   is_lowest(demand.at_least, @demand.readings, @thresholds.start_delay_seconds, @now)
     and is_highest(demand.at_most, @demand.readings, @thresholds.stop_delay_seconds, @now)
+}
+
+// Whether the outputs so far begin no start for this unit, and no stop but a forced one.
+spec fn is_unstaged(before: Unit, input: Input, after: Unit, outputs: [Output]) -> Bool {
+  is_starting = is_told(outputs, after, :open_valve) or after.phase is :awaiting(:open_valve)
+  is_stopping = is_told(outputs, after, :stop_chiller)
+  (before.phase is :awaiting(:open_valve) or not is_starting)
+    and (before.phase is :awaiting(:stop_chiller) or not is_stopping or must_stop(after, input))
+}
+
+// What each part of a turn leaves true.
+spec fn Supervisor.extends(self, earlier: Turn, turn: Turn) -> Bool {
+  @is_heard(turn)
+    and turn.listeners == earlier.listeners
+    and @is_in_effect(earlier.outputs, turn.outputs)
 }
 
 // Whether outputs have only been added, and each new command is the one that its unit now awaits.

@@ -56,14 +56,15 @@ spec fn standby_count(outputs: [Output], unit: Unit) -> Int {
   standby_notices(outputs).count(notice => is_about(notice, unit))
 }
 
-// A unit that's named as a standby is starting, and the alarm means that no unit can.
-spec fn Supervisor.are_standby_notices_true(self, outputs: [Output]) -> Bool {
-  every notice in standby_notices(outputs) {
+// A unit that's named as a standby has just been started, and the alarm means that no unit can be.
+spec fn Supervisor.are_standby_notices_true(self, before: [Unit], outputs: [Output]) -> Bool {
+  before.size == @units.size and every notice in standby_notices(outputs) {
     (any unit in @units { is_about(notice, unit) })
       and if notice is :standby(_, replacement) {
-        any unit in @units {
+        any i, unit in @units {
           unit.config.name == replacement
             and unit.phase is :awaiting(:open_valve)
+            and before[i].phase is not :awaiting(:open_valve)
             and not unit.is_locked_out
         }
       } else {
@@ -73,6 +74,11 @@ spec fn Supervisor.are_standby_notices_true(self, outputs: [Output]) -> Bool {
 }
 
 // The rest of this file is what the parts of a turn tell each other.
+
+spec fn has_noted(turn: Turn, at: Int, unit: Unit, fault: Alarm?) -> Bool {
+  cause = fault else return turn.failed.count_of(at) == 0
+  turn.failed.count_of(at) == 1 and is_backed_out(unit, cause, turn.outputs)
+}
 
 // Whether the units before `next` have been told of the event, and the turn has noted their faults.
 spec fn Supervisor.has_noted_faults(
@@ -92,8 +98,8 @@ spec fn Supervisor.has_noted_faults(
   }
 }
 
-spec fn Supervisor.has_replaced(self, failed: [Int], outputs: [Output]) -> Bool {
-  @are_standby_notices_true(outputs) and every i, unit in @units {
+spec fn Supervisor.has_replaced(self, before: [Unit], failed: [Int], outputs: [Output]) -> Bool {
+  @are_standby_notices_true(before, outputs) and every i, unit in @units {
     standby_count(outputs, unit) <= failed.count_of(i)
       and (standby_count(outputs, unit) == failed.count_of(i) or @stayed_within(on_duty_kw(@units)))
   }

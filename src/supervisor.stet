@@ -119,7 +119,7 @@ pub fn Supervisor.handle(edit self, input: Input, now: Duration) -> List<Output>
     }
   }
 
-  claim if succeeds { @are_standby_notices_true(result) }
+  claim if succeeds { @are_standby_notices_true(old @units, result) }
 
   // Whatever the input, and whatever the other units are waiting for, nothing is left undone.
   claim if succeeds { @is_up_to_date(now) }
@@ -162,50 +162,46 @@ pub fn Supervisor.handle(edit self, input: Input, now: Duration) -> List<Output>
     }
   }
 
+  // A fault has either come with the input, or is left for the tick to find.
   prove every i, unit in @units {
-    first = if input is :tick | :demand(_) | :status or event_for(unit.config, input) is :tick {
-      none
+    event = event_for(unit.config, input)
+    cause = if event is :tick { none } else { (old @units)[i].fault(event, now) }
+    (if event is :tick {
+      unit == (old @units)[i]
     } else {
-      (old @units)[i].fault(event_for(unit.config, input), now)
-    }
-
-    turn.failed.count_of(i) == (if first is none { 0 } else { 1 })
-      and (old self).fault(i, input, now) == (first else unit.fault(:tick, now))
-      and (if first is some(cause) { is_backed_out(unit, cause, turn.outputs) })
+      has_handled((old @units)[i], event, now, unit)
+    })
+      and has_noted(turn, i, unit, cause)
+      and (old self).fault(i, input, now) == (cause else unit.fault(:tick, now))
   }
 
   @tell_all(edit turn, :tick)
+
+  // Only staging is left, so the faults and the forced stops are known by now.
   prove every i, unit in @units {
     cause = (old self).fault(i, input, now)
-    turn.failed.count_of(i) == (if cause is none { 0 } else { 1 })
-      and (if cause is some(alarm) { is_backed_out(unit, alarm, turn.outputs) })
+    has_noted(turn, i, unit, cause)
       and has_right_lockout((old @units)[i], event_for(unit.config, input), cause, unit)
-  }
-
-  prove every i, unit in @units {
-    (if is_told(turn.outputs, unit, :open_valve) or unit.phase is :awaiting(:open_valve) {
-      (old @units)[i].phase is :awaiting(:open_valve)
-    })
-      and (if is_told(turn.outputs, unit, :stop_chiller)
-          and (old @units)[i].phase is not :awaiting(:stop_chiller) {
-            @must_stop(unit, input)
-          })
+      and is_unstaged((old @units)[i], input, unit, turn.outputs)
   }
 
   if not @is_quitting { @stage(edit turn) }
+
+  // These are quicker to prove before the last output is added.
+  prove @has_reason_for_starts(old @units, turn.outputs),
+    @has_reason_for_stops(old @units, input, turn.outputs),
+    @are_standby_notices_true(old @units, turn.outputs)
   if @is_finished() { turn.outputs.push(:finished) }
   turn.outputs
 }
 
 fn Supervisor.report_status(self, edit turn: Turn) {
   proved require @is_heard(turn)
+  claim @extends(old turn, turn)
   claim standby_notices(turn.outputs) == standby_notices(old turn.outputs)
-  claim @is_in_effect(old turn.outputs, turn.outputs)
-  claim @is_heard(turn) and turn.listeners == old turn.listeners
 
   for unit in @units {
-    invariant @is_heard(turn)
-    invariant @is_in_effect(old turn.outputs, turn.outputs)
+    invariant @extends(old turn, turn)
 
     turn.outputs.push(:status(unit.config.name, unit.phase, unit.is_locked_out))
   }
@@ -249,8 +245,7 @@ fn Supervisor.tell(edit self, edit turn: Turn, at: Int, event: Event) {
 
 fn Supervisor.tell_all(edit self, edit turn: Turn, event: Event) {
   proved require @is_heard_from(turn, 0, event)
-  claim @is_heard(turn) and turn.listeners == old turn.listeners
-  claim @is_in_effect(old turn.outputs, turn.outputs)
+  claim @extends(old turn, turn)
   claim every i, unit in @units { has_handled((old @units)[i], event, @now, unit) }
   claim standby_notices(turn.outputs) == standby_notices(old turn.outputs)
   claim @has_noted_faults(old @units, old turn.failed, turn, @units.size, event)
@@ -276,10 +271,9 @@ fn Supervisor.tell_all(edit self, edit turn: Turn, event: Event) {
 
 fn Supervisor.stage(edit self, edit turn: Turn) {
   proved require @is_heard(turn) and standby_notices(turn.outputs).size == 0
-  claim @has_replaced(old turn.failed, turn.outputs)
+  claim @has_replaced(old @units, old turn.failed, turn.outputs)
   claim @follows_demand()
-  claim @is_heard(turn) and turn.listeners == old turn.listeners
-  claim @is_in_effect(old turn.outputs, turn.outputs)
+  claim @extends(old turn, turn)
   claim every i, unit in @units {
     before = (old @units)[i]
     unit == before or is_started(before, unit, @now) or is_stopped(before, unit, @now)
@@ -312,18 +306,16 @@ fn Supervisor.replace_failed(edit self, edit turn: Turn, demand: Lasting) {
   proved require @is_heard(turn)
     and @is_summed_up_by(demand)
     and standby_notices(turn.outputs).size == 0
-  claim @has_replaced(old turn.failed, turn.outputs)
-  claim @is_heard(turn) and turn.listeners == old turn.listeners
-  claim @is_in_effect(old turn.outputs, turn.outputs)
+  claim @has_replaced(old @units, old turn.failed, turn.outputs)
+  claim @extends(old turn, turn)
   claim every i, unit in @units {
     unit == (old @units)[i]
       or (is_started((old @units)[i], unit, @now) and is_standby(turn.outputs, unit))
   }
 
   for done, failed in replace(edit turn.failed, []) {
-    invariant @has_replaced((old turn.failed)[..done], turn.outputs)
-    invariant @is_heard(turn)
-    invariant @is_in_effect(old turn.outputs, turn.outputs)
+    invariant @has_replaced(old @units, (old turn.failed)[..done], turn.outputs)
+    invariant @extends(old turn, turn)
     invariant every i, unit in @units {
       unit == (old @units)[i]
         or (is_started((old @units)[i], unit, @now) and is_standby(turn.outputs, unit))
@@ -340,8 +332,7 @@ fn Supervisor.replace_failed(edit self, edit turn: Turn, demand: Lasting) {
 
 fn Supervisor.add_units(edit self, edit turn: Turn, demand: Lasting) {
   proved require @is_heard(turn) and @is_summed_up_by(demand)
-  claim @is_heard(turn) and turn.listeners == old turn.listeners
-  claim @is_in_effect(old turn.outputs, turn.outputs)
+  claim @extends(old turn, turn)
   claim every i, unit in @units {
     unit == (old @units)[i] or is_started((old @units)[i], unit, @now)
   }
@@ -352,8 +343,7 @@ fn Supervisor.add_units(edit self, edit turn: Turn, demand: Lasting) {
   claim standby_notices(turn.outputs) == standby_notices(old turn.outputs)
 
   while staging.is_short(@units, demand, @thresholds) {
-    invariant @is_heard(turn)
-    invariant @is_in_effect(old turn.outputs, turn.outputs)
+    invariant @extends(old turn, turn)
     invariant every i, unit in @units {
       unit == (old @units)[i] or is_started((old @units)[i], unit, @now)
     }
@@ -366,8 +356,7 @@ fn Supervisor.add_units(edit self, edit turn: Turn, demand: Lasting) {
 
 fn Supervisor.remove_spares(edit self, edit turn: Turn, demand: Lasting) {
   proved require @is_heard(turn) and @is_summed_up_by(demand)
-  claim @is_heard(turn) and turn.listeners == old turn.listeners
-  claim @is_in_effect(old turn.outputs, turn.outputs)
+  claim @extends(old turn, turn)
   claim every i, unit in @units {
     unit == (old @units)[i] or is_stopped((old @units)[i], unit, @now)
   }
@@ -378,8 +367,7 @@ fn Supervisor.remove_spares(edit self, edit turn: Turn, demand: Lasting) {
   claim standby_notices(turn.outputs) == standby_notices(old turn.outputs)
 
   while staging.worst_spare(@units, demand, @thresholds, @now) is some(at) {
-    invariant @is_heard(turn)
-    invariant @is_in_effect(old turn.outputs, turn.outputs)
+    invariant @extends(old turn, turn)
     invariant every i, unit in @units {
       unit == (old @units)[i] or is_stopped((old @units)[i], unit, @now)
     }
@@ -397,8 +385,7 @@ fn Supervisor.remove_spares(edit self, edit turn: Turn, demand: Lasting) {
 // Starts the best unit that can start, and returns its position.
 fn Supervisor.start_standby(edit self, edit turn: Turn) -> Int? {
   proved require @is_heard(turn)
-  claim @is_heard(turn) and turn.listeners == old turn.listeners
-  claim @is_in_effect(old turn.outputs, turn.outputs)
+  claim @extends(old turn, turn)
   claim standby_notices(turn.outputs) == standby_notices(old turn.outputs)
   claim if result is some(at) {
     0 <= at < @units.size
