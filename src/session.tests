@@ -7,7 +7,7 @@ import ./config { Thresholds, Timeouts, UnitConfig }
 const capacities = [1000, 700, 400]
 
 // Each unit's name is its position.
-fn settings() -> Config {
+fn usual_settings() -> Config {
   Config {
     staging: Thresholds {
       start_above_percent: 90,
@@ -30,8 +30,38 @@ fn settings() -> Config {
   }
 }
 
+// Returns a plant of one to five units. Ties are common, and so are minimum times of 0.
+fn random_settings(edit rng: random.Rng) -> Config {
+  start_percent = 2 + rng.below(99)
+  retry = (1 + rng.below(3)) * 1s
+  Config {
+    staging: Thresholds {
+      start_above_percent: start_percent,
+      start_delay_seconds: (1 + rng.below(25)) * 1s,
+      stop_below_percent: 1 + rng.below(start_percent - 1),
+      stop_delay_seconds: (1 + rng.below(25)) * 1s,
+    },
+    timeouts: Timeouts {
+      retry_seconds: retry,
+      answer_seconds: retry + (1 + rng.below(15)) * 1s,
+      flow_seconds: retry + (1 + rng.below(15)) * 1s,
+      run_down_seconds: retry + (1 + rng.below(15)) * 1s,
+    },
+    units: List.filled_by(1 + rng.below(5), at => UnitConfig {
+      name: "{at}",
+      capacity_kw: u32(100 + 300 * rng.below(5)),
+      priority: rng.below(3) - 1,
+      min_run_seconds: max(rng.below(80) - 20, 0) * 1s,
+      min_rest_seconds: max(rng.below(60) - 15, 0) * 1s,
+    }),
+  }
+}
+
 type Machine {
   kw: Int,
+  priority: Int,
+  min_run: Int,
+  min_rest: Int,
   is_valve_open: Bool,
   is_pump_on: Bool,
   is_chiller_on: Bool,
@@ -44,6 +74,7 @@ type Machine {
   heard: Text = "",  // the delivered answer to that command
   heard_at: Int = 0,
   has_failed: Bool = false,
+  run_time: Int = 0,  // the seconds between its reports of running and its commands to stop
 }
 
 fn Machine.is_off(self) -> Bool { not (@is_valve_open or @is_pump_on or @is_chiller_on) }
@@ -54,7 +85,9 @@ fn Machine.is_on_duty(self) -> Bool {
 }
 
 fn Machine.is_ready(self, now: Int) -> Bool {
-  (@heard == "valve_closed" or @heard == "found_off") and now - @heard_at >= 30 and not @has_failed
+  (@heard == "valve_closed" or @heard == "found_off")
+    and now - @heard_at >= @min_rest
+    and not @has_failed
 }
 
 // Carries out a command, and returns the answer if it's complete.
@@ -83,7 +116,7 @@ fn Machine.obey(edit self, action: Str, now: Int, run_down_time: Int) -> Text? {
     }
     "confirm_flow" => if has_flow { "flow_confirmed" } else { none }
     "start_chiller" => {
-      expect @is_valve_open and @is_pump_on and now - @still_at >= 30
+      expect @is_valve_open and @is_pump_on and now - @still_at >= @min_rest
       if not @is_chiller_on { @switched_on_at = now }
       @is_chiller_on = true
       "chiller_running"
@@ -110,6 +143,7 @@ data Report { due: Int, unit: Int, number: Int, answer: Text }
 
 unique type Plant {
   session: Session,
+  settings: Config,
   rng: random.Rng,
   machines: List<Machine>,
   in_transit: List<Report> = [],
@@ -120,14 +154,25 @@ unique type Plant {
   last_command_at: Int = 0,
 }
 
-fn Plant.new(seed: u64) -> Plant {
+type Design = usual | drawn
+
+fn Plant.new(seed: u64, design: Design) -> Plant {
   var rng = random.new(seed)
-  machines = capacities.map(kw => {
+  settings = if design is :usual { usual_settings() } else { random_settings(edit rng) }
+  machines = settings.units.map(unit => {
     stage = rng.below(4)
-    Machine { kw, is_valve_open: stage > 0, is_pump_on: stage > 1, is_chiller_on: stage > 2 }
+    Machine {
+      kw: unit.capacity_kw,
+      priority: unit.priority,
+      min_run: unit.min_run_seconds.seconds(),
+      min_rest: unit.min_rest_seconds.seconds(),
+      is_valve_open: stage > 0,
+      is_pump_on: stage > 1,
+      is_chiller_on: stage > 2,
+    }
   })
 
-  var plant = Plant { session: Session.new(settings(), true), rng, machines }
+  var plant = Plant { session: Session.new(settings, true), settings, rng, machines }
   plant.send("")
   plant
 }
@@ -155,21 +200,45 @@ fn Plant.send(edit self, line: Str) {
   for unit in failed_on_duty {
     expect text.contains("replaces {unit}")
       or text.contains("no_standby {unit}")
-      or @stayed_within(@machines.sum(each => if each.is_on_duty() { each.kw } else { 0 }))
+      or @stayed_within(@kw_on_duty())
       or @is_quitting
   }
 }
 
 fn int(word: Str) -> Int { word.to_int() else panic("not a number") }
 
+fn Plant.kw_on_duty(self) -> Int {
+  @machines.sum(each => if each.is_on_duty() { each.kw } else { 0 })
+}
+
+// The most that all the units can carry within the start threshold.
+fn Plant.most_kw(self) -> Int {
+  @machines.sum(each => each.kw) * @settings.staging.start_above_percent / 100
+}
+
+fn Plant.has_lasted(self, delay: Duration, holds: fn(Int) -> Bool) -> Bool {
+  @now >= delay.seconds() and @demand_each_second[@now - delay.seconds()..].all(kw => holds(kw))
+}
+
 fn Plant.stayed_above(self, capacity: Int) -> Bool {
-  @demand_each_second.size > 12
-    and @demand_each_second.last_items(12).all(kw => kw * 10 > capacity * 9)
+  limit = capacity * @settings.staging.start_above_percent
+  @has_lasted(@settings.staging.start_delay_seconds, kw => kw * 100 > limit)
 }
 
 fn Plant.stayed_within(self, capacity: Int) -> Bool {
-  @demand_each_second.size > 20
-    and @demand_each_second.last_items(20).all(kw => kw * 10 <= capacity * 7)
+  limit = capacity * @settings.staging.stop_below_percent
+  @has_lasted(@settings.staging.stop_delay_seconds, kw => kw * 100 <= limit)
+}
+
+fn Plant.is_spare(self, machine: Machine) -> Bool {
+  running = @machines.sum(each => if each.is_running() { each.kw } else { 0 })
+  machine.is_running()
+    and @now - machine.heard_at >= machine.min_run
+    and @stayed_within(running - machine.kw)
+}
+
+fn Plant.rank(self, unit: Int) -> (Int, Int, Int) {
+  (@machines[unit].priority, @machines[unit].run_time, unit)
 }
 
 // Checks that there's a reason for a command that isn't a retry.
@@ -177,18 +246,19 @@ fn Plant.check_new_command(self, unit: Int, action: Str, replies: Str) {
   machine = @machines[unit]
   match action {
     "open_valve" => {
-      on_duty = @machines.sum(each => if each.is_on_duty() { each.kw } else { 0 })
-      expect not machine.has_failed and not @is_quitting
-      expect @stayed_above(on_duty) or replies.contains("standby {unit} replaces")
+      expect machine.is_ready(@now) and not @is_quitting
+      expect @stayed_above(@kw_on_duty()) or replies.contains("standby {unit} replaces")
+      for other, each in @machines {
+        expect not each.is_ready(@now) or @rank(unit) <= @rank(other)
+      }
     }
     "start_chiller" => expect machine.heard == "flow_confirmed"
     "stop_pump" => expect machine.heard == "run_down"
     "stop_chiller" => if not (machine.has_failed
         or @is_quitting
         or machine.heard == "found_partway") {
-      running = @machines.sum(each => if each.is_running() { each.kw } else { 0 })
-      expect machine.is_running() and @now - machine.switched_on_at >= 40
-      expect @stayed_within(running - machine.kw)
+      expect @is_spare(machine) and @now - machine.switched_on_at >= machine.min_run
+      for other, each in @machines { expect not @is_spare(each) or @rank(unit) >= @rank(other) }
     }
     else => {}
   }
@@ -220,6 +290,10 @@ fn Plant.pass_second(edit self, kw: Int) {
   @demand_each_second.push(kw)
   @send("demand {kw}")
   @now += 1
+  for edit machine in @machines {
+    if machine.is_running() { machine.run_time += 1 }
+  }
+
   @send("time {@now}")
   due = @in_transit.filter(report => report.due <= @now)
   @in_transit.retain(report => report.due > @now)
@@ -232,7 +306,7 @@ fn Plant.pass_second(edit self, kw: Int) {
     @send("report {report.unit} {report.number} {report.answer}")
   }
 
-  unit = @rng.below(3)
+  unit = @rng.below(@machines.size)
   if @is_unlucky(300) { @send("tripped {unit}") }
   if @is_unlucky(40) { @repair(unit) }
   if @is_unlucky(150) {
@@ -250,14 +324,15 @@ fn Plant.repair(edit self, unit: Int) {
 // Demand swings briefly, and moves for longer.
 fn Plant.run_until(edit self, end: Int) {
   while @now < end {
-    kw = max(@rng.below(2600) - 400, 0)
+    most = @most_kw()
+    kw = max(@rng.below(most * 7 / 5) - most / 5, 0)
     longest = if @rng.below(2) == 0 { 20 } else { 100 }
     for _ in 0..=@rng.below(longest) { @pass_second(kw) }
   }
 }
 
 test "every command is safe, and quitting at any moment turns everything off" (seed: u64) {
-  var plant = Plant.new(seed)
+  var plant = Plant.new(seed, each(Design.all))
   plant.run_until(plant.rng.below(800))
   plant.is_quitting = true
   plant.send("quit")
@@ -269,15 +344,16 @@ test "once faults are repaired, a steady demand is met and nothing more moves" (
   seed: u64,
   kw: u16,
 ) {
-  var plant = Plant.new(seed)
+  var plant = Plant.new(seed, each(Design.all))
+  steady_kw = kw % (plant.most_kw() + 1)
   plant.run_until(200)
   plant.is_unreliable = false
 
   // A start that's underway may still time out, so the resets come later than the mending.
   for edit machine in plant.machines { machine.is_blocked = false }
-  for _ in 0..20 { plant.pass_second(kw % 1890) }
-  for unit in 0..3 { plant.repair(unit) }
-  for _ in 0..300 { plant.pass_second(kw % 1890) }
+  for _ in 0..20 { plant.pass_second(steady_kw) }
+  for unit in 0..plant.machines.size { plant.repair(unit) }
+  for _ in 0..300 { plant.pass_second(steady_kw) }
   cooling = plant.machines.sum(each => if each.is_chiller_on { each.kw } else { 0 })
   expect not plant.stayed_above(cooling) and plant.now - plant.last_command_at > 100
   expect plant.machines.all(
