@@ -1,6 +1,7 @@
 // Plays a whole plant against the session's text, a second at a time. The channel loses commands,
 // and loses, delays and repeats answers. The plant checks each command against its own state and
-// its own record of demand, and calls none of the supervisor's rules.
+// its own record of demand, checks each second that nothing is overdue, and calls none of the
+// supervisor's rules.
 import random
 import ./config { Thresholds, Timeouts, UnitConfig }
 
@@ -71,7 +72,10 @@ type Machine {
   // What has passed on the channel.
   number: Int = 0,
   action: Text = "",
-  heard: Text = "",  // the delivered answer to that command
+  asked_at: Int = 0,  // when that action was first asked for
+  sent_at: Int = 0,
+  is_late: Bool = false,  // An alarm has said so.
+  heard: Text = "",       // the delivered answer to that command
   heard_at: Int = 0,
   has_failed: Bool = false,
   run_time: Int = 0,  // the seconds between its reports of running and its commands to stop
@@ -144,6 +148,7 @@ data Report { due: Int, unit: Int, number: Int, answer: Text }
 unique type Plant {
   session: Session,
   settings: Config,
+  timing: Timing,
   rng: random.Rng,
   machines: List<Machine>,
   in_transit: List<Report> = [],
@@ -151,12 +156,15 @@ unique type Plant {
   now: Int = 0,
   is_unreliable: Bool = true,
   is_quitting: Bool = false,
+  has_finished: Bool = false,
+  is_short: Bool = false,  // An alarm has said so, and hasn't been cleared.
   last_command_at: Int = 0,
 }
 
 type Design = usual | drawn
+type Timing = manual_clock | real_clock
 
-fn Plant.new(seed: u64, design: Design) -> Plant {
+fn Plant.new(seed: u64, design: Design, timing: Timing) -> Plant {
   var rng = random.new(seed)
   settings = if design is :usual { usual_settings() } else { random_settings(edit rng) }
   machines = settings.units.map(unit => {
@@ -172,7 +180,14 @@ fn Plant.new(seed: u64, design: Design) -> Plant {
     }
   })
 
-  var plant = Plant { session: Session.new(settings, true), settings, rng, machines }
+  var plant = Plant {
+    session: Session.new(settings, timing is :manual_clock),
+    settings,
+    timing,
+    rng,
+    machines,
+  }
+
   plant.send("")
   plant
 }
@@ -181,19 +196,58 @@ fn Plant.is_unlucky(edit self, odds: Int) -> Bool { @is_unreliable and @rng.belo
 
 fn Plant.send(edit self, line: Str) {
   @session.receive("{line}\n".into_bytes(), false)
+  @hear_replies(0)
+}
+
+// Moves the session's clock on, as main does. A real clock may be read because of a wait that
+// ended, a line that's skipped, or a piece of a line.
+fn Plant.tell_time(edit self) {
+  if @timing is :manual_clock { return @send("time {@now}") }
+  @session.note_elapsed(@now * 1s)
+  match @rng.below(5) {
+    0 => {
+      @session.tick()
+      @hear_replies(0)
+    }
+    1 => @send(if @rng.below(2) == 0 { "" } else { "# alive" })
+    2 => {
+      bad_lines = ["demand 512.5", "tripped Z", "time 5"]
+      @session.receive("{bad_lines[@rng.below(3)]}\n".into_bytes(), false)
+      @hear_replies(1)
+    }
+    else => {
+      @session.receive(copy " ".bytes, false)
+      @hear_replies(0)
+    }
+  }
+}
+
+fn Plant.hear_replies(edit self, error_count: Int) {
   text = @session.take_unsent()
+  expect if @has_finished { text == "" } else { text.count("error line") == error_count }
   var failed_on_duty = List<Int>()
   for reply in text.lines() {
     match reply.words().list() {
       ["command", unit, number, action] => @hear_command(int(unit), int(number), action, text)
       ["alarm", "no_standby", _] => expect not @machines.any(each => each.is_ready(@now))
-      ["alarm", "no_answer" | "not_run_down" | "pump_not_stopped" | "valve_not_closed", _] => {}
-      ["alarm", _, unit] => {
+      ["alarm", "no_answer" | "not_run_down" | "pump_not_stopped" | "valve_not_closed", unit] => {
+        expect @is_overdue(@machines[int(unit)]) and not @machines[int(unit)].is_late
+        @machines[int(unit)].is_late = true
+      }
+      ["alarm", "short_of_capacity"] | ["cleared", "short_of_capacity"] => {
+        expect @is_short == reply.starts_with("cleared")
+        @is_short = not @is_short
+      }
+      ["alarm", kind, unit] => {
+        expect kind == "tripped" or kind == "flow_lost" or @is_overdue(@machines[int(unit)])
         if @machines[int(unit)].is_on_duty() { failed_on_duty.push(int(unit)) }
         @machines[int(unit)].has_failed = true
       }
-      ["finished"] => expect @is_quitting and @machines.all(each => each.is_off())
-      else => expect not reply.starts_with("error")
+      ["finished"] => {
+        expect @is_quitting and @machines.all(each => each.is_off())
+        @has_finished = true
+      }
+      else => expect reply.starts_with("error line") or reply.starts_with("standby")
     }
   }
 
@@ -203,6 +257,29 @@ fn Plant.send(edit self, line: Str) {
       or @stayed_within(@kw_on_duty())
       or @is_quitting
   }
+
+  @check_nothing_is_due()
+}
+
+fn Plant.is_overdue(self, machine: Machine) -> Bool {
+  limit = match machine.action[..] {
+    "confirm_flow" => @settings.timeouts.flow_seconds
+    "stop_chiller" => @settings.timeouts.run_down_seconds
+    else => @settings.timeouts.answer_seconds
+  }
+
+  machine.heard == "" and (@now - machine.asked_at) * 1s >= limit
+}
+
+fn Plant.check_nothing_is_due(self) {
+  for machine in @machines {
+    expect machine.heard != "" or (@now - machine.sent_at) * 1s < @settings.timeouts.retry_seconds
+    expect not @is_overdue(machine) or (machine.is_late and not machine.is_on_duty())
+  }
+
+  if @is_quitting { return }
+  expect @is_short == @stayed_above(@kw_on_duty())
+  expect not @machines.any(each => @is_spare(each) or (@is_short and each.is_ready(@now)))
 }
 
 fn int(word: Str) -> Int { word.to_int() else panic("not a number") }
@@ -268,12 +345,18 @@ fn Plant.hear_command(edit self, unit: Int, number: Int, action: Str, replies: S
   @last_command_at = @now
   if number == @machines[unit].number {
     expect action == @machines[unit].action
+    expect (@now - @machines[unit].sent_at) * 1s == @settings.timeouts.retry_seconds
   } else {
     expect number > @machines[unit].number
     @check_new_command(unit, action, replies)
+    if action != @machines[unit].action {
+      @machines[unit] = Machine { ..@machines[unit], asked_at: @now, is_late: false }
+    }
+
     @machines[unit] = Machine { ..@machines[unit], number, action, heard: "" }
   }
 
+  @machines[unit].sent_at = @now
   if @is_unlucky(5) { return }
   run_down_time = @rng.below(25)
   answer = @machines[unit].obey(action, @now, run_down_time) else return
@@ -294,7 +377,7 @@ fn Plant.pass_second(edit self, kw: Int) {
     if machine.is_running() { machine.run_time += 1 }
   }
 
-  @send("time {@now}")
+  @tell_time()
   due = @in_transit.filter(report => report.due <= @now)
   @in_transit.retain(report => report.due > @now)
   for report in due {
@@ -332,19 +415,19 @@ fn Plant.run_until(edit self, end: Int) {
 }
 
 test "every command is safe, and quitting at any moment turns everything off" (seed: u64) {
-  var plant = Plant.new(seed, each(Design.all))
+  var plant = Plant.new(seed, each(Design.all), each(Timing.all))
   plant.run_until(plant.rng.below(800))
   plant.is_quitting = true
   plant.send("quit")
   plant.run_until(plant.now + 200)
-  expect plant.session.is_finished()
+  expect plant.has_finished and plant.session.is_finished()
 }
 
 test "once faults are repaired, a steady demand is met and nothing more moves" (
   seed: u64,
   kw: u16,
 ) {
-  var plant = Plant.new(seed, each(Design.all))
+  var plant = Plant.new(seed, each(Design.all), each(Timing.all))
   steady_kw = kw % (plant.most_kw() + 1)
   plant.run_until(200)
   plant.is_unreliable = false
