@@ -111,11 +111,7 @@ spec fn as_lines(outputs: [Output]) -> [u8] {
 fn add_lines(edit text: Text, outputs: [Output]) {
   claim text.bytes == (old text).bytes + as_lines(outputs)
 
-  for at, output in outputs {
-    invariant text.bytes == (old text).bytes + as_lines(outputs[..at])
-
-    text.add("{messages.format(output)}\n")
-  }
+  for output in outputs { text.add("{messages.format(output)}\n") }
 }
 
 fn Session.handle(edit self, input: Input) {

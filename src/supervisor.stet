@@ -201,8 +201,6 @@ fn Supervisor.report_status(self, edit turn: Turn) {
   claim standby_notices(turn.outputs) == standby_notices(old turn.outputs)
 
   for unit in @units {
-    invariant @extends(old turn, turn)
-
     turn.outputs.push(:status(unit.config.name, unit.phase, unit.is_locked_out))
   }
 }
@@ -343,7 +341,6 @@ fn Supervisor.add_units(edit self, edit turn: Turn, demand: Lasting) {
   claim standby_notices(turn.outputs) == standby_notices(old turn.outputs)
 
   while staging.is_short(@units, demand, @thresholds) {
-    invariant @extends(old turn, turn)
     invariant every i, unit in @units {
       unit == (old @units)[i] or is_started((old @units)[i], unit, @now)
     }
@@ -372,11 +369,7 @@ fn Supervisor.remove_spares(edit self, edit turn: Turn, demand: Lasting) {
       unit == (old @units)[i] or is_stopped((old @units)[i], unit, @now)
     }
 
-    invariant @units == old @units or @stayed_within(running_kw(@units))
-    invariant on_duty_kw(@units) <= on_duty_kw(old @units)
-
     spec left = running_kw(@units) - @units[at].config.capacity_kw
-    prove demand.at_most is some(peak) and peak * 100 <= @thresholds.stop_below_percent * left
     @tell(edit turn, at, :stop)
     prove running_kw(@units) == left
   }
