@@ -122,6 +122,7 @@ pub fn Supervisor.handle(edit self, input: Input, now: Duration) -> List<Output>
   claim if succeeds { @are_standby_notices_true(old @units, result) }
 
   // Whatever the input, and whatever the other units are waiting for, nothing is left undone.
+  claim terminates
   claim if succeeds { @is_up_to_date(now) }
   claim if succeeds and not @is_quitting { @follows_demand() }
   claim if input is :quit {
@@ -341,6 +342,7 @@ fn Supervisor.add_units(edit self, edit turn: Turn, demand: Lasting) {
   claim standby_notices(turn.outputs) == standby_notices(old turn.outputs)
 
   while staging.is_short(@units, demand, @thresholds) {
+    decreases @units.count(unit => unit.phase is :idle)
     invariant every i, unit in @units {
       unit == (old @units)[i] or is_started((old @units)[i], unit, @now)
     }
@@ -364,6 +366,7 @@ fn Supervisor.remove_spares(edit self, edit turn: Turn, demand: Lasting) {
   claim standby_notices(turn.outputs) == standby_notices(old turn.outputs)
 
   while staging.worst_spare(@units, demand, @thresholds, @now) is some(at) {
+    decreases @units.count(unit => unit.phase is :running)
     invariant @extends(old turn, turn)
     invariant every i, unit in @units {
       unit == (old @units)[i] or is_stopped((old @units)[i], unit, @now)
