@@ -11,7 +11,7 @@
 3. A brief swing in demand never starts or stops a chiller.
 4. A chiller always gets its minimum rest. It gets its minimum run too, unless it fails or the supervisor quits.
 5. A unit whose flow fails is backed out, and an eligible standby takes its place, or an alarm says that none is left.
-6. A command is repeated until it's answered or the unit is backed out, and one slow unit never holds up another.
+6. A command is repeated until it's answered or the unit is backed out, and one slow unit never holds up another. Retries and timeouts keep going whatever the input is doing.
 7. The supervisor only says that it has finished when every chiller, pump and valve is off.
 
 ## Other rules
@@ -21,10 +21,11 @@
 - Nothing is staged until there have been readings for a whole delay. The latest reading holds however old it is.
 - Any lasting demand above 0 starts the first unit, and the last one only stops at 0.
 - A start isn't abandoned because demand has fallen.
-- A standby starts at once, without the start delay. A unit that becomes eligible after `no_standby` starts by the usual thresholds.
+- A standby starts at once, without the start delay, even if only a brief spike kept the failed unit from being spare. A unit that becomes eligible after `no_standby` starts by the usual thresholds.
 - `flow_lost` while flow is being confirmed, or the unit checked, repeats the question under a new number, with the same deadline. While the chiller is starting or stopping, it's a fault. At any other step, or when idle, it's ignored.
 - `tripped` locks a unit out in any state. Further faults raise no alarm until it's reset, but a late stop always does.
 - A report that isn't the awaited answer is ignored silently.
+- A message counts from when it's read. If nobody reads the output and its pipe fills, the supervisor waits and reads nothing, so a reading may seem to have lasted, or an answer to be late.
 - A jump of the manual clock is one instant, so it brings at most one retry for each unit.
 - A second signal doesn't hurry a shutdown, and a unit that never answers keeps it waiting forever. SIGKILL ends the supervisor, and leaves the equipment as it is.
 - If the input ends, each chiller that may be on is told once to stop, unless it has been already, and its pump and valve are left as they are.

@@ -59,17 +59,41 @@ If one of the four steps of a start is late, the unit is backed out by the three
 It exits with 0 after `finished`, with 1 if the channel closed before that, and with 2 for a bad command line or configuration.
 
 ## What's proved
-For one unit, whatever reports arrive and in whatever order (src/safety.stet):
-- Its pump is only told to stop, and its valve to close, after its chiller has reported that it has run down since it was last told to start. An answer to an older command never counts.
-- Its chiller is only told to start after its valve, its pump and then its flow were confirmed, with no loss of flow reported since, and after its minimum rest.
+These hold for the whole plant, with any configuration and any inputs in any order. They're the claims on `Supervisor.handle`, which takes one input and the time, and returns what to send.
+
+Pumps, valves and chillers (src/safety.stet and src/channel_rules.stet):
+- A pump is only told to stop, and its valve to close, after its own chiller has reported that it has run down since it was last told to start. An answer to an older command, or from another unit, never counts.
+- A chiller is only told to start after its valve, its pump and then its flow were confirmed, with no loss of flow reported since, and after its minimum rest.
 - A chiller that has reported running gets its minimum run, unless it trips, loses flow or the supervisor quits.
-- It only counts as idle once its chiller, pump and valve have all been reported off.
-- At each tick of the clock, it repeats a command that's due for a retry, and if flow is overdue it backs out, raises the alarm and asks for a standby.
+- After `quit`, every unit is idle or stopping, and no start begins. `finished` is said once they're all idle, and by then every chiller, pump and valve has been reported off.
 
-For staging:
-- A standby is found whenever a unit can start. It's idle, isn't locked out, and has the best priority of those that can.
-- A unit is only picked to stop if the other running units can carry the peak demand that staging was given, within the start threshold.
-- The lowest demand that's worked out for a delay is no higher than any reading that held during it.
+Demand (src/staging_rules.stet):
+- A unit only starts as a standby, or because every reading for the whole start delay was above the start threshold. Then the plant would still be short with one fewer of the units that have just started, so a spike adds none.
+- A unit is only stopped if every reading for the whole stop delay was within the stop threshold of the units left running. The exceptions are quitting, a fault and a unit that's found partway.
+- Until it quits, it starts units while lasting demand calls for one and any can start. It stops each that lasting demand can spare, once that has had its minimum run.
 
-## What's only tested
-Everything that joins those parts: that brief swings start and stop nothing, that lasting demand is met, that a failed unit gets its standby or its alarm, and that quitting finishes. So are the ranking by run time, the messages' text, the configuration, the clock and signals. src/session.tests plays a whole plant, with random faults and a channel that loses, delays and repeats messages. The scripts in test/ run the built program.
+Faults and timers (src/standby_rules.stet):
+- A unit that's starting or running is backed out and locked out, with the right alarm, if it trips, if it loses flow that was confirmed, or if any step of its start is late.
+- Then a standby starts, or `no_standby` is raised and no unit can start. The exceptions are quitting, and demand that has been within the stop threshold of the units on duty for the whole stop delay.
+- A unit that hasn't failed gets no standby, and a failure gets at most one. Only a unit's own fault locks it out, and only its own `reset` ends that.
+- Handling an input never hangs. Afterward, every unanswered command has been sent within the retry interval, and no start is past its deadline, whatever the other units are waiting for.
+
+Around the supervisor (src/session.stet and src/main.stet):
+- Before each wait for input, no retry or deadline is left due by the session's clock, even if what arrived held no message.
+- A message that's been parsed reaches the supervisor unchanged, and all that the supervisor says is queued in order. What's taken from that queue is written to standard output.
+- The main loop only exits with 0 once everything has been reported off.
+
+In staging, the unit that's picked to start has the best priority of those that can.
+
+## Where the proofs stop
+They go by what the equipment reports, and by when each message is read. They take it that the equipment tells the truth, and carries out commands in order. They don't rule out a panic. That the time never goes back is checked at run time, on every input.
+
+These are only tested:
+- splitting the input into lines, the messages' text, the configuration and signals
+- that the session's clock follows the real one, and is read at least every 0.1 s unless the output is blocked
+- the ranking by run time and position, and the order that units stop in
+- that units which fail together each get a different standby
+- that a retry never comes early, and that the alarms for a late check, a late stop and a shortage are sent
+- that equipment which does answer gets all the way through a start or a shutdown
+
+src/session.tests plays whole plants of one to five units, with random settings, on both clocks. They have random faults, and a channel that loses, delays and repeats messages. src/main.tests runs the program on a simulated machine, where it checks the real clock's timers under each kind of input. The scripts in test/ run the built program, with real time, real signals and a flood of skipped lines.
