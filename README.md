@@ -76,7 +76,7 @@ Faults and timers (src/standby_rules.stet):
 - A unit that's starting or running is backed out and locked out, with the right alarm, if it trips, if it loses flow that was confirmed, or if any step of its start is late.
 - Then a standby starts, or `no_standby` is raised and no unit can start. The exceptions are quitting, and demand that has been within the stop threshold of the units on duty for the whole stop delay.
 - A unit that hasn't failed gets no standby, and a failure gets at most one. Only a unit's own fault locks it out, and only its own `reset` ends that.
-- Handling an input never hangs. Afterward, every unanswered command has been sent within the retry interval, and no start is past its deadline, whatever the other units are waiting for.
+- Handling an input never hangs. After any that's accepted, every unanswered command has been sent within the retry interval, and no start is past its deadline, whatever the other units are waiting for.
 
 Around the supervisor (src/session.stet and src/main.stet):
 - Before each wait for input, no retry or deadline is left due by the session's clock, even if what arrived held no message.
@@ -90,7 +90,7 @@ They go by what the equipment reports, and by when each message is read. They ta
 
 These are only tested:
 - splitting the input into lines, the messages' text, the configuration and signals
-- that the session's clock follows the real one, and is read at least every 0.1 s unless the output is blocked
+- that the session's clock follows the real one, and that the main loop keeps going round and wakes by itself
 - the ranking by run time and position, and the order that units stop in
 - that units which fail together each get a different standby
 - that a retry never comes early, and that the alarms for a late check, a late stop and a shortage are sent
