@@ -177,3 +177,30 @@ test "the real clock's timers keep going, whatever the input is doing" with scen
     ]
   })
 }
+
+// Waits for A to be sent this action, and returns the command's number.
+fn number_of(process: HostProcess, action: Str) -> Int {
+  expect becomes_true(1s, () => process.stdout().contains(" {action}\n"))
+  for line in process.stdout().lines() {
+    if line.words().list() is ["command", "A", number, sent] and sent == action {
+      return number.to_int() else panic("not a number")
+    }
+  }
+
+  panic("only another unit was sent it")
+}
+
+test "a report that was meant for an earlier run doesn't stop a pump" with scenarios {
+  with_tool(() => {
+    earlier = start_command("plant.json")
+    earlier.type_text("report A {number_of(earlier, "check")} found_running\nquit\n")
+    held_up = "report A {number_of(earlier, "stop_chiller")} run_down\n"
+    earlier.signal(:kill)
+
+    // The chiller has been switched on again by the time that the report arrives.
+    later = start_command("plant.json")
+    later.type_text("report A {number_of(later, "check")} found_running\nquit\n{held_up}")
+    expect later.wait_for_exit(1s) is none
+    expect later.stdout().contains("stop_chiller") and not later.stdout().contains("stop_pump")
+  })
+}
