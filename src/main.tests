@@ -204,3 +204,63 @@ test "a report that was meant for an earlier run doesn't stop a pump" with scena
     expect later.stdout().contains("stop_chiller") and not later.stdout().contains("stop_pump")
   })
 }
+
+// Returns the answer of equipment that does as it's told, and that a check finds in this state.
+table answer_to(action: Str, found: Str) -> Str {
+  "open_valve"    | _ => "valve_open"
+  "start_pump"    | _ => "pump_running"
+  "confirm_flow"  | _ => "flow_confirmed"
+  "start_chiller" | _ => "chiller_running"
+  "stop_chiller"  | _ => "run_down"
+  "stop_pump"     | _ => "pump_stopped"
+  "close_valve"   | _ => "valve_closed"
+  _               | _ => found
+}
+
+// Returns the reports that answer the commands in this text.
+fn answers(sent: Str, found: Str) -> Text {
+  var reports = ""
+  for line in sent.lines() {
+    ["command", unit, number, action] = line.words().list() else continue
+    reports.add("report {unit} {number} {answer_to(action, found)}\n")
+  }
+
+  reports
+}
+
+fn without_number(line: Str) -> Text {
+  ["command", unit, _, action] = line.words().list() else return line
+  "{unit} {action}"
+}
+
+data Run { rounds: List<List<Text>> = [], reports: Text = "" }
+
+// Takes every unit up and then down again, a step in each round, and types the noise before each
+// step. Returns what the supervisor sent in each round, and all the answers that it was given.
+fn play_run(found: Str, noise: Str) -> Run {
+  process = start_command("quick.json")
+  var run = Run {}, seen = 0
+  for round in 0..20 {
+    process.type_text(noise + if round < 15 { "demand 2000\n" } else { "quit\n" })
+    _ = tasks.sleep(300ms)
+    sent = process.stdout()[seen..]
+    seen += sent.size
+    run.rounds.push(sent.lines().map(line => without_number(line)))
+    run.reports.add(answers(sent, found))
+    process.type_text(answers(sent, found))
+  }
+
+  expect process.exit_code() == 0 and run.reports.count("valve_closed") >= 3
+  run
+}
+
+const findings: [Str] = ["found_off", "found_running", "found_partway"]
+
+test "no report to an earlier run changes anything that a later one does" with scenarios {
+  found_earlier = findings[each(0..3)]
+  found_later = findings[each(0..3)]
+  with_tool(() => {
+    earlier = play_run(found_earlier, "")
+    expect play_run(found_later, earlier.reports).rounds == play_run(found_later, "").rounds
+  })
+}
