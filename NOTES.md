@@ -6,7 +6,7 @@
 - **Is a failed unit replaced when it's no longer needed?** Here it isn't, if demand has been low enough, for the whole stop delay, for the others to carry it. No `no_standby` alarm is raised then either.
 
 ## Rules that must always hold
-1. A pump never stops, and its valve never closes, until its chiller has reported that it has run down. That holds when quitting too, and an old report doesn't count.
+1. A pump never stops, and its valve never closes, until its chiller has reported that it has run down. That holds when quitting too, and an old report doesn't count, even one from before a restart.
 2. A chiller is only switched on after its valve has opened, its pump has started and flow has been confirmed, in that order.
 3. A brief swing in demand never starts or stops a chiller.
 4. A chiller always gets its minimum rest. It gets its minimum run too, unless it fails or the supervisor quits.

@@ -23,7 +23,7 @@ The unit with the lowest `priority` (0 by default) starts first, then the one wi
 ## Messages
 Each is one line of words. Blank lines, and those that begin with `#`, are skipped.
 
-The supervisor sends `command UNIT NUMBER ACTION`, and the equipment sends `report UNIT NUMBER ANSWER` once that's done. A retry has the same number, and only an answer to a unit's latest command counts. Commands may be lost, but the equipment has to carry out those that arrive in order.
+The supervisor sends `command UNIT NUMBER ACTION`, and the equipment sends `report UNIT NUMBER ANSWER` once that's done. A retry has the same number, and only an answer to a unit's latest command counts. Each run counts up from a random number of at most a billion, so that a report to an earlier run won't match. With `--manual-clock`, it counts from 1. Commands may be lost, but the equipment has to carry out those that arrive in order.
 
 | Action | Answer | Alarm if it's late |
 |-|-|-|
@@ -62,7 +62,7 @@ It exits with 0 after `finished`, with 1 if the channel closed before that, and 
 These hold for the whole plant, with any configuration and any inputs in any order. They're the claims on `Supervisor.handle`, which takes one input and the time, and returns what to send.
 
 Pumps, valves and chillers (src/safety.stet and src/channel_rules.stet):
-- A pump is only told to stop, and its valve to close, after its own chiller has reported that it has run down since it was last told to start. An answer to an older command, or from another unit, never counts.
+- A pump is only told to stop, and its valve to close, after its own chiller has reported that it has run down since it was last told to start. An answer with an older command's number, or from another unit, never counts.
 - A chiller is only told to start after its valve, its pump and then its flow were confirmed, with no loss of flow reported since, and after its minimum rest.
 - A chiller that has reported running gets its minimum run, unless it trips, loses flow or the supervisor quits.
 - After `quit`, every unit is idle or stopping, and no start begins. `finished` is said once they're all idle, and by then every chiller, pump and valve has been reported off.
@@ -90,6 +90,7 @@ They go by what the equipment reports, and by when each message is read. They ta
 
 These are only tested:
 - splitting the input into lines, the messages' text, the configuration and signals
+- that a report to an earlier run doesn't count, which it could by a chance of one in a billion for each command
 - that the session's clock follows the real one, and that the main loop keeps going round and wakes by itself
 - the ranking by run time and position, and the order that units stop in
 - that units which fail together each get a different standby

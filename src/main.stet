@@ -9,6 +9,7 @@ import tasks
 import ./config
 import ./session { Session }
 import ./supervisor
+import ./unit { FirstNumber, max_first_number }
 
 // The session sends on all that the supervisor says, so nothing else may talk to the supervisor.
 claim never uses supervisor.Supervisor.handle except [Session.handle]
@@ -65,10 +66,17 @@ fn abandon(reason: LogLine) -> u8 {
   io.report(1, "chillers: {reason}, so equipment may have been left on")
 }
 
+// Reports to an earlier run may still be on their way, so each run needs numbers of its own.
+// They're random because nothing is saved, and the date may be lost in a power cut. A session on
+// the manual clock counts from 1, so that it can be replayed.
+fn first_number(options: Options) -> FirstNumber {
+  if options.manual_clock { 1 } else { 1 + Random.below(max_first_number) }
+}
+
 fn main() -> u8 {
   options = cli.read<Options>("chillers") catch e { return cli.report(e) }
   source = io.read(options.config.path()) catch e { return io.report(2, "chillers: {e}") }
   plant = config.parse(source) catch e { return io.report(2, "chillers: {options.config}: {e}") }
-  var session = Session.new(plant, options.manual_clock)
+  var session = Session.new(plant, options.manual_clock, first_number(options))
   sockets.receive_signals([:int, :term, :hup, :quit], signals => supervise(edit session, signals))
 }

@@ -46,6 +46,38 @@ fn expect_last_line(process: HostProcess, line: Str) {
   expect becomes_true(1s, () => process.stdout().ends_with("{line}\n"))
 }
 
+// Waits for A to be sent this action, and returns the command's number.
+fn number_of(process: HostProcess, action: Str) -> Int {
+  expect becomes_true(1s, () => process.stdout().contains(" {action}\n"))
+  for line in process.stdout().lines() {
+    if line.words().list() is ["command", "A", number, sent] and sent == action {
+      return number.to_int() else panic("not a number")
+    }
+  }
+
+  panic("only another unit was sent it")
+}
+
+// Adds this to the number in each command and report.
+fn renumber(text: Str, shift: Int) -> Text {
+  text.split('\n')
+    .map(line => {
+      ["command" | "report", _, digits, _] = line.words().list() else return "{line}"
+      line.replace(" {digits} ", " {(digits.to_int() else panic("not a number")) + shift} ")
+    })
+    .join("\n")
+}
+
+// On the real clock, a run's numbers may begin anywhere. These two count them from 1.
+fn send(process: HostProcess, text: Str) {
+  process.type_text(renumber(text, number_of(process, "check") - 1))
+}
+
+fn output(process: HostProcess) -> Text {
+  shift = 1 - number_of(process, "check")
+  renumber(process.stdout(), shift)
+}
+
 test "quitting shuts a unit down in order, and nothing is read afterward" with scenarios {
   answers = "report A 2 run_down\nreport A 3 pump_stopped\r\nreport A 4 valve_closed\nstatus\n"
   commands = "command A 2 stop_chiller\ncommand A 3 stop_pump\ncommand A 4 close_valve\n"
@@ -90,21 +122,21 @@ test "signals, however many, wait for the chiller to run down" with scenarios {
   signal = each(unix.SignalKind.term, :int, :hup, :quit)
   with_tool(() => {
     process = start_command("plant.json")
-    process.type_text("{a_is_running}status\n")
+    send(process, "{a_is_running}status\n")
     expect_last_line(process, "status C idle")
     for _ in 0..3 {
       process.signal(signal)
       expect process.wait_for_exit(100s) is none
     }
 
-    expect process.stdout().count("command A 2 stop_chiller\n") == 30
+    expect output(process).count("command A 2 stop_chiller\n") == 30
     expect process.stdout().count("alarm not_run_down A\n") == 1
     expect not process.stdout().contains("stop_pump")
 
     // A message may arrive in pieces.
-    process.type_text("report A 2 run_")
+    send(process, "report A 2 run_")
     _ = tasks.sleep(1s)
-    process.type_text("down\nreport A 3 pump_stopped\nreport A 4 valve_closed\n")
+    send(process, "down\nreport A 3 pump_stopped\nreport A 4 valve_closed\n")
     expect process.wait_for_exit(1s) == 0
     expect_last_line(process, "finished")
   })
@@ -143,13 +175,13 @@ const chatter: [Str] = [
 // Types the text more often than the supervisor would wake by itself. Returns what it sent
 // meanwhile, apart from complaints about the text.
 fn chat(process: HostProcess, text: Str, span: Duration) -> List<Text> {
-  seen = process.stdout().size
+  seen = output(process).size
   for _ in 0..span / 50ms {
-    if not text.is_empty() { process.type_text(text) }
+    if not text.is_empty() { send(process, text) }
     _ = tasks.sleep(50ms)
   }
 
-  process.stdout()[seen..]
+  output(process)[seen..]
     .lines()
     .filter(line => not line.starts_with("error"))
     .map(line => "{line}")
@@ -159,13 +191,13 @@ test "the real clock's timers keep going, whatever the input is doing" with scen
   text = chatter[each(0..chatter.size)]
   with_tool(() => {
     process = start_command("quick.json")
-    expect_last_line(process, "command C 1 check")
-    process.type_text("{a_is_running.replace("running", "off")}demand 800\n")
+    expect output(process) == checks
+    send(process, "{a_is_running.replace("running", "off")}demand 800\n")
     expect chat(process, text, 1900ms) == []
     expect chat(process, text, 250ms) == ["command A 2 open_valve"]
 
     // Each timer is seen not to have fired 0.1 s before it's due, and to have fired soon after.
-    process.type_text("\nreport A 2 valve_open\nreport A 3 pump_running\n")
+    send(process, "\nreport A 2 valve_open\nreport A 3 pump_running\n")
     expect chat(process, text, 900ms) == ["command A 3 start_pump", "command A 4 confirm_flow"]
     expect chat(process, text, 250ms) == ["command A 4 confirm_flow"]
     expect chat(process, text, 250ms) == []
@@ -176,18 +208,6 @@ test "the real clock's timers keep going, whatever the input is doing" with scen
       "standby B replaces A",
     ]
   })
-}
-
-// Waits for A to be sent this action, and returns the command's number.
-fn number_of(process: HostProcess, action: Str) -> Int {
-  expect becomes_true(1s, () => process.stdout().contains(" {action}\n"))
-  for line in process.stdout().lines() {
-    if line.words().list() is ["command", "A", number, sent] and sent == action {
-      return number.to_int() else panic("not a number")
-    }
-  }
-
-  panic("only another unit was sent it")
 }
 
 test "a report that was meant for an earlier run doesn't stop a pump" with scenarios {

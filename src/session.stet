@@ -4,6 +4,7 @@ import system
 import ./config { Config }
 import ./messages
 import ./supervisor { Input, Output, Supervisor, UnknownUnit }
+import ./unit { FirstNumber }
 
 type ClockProblem = not_manual | backward
 
@@ -18,10 +19,10 @@ pub unique type Session {
 // Whether every retry and timeout that's due by the session's clock has been dealt with.
 pub spec fn Session.is_up_to_date(self) -> Bool { @supervisor.is_up_to_date(@now) }
 
-pub fn Session.new(config: Config, has_manual_clock: Bool) -> Session {
+pub fn Session.new(config: Config, has_manual_clock: Bool, first_number: FirstNumber) -> Session {
   claim result.is_up_to_date()
 
-  var session = Session { supervisor: Supervisor.new(config), has_manual_clock }
+  var session = Session { supervisor: Supervisor.new(config, first_number), has_manual_clock }
   session.tick()  // This asks each unit what state it's in.
   session
 }

@@ -4,6 +4,7 @@
 // supervisor's rules.
 import random
 import ./config { Thresholds, Timeouts, UnitConfig }
+import ./unit { max_first_number }
 
 const capacities = [1000, 700, 400]
 
@@ -181,7 +182,7 @@ fn Plant.new(seed: u64, design: Design, timing: Timing) -> Plant {
   })
 
   var plant = Plant {
-    session: Session.new(settings, timing is :manual_clock),
+    session: Session.new(settings, timing is :manual_clock, 1 + rng.below(max_first_number)),
     settings,
     timing,
     rng,

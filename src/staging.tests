@@ -13,6 +13,7 @@ fn found(answer: Answer, capacity_kw: Kw, priority: Int = 0) -> Unit {
   var made = Unit.new(
     UnitConfig { name: "A", capacity_kw, priority, min_run_seconds: 100s, min_rest_seconds: 100s },
     Timeouts { retry_seconds: 1s, answer_seconds: 9s, flow_seconds: 9s, run_down_seconds: 9s },
+    1,
   )
   _ = made.handle(:tick, 0s)
   _ = made.handle(:report(1, answer), 0s)

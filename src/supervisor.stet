@@ -6,7 +6,7 @@ import ./config { Config, Kw, Thresholds, UnitConfig }
 import ./demand { Demand, Lasting, Reading, covers, is_highest, is_lowest, is_recent }
 import ./equipment { Action }
 import ./staging { on_duty_kw, running_kw }
-import ./unit { Alarm, Command, Event, Listener, Phase, Unit }
+import ./unit { Alarm, Command, Event, FirstNumber, Listener, Phase, Unit }
 
 // What the channel can say about a unit. Only staging can start or stop one.
 pub type News = Event where it is :report(_, _) | :flow_lost | :tripped | :reset
@@ -53,7 +53,7 @@ type Turn {
   listeners: ProofOnly<List<Listener>>,  // They've heard the input, and none of the outputs.
 }
 
-pub fn Supervisor.new(config: Config) -> Supervisor {
+pub fn Supervisor.new(config: Config, first_number: FirstNumber) -> Supervisor {
   claim result.thresholds == config.staging and result.units.size == config.units.size
   claim every i, unit in result.units {
     unit.config == config.units[i] and unit.timeouts == config.timeouts
@@ -64,7 +64,7 @@ pub fn Supervisor.new(config: Config) -> Supervisor {
 
   Supervisor {
     thresholds: config.staging,
-    units: config.units.map(each => Unit.new(each, config.timeouts)),
+    units: config.units.map(each => Unit.new(each, config.timeouts, first_number)),
     demand: Demand.new(config.staging),
     listeners: proof_only(config.units.map(_ => Listener {})),
   }

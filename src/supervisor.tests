@@ -15,7 +15,7 @@ fn Supervisor.answer(
 
 // Returns the example plant, with these units found running at time 0 and the others off.
 fn plant(running: [Str], kw: Kw) -> Supervisor {
-  var made = Supervisor.new(config.parse(example))
+  var made = Supervisor.new(config.parse(example), 1)
   expect commands(made.handle(:demand(kw), 0s)) == "A check, B check, C check"
   for name in ["A", "B", "C"] {
     _ = made.answer(name, 1, if running.has(name) { :found_running } else { :found_off }, 0s)

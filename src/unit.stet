@@ -32,6 +32,10 @@ pub type Alarm =
 // Only this module can make a command. A retry has the same number, and a new command a higher one.
 pub type Command { pub readonly unit: Text, pub readonly number: Int, pub readonly action: Action }
 
+// The number of each unit's first command. It leaves room for a billion more in a signed 32 bits.
+pub const max_first_number = 1_000_000_000
+pub type FirstNumber = Int where 1 <= it <= max_first_number
+
 pub data Reaction {
   command: Command?,
   alarm: Alarm?,
@@ -43,7 +47,7 @@ pub type Unit {
   pub readonly timeouts: Timeouts,
   pub readonly phase: Phase = :awaiting(:check),
   since: Duration = 0s,  // when this phase began
-  number: Int = 1,       // of the latest command
+  number: Int,           // of the latest command
   sent_at: Duration? = none,
   is_overdue: Bool = false,                  // This phase's timeout has already raised its alarm.
   pub readonly is_locked_out: Bool = false,  // It has failed, and hasn't been reset.
@@ -52,10 +56,10 @@ pub type Unit {
 }
 
 // An earlier supervisor may have left the equipment in any state, so a unit begins by asking.
-pub fn Unit.new(take config: UnitConfig, timeouts: Timeouts) -> Unit {
+pub fn Unit.new(take config: UnitConfig, timeouts: Timeouts, first_number: FirstNumber) -> Unit {
   claim result.agrees_with(Listener {})
 
-  Unit { config, timeouts }
+  Unit { config, timeouts, number: first_number }
 }
 
 // Whether the unit is running or on its way to running.

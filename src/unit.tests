@@ -9,6 +9,7 @@ fn new_unit() -> Unit {
   Unit.new(
     UnitConfig { name: "A", capacity_kw: 1000, min_run_seconds: 900s, min_rest_seconds: 600s },
     timeouts,
+    1,
   )
 }
 
