@@ -284,3 +284,17 @@ test "no report to an earlier run changes anything that a later one does" with s
     expect play_run(found_later, earlier.reports).rounds == play_run(found_later, "").rounds
   })
 }
+
+test "a spike doesn't start a chiller because the supervisor was paused" with scenarios {
+  with_tool(() => {
+    process = start_command("quick.json")
+    send(process, "{a_is_running}demand 2000\n")
+    _ = tasks.sleep(100ms)
+    process.signal(:stop)
+    send(process, "demand 2001\ndemand 800\n")
+    _ = tasks.sleep(1m)
+    process.signal(:cont)
+    _ = tasks.sleep(10s)
+    expect output(process) == checks
+  })
+}
