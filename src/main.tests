@@ -5,12 +5,14 @@ import server/scenarios { CommandResult, HostProcess, becomes_true, run_command,
 
 const example: [u8] = embed "../example/plant.json"
 
-// Returns the example with no minimum rest, a start delay of 2 s, a retry after 1 s, and 1.5 s to
-// confirm flow.
+// Returns the example with no minimum times, start and stop delays of 2 s, a retry after 1 s, and
+// 1.5 s to confirm flow.
 fn quick_example() -> List<u8> {
   example
     .replace(": 600", ": 0")
+    .replace(": 900", ": 0")
     .replace(": 120", ": 2")
+    .replace(": 300", ": 2")
     .replace(": 10,", ": 1,")
     .replace(": 30,", ": 1.5,")
 }
@@ -248,6 +250,14 @@ fn answers(sent: Str, found: Str) -> Text {
   reports
 }
 
+// Answers what has been sent after the first `seen` bytes, and returns it.
+fn answer_new_commands(process: HostProcess, edit seen: Int, found: Str) -> Text {
+  sent = process.stdout()[seen..]
+  seen += sent.size
+  process.type_text(answers(sent, found))
+  sent
+}
+
 fn without_number(line: Str) -> Text {
   ["command", unit, _, action] = line.words().list() else return line
   "{unit} {action}"
@@ -263,11 +273,9 @@ fn play_run(found: Str, noise: Str) -> Run {
   for round in 0..20 {
     process.type_text(noise + if round < 15 { "demand 2000\n" } else { "quit\n" })
     _ = tasks.sleep(300ms)
-    sent = process.stdout()[seen..]
-    seen += sent.size
+    sent = answer_new_commands(process, edit seen, found)
     run.rounds.push(sent.lines().map(line => without_number(line)))
     run.reports.add(answers(sent, found))
-    process.type_text(answers(sent, found))
   }
 
   expect process.exit_code() == 0 and run.reports.count("valve_closed") >= 3
@@ -296,5 +304,56 @@ test "a spike doesn't start a chiller because the supervisor was paused" with sc
     process.signal(:cont)
     _ = tasks.sleep(10s)
     expect output(process) == checks
+  })
+}
+
+type Tenths = Int where 1 <= it <= 50
+data HoldUp { after: Tenths, length: Tenths }
+
+// Demand is 800 kW, apart from a spike and a dip of half a second in every six seconds.
+fn swinging_demand(tenth: Int) -> Int {
+  match tenth % 60 {
+    0..=4 => 2400
+    30..=34 => 0
+    else => 800
+  }
+}
+
+test "however it's held up, no brief swing lasts and no prompt answer is late" (
+  hold_ups: [HoldUp; 6],
+) with scenarios {
+  with_tool(() => {
+    process = start_command("quick.json")
+    var tenth = 0, seen = 0
+
+    // The plant carries on, whether or not the supervisor is there to hear it.
+    for hold_up in hold_ups {
+      for step in 0..hold_up.after + hold_up.length {
+        if step == hold_up.after { process.signal(:stop) }
+        process.type_text("demand {swinging_demand(tenth)}\n")
+        _ = answer_new_commands(process, edit seen, "found_off")
+        _ = tasks.sleep(100ms)
+        tenth += 1
+      }
+
+      process.signal(:cont)
+    }
+
+    for _ in 0..40 {
+      process.type_text("demand 800\n")
+      _ = answer_new_commands(process, edit seen, "found_off")
+      _ = tasks.sleep(100ms)
+    }
+
+    // Apart from retries, all that it has done is to start the one unit that's needed.
+    expect Set.of(process.stdout().lines().map(line => without_number(line))).keys() == [
+      "A check",
+      "B check",
+      "C check",
+      "A open_valve",
+      "A start_pump",
+      "A confirm_flow",
+      "A start_chiller",
+    ]
   })
 }
