@@ -8,7 +8,7 @@
 ## Rules that must always hold
 1. A pump never stops, and its valve never closes, until its chiller has reported that it has run down. That holds when quitting too, and an old report doesn't count, even one from before a restart.
 2. A chiller is only switched on after its valve has opened, its pump has started and flow has been confirmed, in that order.
-3. A brief swing in demand never starts or stops a chiller.
+3. A brief swing in demand never starts or stops a chiller, even if the supervisor is held up during it.
 4. A chiller always gets its minimum rest. It gets its minimum run too, unless it fails or the supervisor quits.
 5. A unit whose flow fails is backed out, and an eligible standby takes its place, or an alarm says that none is left.
 6. A command is repeated until it's answered or the unit is backed out, and one slow unit never holds up another. Retries and timeouts keep going whatever the input is doing.
@@ -25,7 +25,7 @@
 - `flow_lost` while flow is being confirmed, or the unit checked, repeats the question under a new number, with the same deadline. While the chiller is starting or stopping, it's a fault. At any other step, or when idle, it's ignored.
 - `tripped` locks a unit out in any state. Further faults raise no alarm until it's reset, but a late stop always does.
 - A report that isn't the awaited answer is ignored silently.
-- A message counts from when it's read. If nobody reads the output and its pipe fills, the supervisor waits and reads nothing, so a reading may seem to have lasted, or an answer to be late.
+- A message counts from when it's read. While the supervisor is paused, or its output's pipe is full, it reads nothing and sends nothing. Each such hold-up counts as a second at most, toward every delay, timeout and minimum time. So it can make a swing or an answer seem up to a second longer or later than it was.
 - A jump of the manual clock is one instant, so it brings at most one retry for each unit.
 - A second signal doesn't hurry a shutdown, and a unit that never answers keeps it waiting forever. SIGKILL ends the supervisor, and leaves the equipment as it is.
 - If the input ends, each chiller that may be on is told once to stop, unless it has been already, and its pump and valve are left as they are.

@@ -91,10 +91,10 @@ They go by what the equipment reports, and by when each message is read. They ta
 These are only tested:
 - splitting the input into lines, the messages' text, the configuration and signals
 - that a report to an earlier run doesn't count, which it could by a chance of one in a billion for each command
-- that the session's clock follows the real one, and that the main loop keeps going round and wakes by itself
+- that the session's clock follows the real one, counting a hold-up as a second at most, and that the main loop keeps going round and wakes by itself
 - the ranking by run time and position, and the order that units stop in
 - that units which fail together each get a different standby
 - that a retry never comes early, and that the alarms for a late check, a late stop and a shortage are sent
 - that equipment which does answer gets all the way through a start or a shutdown
 
-src/session.tests plays whole plants of one to five units, with random settings, on both clocks. They have random faults, and a channel that loses, delays and repeats messages. src/main.tests runs the program on a simulated machine, where it checks the real clock's timers under each kind of input. The scripts in test/ run the built program, with real time, real signals and a flood of skipped lines.
+src/session.tests plays whole plants of one to five units, with random settings, on both clocks. They have random faults, and a channel that loses, delays and repeats messages. src/main.tests runs the program on a simulated machine, where it checks the real clock's timers under each kind of input, and pauses and restarts it. The scripts in test/ run the built program, with real time, real signals, a flood of skipped lines and a full pipe.

@@ -307,6 +307,19 @@ test "a spike doesn't start a chiller because the supervisor was paused" with sc
   })
 }
 
+test "a pause counts as a second, and then the timers carry on" with scenarios {
+  with_tool(() => {
+    process = start_command("quick.json")
+    send(process, "{a_is_running}demand 1000\n")
+    expect chat(process, "", 500ms) == []
+    process.signal(:stop)
+    _ = tasks.sleep(1m)
+    process.signal(:cont)
+    expect chat(process, "", 400ms) == []
+    expect chat(process, "", 350ms) == ["command B 2 open_valve"]
+  })
+}
+
 type Tenths = Int where 1 <= it <= 50
 data HoldUp { after: Tenths, length: Tenths }
 

@@ -8,10 +8,15 @@ import ./unit { FirstNumber }
 
 type ClockProblem = not_manual | backward
 
+// The most that the real clock can move the session's clock at once. The main loop looks at its
+// input far more often, unless it's paused or nobody is reading its output.
+const longest_step = 1s
+
 pub unique type Session {
   supervisor: Supervisor,
   has_manual_clock: Bool,
   now: Duration = 0s,
+  elapsed: Duration = 0s,  // by the real clock, when that was last read
   lines: streams.LineReader = streams.LineReader.new(system.no_limit),
   unsent: Text = "",
 }
@@ -42,8 +47,12 @@ pub fn Session.take_unsent(edit self) -> Text {
 }
 
 // Tells the session how long it has really been running. A manual clock ignores that.
+//
+// The messages that were sent during a hold-up have yet to be read. If all of it counted, the last
+// reading would seem to have lasted, and an answer that's waiting would seem to be late.
 pub fn Session.note_elapsed(edit self, elapsed: Duration) {
-  if not @has_manual_clock { @now = elapsed }
+  if not @has_manual_clock { @now += min(elapsed - @elapsed, longest_step) }
+  @elapsed = elapsed
 }
 
 pub fn Session.tick(edit self) {
