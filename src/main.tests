@@ -370,3 +370,21 @@ test "however it's held up, no brief swing lasts and no prompt answer is late" (
     ]
   })
 }
+
+test "a line of more than a MiB is skipped, and the next one is read" with scenarios {
+  longest = "status".pad_end((1 << 20) - 1)
+  with_tool(() => {
+    input = "{a_is_running.replace("running", "off")}{longest}\n{longest} \n"
+    expect run_manually("{input}{longest.repeat(3)}quit\nhello\n{longest}  ").stdout == checks + """
+      status A idle
+      status B idle
+      status C idle
+      error line 5: the line is too long
+      error line 6: the line is too long
+      error line 7: not a known message
+      error line 8: the line is too long
+      finished
+
+      """
+  })
+}
