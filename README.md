@@ -21,7 +21,7 @@ See example/plant.json. Times are in seconds, and may have fractions. Only `prio
 The unit with the lowest `priority` (0 by default) starts first, then the one with the least run time, then the first in the file. A standby is chosen in the same way, from the units that are idle, rested and not locked out. Units stop in the opposite order.
 
 ## Messages
-Each is one line of words. Blank lines, and those that begin with `#`, are skipped.
+Each is one line of words, of at most 1 MiB. Blank lines, and those that begin with `#`, are skipped.
 
 The supervisor sends `command UNIT NUMBER ACTION`, and the equipment sends `report UNIT NUMBER ANSWER` once that's done. A retry has the same number, and only an answer to a unit's latest command counts. Each run counts up from a random number of at most a billion, so that a report to an earlier run won't match. With `--manual-clock`, it counts from 1. Commands may be lost, but the equipment has to carry out those that arrive in order.
 

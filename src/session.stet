@@ -1,12 +1,14 @@
 // Joins the supervisor to the channel's bytes, and keeps the time. It uses no ports.
 import streams
-import system
 import ./config { Config }
 import ./messages
 import ./supervisor { Input, Output, Supervisor, UnknownUnit }
 import ./unit { FirstNumber }
 
 type ClockProblem = not_manual | backward
+
+// This is far more than any message needs, and keeps a line that never ends from filling memory.
+const max_line_bytes = 1 << 20
 
 // The most that the real clock can move the session's clock at once. The main loop looks at its
 // input far more often, unless it's paused or nobody is reading its output.
@@ -17,7 +19,7 @@ pub unique type Session {
   has_manual_clock: Bool,
   now: Duration = 0s,
   elapsed: Duration = 0s,  // by the real clock, when that was last read
-  lines: streams.LineReader = streams.LineReader.new(system.no_limit),
+  lines: streams.LineReader = streams.LineReader.new(max_line_bytes),
   unsent: Text = "",
 }
 
@@ -69,9 +71,13 @@ pub fn Session.receive(edit self, take bytes: List<u8>, is_last: Bool) {
   claim @is_up_to_date()
   claim (old @unsent).bytes.is_prefix_of(@unsent.bytes)
 
-  while @next_line(edit bytes, is_last) {
-    @handle_line() catch e {
+  while not @is_finished() {
+    {
+      if not @lines.next_from_buffer(edit bytes, is_last) { break }
+      @handle_line()
+    } catch e {
       reason = match e {
+        streams.LineTooLong(_) => "the line is too long"
         messages.Problem(problem) => problem.reason
         UnknownUnit(_) => "no unit has that name"
         ClockProblem(:not_manual) => "the time can only be set with --manual-clock"
@@ -84,11 +90,6 @@ pub fn Session.receive(edit self, take bytes: List<u8>, is_last: Bool) {
 
   // Time has passed even if the bytes held no message, and more of them may always be waiting.
   @tick()
-}
-
-fn Session.next_line(edit self, edit bytes: List<u8>, is_last: Bool) -> Bool {
-  if @is_finished() { return false }
-  @lines.next_from_buffer(edit bytes, is_last) catch _ { panic("lines have no limit") }
 }
 
 fn Session.handle_line(edit self) {
