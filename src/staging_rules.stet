@@ -63,15 +63,16 @@ spec fn Supervisor.has_reason_for_stops(
 ) -> Bool {
   before.size == @units.size and every i, unit in @units {
     if is_told(outputs, unit, :stop_chiller) and before[i].phase is not :awaiting(:stop_chiller) {
-      must_stop(unit, input) or @stayed_within(running_kw(@units))
+      must_stop(before[i], input, unit) or @stayed_within(running_kw(@units))
     }
   }
 }
 
-spec fn must_stop(unit: Unit, input: Input) -> Bool {
+spec fn must_stop(before: Unit, input: Input, after: Unit) -> Bool {
   input is :quit
-    or unit.is_locked_out
-    or event_for(unit.config, input) is :report(_, :found_partway)
+    or after.is_locked_out
+    or (before.phase is :awaiting(:check)
+      and event_for(after.config, input) is :report(_, :found_partway))
 }
 
 // The rules above would allow a plant that never did anything, and this one doesn't.
@@ -103,7 +104,9 @@ spec fn is_unstaged(before: Unit, input: Input, after: Unit, outputs: [Output]) 
   is_starting = is_told(outputs, after, :open_valve) or after.phase is :awaiting(:open_valve)
   is_stopping = is_told(outputs, after, :stop_chiller)
   (before.phase is :awaiting(:open_valve) or not is_starting)
-    and (before.phase is :awaiting(:stop_chiller) or not is_stopping or must_stop(after, input))
+    and (before.phase is :awaiting(:stop_chiller)
+      or not is_stopping
+      or must_stop(before, input, after))
 }
 
 // What each part of a turn leaves true.
@@ -149,6 +152,7 @@ spec fn has_handled(before: Unit, event: Event, now: Duration, after: Unit) -> B
     :tick | :flow_lost | :tripped => is_same or (is_stopping and after.is_locked_out)
     :reset => is_same
     :report(_, answer) => is_same
-      or (after.phase is not :awaiting(:open_valve) and is_stopping == (answer is :found_partway))
+      or (after.phase is not :awaiting(:open_valve)
+        and is_stopping == (before.phase is :awaiting(:check) and answer is :found_partway))
   }
 }
