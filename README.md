@@ -68,7 +68,7 @@ Pumps, valves and chillers (src/safety.stet and src/channel_rules.stet):
 - After `quit`, every unit is idle or stopping, and no start begins. `finished` is said once they're all idle, and by then every chiller, pump and valve has been reported off.
 
 Demand (src/staging_rules.stet):
-- A unit only starts as a standby, or because every reading for the whole start delay was above the start threshold. Then the plant would still be short with one fewer of the units that have just started, so a spike adds none.
+- A unit only starts as a standby, or because every reading for the whole start delay was above the start threshold. If several start together, each is needed after counting those before it, so a spike adds none.
 - A unit is only stopped if every reading for the whole stop delay was within the stop threshold of the units left running. The exceptions are quitting, a fault and a unit that's found partway.
 - Until it quits, it starts units while lasting demand calls for one and any can start. It stops each that lasting demand can spare, once that has had its minimum run.
 

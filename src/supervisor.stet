@@ -336,6 +336,8 @@ fn Supervisor.add_units(edit self, edit turn: Turn, demand: Lasting) {
     unit == (old @units)[i] or is_started((old @units)[i], unit, @now)
   }
 
+  // Each unit is needed when it starts, counting those that have just started before it.
+  claim before Supervisor.tell(plant, _, _, _) { plant.stayed_above(on_duty_kw(plant.units)) }
   claim @units == old @units or @needs_all_started(old @units)
   claim on_duty_kw(@units) >= on_duty_kw(old @units)
   claim @has_started_enough()
