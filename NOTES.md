@@ -4,6 +4,12 @@
 - **Does a back-out wait for a chiller that was never switched on?** Here it does: the spec says that a pump never stops until its chiller reports. So if that chiller's controller is dead, its pump stays on, perhaps with no flow, and an alarm calls the operator.
 - **Does quitting wait for the minimum run time?** Here it doesn't. Quitting and faults stop a chiller at once, and only staging waits.
 - **Is a failed unit replaced when it's no longer needed?** Here it isn't, if demand has been low enough, for the whole stop delay, for the others to carry it. No `no_standby` alarm is raised then either.
+- **Should a reading expire?** Here it doesn't, and a refused line such as `demand 512.5` leaves the one before it in force. So if the sensor dies during a dip to 0, every chiller stops, with no alarm. The alternative is a maximum age, after which staging holds still and raises an alarm.
+- **Should a lockout survive a restart?** Here it doesn't, so a unit that failed can be started again without a `reset`. Keeping it needs a state file, or an answer to `check` that reports a fault.
+- **Should a standby wait for lasting demand?** Here it doesn't. So if a unit that was about to be spare fails just after a brief spike, its standby starts and gets a whole minimum run.
+- **Should a second fault raise an alarm?** Here it doesn't. An operator who resets a unit after `flow_lost` may not know that it has tripped too.
+- **Should a start skip a small unit that won't be enough?** Here it doesn't. If a small unit ranks first, it starts together with the large one that's needed, and may stop again after its minimum run.
+- **Should the timers count a hold-up?** Here they count a second of it at most, so that unread messages can't cause a start, a stop or a lockout. In return, timeouts come later if the output's reader keeps falling more than a second behind.
 
 ## Rules that must always hold
 1. A pump never stops, and its valve never closes, until its chiller has reported that it has run down. That holds when quitting too, and an old report doesn't count, even one from before a restart.
@@ -15,15 +21,15 @@
 7. The supervisor only says that it has finished when every chiller, pump and valve is off.
 
 ## Other rules
-- Nothing is saved. Lockouts and run times are forgotten at a restart.
+- Nothing is saved, so run times are forgotten at a restart.
 - A unit that's found running is kept running, and its minimum run begins then. One that's found off begins its minimum rest then, so a cold start waits for that. One that's found partway is shut down at once, and isn't locked out.
 - A minimum rest begins when the valve has closed, even after a back-out.
-- Nothing is staged until there have been readings for a whole delay. The latest reading holds however old it is.
+- Nothing is staged until there have been readings for a whole delay.
 - Any lasting demand above 0 starts the first unit, and the last one only stops at 0.
 - A start isn't abandoned because demand has fallen.
-- A standby starts at once, without the start delay, even if only a brief spike kept the failed unit from being spare. A unit that becomes eligible after `no_standby` starts by the usual thresholds.
+- A standby starts at once, without the start delay. A unit that becomes eligible after `no_standby` starts by the usual thresholds.
 - `flow_lost` while flow is being confirmed, or the unit checked, repeats the question under a new number, with the same deadline. While the chiller is starting or stopping, it's a fault. At any other step, or when idle, it's ignored.
-- `tripped` locks a unit out in any state. Further faults raise no alarm until it's reset, but a late stop always does.
+- `tripped` locks a unit out in any state. A late stop raises its alarm even if the unit is locked out.
 - A report that isn't the awaited answer is ignored silently.
 - A message counts from when it's read. While the supervisor is paused, or its output's pipe is full, it reads nothing and sends nothing. Each such hold-up counts as a second at most, toward every delay, timeout and minimum time. So it can make a swing or an answer seem up to a second longer or later than it was.
 - A jump of the manual clock is one instant, so it brings at most one retry for each unit.

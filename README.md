@@ -73,7 +73,7 @@ Demand (src/staging_rules.stet):
 - Until it quits, it starts units while lasting demand calls for one and any can start. It stops each that lasting demand can spare, once that has had its minimum run.
 
 Faults and timers (src/standby_rules.stet):
-- A unit that's starting or running is backed out and locked out, with the right alarm, if it trips, if it loses flow that was confirmed, or if any step of its start is late.
+- A unit that's starting or running is backed out and locked out, with the right alarm, if it trips, if it loses flow that was confirmed, or if any step of its start is late. An answer still counts if it's read before the supervisor next looks at its timers, which it does ten times a second.
 - Then a standby starts, or `no_standby` is raised and no unit can start. The exceptions are quitting, and demand that has been within the stop threshold of the units on duty for the whole stop delay.
 - A unit that hasn't failed gets no standby, and a failure gets at most one. Only a unit's own fault locks it out, and only its own `reset` ends that.
 - Handling an input never hangs. After any that's accepted, every unanswered command has been sent within the retry interval, and no start is past its deadline, whatever the other units are waiting for.
