@@ -388,3 +388,13 @@ test "a line of more than a MiB is skipped, and the next one is read" with scena
       """
   })
 }
+
+test "a meter that dies during a dip leaves the chillers running, with an alarm" with scenarios {
+  found = "report A 1 found_running\nreport B 1 found_running\nreport C 1 found_off\n"
+  var readings = ""
+  for second in 0..=900 by 60 { readings.add("time {second}\ndemand 1600\n") }
+  with_tool(() => {
+    expect run_manually("{found}{readings}time 910\ndemand 0\ntime 1210\nstatus\n").stdout
+      .starts_with("{checks}alarm no_reading\nstatus A running\nstatus B running\n")
+  })
+}
