@@ -3,7 +3,8 @@
     "start_above_percent": 90,
     "start_delay_seconds": 120,
     "stop_below_percent": 70,
-    "stop_delay_seconds": 300
+    "stop_delay_seconds": 300,
+    "max_reading_age_seconds": 100
   },
   "timeouts": {
     "retry_seconds": 10,

@@ -33,9 +33,12 @@ pub data Thresholds {
   start_delay_seconds: Wait,
   stop_below_percent: Percent,
   stop_delay_seconds: Wait,
+  max_reading_age_seconds: Wait? = none,  // Without it, a reading holds until the next one.
 }
   where stop_below_percent < start_above_percent,
-    "stop_below_percent must be less than start_above_percent"
+    "stop_below_percent must be less than start_above_percent",
+    (max_reading_age_seconds else 0s) < min(start_delay_seconds, stop_delay_seconds),
+    "max_reading_age_seconds must be less than both delays"
 
 // How long the equipment has to answer.
 pub data Timeouts {

@@ -26,6 +26,16 @@ test "settings that make no sense are refused" {
   expect complaint("priority", "priorty").contains("priorty")
 }
 
+test "a reading's maximum age is optional, above 0 and less than both delays" {
+  age = `"max_reading_age_seconds": 100`
+  expect parse(example).staging.max_reading_age_seconds == 100s
+  expect parse(example.replace(",\n    {age}", "")).staging.max_reading_age_seconds is none
+  expect complaint(age, age.replace("100", each("0.001", "119.999"))) == "accepted"
+  expect complaint(age, age.replace("100", each("0", "-1", "120", "300")))
+    .contains("max_reading_age_seconds")
+  expect complaint(": 300", ": 100").contains("max_reading_age_seconds must be less than both")
+}
+
 test "a plant needs a unit" {
   (settings, _) = example.cut('[')
   expect parse(concat([settings, "[]}"])) fails json.Error { path: "units", .. }

@@ -5,10 +5,14 @@ import server/scenarios { CommandResult, HostProcess, becomes_true, run_command,
 
 const example: [u8] = embed "../example/plant.json"
 
-// Returns the example with no minimum times, start and stop delays of 2 s, a retry after 1 s, and
-// 1.5 s to confirm flow.
+fn without_expiry(settings: [u8]) -> List<u8> {
+  settings.replace(",\n    \"max_reading_age_seconds\": 100", "")
+}
+
+// Returns the example with no minimum times, start and stop delays of 2 s, a retry after 1 s, 1.5 s
+// to confirm flow, and readings that never expire.
 fn quick_example() -> List<u8> {
-  example
+  without_expiry(example)
     .replace(": 600", ": 0")
     .replace(": 900", ": 0")
     .replace(": 120", ": 2")
