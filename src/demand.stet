@@ -19,9 +19,16 @@ pub type Demand {
     @highs.readings[i].at == reading.at and @highs.readings[i].kw == u32.max_value() - reading.kw
   }
 
-// Whether the readings go back for the whole of the last `span`.
-pub spec fn covers(readings: [Reading], span: Duration, now: Duration) -> Bool {
-  readings.size > 0 and now - readings[0].at >= span
+// Whether there has been a fresh reading at every moment of the last `span`.
+pub spec fn covers(readings: [Reading], span: Duration, max_age: Duration?, now: Duration) -> Bool {
+  readings.size > 0 and now - readings[0].at >= span and every i, reading in readings {
+    until = if i < readings.size - 1 { readings[i + 1].at } else { now }
+    if is_recent(readings, i, span, now) { not is_too_old(until - reading.at, max_age) }
+  }
+}
+
+spec fn is_too_old(age: Duration, max_age: Duration?) -> Bool {
+  max_age is some(limit) and age >= limit
 }
 
 // Whether this reading held at any time during the last `span`.
@@ -30,8 +37,8 @@ pub spec fn is_recent(readings: [Reading], i: Int, span: Duration, now: Duration
 }
 
 pub spec fn is_lowest(answer: Kw?, readings: [Reading], span: Duration, now: Duration) -> Bool {
-  kw = answer else return not covers(readings, span, now)
-  covers(readings, span, now)
+  kw = answer else return not covers(readings, span, none, now)
+  covers(readings, span, none, now)
     and (every i, reading in readings {
       if is_recent(readings, i, span, now) { reading.kw >= kw }
     })
@@ -39,8 +46,8 @@ pub spec fn is_lowest(answer: Kw?, readings: [Reading], span: Duration, now: Dur
 }
 
 pub spec fn is_highest(answer: Kw?, readings: [Reading], span: Duration, now: Duration) -> Bool {
-  kw = answer else return not covers(readings, span, now)
-  covers(readings, span, now)
+  kw = answer else return not covers(readings, span, none, now)
+  covers(readings, span, none, now)
     and (every i, reading in readings {
       if is_recent(readings, i, span, now) { reading.kw <= kw }
     })

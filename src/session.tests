@@ -1,7 +1,7 @@
 // Plays a whole plant against the session's text, a second at a time. The channel loses commands,
-// and loses, delays and repeats answers. The plant checks each command against its own state and
-// its own record of demand, checks each second that nothing is overdue, and calls none of the
-// supervisor's rules.
+// and loses, delays and repeats answers, and the meter falls silent at times. The plant checks each
+// command against its own state and its own record of demand, checks each second that nothing is
+// overdue, and calls none of the supervisor's rules.
 import random
 import ./config { Thresholds, Timeouts, UnitConfig }
 import ./unit { max_first_number }
@@ -154,11 +154,17 @@ unique type Plant {
   machines: List<Machine>,
   in_transit: List<Report> = [],
   demand_each_second: List<Int> = [],
+  reading: Int = 0,  // the latest
+  read_at: Int = 0,
+  trusted_since: Int? = none,  // the first reading since startup or the last silence
+  mute_until: Int = 0,         // The meter sends nothing before this.
   now: Int = 0,
   is_unreliable: Bool = true,
   is_quitting: Bool = false,
   has_finished: Bool = false,
-  is_short: Bool = false,  // An alarm has said so, and hasn't been cleared.
+  // An alarm has said each of these, and hasn't been cleared.
+  is_short: Bool = false,
+  has_no_reading: Bool = false,
   last_command_at: Int = 0,
 }
 
@@ -167,7 +173,14 @@ type Timing = manual_clock | real_clock
 
 fn Plant.new(seed: u64, design: Design, timing: Timing) -> Plant {
   var rng = random.new(seed)
-  settings = if design is :usual { usual_settings() } else { random_settings(edit rng) }
+  var settings = if design is :usual { usual_settings() } else { random_settings(edit rng) }
+
+  // Readings expire in about half of the plants. A sound meter sends one each second.
+  delay = min(settings.staging.start_delay_seconds, settings.staging.stop_delay_seconds).seconds()
+  if delay > 2 and rng.below(2) == 0 {
+    settings.staging.max_reading_age_seconds = (2 + rng.below(delay - 2)) * 1s
+  }
+
   machines = settings.units.map(unit => {
     stage = rng.below(4)
     Machine {
@@ -200,12 +213,26 @@ fn Plant.send(edit self, line: Str) {
   @hear_replies(0)
 }
 
+fn Plant.is_meter_silent(self) -> Bool {
+  @settings.staging.max_reading_age_seconds is some(age) and (@now - @read_at) * 1s >= age
+}
+
+fn Plant.send_reading(edit self, kw: Int) {
+  ends_silence = @is_meter_silent()
+  if ends_silence or @trusted_since is none { @trusted_since = @now }
+  @reading = kw
+  @read_at = @now
+  @session.receive("demand {kw}\n".into_bytes(), false)
+  expect @session.unsent.contains("cleared no_reading") == (ends_silence and not @is_quitting)
+  @hear_replies(0)
+}
+
 // Moves the session's clock on, as main does. A real clock may be read because of a wait that
-// ended, a line that's skipped, or a piece of a line.
+// ended, a line that's skipped, a piece of a line, or a reading that may be just too late.
 fn Plant.tell_time(edit self) {
   if @timing is :manual_clock { return @send("time {@now}") }
   @session.note_elapsed(@now * 1s)
-  match @rng.below(5) {
+  match @rng.below(6) {
     0 => {
       @session.tick()
       @hear_replies(0)
@@ -216,6 +243,7 @@ fn Plant.tell_time(edit self) {
       @session.receive("{bad_lines[@rng.below(3)]}\n".into_bytes(), false)
       @hear_replies(1)
     }
+    3 if @now >= @mute_until and @trusted_since is not none => @send_reading(@reading)
     else => {
       @session.receive(copy " ".bytes, false)
       @hear_replies(0)
@@ -236,8 +264,13 @@ fn Plant.hear_replies(edit self, error_count: Int) {
         @machines[int(unit)].is_late = true
       }
       ["alarm", "short_of_capacity"] | ["cleared", "short_of_capacity"] => {
-        expect @is_short == reply.starts_with("cleared")
+        expect @is_short == reply.starts_with("cleared") and @knows_if_short()
         @is_short = not @is_short
+      }
+      ["alarm", "no_reading"] | ["cleared", "no_reading"] => {
+        expect @has_no_reading == reply.starts_with("cleared") and not @is_quitting
+        expect @has_no_reading or @is_meter_silent() or text.contains("cleared no_reading")
+        @has_no_reading = not @has_no_reading
       }
       ["alarm", kind, unit] => {
         expect kind == "tripped" or kind == "flow_lost" or @is_overdue(@machines[int(unit)])
@@ -279,8 +312,10 @@ fn Plant.check_nothing_is_due(self) {
   }
 
   if @is_quitting { return }
-  expect @is_short == @stayed_above(@kw_on_duty())
-  expect not @machines.any(each => @is_spare(each) or (@is_short and each.is_ready(@now)))
+  expect @has_no_reading == @is_meter_silent()
+  needs_more = @stayed_above(@kw_on_duty())
+  expect @is_short == needs_more or not @knows_if_short()
+  expect not @machines.any(each => @is_spare(each) or (needs_more and each.is_ready(@now)))
 }
 
 fn int(word: Str) -> Int { word.to_int() else panic("not a number") }
@@ -294,8 +329,14 @@ fn Plant.most_kw(self) -> Int {
   @machines.sum(each => each.kw) * @settings.staging.start_above_percent / 100
 }
 
+fn Plant.has_readings_for(self, delay: Duration) -> Bool {
+  not @is_meter_silent() and @trusted_since is some(since) and (@now - since) * 1s >= delay
+}
+
+fn Plant.knows_if_short(self) -> Bool { @has_readings_for(@settings.staging.start_delay_seconds) }
+
 fn Plant.has_lasted(self, delay: Duration, holds: fn(Int) -> Bool) -> Bool {
-  @now >= delay.seconds() and @demand_each_second[@now - delay.seconds()..].all(kw => holds(kw))
+  @has_readings_for(delay) and @demand_each_second[@now - delay.seconds()..].all(kw => holds(kw))
 }
 
 fn Plant.stayed_above(self, capacity: Int) -> Bool {
@@ -371,8 +412,9 @@ fn Plant.hear_command(edit self, unit: Int, number: Int, action: Str, replies: S
 }
 
 fn Plant.pass_second(edit self, kw: Int) {
-  @demand_each_second.push(kw)
-  @send("demand {kw}")
+  if @is_unlucky(60) { @mute_until = @now + @rng.below(30) }
+  @demand_each_second.push(if @now >= @mute_until { kw } else { @reading })
+  if @now >= @mute_until { @send_reading(kw) }
   @now += 1
   for edit machine in @machines {
     if machine.is_running() { machine.run_time += 1 }
