@@ -4,7 +4,6 @@
 - **Does a back-out wait for a chiller that was never switched on?** Here it does: the spec says that a pump never stops until its chiller reports. So if that chiller's controller is dead, its pump stays on, perhaps with no flow, and an alarm calls the operator.
 - **Does quitting wait for the minimum run time?** Here it doesn't. Quitting and faults stop a chiller at once, and only staging waits.
 - **Is a failed unit replaced when it's no longer needed?** Here it isn't, if demand has been low enough, for the whole stop delay, for the others to carry it. No `no_standby` alarm is raised then either.
-- **Should a reading expire?** Here it doesn't, and a refused line such as `demand 512.5` leaves the one before it in force. So if the sensor dies during a dip to 0, every chiller stops, with no alarm. The alternative is a maximum age, after which staging holds still and raises an alarm.
 - **Should a lockout survive a restart?** Here it doesn't, so a unit that failed can be started again without a `reset`. Keeping it needs a state file, or an answer to `check` that reports a fault.
 - **Should a standby wait for lasting demand?** Here it doesn't. So if a unit that was about to be spare fails just after a brief spike, its standby starts and gets a whole minimum run.
 - **Should a second fault raise an alarm?** Here it doesn't. An operator who resets a unit after `flow_lost` may not know that it has tripped too.
@@ -19,12 +18,16 @@
 5. A unit whose flow fails is backed out, and an eligible standby takes its place, or an alarm says that none is left.
 6. A command is repeated until it's answered or the unit is backed out, and one slow unit never holds up another. Retries and timeouts keep going whatever the input is doing.
 7. The supervisor only says that it has finished when every chiller, pump and valve is off.
+8. With `max_reading_age_seconds`, no chiller starts or stops for demand unless fresh readings covered the whole delay, and a silent meter always raises its alarm, until the supervisor quits.
+9. A unit that fails while the meter is silent still gets a standby, or an alarm that none is left.
 
 ## Other rules
 - Nothing is saved, so run times are forgotten at a restart.
 - A unit that's found running is kept running, and its minimum run begins then. One that's found off begins its minimum rest then, so a cold start waits for that. One that's found partway is shut down at once, and isn't locked out.
 - A minimum rest begins when the valve has closed, even after a back-out.
 - Nothing is staged until there have been readings for a whole delay.
+- A reading that's exactly `max_reading_age_seconds` old has expired, and a refused line doesn't renew it. A jump of the clock that expires it stages nothing, even if a delay would have ended first.
+- `alarm no_reading` follows the units' own commands and alarms of that instant, and comes before any standby. If a reading is the first input after the last one expired, the alarm is raised and then cleared at once.
 - Any lasting demand above 0 starts the first unit, and the last one only stops at 0.
 - A start isn't abandoned because demand has fallen.
 - A standby starts at once, without the start delay. A unit that becomes eligible after `no_standby` starts by the usual thresholds.

@@ -8,17 +8,20 @@ Supervises a plant of chillers, each with its own valve and pump. It adds and re
 That replays a commented session, and prints example/day.out. Without `--manual-clock`, it uses the real clock.
 
 ## Configuration
-See example/plant.json. Times are in seconds, and may have fractions. Only `priority` is optional.
+See example/plant.json. Times are in seconds, and may have fractions. Only `max_reading_age_seconds` and `priority` are optional.
 
 | Setting | Meaning |
 |-|-|
 | `start_above_percent`, `start_delay_seconds` | Units start while demand has been above this share of the capacity that's running or starting, for the whole delay. |
 | `stop_below_percent`, `stop_delay_seconds` | A unit stops if demand has been at or below this share of the other running units' capacity, for the whole delay. It has to be the lower share. |
+| `max_reading_age_seconds` | **Recommended.** The meter is silent once this long has passed since its last accepted reading, or since startup. It has to be above 0 and less than both delays, and should be a few times the meter's interval. Without it readings never expire, so a meter that dies during a dip stops every chiller, with no alarm. |
 | `retry_seconds` | How often an unanswered command is repeated. It has to be less than each timeout. |
 | `flow_seconds`, `run_down_seconds`, `answer_seconds` | The timeouts for `confirm_flow`, for `stop_chiller`, and for every other command. |
 | `name`, `capacity_kw`, `min_run_seconds`, `min_rest_seconds`, `priority` | For each unit. |
 
 The unit with the lowest `priority` (0 by default) starts first, then the one with the least run time, then the first in the file. A standby is chosen in the same way, from the units that are idle, rested and not locked out. Units stop in the opposite order.
+
+While the meter is silent, no unit starts or stops for demand. Sequences underway, retries, faults and quitting go on as usual. Both delays begin afresh from the next reading. Until readings cover a whole stop delay again, a unit on duty that fails always gets a standby or `no_standby`. Until they cover a whole start delay, `short_of_capacity` is neither raised nor cleared.
 
 ## Messages
 Each is one line of words, of at most 1 MiB. Blank lines, and those that begin with `#`, are skipped.
@@ -52,6 +55,7 @@ If one of the four steps of a start is late, the unit is backed out by the three
 | `alarm KIND UNIT` | One of the alarms above, or `flow_lost` or `tripped`. |
 | `standby UNIT replaces UNIT`, `alarm no_standby UNIT` | What became of a failed unit's duty. |
 | `alarm short_of_capacity`, `cleared short_of_capacity` | Demand calls for another unit, and none can start. |
+| `alarm no_reading`, `cleared no_reading` | The meter has fallen silent, or has sent a reading again. Neither is said after `quit`. |
 | `status UNIT STATE` | `idle`, `running` or `awaiting ACTION`, and then `locked_out` if it is. |
 | `error line N: REASON` | That line of input was skipped. |
 | `finished` | Everything is off. |

@@ -1,6 +1,8 @@
 command A 1 check
 command B 1 check
 command C 1 check
+alarm no_reading
+cleared no_reading
 command A 2 open_valve
 command A 2 open_valve
 command A 3 start_pump

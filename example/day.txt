@@ -4,8 +4,10 @@ report B 1 found_off
 report C 1 found_off
 demand 0
 
-# A brief spike starts nothing.
+# The meter falls silent, which raises an alarm until its next reading.
 time 600
+
+# A brief spike starts nothing.
 demand 2000
 time 660
 demand 0
@@ -13,7 +15,10 @@ demand 0
 # Lasting demand starts A, whose first command has to be repeated.
 time 700
 demand 800
+time 760
+demand 800
 time 820
+demand 800
 time 830
 report A 2 valve_open
 report A 3 pump_running

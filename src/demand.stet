@@ -1,7 +1,8 @@
-// Tells lasting demand from brief swings. Each reading holds until the next one.
+// Tells lasting demand from brief swings. Each reading holds until the next one, or until it's too
+// old. Then the meter is silent, and the delays begin afresh from its next reading.
 import ./config { Kw, Thresholds }
 
-// What demand has done for a whole delay. Each is none until there are readings for that long.
+// What demand has done for a whole delay. Each is none unless fresh readings cover that long.
 pub data Lasting {
   at_least: Kw?,  // the lowest reading during the start delay
   at_most: Kw?,   // the highest reading during the stop delay
@@ -15,6 +16,7 @@ pub type Demand {
   highs: Window,
 }
   claim @lows.readings == @readings and @highs.readings.size == @readings.size
+  claim @lows.max_age == @highs.max_age
   claim every i, reading in @readings {
     @highs.readings[i].at == reading.at and @highs.readings[i].kw == u32.max_value() - reading.kw
   }
@@ -36,18 +38,30 @@ pub spec fn is_recent(readings: [Reading], i: Int, span: Duration, now: Duration
   if 0 <= i < readings.size - 1 { now - readings[i + 1].at < span } else { i == readings.size - 1 }
 }
 
-pub spec fn is_lowest(answer: Kw?, readings: [Reading], span: Duration, now: Duration) -> Bool {
-  kw = answer else return not covers(readings, span, none, now)
-  covers(readings, span, none, now)
+pub spec fn is_lowest(
+  answer: Kw?,
+  readings: [Reading],
+  span: Duration,
+  max_age: Duration?,
+  now: Duration,
+) -> Bool {
+  kw = answer else return not covers(readings, span, max_age, now)
+  covers(readings, span, max_age, now)
     and (every i, reading in readings {
       if is_recent(readings, i, span, now) { reading.kw >= kw }
     })
     and (any i, reading in readings { is_recent(readings, i, span, now) and reading.kw == kw })
 }
 
-pub spec fn is_highest(answer: Kw?, readings: [Reading], span: Duration, now: Duration) -> Bool {
-  kw = answer else return not covers(readings, span, none, now)
-  covers(readings, span, none, now)
+pub spec fn is_highest(
+  answer: Kw?,
+  readings: [Reading],
+  span: Duration,
+  max_age: Duration?,
+  now: Duration,
+) -> Bool {
+  kw = answer else return not covers(readings, span, max_age, now)
+  covers(readings, span, max_age, now)
     and (every i, reading in readings {
       if is_recent(readings, i, span, now) { reading.kw <= kw }
     })
@@ -56,15 +70,18 @@ pub spec fn is_highest(answer: Kw?, readings: [Reading], span: Duration, now: Du
 
 pub spec fn Demand.start_delay(self) -> Duration { @lows.span }
 pub spec fn Demand.stop_delay(self) -> Duration { @highs.span }
+pub spec fn Demand.max_age(self) -> Duration? { @lows.max_age }
 
 pub fn Demand.new(thresholds: Thresholds) -> Demand {
   claim result.readings.size == 0
     and result.start_delay() == thresholds.start_delay_seconds
     and result.stop_delay() == thresholds.stop_delay_seconds
+    and result.max_age() == thresholds.max_reading_age_seconds
 
+  max_age = thresholds.max_reading_age_seconds
   Demand {
-    lows: Window { span: thresholds.start_delay_seconds },
-    highs: Window { span: thresholds.stop_delay_seconds },
+    lows: Window { span: thresholds.start_delay_seconds, max_age },
+    highs: Window { span: thresholds.stop_delay_seconds, max_age },
   }
 }
 
@@ -74,15 +91,18 @@ fn flip(kw: Kw) -> Kw { u32.max_value() - kw }
 pub fn Demand.record(edit self, kw: Kw, now: Duration) {
   claim @readings == old @readings + [Reading { kw, at: now }]
   claim @start_delay() == old @start_delay() and @stop_delay() == old @stop_delay()
+  claim @max_age() == old @max_age()
 
   @readings = proof_only(@readings + [Reading { kw, at: now }])
   @lows.record(kw, now)
   @highs.record(flip(kw), now)
 }
 
+pub fn Demand.is_silent(self, now: Duration) -> Bool { @lows.is_silent(now) }
+
 pub fn Demand.lasting(self, now: Duration) -> Lasting {
-  claim is_lowest(result.at_least, @readings, @start_delay(), now)
-  claim is_highest(result.at_most, @readings, @stop_delay(), now)
+  claim is_lowest(result.at_least, @readings, @start_delay(), @max_age(), now)
+  claim is_highest(result.at_most, @readings, @stop_delay(), @max_age(), now)
 
   Lasting { at_least: @lows.lowest(now), at_most: @highs.lowest(now).map(kw => flip(kw)) }
 }
@@ -92,18 +112,21 @@ data PastReading { kw: Kw, until: Duration }
 // The lowest reading over the last `span`.
 type Window {
   span: Duration,
-  first_at: Duration = 0s,
+  max_age: Duration?,
+  first_at: Duration = 0s,  // of the readings since the meter was last silent
   current: Kw? = none,
   // Oldest first, and so lowest first: a reading is dropped once a later one is as low.
   past: Deque<PastReading> = Deque(),
-  now: Duration = 0s,
+  now: Duration = 0s,  // at the latest reading, or at startup
   readings: ProofOnly<List<Reading>> = proof_only([]),
 }
   claim 0s <= @first_at <= @now
   claim if @readings.size == 0 {
-    @current is none
+    @current is none and @now == 0s
   } else {
-    @current == @readings[@readings.size - 1].kw and @first_at == @readings[0].at
+    @current == @readings[@readings.size - 1].kw
+      and @now == @readings[@readings.size - 1].at
+      and is_last_fresh_start(@first_at, @readings, @max_age)
   }
   claim is_rising(@past.items(), @now)
   claim every i in 1..@readings.size {
@@ -112,6 +135,20 @@ type Window {
   claim every kept in @past.items() {
     any i in 1..@readings.size { kept == ended_by(@readings, i) }
   }
+
+// Whether this is the time of the last reading that was the first of all, or that ended a silence.
+spec fn is_last_fresh_start(at: Duration, readings: [Reading], max_age: Duration?) -> Bool {
+  (any i, reading in readings { is_fresh_start(readings, i, max_age) and reading.at == at })
+    and every i, reading in readings {
+      if is_fresh_start(readings, i, max_age) { reading.at <= at }
+    }
+}
+
+spec fn is_fresh_start(readings: [Reading], i: Int, max_age: Duration?) -> Bool {
+  require 0 <= i < readings.size
+
+  i == 0 or is_too_old(readings[i].at - readings[i - 1].at, max_age)
+}
 
 // The reading that this one replaced.
 spec fn ended_by(readings: [Reading], i: Int) -> PastReading {
@@ -138,17 +175,19 @@ spec fn is_accounted_for(
       or any kept in past { kept.kw <= reading.kw and kept.until >= reading.until })
 }
 
+fn Window.is_silent(self, now: Duration) -> Bool { @max_age is some(limit) and now - @now >= limit }
+
 fn Window.record(edit self, kw: Kw, now: Duration) {
   require now >= @now
 
-  claim @readings == old @readings + [Reading { kw, at: now }] and @span == old @span
+  claim @readings == old @readings + [Reading { kw, at: now }]
+  claim @span == old @span and @max_age == old @max_age
 
+  if @current is none or @is_silent(now) { @first_at = now }
   if @current is some(ended) {
     while @past.last() is some(newest) and newest.kw >= ended { _ = @past.pop_back() }
 
     @past.push_back(PastReading { kw: ended, until: now })
-  } else {
-    @first_at = now
   }
 
   @readings = proof_only(@readings + [Reading { kw, at: now }])
@@ -160,10 +199,10 @@ fn Window.record(edit self, kw: Kw, now: Duration) {
 fn Window.lowest(self, now: Duration) -> Kw? {
   require now >= @now
 
-  claim is_lowest(result, @readings, @span, now)
+  claim is_lowest(result, @readings, @span, @max_age, now)
 
   current = try @current
-  if now - @first_at < @span { return none }
+  if @is_silent(now) or now - @first_at < @span { return none }
   for reading in @past {
     if now - reading.until < @span { return min(reading.kw, current) }
   }

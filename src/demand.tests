@@ -1,9 +1,10 @@
-fn new_demand(start_delay: Int, stop_delay: Int) -> Demand {
+fn new_demand(start_delay: Int, stop_delay: Int, max_age: Int? = none) -> Demand {
   Demand.new(Thresholds {
     start_above_percent: 90,
     start_delay_seconds: start_delay * 1s,
     stop_below_percent: 70,
     stop_delay_seconds: stop_delay * 1s,
+    max_reading_age_seconds: max_age.map(age => age * 1s),
   })
 }
 
@@ -40,6 +41,20 @@ test "matches a plain record of each second" (
       }
     }
   }
+}
+
+test "a reading expires at exactly its maximum age, and those before a silence don't count" {
+  var demand = new_demand(60, 120, 50)
+  expect not demand.is_silent(50s - 1ms) and demand.is_silent(50s)
+  for second in 40..=160 by 40 { demand.record(500, second * 1s) }
+  expect demand.lasting(210s - 1ms) == Lasting { at_least: 500, at_most: 500 }
+  expect demand.lasting(210s) == Lasting { at_least: none, at_most: none }
+  kw = u32(each(100, 900))
+  for second in 210..=250 by 40 { demand.record(kw, second * 1s) }
+  expect demand.lasting(270s - 1ms) == Lasting { at_least: none, at_most: none }
+  expect demand.lasting(270s) == Lasting { at_least: kw, at_most: none }
+  demand.record(kw, 290s)
+  expect demand.lasting(330s) == Lasting { at_least: kw, at_most: kw }
 }
 
 test "old readings aren't kept" {

@@ -402,3 +402,156 @@ test "a meter that dies during a dip leaves the chillers running, with an alarm"
       .starts_with("{checks}alarm no_reading\nstatus A running\nstatus B running\n")
   })
 }
+
+// Returns the example's delays and timeouts, with units of 1000 kW that have no minimum times.
+fn small_plant(unit_count: Int, max_age: Int?) -> List<u8> {
+  settings = match max_age {
+    some(age) => example.replace(`age_seconds": 100`, `age_seconds": ` + "{age}")
+    none => without_expiry(example)
+  }
+
+  rest = `", "capacity_kw": 1000, "min_run_seconds": 0, "min_rest_seconds": 0 }`
+  units = ["A", "B", "C"][..unit_count].map(name => `{ "name": "` + name + rest)
+  concat([settings.cut('[').0, "[{units.join(", ")}]}"])
+}
+
+fn expect_session(settings: [u8], input: Str, expected: Str, exit_code: u8) {
+  scenarios.run(main, autostart: false, files: [("plant.json", settings)], () => {
+    ended = run_manually("{input}\n")
+    expect ended.stdout == "{expected}\n" and ended.exit_code == exit_code
+  })
+}
+
+test "after a silence, the stop delay begins afresh" with scenarios {
+  input = """
+    report A 1 found_running
+    report B 1 found_running
+    demand 1600
+    time 50
+    demand 0
+    time 400
+    status
+    time 900
+    time 1000
+    demand 600
+    time 1090
+    demand 600
+    time 1180
+    demand 600
+    time 1270
+    demand 600
+    time 1299
+    status
+    time 1300
+    status
+    """
+  expected = """
+    command A 1 check
+    command B 1 check
+    alarm no_reading
+    status A running
+    status B running
+    cleared no_reading
+    status A running
+    status B running
+    command B 2 stop_chiller
+    status A running
+    status B awaiting stop_chiller
+    command A 2 stop_chiller
+    """
+  expect_session(small_plant(2, 100), input, expected, 1)
+}
+
+test "a unit that fails while the meter is silent gets a standby or an alarm" with scenarios {
+  input = """
+    report A 1 found_running
+    report B 1 found_running
+    report C 1 found_off
+    demand 100
+    time 500
+    tripped A
+    report A 2 run_down
+    report C 2 valve_open
+    flow_lost B
+    status
+    """
+  expected = """
+    command A 1 check
+    command B 1 check
+    command C 1 check
+    alarm no_reading
+    alarm tripped A
+    command A 2 stop_chiller
+    command C 2 open_valve
+    standby C replaces A
+    command A 3 stop_pump
+    command C 3 start_pump
+    alarm flow_lost B
+    command B 2 stop_chiller
+    alarm no_standby B
+    status A awaiting stop_pump locked_out
+    status B awaiting stop_chiller locked_out
+    status C awaiting start_pump
+    command C 4 stop_chiller
+    """
+  expect_session(small_plant(3, 100), input, expected, 1)
+}
+
+test "a shortage isn't cleared until readings cover a whole start delay again" with scenarios {
+  input = """
+    report A 1 found_running
+    demand 2000
+    time 90
+    demand 2000
+    time 120
+    time 190
+    time 200
+    demand 500
+    time 290
+    demand 500
+    time 319
+    status
+    time 320
+    quit
+    report A 2 run_down
+    report A 3 pump_stopped
+    time 329
+    report A 4 valve_closed
+    """
+  expected = """
+    command A 1 check
+    alarm short_of_capacity
+    alarm no_reading
+    cleared no_reading
+    status A running
+    cleared short_of_capacity
+    command A 2 stop_chiller
+    command A 3 stop_pump
+    command A 4 close_valve
+    finished
+    """
+  expect_session(small_plant(1, 100), input, expected, 0)
+}
+
+test "a maximum age that's as long as a delay is refused" with scenarios {
+  settings = small_plant(1, 120)
+  scenarios.run(main, autostart: false, files: [("plant.json", settings)], () => {
+    refused = run_manually("")
+    expect refused.exit_code == 2 and refused.stdout == ""
+    expect refused.stderr.contains("max_reading_age_seconds")
+  })
+}
+
+test "on the real clock, skipped lines don't put off a silent meter's alarm" with scenarios {
+  text = each("", "\n", "# alive\n", "demand -1\n", "tripped Z\n", "#")
+  settings = small_plant(1, 2)
+  scenarios.run(main, autostart: false, files: [("plant.json", settings)], () => {
+    process = start_command("plant.json")
+    send(process, "report A 1 found_running\ndemand 800\n")
+    expect chat(process, text, 1900ms) == []
+    expect chat(process, text, 250ms) == ["alarm no_reading"]
+    expect chat(process, text, 3s) == []
+    send(process, "\ndemand 800\n")
+    expect_last_line(process, "cleared no_reading")
+  })
+}

@@ -46,6 +46,8 @@ pub fn format(output: Output) -> Text {
     :no_standby(name) => "alarm no_standby {name}"
     :shortage_began => "alarm short_of_capacity"
     :shortage_ended => "cleared short_of_capacity"
+    :silence_began => "alarm no_reading"
+    :silence_ended => "cleared no_reading"
     :status(name, phase, false) => "status {name} {describe(phase)}"
     :status(name, phase, true) => "status {name} {describe(phase)} locked_out"
     :finished => "finished"

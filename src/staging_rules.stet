@@ -100,15 +100,16 @@ spec fn Supervisor.has_stopped_enough(self) -> Bool {
 // The rest of this file is what the parts of a turn tell each other.
 
 spec fn Supervisor.is_summed_up_by(self, demand: Lasting) -> Bool {
-  is_lowest(demand.at_least, @demand.readings, @thresholds.start_delay_seconds, @now)
-    and is_highest(demand.at_most, @demand.readings, @thresholds.stop_delay_seconds, @now)
+  max_age = @thresholds.max_reading_age_seconds
+  is_lowest(demand.at_least, @demand.readings, @thresholds.start_delay_seconds, max_age, @now)
+    and is_highest(demand.at_most, @demand.readings, @thresholds.stop_delay_seconds, max_age, @now)
 }
 
 // Whether the outputs so far begin no start for this unit, and no stop but a forced one.
 spec fn is_unstaged(before: Unit, input: Input, after: Unit, outputs: [Output]) -> Bool {
   is_starting = is_told(outputs, after, :open_valve) or after.phase is :awaiting(:open_valve)
   is_stopping = is_told(outputs, after, :stop_chiller)
-  (before.phase is :awaiting(:open_valve) or not is_starting)
+  (if before.phase is :awaiting(:open_valve) { after.phase is not :idle } else { not is_starting })
     and (before.phase is :awaiting(:stop_chiller)
       or not is_stopping
       or must_stop(before, input, after))
@@ -158,6 +159,7 @@ spec fn has_handled(before: Unit, event: Event, now: Duration, after: Unit) -> B
     :reset => is_same
     :report(_, answer) => is_same
       or (after.phase is not :awaiting(:open_valve)
+        and (after.phase is not :idle or before.phase is :awaiting(:check | :close_valve))
         and is_stopping == (before.phase is :awaiting(:check) and answer is :found_partway))
   }
 }

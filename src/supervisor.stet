@@ -20,6 +20,8 @@ pub type Output =
   | no_standby(Text)
   | shortage_began
   | shortage_ended
+  | silence_began
+  | silence_ended
   | status(Text, Phase, is_locked_out: Bool)
   | finished
 
@@ -31,6 +33,7 @@ pub type Supervisor {
   demand: Demand,
   is_quitting: Bool = false,
   has_shortage: Bool = false,
+  has_silence: Bool = false,
   now: Duration = 0s,
   listeners: ProofOnly<List<Listener>>,  // one for each unit
 }
@@ -40,6 +43,7 @@ pub type Supervisor {
   }
   claim @demand.start_delay() == @thresholds.start_delay_seconds
     and @demand.stop_delay() == @thresholds.stop_delay_seconds
+    and @demand.max_age() == @thresholds.max_reading_age_seconds
   claim every method {
     @thresholds == old @thresholds and @units.size == old @units.size and every i, unit in @units {
       unit.config == (old @units)[i].config and unit.timeouts == (old @units)[i].timeouts
@@ -149,6 +153,8 @@ pub fn Supervisor.handle(edit self, input: Input, now: Duration) -> List<Output>
     ),
   }
 
+  // A reading may be the first input since the last one expired, and mustn't hide that.
+  was_silent = @demand.is_silent(now)
   match input {
     :tick => {}
     :demand(kw) => @demand.record(kw, now)
@@ -177,6 +183,7 @@ pub fn Supervisor.handle(edit self, input: Input, now: Duration) -> List<Output>
   }
 
   @tell_all(edit turn, :tick)
+  if not @is_quitting { @report_silence(edit turn, was_silent) }
 
   // Only staging is left, so the faults and the forced stops are known by now.
   prove every i, unit in @units {
@@ -204,6 +211,16 @@ fn Supervisor.report_status(self, edit turn: Turn) {
   for unit in @units {
     turn.outputs.push(:status(unit.config.name, unit.phase, unit.is_locked_out))
   }
+}
+
+fn Supervisor.report_silence(edit self, edit turn: Turn, was_silent: Bool) {
+  proved require @is_heard(turn)
+  claim @extends(old turn, turn)
+  claim standby_notices(turn.outputs) == standby_notices(old turn.outputs)
+
+  if was_silent and not @has_silence { turn.outputs.push(:silence_began) }
+  @has_silence = @demand.is_silent(@now)
+  if was_silent and not @has_silence { turn.outputs.push(:silence_ended) }
 }
 
 fn Supervisor.tell(edit self, edit turn: Turn, at: Int, event: Event) {
@@ -293,8 +310,9 @@ fn Supervisor.stage(edit self, edit turn: Turn) {
   @add_units(edit turn, demand)
   @remove_spares(edit turn, demand)
 
+  // Without readings for a whole start delay, nobody knows whether the plant is short.
   is_short = staging.is_short(@units, demand, @thresholds)
-  if is_short != @has_shortage {
+  if demand.at_least is not none and is_short != @has_shortage {
     @has_shortage = is_short
     turn.outputs.push(if is_short { :shortage_began } else { :shortage_ended })
   }

@@ -14,8 +14,11 @@ fn Supervisor.answer(
 }
 
 // Returns the example plant, with these units found running at time 0 and the others off.
-fn plant(running: [Str], kw: Kw) -> Supervisor {
-  var made = Supervisor.new(config.parse(example), 1)
+// Its readings only expire if it's given a maximum age.
+fn plant(running: [Str], kw: Kw, max_age: Duration? = none) -> Supervisor {
+  var settings = config.parse(example)
+  settings.staging.max_reading_age_seconds = max_age
+  var made = Supervisor.new(settings, 1)
   expect commands(made.handle(:demand(kw), 0s)) == "A check, B check, C check"
   for name in ["A", "B", "C"] {
     _ = made.answer(name, 1, if running.has(name) { :found_running } else { :found_off }, 0s)
@@ -102,6 +105,40 @@ test "a failed unit that's no longer needed isn't replaced" {
   var supervisor = plant(["A", "B"], 700)
   outputs = supervisor.handle(:for_unit("A", :tripped), 600s)
   expect commands(outputs) == "A stop_chiller" and notices(outputs) == [Output.alarm("A", :tripped)]
+}
+
+test "a silent meter's alarm follows the units' own, and comes before a standby" {
+  var supervisor = plant(["A", "B"], 0, 100s)
+  outputs = supervisor.handle(:for_unit("A", :tripped), 600s)
+  expect commands(outputs[..2]) == "A stop_chiller" and commands(outputs[3..]) == "C open_valve"
+  expect notices(outputs) == [Output.alarm("A", :tripped), :silence_began, :standby("A", "C")]
+}
+
+test "a reading that's just too late raises the alarm and clears it" {
+  var supervisor = plant(["A"], 2500, 100s)
+  expect supervisor.handle(:demand(2500), 100s - 1ms) == []
+  expect supervisor.handle(:demand(2500), 200s - 1ms) == [Output.silence_began, :silence_ended]
+  expect supervisor.handle(:demand(2500), 290s) == []
+  expect supervisor.handle(:tick, 320s - 2ms) == []
+  expect supervisor.handle(:tick, 320s - 1ms) == [Output.shortage_began]
+}
+
+test "after a silence, a failed unit is replaced until readings cover a whole stop delay" {
+  (at, is_replaced) = each((899s, true), (900s, false))
+  var supervisor = plant(["A", "B"], 100, 100s)
+  for second in 600..900 by 60 { _ = supervisor.handle(:demand(100), second * 1s) }
+  expect supervisor.handle(:for_unit("A", :tripped), at).has(:standby("A", "C")) == is_replaced
+}
+
+test "nothing is said of the meter after quitting" {
+  var supervisor = plant(["A"], 800, 100s)
+  if each(true, false) {
+    expect supervisor.handle(:tick, 100s) == [Output.silence_began]
+  }
+
+  expect notices(supervisor.handle(:quit, 100s)) == []
+  expect notices(supervisor.handle(:demand(800), 101s)) == []
+  expect notices(supervisor.handle(:tick, 300s)) == []
 }
 
 test "quitting starts nothing, and finishes when the last valve has closed" {
