@@ -71,10 +71,12 @@ Pumps, valves and chillers (src/safety.stet and src/channel_rules.stet):
 - A chiller that has reported running gets its minimum run, unless it trips, loses flow or the supervisor quits.
 - After `quit`, every unit is idle or stopping, and no start begins. `finished` is said once they're all idle, and by then every chiller, pump and valve has been reported off.
 
-Demand (src/staging_rules.stet):
+Demand (src/staging_rules.stet and src/meter_rules.stet):
 - A unit only starts as a standby, or because every reading for the whole start delay was above the start threshold. If several start together, each is needed after counting those before it, so a spike adds none.
 - A unit is only stopped if every reading for the whole stop delay was within the stop threshold of the units left running. The exceptions are quitting, a fault and a unit that's found partway.
 - Until it quits, it starts units while lasting demand calls for one and any can start. It stops each that lasting demand can spare, once that has had its minimum run.
+- With `max_reading_age_seconds`, demand only counts as lasting if a fresh reading covered every moment of the delay. So while the meter is silent, nothing starts or stops for demand, and a unit on duty that fails gets a standby or `no_standby`.
+- Until it quits, the first accepted input that finds the meter silent raises `no_reading`, once, and the next reading clears it. Neither is said at any other time.
 
 Faults and timers (src/standby_rules.stet):
 - A unit that's starting or running is backed out and locked out, with the right alarm, if it trips, if it loses flow that was confirmed, or if any step of its start is late. An answer still counts if it's read before the supervisor next looks at its timers, which it does ten times a second.
@@ -83,7 +85,7 @@ Faults and timers (src/standby_rules.stet):
 - Handling an input never hangs. After any that's accepted, every unanswered command has been sent within the retry interval, and no start is past its deadline, whatever the other units are waiting for.
 
 Around the supervisor (src/session.stet and src/main.stet):
-- Before each wait for input, no retry or deadline is left due by the session's clock, even if what arrived held no message.
+- Before each wait for input, no retry, deadline or `no_reading` alarm is left due by the session's clock, even if what arrived held no message.
 - A message that's been parsed reaches the supervisor unchanged, and all that the supervisor says is queued in order. What's taken from that queue is written to standard output.
 - The main loop only exits with 0 once everything has been reported off.
 
@@ -99,6 +101,7 @@ These are only tested:
 - the ranking by run time and position, and the order that units stop in
 - that units which fail together each get a different standby
 - that a retry never comes early, and that the alarms for a late check, a late stop and a shortage are sent
+- where `no_reading` comes among the other messages, and that `short_of_capacity` stays as it is while demand is unknown
 - that equipment which does answer gets all the way through a start or a shutdown
 
-src/session.tests plays whole plants of one to five units, with random settings, on both clocks. They have random faults, and a channel that loses, delays and repeats messages. src/main.tests runs the program on a simulated machine, where it checks the real clock's timers under each kind of input, and pauses and restarts it. The scripts in test/ run the built program, with real time, real signals, a flood of skipped lines and a full pipe.
+src/session.tests plays whole plants of one to five units, with random settings, on both clocks. They have random faults, a meter that falls silent, and a channel that loses, delays and repeats messages. src/main.tests runs the program on a simulated machine, where it checks the real clock's timers under each kind of input, and pauses and restarts it. The scripts in test/ run the built program, with real time, real signals, a flood of skipped lines and a full pipe.

@@ -29,6 +29,11 @@ pub spec fn covers(readings: [Reading], span: Duration, max_age: Duration?, now:
   }
 }
 
+// Whether the latest reading is too old, or it's too long since startup for there to be none.
+pub spec fn has_expired(readings: [Reading], max_age: Duration?, now: Duration) -> Bool {
+  is_too_old(now - (readings.last()?.at else 0s), max_age)
+}
+
 spec fn is_too_old(age: Duration, max_age: Duration?) -> Bool {
   max_age is some(limit) and age >= limit
 }
@@ -98,7 +103,11 @@ pub fn Demand.record(edit self, kw: Kw, now: Duration) {
   @highs.record(flip(kw), now)
 }
 
-pub fn Demand.is_silent(self, now: Duration) -> Bool { @lows.is_silent(now) }
+pub fn Demand.is_silent(self, now: Duration) -> Bool {
+  claim result == has_expired(@readings, @max_age(), now)
+
+  @lows.is_silent(now)
+}
 
 pub fn Demand.lasting(self, now: Duration) -> Lasting {
   claim is_lowest(result.at_least, @readings, @start_delay(), @max_age(), now)

@@ -23,8 +23,10 @@ pub unique type Session {
   unsent: Text = "",
 }
 
-// Whether every retry and timeout that's due by the session's clock has been dealt with.
-pub spec fn Session.is_up_to_date(self) -> Bool { @supervisor.is_up_to_date(@now) }
+// Whether every retry, timeout and silence that's due by the session's clock has been dealt with.
+pub spec fn Session.is_up_to_date(self) -> Bool {
+  @supervisor.is_up_to_date(@now) and @supervisor.has_reported_silence(@now)
+}
 
 pub fn Session.new(config: Config, has_manual_clock: Bool, first_number: FirstNumber) -> Session {
   claim result.is_up_to_date()

@@ -115,11 +115,12 @@ spec fn is_unstaged(before: Unit, input: Input, after: Unit, outputs: [Output]) 
       or must_stop(before, input, after))
 }
 
-// What each part of a turn leaves true.
+// What each part of a turn leaves true, apart from the one that reports on the meter.
 spec fn Supervisor.extends(self, earlier: Turn, turn: Turn) -> Bool {
   @is_heard(turn)
     and turn.listeners == earlier.listeners
     and @is_in_effect(earlier.outputs, turn.outputs)
+    and meter_notices(turn.outputs) == meter_notices(earlier.outputs)
 }
 
 // Whether outputs have only been added, and each new command is the one that its unit now awaits.

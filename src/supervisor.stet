@@ -1,9 +1,9 @@
 // The whole plant. It takes one input and the time, and returns what to send. It never waits, so
 // any number of sequences can be underway at once.
-part channel_rules, staging_rules, standby_rules
+part channel_rules, meter_rules, staging_rules, standby_rules
 
 import ./config { Config, Kw, Thresholds, UnitConfig }
-import ./demand { Demand, Lasting, Reading, covers, is_highest, is_lowest, is_recent }
+import ./demand { Demand, Lasting, Reading, covers, has_expired, is_highest, is_lowest, is_recent }
 import ./equipment { Action }
 import ./staging { on_duty_kw, running_kw }
 import ./unit { Alarm, Command, Event, FirstNumber, Listener, Phase, Unit }
@@ -64,7 +64,7 @@ pub fn Supervisor.new(config: Config, first_number: FirstNumber) -> Supervisor {
   }
 
   claim every listener in result.listeners { listener == Listener {} }
-  claim result.demand.readings.size == 0 and not result.is_quitting
+  claim result.demand.readings.size == 0 and not result.is_quitting and not result.has_silence
 
   Supervisor {
     thresholds: config.staging,
@@ -125,6 +125,13 @@ pub fn Supervisor.handle(edit self, input: Input, now: Duration) -> List<Output>
 
   claim if succeeds { @are_standby_notices_true(old @units, result) }
 
+  // A silent meter raises its alarm once, and its next reading clears that.
+  claim if succeeds {
+    meter_notices(result) == (old self).meter_notices_due(input, now)
+  }
+
+  claim if succeeds { @has_reported_silence(now) } else { @has_silence == old @has_silence }
+
   // Whatever the input, and whatever the other units are waiting for, nothing is left undone.
   claim terminates
   claim if succeeds { @is_up_to_date(now) }
@@ -183,7 +190,11 @@ pub fn Supervisor.handle(edit self, input: Input, now: Duration) -> List<Output>
   }
 
   @tell_all(edit turn, :tick)
+  prove meter_notices(turn.outputs).size == 0
+  prove was_silent == (old self).is_meter_silent(now)
+  prove @is_meter_silent(now) == (was_silent and input is not :demand(_))
   if not @is_quitting { @report_silence(edit turn, was_silent) }
+  prove meter_notices(turn.outputs) == (old self).meter_notices_due(input, now)
 
   // Only staging is left, so the faults and the forced stops are known by now.
   prove every i, unit in @units {
@@ -214,8 +225,12 @@ fn Supervisor.report_status(self, edit turn: Turn) {
 }
 
 fn Supervisor.report_silence(edit self, edit turn: Turn, was_silent: Bool) {
-  proved require @is_heard(turn)
-  claim @extends(old turn, turn)
+  proved require @is_heard(turn) and meter_notices(turn.outputs).size == 0
+  claim @has_silence == @is_meter_silent(@now)
+  claim meter_notices(turn.outputs)
+    == silence_notices(was_silent and not old @has_silence, was_silent and not @has_silence)
+  claim @is_heard(turn) and turn.listeners == old turn.listeners
+  claim @is_in_effect(old turn.outputs, turn.outputs)
   claim standby_notices(turn.outputs) == standby_notices(old turn.outputs)
 
   if was_silent and not @has_silence { turn.outputs.push(:silence_began) }
@@ -230,6 +245,7 @@ fn Supervisor.tell(edit self, edit turn: Turn, at: Int, event: Event) {
     and turn.outputs.has(:finished) == (old turn.outputs).has(:finished)
   claim @heard(turn, at) == @listeners[at]
   claim @is_in_effect(old turn.outputs, turn.outputs)
+  claim meter_notices(turn.outputs) == meter_notices(old turn.outputs)
   claim has_handled((old @units)[at], event, @now, @units[at])
   claim if event is :tick or (old @units)[at].is_up_to_date(@now) { @units[at].is_up_to_date(@now) }
   claim standby_notices(turn.outputs) == standby_notices(old turn.outputs)
