@@ -555,3 +555,88 @@ test "on the real clock, skipped lines don't put off a silent meter's alarm" wit
     expect_last_line(process, "cleared no_reading")
   })
 }
+
+test "readings with fractions end a dip, so the plant keeps running" with scenarios {
+  found = "report A 1 found_running\nreport B 1 found_running\n"
+  readings = "demand 0\ntime 5\ndemand 1612.5\ntime 10\ndemand 1598.2\n"
+  expected = """
+    command A 1 check
+    command B 1 check
+    status A running
+    status B running
+    command A 2 stop_chiller
+    command B 2 stop_chiller
+    """
+  expect_session(small_plant(2, none), "{found}{readings}time 400\nstatus", expected, 1)
+}
+
+test "a reading is rounded to whole kW, and one that's malformed is refused" with scenarios {
+  input = """
+    report A 1 found_running
+    report B 1 found_off
+    demand 900.49
+    time 5000
+    status
+    demand 900.5
+    demand .5
+    demand 5.
+    demand 1e3
+    demand 4294967295.5
+    time 5119
+    status
+    time 5120
+    """
+  expected = """
+    command A 1 check
+    command B 1 check
+    status A running
+    status B idle
+    error line 7: demand must be a number of kW, from 0 to 4294967295
+    error line 8: demand must be a number of kW, from 0 to 4294967295
+    error line 9: demand must be a number of kW, from 0 to 4294967295
+    error line 10: demand must be a number of kW, from 0 to 4294967295
+    status A running
+    status B idle
+    command B 2 open_valve
+    command A 2 stop_chiller
+    command B 3 stop_chiller
+    """
+  expect_session(small_plant(2, none), input, expected, 1)
+}
+
+test "a meter is silent if it never starts, or if its lines are refused" with scenarios {
+  input = """
+    report A 1 found_off
+    report B 1 found_off
+    time 99.5
+    status
+    time 100
+    time 110
+    demand 800
+    time 200
+    demand -1
+    time 210
+    demand 800
+    time 300
+    demand 800
+    time 329
+    status
+    time 330
+    """
+  expected = """
+    command A 1 check
+    command B 1 check
+    status A idle
+    status B idle
+    alarm no_reading
+    cleared no_reading
+    error line 9: demand must be a number of kW, from 0 to 4294967295
+    alarm no_reading
+    cleared no_reading
+    status A idle
+    status B idle
+    command A 2 open_valve
+    command A 3 stop_chiller
+    """
+  expect_session(small_plant(2, 100), input, expected, 1)
+}
