@@ -23,6 +23,40 @@ test "a bad line says what's wrong with it" {
   expect parse("report A 1 stopping") fails :unknown_answer
 }
 
+type Digit = Int where 0 <= it <= 9
+
+test "any decimal reading is taken as the nearest kW, if that's within the limit" (
+  drawn_kw: u32,
+  digits: [Digit; 12],
+) {
+  whole = each(Int(drawn_kw), 0, 4294967295)
+  var text = "demand {whole}.", exact = i128(whole), scale = i128(1)
+  for digit in digits {
+    text.add("{digit}")
+    exact = exact * 10 + digit
+    scale *= 10
+    if 2 * exact >= (2 * 4294967295 + 1) * scale {
+      expect parse(text) fails :bad_demand
+    } else {
+      expect parse(text) is some(:input(:demand(kw))) and -scale < 2 * (kw * scale - exact) <= scale
+    }
+  }
+}
+
+test "a reading is digits, or digits on both sides of one point, and nothing else" {
+  symbols = ["", "0", "7", ".", ",", "-", "+", "e"]
+  var word = "", shape = ""
+  for _ in 0..4 {
+    symbol = symbols[each(0..symbols.size)]
+    word.add(symbol)
+    kind = if symbol == "0" or symbol == "7" { "9" } else { symbol }
+    if kind != "9" or not shape.ends_with("9") { shape.add(kind) }
+  }
+
+  is_accepted = (parse("demand {word}") catch _ { none }) is not none
+  expect is_accepted == (shape == "9" or shape == "9.9")
+}
+
 test "no line causes a panic" (start: u8, rest: List<u8>) {
   starts = ["", "time ", "demand ", "report A ", "reset "]
   _ = parse(concat([starts[start % 5], rest])) catch _ { none }
