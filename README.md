@@ -43,7 +43,7 @@ If one of the four steps of a start is late, the unit is backed out by the three
 
 | Other input | Meaning |
 |-|-|
-| `demand KW` | The demand from now on, in whole kW. |
+| `demand KW` | The demand from now on, such as `1600` or `1612.5`. It's rounded to the nearest whole kW, with a half going up, and then has to be at most 4294967295. A sign, an exponent or a point without digits on both sides is refused. |
 | `flow_lost UNIT`, `tripped UNIT` | Flow has stopped, or the chiller has a fault. A running unit is backed out and locked out. |
 | `reset UNIT` | Ends a lockout. |
 | `status` | Asks for each unit's state. |
@@ -95,7 +95,7 @@ In staging, the unit that's picked to start has the best priority of those that 
 They go by what the equipment reports, and by when each message is read. They take it that the equipment tells the truth, and carries out commands in order. They don't rule out a panic. That the time never goes back is checked at run time, on every input.
 
 These are only tested:
-- splitting the input into lines, the messages' text, the configuration and signals
+- splitting the input into lines, the messages' text, rounding a reading, the configuration and signals
 - that a report to an earlier run doesn't count, which it could by a chance of one in a billion for each command
 - that the session's clock follows the real one, counting a hold-up as a second at most, and that the main loop keeps going round and wakes by itself
 - the ranking by run time and position, and the order that units stop in

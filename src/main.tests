@@ -169,7 +169,7 @@ test "it exits with 1 if its commands can't be sent" with scenarios {
 const chatter: [Str] = [
   "\n",
   "# alive\n",
-  "demand 512.5\n",
+  "demand -1\n",
   "report Z 1 run_down\n",
   "time 5\n",
   "#",

@@ -9,7 +9,7 @@ pub type Message = time(Duration) | input(Input)
 pub table Problem | reason: Str {
   unknown_message | "not a known message"
   bad_time        | "the time must be a number of seconds"
-  bad_demand      | "demand must be a whole number of kW, from 0 to 4294967295"
+  bad_demand      | "demand must be a number of kW, from 0 to 4294967295"
   bad_number      | "a command's number must be a whole number"
   unknown_answer  | "not a known answer"
 }
@@ -36,7 +36,16 @@ pub fn parse(line: [u8]) -> Message? {
 }
 
 fn parse_time(seconds: Str) -> Duration? { Duration.from_float_seconds(try seconds.to_float()) }
-fn parse_kw(digits: Str) -> Kw? { Kw.of(try digits.parse_digits(10)) }
+
+// Rounds to the nearest kW, with a half going up. It goes by the digits, since a float would round
+// a long fraction twice.
+fn parse_kw(number: Str) -> Kw? {
+  (whole, rest) = number.cut('.')
+  kw = try Kw.of(try whole.parse_digits(10))
+  fraction = rest else return kw
+  if fraction.is_empty() or not fraction.bytes.all(b => b.is_digit()) { return none }
+  if fraction[0] >= '5' { kw.checked_add(1) } else { kw }
+}
 
 pub fn format(output: Output) -> Text {
   match output {

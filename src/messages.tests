@@ -18,9 +18,18 @@ test "a bad line says what's wrong with it" {
   expect parse(each("quit now", "start A", "demand", "report A run_down")) fails :unknown_message
   expect parse([255, 254]) fails :unknown_message
   expect parse("time {each("soon", "nan", "inf", "1e300")}") fails :bad_time
-  expect parse("demand {each("-1", "1.5", "4294967296", "99999999999999999999")}") fails :bad_demand
+  expect parse(
+    "demand {each("-1", "1.5.0", "4294967296", "99999999999999999999")}"
+  ) fails :bad_demand
   expect parse("report A {each("x", "-1", "99999999999999999999")} run_down") fails :bad_number
   expect parse("report A 1 stopping") fails :unknown_answer
+}
+
+test "a half goes up, and the limit applies after rounding" {
+  expect parse("demand {each("1.5", "2.0", "02.49999999999999999999999")}")
+    == Message.input(:demand(2))
+  expect parse("demand 4294967295.4") == Message.input(:demand(4294967295))
+  expect parse("demand {each("4294967295.5", "9223372036854775807.5")}") fails :bad_demand
 }
 
 type Digit = Int where 0 <= it <= 9

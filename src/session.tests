@@ -239,7 +239,7 @@ fn Plant.tell_time(edit self) {
     }
     1 => @send(if @rng.below(2) == 0 { "" } else { "# alive" })
     2 => {
-      bad_lines = ["demand 512.5", "tripped Z", "time 5"]
+      bad_lines = ["demand -1", "tripped Z", "time 5"]
       @session.receive("{bad_lines[@rng.below(3)]}\n".into_bytes(), false)
       @hear_replies(1)
     }

@@ -60,4 +60,4 @@ def play(chatter):
 
 
 play(b"\n")
-play(b"demand 512.5\n")
+play(b"demand -1\n")
