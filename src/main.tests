@@ -640,3 +640,41 @@ test "a meter is silent if it never starts, or if its lines are refused" with sc
     """
   expect_session(small_plant(2, 100), input, expected, 1)
 }
+
+test "a trip after a loss of flow raises its own alarm, once until a reset" with scenarios {
+  input = """
+    report A 1 found_running
+    report B 1 found_off
+    demand 600
+    flow_lost A
+    tripped A
+    tripped A
+    flow_lost A
+    report A 2 run_down
+    report A 3 pump_stopped
+    report A 4 valve_closed
+    status
+    reset A
+    flow_lost A
+    tripped A
+    status
+    """
+  expected = """
+    command A 1 check
+    command B 1 check
+    alarm flow_lost A
+    command A 2 stop_chiller
+    command B 2 open_valve
+    standby B replaces A
+    alarm tripped A
+    command A 3 stop_pump
+    command A 4 close_valve
+    status A idle locked_out
+    status B awaiting open_valve
+    alarm tripped A
+    status A idle locked_out
+    status B awaiting open_valve
+    command B 3 stop_chiller
+    """
+  expect_session(small_plant(2, none), input, expected, 1)
+}
