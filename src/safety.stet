@@ -21,6 +21,9 @@ pub data Listener {
   has_run_down: Bool = false,
   rest_began: Duration? = none,
   run_began: Duration? = none,  // It's none once there's a reason to stop at once.
+  // Each is set by that fault, and cleared by a reset.
+  has_tripped: Bool = false,
+  has_lost_flow: Bool = false,
 }
 
 pub spec fn Listener.allows(self, command: Command, config: UnitConfig) -> Bool {
@@ -48,13 +51,34 @@ pub spec fn Listener.is_all_off(self) -> Bool {
   @has_run_down and @is_pump_stopped and @is_valve_closed
 }
 
+// Whether the chiller is starting, running or stopping.
+spec fn Listener.needs_flow(self) -> Bool {
+  @action is :start_chiller | :stop_chiller or @run_began is not none
+}
+
+// The fault that this event reports, if it's the first of its kind since the last reset.
+pub spec fn Listener.new_fault(self, event: Event) -> Alarm? {
+  match event {
+    :tripped if not @has_tripped => :tripped
+    :flow_lost if @needs_flow() and not @has_lost_flow => :flow_lost
+    else => none
+  }
+}
+
 pub spec fn Listener.after_event(self, event: Event, now: Duration) -> Listener {
   later = Listener { ..self, now }
   match event {
     :report(number, answer) if @is_awaited and number == @number => later.after_answer(answer)
-    :flow_lost => Listener { ..later, has_flow: false, run_began: none }
-    :tripped | :quit => Listener { ..later, run_began: none }
-    :report(_, _) | :tick | :start | :stop | :reset => later
+    :flow_lost => Listener {
+      ..later,
+      has_flow: false,
+      run_began: none,
+      has_lost_flow: @has_lost_flow or @needs_flow(),
+    }
+    :tripped => Listener { ..later, run_began: none, has_tripped: true }
+    :quit => Listener { ..later, run_began: none }
+    :reset => Listener { ..later, has_tripped: false, has_lost_flow: false }
+    :report(_, _) | :tick | :start | :stop => later
   }
 }
 
@@ -167,8 +191,9 @@ pub spec fn Unit.agrees_with(self, listener: Listener) -> Bool {
     // Neither a retry nor flow that flutters puts off a start's deadline.
     and (not @is_on_duty() or @phase is :running or listener.first_sent_at == @since)
     and (@phase is not :idle or listener.action is :check | :close_valve)
-    and (@phase is not :awaiting(:check) or not @is_locked_out)
-    and (listener.run_began is none or (@phase is :running and listener.run_began == @since))
+    and (@phase is not :awaiting(:check) or (listener.action is :check and not @is_locked_out))
+    and (if @phase is :running { listener.run_began == @since } else { listener.run_began is none })
+    and (@is_locked_out or not (listener.has_tripped or listener.has_lost_flow))
     and match @phase {
       :idle => listener.is_all_off() and listener.rest_began is some(began) and began <= @since
       :running | :awaiting(:check | :stop_chiller) => true

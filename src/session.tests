@@ -78,12 +78,14 @@ type Machine {
   is_late: Bool = false,  // An alarm has said so.
   heard: Text = "",       // the delivered answer to that command
   heard_at: Int = 0,
-  has_failed: Bool = false,
-  run_time: Int = 0,  // the seconds between its reports of running and its commands to stop
+  faults: List<Text> = [],  // the alarms for them since the last reset
+  run_time: Int = 0,        // the seconds between its reports of running and its commands to stop
 }
 
 fn Machine.is_off(self) -> Bool { not (@is_valve_open or @is_pump_on or @is_chiller_on) }
 fn Machine.is_running(self) -> Bool { @heard == "chiller_running" or @heard == "found_running" }
+
+fn Machine.has_failed(self) -> Bool { not @faults.is_empty() }
 
 fn Machine.is_on_duty(self) -> Bool {
   @is_running() or ["open_valve", "start_pump", "confirm_flow", "start_chiller"].has(@action)
@@ -92,7 +94,7 @@ fn Machine.is_on_duty(self) -> Bool {
 fn Machine.is_ready(self, now: Int) -> Bool {
   (@heard == "valve_closed" or @heard == "found_off")
     and now - @heard_at >= @min_rest
-    and not @has_failed
+    and not @has_failed()
 }
 
 // Carries out a command, and returns the answer if it's complete.
@@ -275,7 +277,8 @@ fn Plant.hear_replies(edit self, error_count: Int) {
       ["alarm", kind, unit] => {
         expect kind == "tripped" or kind == "flow_lost" or @is_overdue(@machines[int(unit)])
         if @machines[int(unit)].is_on_duty() { failed_on_duty.push(int(unit)) }
-        @machines[int(unit)].has_failed = true
+        expect not @machines[int(unit)].faults.has(kind)
+        @machines[int(unit)].faults.push(kind)
       }
       ["finished"] => {
         expect @is_quitting and @machines.all(each => each.is_off())
@@ -373,7 +376,7 @@ fn Plant.check_new_command(self, unit: Int, action: Str, replies: Str) {
     }
     "start_chiller" => expect machine.heard == "flow_confirmed"
     "stop_pump" => expect machine.heard == "run_down"
-    "stop_chiller" => if not (machine.has_failed
+    "stop_chiller" => if not (machine.has_failed()
         or @is_quitting
         or machine.heard == "found_partway") {
       expect @is_spare(machine) and @now - machine.switched_on_at >= machine.min_run
@@ -433,17 +436,31 @@ fn Plant.pass_second(edit self, kw: Int) {
   }
 
   unit = @rng.below(@machines.size)
-  if @is_unlucky(300) { @send("tripped {unit}") }
+  if @is_unlucky(300) { @send_fault("tripped", unit) }
+  if @machines[unit].has_failed() and @is_unlucky(8) {
+    @send_fault(if @rng.below(2) == 0 { "tripped" } else { "flow_lost" }, unit)
+  }
+
   if @is_unlucky(40) { @repair(unit) }
   if @is_unlucky(150) {
     @machines[unit].is_blocked = true
-    if @machines[unit].is_pump_on { @send("flow_lost {unit}") }
+    if @machines[unit].is_pump_on { @send_fault("flow_lost", unit) }
   }
+}
+
+// By now there has to have been an alarm of this kind, unless it's for flow that isn't needed.
+fn Plant.send_fault(edit self, kind: Str, unit: Int) {
+  before = copy @machines[unit]
+  is_fault = kind == "tripped" or before.is_running() or before.action.ends_with("_chiller")
+  @send("{kind} {unit}")
+  if @has_finished { return }
+  expect @machines[unit].faults.has(kind) == (is_fault or before.faults.has(kind))
+  expect @machines[unit].number == before.number or not before.has_failed()
 }
 
 fn Plant.repair(edit self, unit: Int) {
   @machines[unit].is_blocked = false
-  @machines[unit].has_failed = false
+  @machines[unit].faults.clear()
   @send("reset {unit}")
 }
 

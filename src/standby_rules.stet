@@ -17,9 +17,13 @@ spec fn is_backed_out(unit: Unit, cause: Alarm, outputs: [Output]) -> Bool {
   unit.phase is :awaiting(:stop_chiller)
     and unit.is_locked_out
     and is_told(outputs, unit, :stop_chiller)
-    and any output in outputs {
-      output is :alarm(name, alarm) and name == unit.config.name and alarm == cause
-    }
+    and has_alarm(outputs, unit, cause)
+}
+
+spec fn has_alarm(outputs: [Output], unit: Unit, cause: Alarm) -> Bool {
+  any output in outputs {
+    output is :alarm(name, alarm) and name == unit.config.name and alarm == cause
+  }
 }
 
 spec fn Supervisor.has_dealt_with(self, at: Int, fault: Alarm?, outputs: [Output]) -> Bool {

@@ -125,6 +125,15 @@ pub fn Supervisor.handle(edit self, input: Input, now: Duration) -> List<Output>
 
   claim if succeeds { @are_standby_notices_true(old @units, result) }
 
+  // No trip or loss of flow goes without an alarm, unless it has had one since the last reset.
+  claim if succeeds {
+    every i, unit in @units {
+      if (old @listeners)[i].new_fault(event_for(unit.config, input)) is some(cause) {
+        has_alarm(result, unit, cause)
+      }
+    }
+  }
+
   // A silent meter raises its alarm once, and its next reading clears that.
   claim if succeeds {
     meter_notices(result) == (old self).meter_notices_due(input, now)

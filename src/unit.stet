@@ -146,6 +146,12 @@ pub fn Unit.handle(edit self, event: Event, now: Duration) -> Reaction {
         and (if event is :tick {
           result.alarm == if old @is_overdue { none } else { (old self).lateness(now) }
         })
+        // So does each kind of fault, once until the next reset, whatever else has gone wrong.
+        and (if event is not :tick { result.alarm == listener.new_fault(event) })
+        // A further fault doesn't restart the stop.
+        and (if old @is_locked_out and event is :tripped | :flow_lost {
+          @phase == old @phase and @since == old @since and @number == old @number
+        })
         and @is_overdue
           == (@phase == old @phase
             and (old @is_overdue or (event is :tick and result.alarm is not none)))
