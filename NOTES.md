@@ -6,7 +6,6 @@
 - **Is a failed unit replaced when it's no longer needed?** Here it isn't, if demand has been low enough, for the whole stop delay, for the others to carry it. No `no_standby` alarm is raised then either.
 - **Should a lockout survive a restart?** Here it doesn't, so a unit that failed can be started again without a `reset`. Keeping it needs a state file, or an answer to `check` that reports a fault.
 - **Should a standby wait for lasting demand?** Here it doesn't. So if a unit that was about to be spare fails just after a brief spike, its standby starts and gets a whole minimum run.
-- **Should a second fault raise an alarm?** Here it doesn't. An operator who resets a unit after `flow_lost` may not know that it has tripped too.
 - **Should a start skip a small unit that won't be enough?** Here it doesn't. If a small unit ranks first, it starts together with the large one that's needed, and may stop again after its minimum run.
 - **Should the timers count a hold-up?** Here they count a second of it at most, so that unread messages can't cause a start, a stop or a lockout. In return, timeouts come later if the output's reader keeps falling more than a second behind.
 
@@ -20,6 +19,7 @@
 7. The supervisor only says that it has finished when every chiller, pump and valve is off.
 8. With `max_reading_age_seconds`, no chiller starts or stops for demand unless fresh readings covered the whole delay, and a silent meter always raises its alarm, until the supervisor quits.
 9. A unit that fails while the meter is silent still gets a standby, or an alarm that none is left.
+10. No trip goes without an alarm, unless one has been raised for that unit's trip since its last reset.
 
 ## Other rules
 - Nothing is saved, so run times are forgotten at a restart.
@@ -33,6 +33,7 @@
 - A standby starts at once, without the start delay. A unit that becomes eligible after `no_standby` starts by the usual thresholds.
 - `flow_lost` while flow is being confirmed, or the unit checked, repeats the question under a new number, with the same deadline. While the chiller is starting or stopping, it's a fault. At any other step, or when idle, it's ignored.
 - `tripped` locks a unit out in any state. A late stop raises its alarm even if the unit is locked out.
+- A further fault during a lockout brings no further standby, and doesn't restart a stop. `no_flow` and `flow_lost` are different kinds of fault, so one can follow the other.
 - A report that isn't the awaited answer is ignored silently.
 - A message counts from when it's read. While the supervisor is paused, or its output's pipe is full, it reads nothing and sends nothing. Each such hold-up counts as a second at most, toward every delay, timeout and minimum time. So it can make a swing or an answer seem up to a second longer or later than it was.
 - A jump of the manual clock is one instant, so it brings at most one retry for each unit.

@@ -44,8 +44,8 @@ If one of the four steps of a start is late, the unit is backed out by the three
 | Other input | Meaning |
 |-|-|
 | `demand KW` | The demand from now on, such as `1600` or `1612.5`. It's rounded to the nearest whole kW, with a half going up, and then has to be at most 4294967295. A sign, an exponent or a point without digits on both sides is refused. |
-| `flow_lost UNIT`, `tripped UNIT` | Flow has stopped, or the chiller has a fault. A running unit is backed out and locked out. |
-| `reset UNIT` | Ends a lockout. |
+| `flow_lost UNIT`, `tripped UNIT` | Flow has stopped, or the chiller has a fault. A running unit is backed out and locked out. Each kind of fault raises its alarm once during a lockout. |
+| `reset UNIT` | Ends a lockout, so that each kind of fault can raise its alarm again. |
 | `status` | Asks for each unit's state. |
 | `time SECONDS` | With `--manual-clock`, sets the time since startup. |
 | `quit` | Shuts every unit down, and then exits. So do SIGTERM, SIGINT, SIGHUP and SIGQUIT. |
@@ -82,6 +82,7 @@ Faults and timers (src/standby_rules.stet):
 - A unit that's starting or running is backed out and locked out, with the right alarm, if it trips, if it loses flow that was confirmed, or if any step of its start is late. An answer still counts if it's read before the supervisor next looks at its timers, which it does ten times a second.
 - Then a standby starts, or `no_standby` is raised and no unit can start. The exceptions are quitting, and demand that has been within the stop threshold of the units on duty for the whole stop delay.
 - A unit that hasn't failed gets no standby, and a failure gets at most one. Only a unit's own fault locks it out, and only its own `reset` ends that.
+- Every trip raises its alarm, unless one has been raised for that unit's trip since its last reset. So does a loss of flow while the chiller is starting, running or stopping. A further fault doesn't restart a stop.
 - Handling an input never hangs. After any that's accepted, every unanswered command has been sent within the retry interval, and no start is past its deadline, whatever the other units are waiting for.
 
 Around the supervisor (src/session.stet and src/main.stet):
@@ -99,6 +100,7 @@ These are only tested:
 - that a report to an earlier run doesn't count, which it could by a chance of one in a billion for each command
 - that the session's clock follows the real one, counting a hold-up as a second at most, and that the main loop keeps going round and wakes by itself
 - the ranking by run time and position, and the order that units stop in
+- that the plant sends no second `tripped` or `flow_lost` alarm during a lockout, which is proved of each unit alone
 - that units which fail together each get a different standby
 - that a retry never comes early, and that the alarms for a late check, a late stop and a shortage are sent
 - where `no_reading` comes among the other messages, and that `short_of_capacity` stays as it is while demand is unknown

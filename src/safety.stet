@@ -187,13 +187,14 @@ pub spec fn Unit.agrees_with(self, listener: Listener) -> Bool {
 
   is_in_step
     and 0s <= @since <= listener.now
-    and (not @is_on_duty() or not (@is_locked_out or @is_overdue))
+    and (not @is_on_duty() or not (@is_locked_out() or @is_overdue))
     // Neither a retry nor flow that flutters puts off a start's deadline.
     and (not @is_on_duty() or @phase is :running or listener.first_sent_at == @since)
     and (@phase is not :idle or listener.action is :check | :close_valve)
-    and (@phase is not :awaiting(:check) or (listener.action is :check and not @is_locked_out))
+    and (@phase is not :awaiting(:check) or (listener.action is :check and not @is_locked_out()))
     and (if @phase is :running { listener.run_began == @since } else { listener.run_began is none })
-    and (@is_locked_out or not (listener.has_tripped or listener.has_lost_flow))
+    and @faults.has(:tripped) == listener.has_tripped
+    and @faults.has(:flow_lost) == listener.has_lost_flow
     and match @phase {
       :idle => listener.is_all_off() and listener.rest_began is some(began) and began <= @since
       :running | :awaiting(:check | :stop_chiller) => true

@@ -64,7 +64,7 @@ pub fn best_standby(units: [Unit], now: Duration) -> Int? {
     0 <= chosen < units.size
       and units[chosen].can_start(now)
       and units[chosen].phase is :idle
-      and not units[chosen].is_locked_out
+      and not units[chosen].is_locked_out()
       and every unit in units {
         if unit.can_start(now) { units[chosen].config.priority <= unit.config.priority }
       }

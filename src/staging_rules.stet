@@ -75,7 +75,7 @@ spec fn Supervisor.has_reason_for_stops(
 
 spec fn must_stop(before: Unit, input: Input, after: Unit) -> Bool {
   input is :quit
-    or after.is_locked_out
+    or after.is_locked_out()
     or (before.phase is :awaiting(:check)
       and event_for(after.config, input) is :report(_, :found_partway))
 }
@@ -137,14 +137,14 @@ spec fn Supervisor.is_in_effect(self, earlier: [Output], outputs: [Output]) -> B
 spec fn is_started(before: Unit, after: Unit, now: Duration) -> Bool {
   before.can_start(now)
     and after.phase is :awaiting(:open_valve)
-    and not after.is_locked_out
+    and not after.is_locked_out()
     and after.is_up_to_date(now)
 }
 
 spec fn is_stopped(before: Unit, after: Unit, now: Duration) -> Bool {
   before.can_stop(now)
     and after.phase is :awaiting(:stop_chiller)
-    and not after.is_locked_out
+    and not after.is_locked_out()
     and after.is_up_to_date(now)
 }
 
@@ -156,7 +156,7 @@ spec fn has_handled(before: Unit, event: Event, now: Duration, after: Unit) -> B
     :stop => if before.can_stop(now) { is_stopped(before, after, now) }
     :quit => (is_same or is_stopping)
       and after.phase is :idle | :awaiting(:stop_chiller | :stop_pump | :close_valve)
-    :tick | :flow_lost | :tripped => is_same or (is_stopping and after.is_locked_out)
+    :tick | :flow_lost | :tripped => is_same or (is_stopping and after.is_locked_out())
     :reset => is_same
     :report(_, answer) => is_same
       or (after.phase is not :awaiting(:open_valve)

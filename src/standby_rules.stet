@@ -15,7 +15,7 @@ spec fn Supervisor.fault(self, at: Int, input: Input, now: Duration) -> Alarm? {
 
 spec fn is_backed_out(unit: Unit, cause: Alarm, outputs: [Output]) -> Bool {
   unit.phase is :awaiting(:stop_chiller)
-    and unit.is_locked_out
+    and unit.is_locked_out()
     and is_told(outputs, unit, :stop_chiller)
     and has_alarm(outputs, unit, cause)
 }
@@ -23,6 +23,20 @@ spec fn is_backed_out(unit: Unit, cause: Alarm, outputs: [Output]) -> Bool {
 spec fn has_alarm(outputs: [Output], unit: Unit, cause: Alarm) -> Bool {
   any output in outputs {
     output is :alarm(name, alarm) and name == unit.config.name and alarm == cause
+  }
+}
+
+// A fault that's new since its unit's last reset raises its alarm, whatever state the unit is in.
+spec fn Supervisor.has_raised_new_faults(
+  self,
+  before: [Listener],
+  input: Input,
+  outputs: [Output],
+) -> Bool {
+  before.size == @units.size and every i, unit in @units {
+    if before[i].new_fault(event_for(unit.config, input)) is some(cause) {
+      has_alarm(outputs, unit, cause)
+    }
   }
 }
 
@@ -38,12 +52,12 @@ spec fn Supervisor.has_dealt_with(self, at: Int, fault: Alarm?, outputs: [Output
 
 // Only a unit's own faults lock it out, and only its own reset ends that.
 spec fn has_right_lockout(before: Unit, event: Event, fault: Alarm?, after: Unit) -> Bool {
-  after.is_locked_out
+  after.is_locked_out()
     == (fault is not none or match event {
       :reset => false
       :tripped => true
       :flow_lost if before.phase is :awaiting(:stop_chiller) => true
-      else => before.is_locked_out
+      else => before.is_locked_out()
     })
 }
 
@@ -69,7 +83,7 @@ spec fn Supervisor.are_standby_notices_true(self, before: [Unit], outputs: [Outp
           unit.config.name == replacement
             and unit.phase is :awaiting(:open_valve)
             and before[i].phase is not :awaiting(:open_valve)
-            and not unit.is_locked_out
+            and not unit.is_locked_out()
         }
       } else {
         every unit in @units { not unit.can_start(@now) }

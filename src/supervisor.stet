@@ -126,13 +126,7 @@ pub fn Supervisor.handle(edit self, input: Input, now: Duration) -> List<Output>
   claim if succeeds { @are_standby_notices_true(old @units, result) }
 
   // No trip or loss of flow goes without an alarm, unless it has had one since the last reset.
-  claim if succeeds {
-    every i, unit in @units {
-      if (old @listeners)[i].new_fault(event_for(unit.config, input)) is some(cause) {
-        has_alarm(result, unit, cause)
-      }
-    }
-  }
+  claim if succeeds { @has_raised_new_faults(old @listeners, input, result) }
 
   // A silent meter raises its alarm once, and its next reading clears that.
   claim if succeeds {
@@ -198,7 +192,9 @@ pub fn Supervisor.handle(edit self, input: Input, now: Duration) -> List<Output>
       and (old self).fault(i, input, now) == (cause else unit.fault(:tick, now))
   }
 
+  prove @has_raised_new_faults(old @listeners, input, turn.outputs)
   @tell_all(edit turn, :tick)
+  prove every i, unit in @units { has_noted(turn, i, unit, (old self).fault(i, input, now)) }
   prove meter_notices(turn.outputs).size == 0
   prove was_silent == (old self).is_meter_silent(now)
   prove @is_meter_silent(now) == (was_silent and input is not :demand(_))
@@ -218,7 +214,8 @@ pub fn Supervisor.handle(edit self, input: Input, now: Duration) -> List<Output>
   // These are quicker to prove before the last output is added.
   prove @has_reason_for_starts(old @units, turn.outputs),
     @has_reason_for_stops(old @units, input, turn.outputs),
-    @are_standby_notices_true(old @units, turn.outputs)
+    @are_standby_notices_true(old @units, turn.outputs),
+    @has_raised_new_faults(old @listeners, input, turn.outputs)
   if @is_finished() { turn.outputs.push(:finished) }
   turn.outputs
 }
@@ -229,7 +226,7 @@ fn Supervisor.report_status(self, edit turn: Turn) {
   claim standby_notices(turn.outputs) == standby_notices(old turn.outputs)
 
   for unit in @units {
-    turn.outputs.push(:status(unit.config.name, unit.phase, unit.is_locked_out))
+    turn.outputs.push(:status(unit.config.name, unit.phase, unit.is_locked_out()))
   }
 }
 
@@ -262,6 +259,18 @@ fn Supervisor.tell(edit self, edit turn: Turn, at: Int, event: Event) {
     is_backed_out(@units[at], cause, turn.outputs) and turn.failed == old turn.failed + [at]
   } else {
     turn.failed == old turn.failed
+  }
+
+  claim if (old @listeners)[at].new_fault(event) is some(cause) {
+    has_alarm(turn.outputs, @units[at], cause)
+  }
+
+  // News that neither fails a start nor answers it leaves its deadline as it was.
+  claim if event is :report(_, _) | :flow_lost | :tripped | :reset {
+    is_waiting = (old @units)[at].fault(event, @now) is none
+      and (old @listeners)[at].after_event(event, @now).is_awaited
+    @units[at].fault(:tick, @now)
+      == if is_waiting { (old @units)[at].fault(:tick, @now) } else { none }
   }
 
   claim @units == (old @units).with_item_at(at, @units[at])

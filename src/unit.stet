@@ -49,8 +49,8 @@ pub type Unit {
   since: Duration = 0s,  // when this phase began
   number: Int,           // of the latest command
   sent_at: Duration? = none,
-  is_overdue: Bool = false,                  // This phase's timeout has already raised its alarm.
-  pub readonly is_locked_out: Bool = false,  // It has failed, and hasn't been reset.
+  is_overdue: Bool = false,  // This phase's timeout has already raised its alarm.
+  faults: List<Alarm> = [],  // each kind that it has had since it was last reset
   // The time that it has spent running, apart from the current run.
   earlier_run_time: Duration = 0s,
 }
@@ -61,6 +61,8 @@ pub fn Unit.new(take config: UnitConfig, timeouts: Timeouts, first_number: First
 
   Unit { config, timeouts, number: first_number }
 }
+
+pub fn Unit.is_locked_out(self) -> Bool { not @faults.is_empty() }
 
 // Whether the unit is running or on its way to running.
 pub fn Unit.is_on_duty(self) -> Bool {
@@ -73,12 +75,12 @@ pub fn Unit.can_start(self, now: Duration) -> Bool {
     if @agrees_with(listener) {
       result
         == (@phase is :idle
-          and not @is_locked_out
+          and not @is_locked_out()
           and now - listener.answered_at >= @config.min_rest_seconds)
     }
   }
 
-  @phase is :idle and not @is_locked_out and now - @since >= @config.min_rest_seconds
+  @phase is :idle and not @is_locked_out() and now - @since >= @config.min_rest_seconds
 }
 
 pub fn Unit.can_stop(self, now: Duration) -> Bool {
@@ -149,7 +151,7 @@ pub fn Unit.handle(edit self, event: Event, now: Duration) -> Reaction {
         // So does each kind of fault, once until the next reset, whatever else has gone wrong.
         and (if event is not :tick { result.alarm == listener.new_fault(event) })
         // A further fault doesn't restart the stop.
-        and (if old @is_locked_out and event is :tripped | :flow_lost {
+        and (if old @is_locked_out() and event is :tripped | :flow_lost {
           @phase == old @phase and @since == old @since and @number == old @number
         })
         and @is_overdue
@@ -160,7 +162,7 @@ pub fn Unit.handle(edit self, event: Event, now: Duration) -> Reaction {
         and result.needs_standby == ((old self).fault(event, now) is not none)
         and (if (old self).fault(event, now) is some(cause) {
           @phase is :awaiting(:stop_chiller)
-            and @is_locked_out
+            and @is_locked_out()
             and result.command?.action == :stop_chiller
             and result.alarm == cause
         })
@@ -169,7 +171,7 @@ pub fn Unit.handle(edit self, event: Event, now: Duration) -> Reaction {
 
   // Only quitting or a fault interrupts a start.
   claim if old @is_on_duty() and not @is_on_duty() {
-    event is :quit or @is_locked_out or old @phase is :running
+    event is :quit or @is_locked_out() or old @phase is :running
   }
 
   was_on_duty = @is_on_duty()
@@ -182,10 +184,10 @@ pub fn Unit.handle(edit self, event: Event, now: Duration) -> Reaction {
     :report(number, answer) => @hear(number, answer, now)
     :flow_lost => alarm = @lose_flow(now)
     :tripped => alarm = @back_out(:tripped, now)
-    :reset => @is_locked_out = false
+    :reset => @faults.clear()
   }
 
-  Reaction { command: @command_due(now), alarm, needs_standby: was_on_duty and @is_locked_out }
+  Reaction { command: @command_due(now), alarm, needs_standby: was_on_duty and @is_locked_out() }
 }
 
 // A start that's late is abandoned. Any other step can't be skipped, so it goes on being retried.
@@ -209,11 +211,11 @@ fn Unit.lose_flow(edit self, now: Duration) -> Alarm? {
   none
 }
 
-// Takes a failed unit out of service. Only its first fault raises an alarm.
+// Takes a failed unit out of service. Each kind of fault raises its alarm once during a lockout.
 fn Unit.back_out(edit self, cause: Alarm, now: Duration) -> Alarm? {
   @shut_down(now)
-  if @is_locked_out { return none }
-  @is_locked_out = true
+  if @faults.has(cause) { return none }
+  @faults.push(cause)
   cause
 }
 

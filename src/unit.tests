@@ -133,6 +133,25 @@ test "a fault stops a chiller at once, and locks it out until it's reset" {
   expect not unit.can_start(1299s) and unit.can_start(1300s)
 }
 
+test "each further kind of fault raises its alarm once, and changes nothing else" {
+  (first, second) = each(
+    ((Event.flow_lost, Alarm.flow_lost), (Event.tripped, Alarm.tripped)),
+    ((Event.tripped, Alarm.tripped), (Event.flow_lost, Alarm.flow_lost)),
+  )
+  var unit = started(2)
+  expect unit.handle(:tick, 630s).alarm == :no_flow
+  for _ in 0..2 {
+    for (event, alarm) in [first, second] {
+      expect unit.handle(event, 631s) == Reaction { command: none, alarm, needs_standby: false }
+    }
+
+    expect unit.handle(first.0, 631s).alarm is none and unit.handle(second.0, 631s).alarm is none
+    _ = unit.handle(:reset, 631s)
+  }
+
+  expect unit.handle(:tick, 870s).alarm == :not_run_down
+}
+
 test "flow that flutters has to be confirmed again, by the same deadline" {
   var unit = started(2)
   stale = Event.report(unit.number, :flow_confirmed)
