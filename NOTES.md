@@ -1,13 +1,7 @@
 # Notes
 
 ## Open questions
-- **Does a back-out wait for a chiller that was never switched on?** Here it does: the spec says that a pump never stops until its chiller reports. So if that chiller's controller is dead, its pump stays on, perhaps with no flow, and an alarm calls the operator.
-- **Does quitting wait for the minimum run time?** Here it doesn't. Quitting and faults stop a chiller at once, and only staging waits.
-- **Is a failed unit replaced when it's no longer needed?** Here it isn't, if demand has been low enough, for the whole stop delay, for the others to carry it. No `no_standby` alarm is raised then either.
-- **Should a lockout survive a restart?** Here it doesn't, so a unit that failed can be started again without a `reset`. Keeping it needs a state file, or an answer to `check` that reports a fault.
-- **Should a standby wait for lasting demand?** Here it doesn't. So if a unit that was about to be spare fails just after a brief spike, its standby starts and gets a whole minimum run.
-- **Should a start skip a small unit that won't be enough?** Here it doesn't. If a small unit ranks first, it starts together with the large one that's needed, and may stop again after its minimum run.
-- **Should the timers count a hold-up?** Here they count a second of it at most, so that unread messages can't cause a start, a stop or a lockout. In return, timeouts come later if the output's reader keeps falling more than a second behind.
+None.
 
 ## Rules that must always hold
 1. A pump never stops, and its valve never closes, until its chiller has reported that it has run down. That holds when quitting too, and an old report doesn't count, even one from before a restart.
@@ -30,12 +24,16 @@
 - `alarm no_reading` follows the units' own commands and alarms of that instant, and comes before any standby. If a reading is the first input after the last one expired, the alarm is raised and then cleared at once.
 - Any lasting demand above 0 starts the first unit, and the last one only stops at 0.
 - A start isn't abandoned because demand has fallen.
-- A standby starts at once, without the start delay. A unit that becomes eligible after `no_standby` starts by the usual thresholds.
+- A start doesn't skip a small unit that ranks first. It starts together with the large one that's needed, and may stop again after its minimum run.
+- Quitting overrides the minimum run.
+- A back-out waits for run-down, even if the chiller never started. So if that chiller's controller is dead, its pump stays on, and an alarm calls the operator.
+- A failed unit isn't replaced, and gets no `no_standby`, if demand has been low enough for the whole stop delay for the others to carry it.
+- A standby starts at once, and doesn't wait for lasting demand. A unit that becomes eligible after `no_standby` starts by the usual thresholds.
 - `flow_lost` while flow is being confirmed, or the unit checked, repeats the question under a new number, with the same deadline. While the chiller is starting or stopping, it's a fault. At any other step, or when idle, it's ignored.
 - `tripped` locks a unit out in any state. A late stop raises its alarm even if the unit is locked out.
 - A further fault during a lockout brings no further standby, and doesn't restart a stop. `no_flow` and `flow_lost` are different kinds of fault, so one can follow the other.
 - A report that isn't the awaited answer is ignored silently.
-- A message counts from when it's read. While the supervisor is paused, or its output's pipe is full, it reads nothing and sends nothing. Each such hold-up counts as a second at most, toward every delay, timeout and minimum time. So it can make a swing or an answer seem up to a second longer or later than it was.
+- A message counts from when it's read. While the supervisor is paused, or its output's pipe is full, it reads nothing and sends nothing. Each such hold-up counts as a second at most, toward every delay, timeout and minimum time, and toward a reading's age. So it can make a swing or an answer seem up to a second longer or later than it was.
 - A jump of the manual clock is one instant, so it brings at most one retry for each unit.
 - A second signal doesn't hurry a shutdown, and a unit that never answers keeps it waiting forever. SIGKILL ends the supervisor, and leaves the equipment as it is.
 - If the input ends, each chiller that may be on is told once to stop, unless it has been already, and its pump and valve are left as they are.

@@ -60,6 +60,8 @@ If one of the four steps of a start is late, the unit is backed out by the three
 | `error line N: REASON` | That line of input was skipped. |
 | `finished` | Everything is off. |
 
+A lockout doesn't survive a restart, so a unit that has failed could be started again without a `reset`. Sending `tripped UNIT` at startup locks it out again.
+
 It exits with 0 after `finished`, with 1 if the channel closed before that, and with 2 for a bad command line or configuration.
 
 ## What's proved

@@ -678,3 +678,30 @@ test "a trip after a loss of flow raises its own alarm, once until a reset" with
     """
   expect_session(small_plant(2, none), input, expected, 1)
 }
+
+test "a trip that's sent at startup locks a unit out" with scenarios {
+  input = """
+    tripped A
+    report A 1 found_off
+    report B 1 found_off
+    report A 2 run_down
+    report A 3 pump_stopped
+    report A 4 valve_closed
+    demand 500
+    time 120
+    status
+    """
+  expected = """
+    command A 1 check
+    command B 1 check
+    alarm tripped A
+    command A 2 stop_chiller
+    command A 3 stop_pump
+    command A 4 close_valve
+    command B 2 open_valve
+    status A idle locked_out
+    status B awaiting open_valve
+    command B 3 stop_chiller
+    """
+  expect_session(small_plant(2, none), input, expected, 1)
+}
