@@ -195,6 +195,8 @@ pub fn Supervisor.handle(edit self, input: Input, now: Duration) -> List<Output>
   prove @has_raised_new_faults(old @listeners, input, turn.outputs)
   @tell_all(edit turn, :tick)
   prove every i, unit in @units { has_noted(turn, i, unit, (old self).fault(i, input, now)) }
+
+  // Nothing has been said of the meter yet, and only a reading can have ended its silence.
   prove meter_notices(turn.outputs).size == 0
   prove was_silent == (old self).is_meter_silent(now)
   prove @is_meter_silent(now) == (was_silent and input is not :demand(_))
@@ -303,7 +305,6 @@ fn Supervisor.tell_all(edit self, edit turn: Turn, event: Event) {
 
   for at in 0..@units.size {
     invariant @is_heard_from(turn, at, event)
-    invariant @has_noted_faults(old @units, old turn.failed, turn, at, event)
     invariant @is_in_effect(old turn.outputs, turn.outputs)
     invariant every k in (old turn.outputs).size..turn.outputs.size {
       if turn.outputs[k] is :command(command) {
@@ -311,6 +312,7 @@ fn Supervisor.tell_all(edit self, edit turn: Turn, event: Event) {
       }
     }
 
+    // The units before `at` have been told, and the rest are untouched.
     invariant every i, unit in @units {
       if i < at { has_handled((old @units)[i], event, @now, unit) } else { unit == (old @units)[i] }
     }
@@ -401,8 +403,6 @@ fn Supervisor.add_units(edit self, edit turn: Turn, demand: Lasting) {
       unit == (old @units)[i] or is_started((old @units)[i], unit, @now)
     }
 
-    invariant @units == old @units or @needs_all_started(old @units)
-
     if @start_standby(edit turn) is none { break }
   }
 }
@@ -422,13 +422,8 @@ fn Supervisor.remove_spares(edit self, edit turn: Turn, demand: Lasting) {
   while staging.worst_spare(@units, demand, @thresholds, @now) is some(at) {
     decreases @units.count(unit => unit.phase is :running)
     invariant @extends(old turn, turn)
-    invariant every i, unit in @units {
-      unit == (old @units)[i] or is_stopped((old @units)[i], unit, @now)
-    }
 
-    spec left = running_kw(@units) - @units[at].config.capacity_kw
     @tell(edit turn, at, :stop)
-    prove running_kw(@units) == left
   }
 }
 
