@@ -20,6 +20,7 @@ None.
 - A unit that's found running is kept running, and its minimum run begins then. One that's found off begins its minimum rest then, so a cold start waits for that. One that's found partway is shut down at once, and isn't locked out.
 - A minimum rest begins when the valve has closed, even after a back-out.
 - Nothing is staged until there have been readings for a whole delay.
+- A `max_reading_age_seconds` of `null` is the same as leaving it out.
 - A reading that's exactly `max_reading_age_seconds` old has expired, and a refused line doesn't renew it. A jump of the clock that expires it stages nothing, even if a delay would have ended first.
 - `alarm no_reading` follows the units' own commands and alarms of that instant, and comes before any standby. If a reading is the first input after the last one expired, the alarm is raised and then cleared at once.
 - Any lasting demand above 0 starts the first unit, and the last one only stops at 0.

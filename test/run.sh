@@ -19,3 +19,22 @@ diff "$example/day.out" out
   awk 'BEGIN { for (t = 0; t < 1000000; t++) print "time " t "\ndemand " (t % 120) * 1000 }'
 } | "$PROGRAM" "$example/plant.json" --manual-clock > out
 { printf 'command %s 1 check\n' A B C; echo finished; } | diff - out
+
+# A million readings with fractions, each of which expires just before the next.
+{
+  printf 'report %s 1 found_off\n' A B C
+  awk 'BEGIN { for (t = 1; t <= 1000000; t++) print "time " t "00\ndemand 1612.5" }'
+} | "$PROGRAM" "$example/plant.json" --manual-clock > out
+[ "$(grep -c '^alarm no_reading$' out)" = 1000000 ]
+[ "$(grep -c '^cleared no_reading$' out)" = 1000000 ]
+grep -v no_reading out > rest
+{ printf 'command %s 1 check\n' A B C; echo finished; } | diff - rest
+
+# A reading whose fraction nearly fills the longest line is still just under a half.
+{
+  printf 'report %s 1 found_off\n' A B C
+  printf 'demand 4294967295.4'
+  head -c 1048000 /dev/zero | tr '\0' 9
+  echo
+} | "$PROGRAM" "$example/plant.json" --manual-clock > out
+{ printf 'command %s 1 check\n' A B C; echo finished; } | diff - out
