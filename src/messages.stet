@@ -2,7 +2,7 @@
 import ./config { Kw }
 import ./equipment { Answer }
 import ./supervisor { Input, Output }
-import ./unit { Phase }
+import ./unit { Phase, Service }
 
 pub type Message = time(Duration) | input(Input)
 
@@ -29,6 +29,8 @@ pub fn parse(line: [u8]) -> Message? {
     ["flow_lost", name] => :input(:for_unit(name, :flow_lost))
     ["tripped", name] => :input(:for_unit(name, :tripped))
     ["reset", name] => :input(:for_unit(name, :reset))
+    ["disable", name] => :input(:for_unit(name, :disable))
+    ["enable", name] => :input(:for_unit(name, :enable))
     ["status"] => :input(:status)
     ["quit"] => :input(:quit)
     else => fail Problem.unknown_message
@@ -57,8 +59,10 @@ pub fn format(output: Output) -> Text {
     :shortage_ended => "cleared short_of_capacity"
     :silence_began => "alarm no_reading"
     :silence_ended => "cleared no_reading"
-    :status(name, phase, false) => "status {name} {describe(phase)}"
-    :status(name, phase, true) => "status {name} {describe(phase)} locked_out"
+    :status(name, phase, false, service) => "status {name} {describe(phase)}{suffix(service)}"
+    :status(name, phase, true, service) =>
+      "status {name} {describe(phase)} locked_out{suffix(service)}"
+    :handover(name, :out_of_service) => "out_of_service {name}"
     :finished => "finished"
   }
 }
@@ -69,4 +73,9 @@ fn describe(phase: Phase) -> Text {
     :running => "running"
     :awaiting(action) => "awaiting {action.name}"
   }
+}
+
+table suffix(service: Service) -> Str {
+  :normal   => ""
+  :disabled => " disabled"
 }

@@ -9,6 +9,8 @@ test "each message is read" {
   expect parse("flow_lost A") == for_a(:flow_lost)
   expect parse("tripped A") == for_a(:tripped)
   expect parse("reset A") == for_a(:reset)
+  expect parse("disable A") == for_a(:disable)
+  expect parse("enable A") == for_a(:enable)
   expect parse("status") == Message.input(:status)
   expect parse("quit") == Message.input(:quit)
   expect parse(each("", " \t", "# quit")) is none
@@ -77,7 +79,9 @@ test "notices are written as words" {
   expect format(:no_standby("A")) == "alarm no_standby A"
   expect format(:shortage_began) == "alarm short_of_capacity"
   expect format(:shortage_ended) == "cleared short_of_capacity"
-  expect format(:status("A", :running, false)) == "status A running"
-  expect format(:status("A", :awaiting(:stop_pump), true))
+  expect format(:status("A", :running, false, :normal)) == "status A running"
+  expect format(:status("A", :awaiting(:stop_pump), true, :normal))
     == "status A awaiting stop_pump locked_out"
+  expect format(:status("A", :idle, true, :disabled)) == "status A idle locked_out disabled"
+  expect format(:handover("A", :out_of_service)) == "out_of_service A"
 }

@@ -24,6 +24,7 @@ pub data Listener {
   // Each is set by that fault, and cleared by a reset.
   has_tripped: Bool = false,
   has_lost_flow: Bool = false,
+  is_disabled: Bool = false,
 }
 
 pub spec fn Listener.allows(self, command: Command, config: UnitConfig) -> Bool {
@@ -78,6 +79,8 @@ pub spec fn Listener.after_event(self, event: Event, now: Duration) -> Listener 
     :tripped => Listener { ..later, run_began: none, has_tripped: true }
     :quit => Listener { ..later, run_began: none }
     :reset => Listener { ..later, has_tripped: false, has_lost_flow: false }
+    :disable => Listener { ..later, is_disabled: true }
+    :enable => Listener { ..later, is_disabled: false }
     :report(_, _) | :tick | :start | :stop => later
   }
 }
@@ -195,6 +198,7 @@ pub spec fn Unit.agrees_with(self, listener: Listener) -> Bool {
     and (if @phase is :running { listener.run_began == @since } else { listener.run_began is none })
     and @faults.has(:tripped) == listener.has_tripped
     and @faults.has(:flow_lost) == listener.has_lost_flow
+    and (@service is :disabled) == listener.is_disabled
     and match @phase {
       :idle => listener.is_all_off() and listener.rest_began is some(began) and began <= @since
       :running | :awaiting(:check | :stop_chiller) => true

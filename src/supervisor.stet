@@ -6,12 +6,16 @@ import ./config { Config, Kw, Thresholds, UnitConfig }
 import ./demand { Demand, Lasting, Reading, covers, has_expired, is_highest, is_lowest, is_recent }
 import ./equipment { Action }
 import ./staging { on_duty_kw, running_kw }
-import ./unit { Alarm, Command, Event, FirstNumber, Listener, Phase, Unit }
+import ./unit { Alarm, Command, Event, FirstNumber, Listener, Phase, Service, Unit }
 
 // What the channel can say about a unit. Only staging can start or stop one.
-pub type News = Event where it is :report(_, _) | :flow_lost | :tripped | :reset
+pub type News = Event
+  where it is :report(_, _) | :flow_lost | :tripped | :reset | :disable | :enable
 
 pub type Input = tick | demand(Kw) | for_unit(Text, News) | status | quit
+
+// What the operator is told of a unit's handover.
+pub type Notice = out_of_service
 
 pub type Output =
   | command(Command)
@@ -22,7 +26,8 @@ pub type Output =
   | shortage_ended
   | silence_began
   | silence_ended
-  | status(Text, Phase, is_locked_out: Bool)
+  | status(Text, Phase, is_locked_out: Bool, Service)
+  | handover(Text, Notice)
   | finished
 
 pub data UnknownUnit { name: Text }
@@ -34,10 +39,11 @@ pub type Supervisor {
   is_quitting: Bool = false,
   has_shortage: Bool = false,
   has_silence: Bool = false,
+  announced: List<Notice?>,  // for each unit, the latest notice since it was disabled
   now: Duration = 0s,
   listeners: ProofOnly<List<Listener>>,  // one for each unit
 }
-  claim are_named_apart(@units)
+  claim are_named_apart(@units) and @announced.size == @units.size
   claim @listeners.size == @units.size and every i, unit in @units {
     unit.agrees_with(@listeners[i]) and @listeners[i].now == @now
   }
@@ -70,6 +76,7 @@ pub fn Supervisor.new(config: Config, first_number: FirstNumber) -> Supervisor {
     thresholds: config.staging,
     units: config.units.map(each => Unit.new(each, config.timeouts, first_number)),
     demand: Demand.new(config.staging),
+    announced: config.units.map(_ => none),
     listeners: proof_only(config.units.map(_ => Listener {})),
   }
 }
@@ -212,6 +219,7 @@ pub fn Supervisor.handle(edit self, input: Input, now: Duration) -> List<Output>
   }
 
   if not @is_quitting { @stage(edit turn) }
+  @report_handovers(edit turn)
 
   // These are quicker to prove before the last output is added.
   prove @has_reason_for_starts(old @units, turn.outputs),
@@ -228,7 +236,7 @@ fn Supervisor.report_status(self, edit turn: Turn) {
   claim standby_notices(turn.outputs) == standby_notices(old turn.outputs)
 
   for unit in @units {
-    turn.outputs.push(:status(unit.config.name, unit.phase, unit.is_locked_out()))
+    turn.outputs.push(:status(unit.config.name, unit.phase, unit.is_locked_out(), unit.service))
   }
 }
 
@@ -244,6 +252,17 @@ fn Supervisor.report_silence(edit self, edit turn: Turn, was_silent: Bool) {
   if was_silent and not @has_silence { turn.outputs.push(:silence_began) }
   @has_silence = @demand.is_silent(@now)
   if was_silent and not @has_silence { turn.outputs.push(:silence_ended) }
+}
+
+fn Supervisor.report_handovers(edit self, edit turn: Turn) {
+  for at, unit in @units {
+    if unit.service is not :disabled {
+      @announced[at] = none
+    } else if unit.phase is :idle and @announced[at] != :out_of_service {
+      @announced[at] = :out_of_service
+      turn.outputs.push(:handover(unit.config.name, :out_of_service))
+    }
+  }
 }
 
 fn Supervisor.tell(edit self, edit turn: Turn, at: Int, event: Event) {
@@ -268,7 +287,7 @@ fn Supervisor.tell(edit self, edit turn: Turn, at: Int, event: Event) {
   }
 
   // News that neither fails a start nor answers it leaves its deadline as it was.
-  claim if event is :report(_, _) | :flow_lost | :tripped | :reset {
+  claim if event is :report(_, _) | :flow_lost | :tripped | :reset | :disable | :enable {
     is_waiting = (old @units)[at].fault(event, @now) is none
       and (old @listeners)[at].after_event(event, @now).is_awaited
     @units[at].fault(:tick, @now)

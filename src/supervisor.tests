@@ -152,5 +152,35 @@ test "quitting starts nothing, and finishes when the last valve has closed" {
 
 test "an unknown unit is refused" {
   var supervisor = plant([], 0)
-  expect supervisor.handle(:for_unit("Z", :tripped), 0s) fails UnknownUnit { name: "Z" }
+  news = each(Event.tripped, Event.disable, Event.enable)
+  expect supervisor.handle(:for_unit("Z", news), 0s) fails UnknownUnit { name: "Z" }
+}
+
+test "an idle unit is said to be out of service once, until it's enabled" {
+  var supervisor = plant([], 0)
+  for _ in 0..2 {
+    expect supervisor.handle(:for_unit("A", :disable), 1s)
+      == [Output.handover("A", :out_of_service)]
+    for news in [Event.disable, :reset, :enable, :enable] {
+      expect supervisor.handle(:for_unit("A", news), 1s) == []
+    }
+  }
+}
+
+test "a disabled unit is no standby, and demand doesn't start it" {
+  var supervisor = plant(["A"], 800)
+  _ = supervisor.handle(:for_unit("B", :disable), 1s)
+  expect notices(supervisor.handle(:for_unit("A", :tripped), 600s))
+    == [Output.alarm("A", :tripped), :standby("A", "C"), :shortage_began]
+  expect commands(supervisor.handle(:for_unit("B", :enable), 601s)) == "B open_valve"
+}
+
+test "a unit that's disabled while the plant quits is out of service before it finishes" {
+  var supervisor = plant(["A"], 800)
+  _ = supervisor.handle(:quit, 1s)
+  expect supervisor.handle(:for_unit("A", :disable), 1s) == []
+  expect notices(supervisor.answer("A", 2, :run_down, 2s)) == []
+  expect notices(supervisor.answer("A", 3, :pump_stopped, 2s)) == []
+  expect supervisor.answer("A", 4, :valve_closed, 2s)
+    == [Output.handover("A", :out_of_service), :finished]
 }

@@ -7,6 +7,9 @@ import ./equipment { Action, Answer }
 
 pub type Phase = idle | running | awaiting(Action)
 
+// Whether the plant may go on using a unit. This is apart from any lockout.
+pub type Service = normal | disabled
+
 pub type Event =
   | tick   // Time has passed.
   | start  // Staging wants this unit. It's ignored unless `can_start`.
@@ -15,7 +18,9 @@ pub type Event =
   | report(Int, Answer)  // The equipment answers the command that has this number.
   | flow_lost
   | tripped  // The chiller's own protection has found a fault.
-  | reset    // The operator puts a failed unit back in service.
+  | reset    // The operator ends a failed unit's lockout.
+  | disable  // The operator wants this unit off, to work on it.
+  | enable
 
 pub type Alarm =
   | no_answer
@@ -46,6 +51,7 @@ pub type Unit {
   pub readonly config: UnitConfig,
   pub readonly timeouts: Timeouts,
   pub readonly phase: Phase = :awaiting(:check),
+  pub readonly service: Service = :normal,
   since: Duration = 0s,  // when this phase began
   number: Int,           // of the latest command
   sent_at: Duration? = none,
@@ -76,11 +82,15 @@ pub fn Unit.can_start(self, now: Duration) -> Bool {
       result
         == (@phase is :idle
           and not @is_locked_out()
+          and not listener.is_disabled
           and now - listener.answered_at >= @config.min_rest_seconds)
     }
   }
 
-  @phase is :idle and not @is_locked_out() and now - @since >= @config.min_rest_seconds
+  @phase is :idle
+    and not @is_locked_out()
+    and @service is not :disabled
+    and now - @since >= @config.min_rest_seconds
 }
 
 pub fn Unit.can_stop(self, now: Duration) -> Bool {
@@ -185,6 +195,8 @@ pub fn Unit.handle(edit self, event: Event, now: Duration) -> Reaction {
     :flow_lost => alarm = @lose_flow(now)
     :tripped => alarm = @back_out(:tripped, now)
     :reset => @faults.clear()
+    :disable => @service = :disabled
+    :enable => @service = :normal
   }
 
   Reaction { command: @command_due(now), alarm, needs_standby: was_on_duty and @is_locked_out() }
@@ -211,7 +223,7 @@ fn Unit.lose_flow(edit self, now: Duration) -> Alarm? {
   none
 }
 
-// Takes a failed unit out of service. Each kind of fault raises its alarm once during a lockout.
+// Stops a failed unit and locks it out. Each kind of fault raises its alarm once during a lockout.
 fn Unit.back_out(edit self, cause: Alarm, now: Duration) -> Alarm? {
   @shut_down(now)
   if @faults.has(cause) { return none }

@@ -175,3 +175,24 @@ test "a unit that's slow to answer its check is left alone until it does" {
   expect reaction.alarm == :no_answer and reaction.command?.action == :check
   expect unit.answer(:found_running, 61s) is none and unit.phase == :running
 }
+
+test "a disabled unit can't start, but a start that's underway finishes" {
+  var idle = found(:found_off)
+  _ = idle.handle(:disable, 1s)
+  expect idle.action_at(:start, 600s) is none
+
+  answer_count = each(0..4)
+  var unit = started(answer_count)
+  expect unit.action_at(:disable, 601s) is none
+  for answer in start_answers[answer_count..] { _ = unit.answer(answer, 602s) }
+  expect unit.phase == :running and unit.service == :disabled
+}
+
+test "a reset doesn't enable a unit, and enabling it doesn't end a lockout" {
+  (first, second) = each((Event.reset, Event.enable), (Event.enable, Event.reset))
+  var unit = found(:found_off)
+  for event in [Event.tripped, :disable, first, first] { _ = unit.handle(event, 1s) }
+  expect not unit.can_start(600s)
+  _ = unit.handle(second, 1s)
+  expect unit.can_start(600s)
+}
