@@ -63,6 +63,7 @@ pub fn format(output: Output) -> Text {
     :status(name, phase, true, service) =>
       "status {name} {describe(phase)} locked_out{suffix(service)}"
     :handover(name, :out_of_service) => "out_of_service {name}"
+    :handover(name, :no_relief) => "alarm no_relief {name}"
     :finished => "finished"
   }
 }

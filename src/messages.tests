@@ -84,4 +84,5 @@ test "notices are written as words" {
     == "status A awaiting stop_pump locked_out"
   expect format(:status("A", :idle, true, :disabled)) == "status A idle locked_out disabled"
   expect format(:handover("A", :out_of_service)) == "out_of_service A"
+  expect format(:handover("A", :no_relief)) == "alarm no_relief A"
 }

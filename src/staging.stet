@@ -3,7 +3,7 @@ import ./config { Kw, Thresholds }
 import ./demand { Lasting }
 import ./unit { Unit }
 
-// These two are for the claims, so that those don't share a slip in the next two.
+// These four are for the claims, so that those don't share a slip in the next four.
 pub spec fn on_duty_kw(units: [Unit]) -> Int {
   units.sum(
     unit => if unit.phase is :running
@@ -19,6 +19,27 @@ pub spec fn running_kw(units: [Unit]) -> Int {
   units.sum(unit => if unit.phase is :running { Int(unit.config.capacity_kw) } else { 0 })
 }
 
+// A unit is staying if it's on duty and isn't leaving.
+pub spec fn staying_kw(units: [Unit]) -> Int {
+  units.sum(
+    unit => if unit.service is :normal
+        and unit.phase is :running
+          | :awaiting(:open_valve | :start_pump | :confirm_flow | :start_chiller) {
+      Int(unit.config.capacity_kw)
+    } else {
+      0
+    }
+  )
+}
+
+pub spec fn staying_running_kw(units: [Unit]) -> Int {
+  units.sum(unit => if unit.service is :normal and unit.phase is :running {
+    Int(unit.config.capacity_kw)
+  } else {
+    0
+  })
+}
+
 // A unit that's starting counts, or another would be started for the same demand.
 fn capacity_on_duty(units: [Unit]) -> Int {
   claim result == on_duty_kw(units)
@@ -32,14 +53,48 @@ fn capacity_running(units: [Unit]) -> Int {
   units.sum(unit => if unit.phase is :running { Int(unit.config.capacity_kw) } else { 0 })
 }
 
+fn capacity_staying(units: [Unit]) -> Int {
+  claim result == staying_kw(units)
+
+  units.sum(unit => if unit.is_on_duty() and not unit.is_leaving() {
+    Int(unit.config.capacity_kw)
+  } else {
+    0
+  })
+}
+
+fn capacity_staying_running(units: [Unit]) -> Int {
+  claim result == staying_running_kw(units)
+
+  units.sum(unit => if unit.phase is :running and not unit.is_leaving() {
+    Int(unit.config.capacity_kw)
+  } else {
+    0
+  })
+}
+
 fn is_above(kw: Kw, percent: Int, capacity: Int) -> Bool {
   i128(kw) * 100 > i128(percent) * i128(capacity)
 }
 
-// Whether demand has been above the start threshold for the whole start delay.
+// Whether demand has been above the start threshold of this capacity for the whole start delay.
+fn is_too_little(capacity: Int, demand: Lasting, thresholds: Thresholds) -> Bool {
+  demand.at_least is some(kw) and is_above(kw, thresholds.start_above_percent, capacity)
+}
+
+// A unit that's leaving doesn't count, so its relief starts as any unit would.
+pub fn needs_another(units: [Unit], demand: Lasting, thresholds: Thresholds) -> Bool {
+  is_too_little(capacity_staying(units), demand, thresholds)
+}
+
+// A unit that's leaving does count here, since it still cools the building.
 pub fn is_short(units: [Unit], demand: Lasting, thresholds: Thresholds) -> Bool {
-  demand.at_least is some(kw)
-    and is_above(kw, thresholds.start_above_percent, capacity_on_duty(units))
+  is_too_little(capacity_on_duty(units), demand, thresholds)
+}
+
+// Whether demand has been within the start threshold of this capacity for the whole stop delay.
+fn carries_load(capacity: Int, demand: Lasting, thresholds: Thresholds) -> Bool {
+  demand.at_most is some(kw) and not is_above(kw, thresholds.start_above_percent, capacity)
 }
 
 // Whether demand has been within the stop threshold of this capacity for the whole stop delay.
@@ -47,14 +102,19 @@ fn is_ample(capacity: Int, demand: Lasting, thresholds: Thresholds) -> Bool {
   demand.at_most is some(kw) and not is_above(kw, thresholds.stop_below_percent, capacity)
 }
 
-// Whether the units on duty can do without one that has just failed.
+// Whether the units that are staying can do without one that has just failed.
 pub fn is_covered(units: [Unit], demand: Lasting, thresholds: Thresholds) -> Bool {
-  is_ample(capacity_on_duty(units), demand, thresholds)
+  is_ample(capacity_staying(units), demand, thresholds)
 }
 
 // The best unit has the lowest rank. Within a priority, this evens out the wear.
 fn rank(unit: Unit, position: Int, now: Duration) -> (Int, Duration, Int) {
   (unit.config.priority, unit.run_time(now), position)
+}
+
+// The highest stops first.
+fn stopping_rank(unit: Unit, position: Int, now: Duration) -> (Bool, (Int, Duration, Int)) {
+  (unit.is_leaving(), rank(unit, position, now))
 }
 
 // Returns the best unit that can start.
@@ -99,34 +159,48 @@ spec fn is_safe_to_lose(
 
 spec fn is_spare(
   unit: Unit,
-  running: Int,
+  units: [Unit],
   demand: Lasting,
   thresholds: Thresholds,
   now: Duration,
 ) -> Bool {
   unit.can_stop(now)
     and demand.at_most is some(peak)
-    and peak * 100 <= thresholds.stop_below_percent * (running - unit.config.capacity_kw)
+    and if unit.service is :normal {
+      peak * 100
+        <= thresholds.stop_below_percent * (staying_running_kw(units) - unit.config.capacity_kw)
+    } else {
+      peak * 100 <= thresholds.start_above_percent * (running_kw(units) - unit.config.capacity_kw)
+    }
 }
 
-// Returns the worst unit that can stop and isn't needed. Only units that are already running can
-// take over its load, since one that's starting may yet fail.
+// Returns the worst unit that can stop and isn't needed, taking those that are leaving first. Only
+// units that are already running can take over its load, since one that's starting may yet fail.
 pub fn worst_spare(units: [Unit], demand: Lasting, thresholds: Thresholds, now: Duration) -> Int? {
   claim if result is some(chosen) { is_safe_to_lose(units, chosen, demand, thresholds) }
   claim if result is some(chosen) {
-    0 <= chosen < units.size and is_spare(units[chosen], running_kw(units), demand, thresholds, now)
+    0 <= chosen < units.size and is_spare(units[chosen], units, demand, thresholds, now)
   } else {
-    every unit in units {
-      not is_spare(unit, running_kw(units), demand, thresholds, now)
-    }
+    every unit in units { not is_spare(unit, units, demand, thresholds, now) }
   }
 
   running = capacity_running(units)
+  staying = capacity_staying_running(units)
   var worst: Int? = none
   for at, unit in units {
     if not unit.can_stop(now) { continue }
-    if not is_ample(running - unit.config.capacity_kw, demand, thresholds) { continue }
-    if worst is some(other) and rank(units[other], other, now) > rank(unit, at, now) { continue }
+    can_be_spared = if unit.is_leaving() {
+      carries_load(running - unit.config.capacity_kw, demand, thresholds)
+    } else {
+      is_ample(staying - unit.config.capacity_kw, demand, thresholds)
+    }
+
+    if not can_be_spared { continue }
+    if worst is some(other)
+        and stopping_rank(units[other], other, now) > stopping_rank(unit, at, now) {
+      continue
+    }
+
     worst = at
   }
 

@@ -74,3 +74,36 @@ test "a unit that's still starting doesn't relieve one that's running" {
   _ = units[1].handle(:start, 100s)
   expect worst_spare(units, steady(100), thresholds, 100s) is none
 }
+
+test "a leaving unit counts for a shortage, but not for a start or a standby" {
+  var units = [found(:found_running, 1000), found(:found_running, 1000)]
+  _ = units[0].handle(:disable, 0s)
+  expect not is_short(units, steady(1800), thresholds) and is_short(units, steady(1801), thresholds)
+  expect not needs_another(units, steady(900), thresholds)
+    and needs_another(units, steady(901), thresholds)
+  expect is_covered(units, steady(700), thresholds)
+    and not is_covered(units, steady(701), thresholds)
+}
+
+test "a leaving unit stops first, once the others are within the start threshold" {
+  var units = [
+    found(:found_running, 1000),
+    found(:found_running, 1000),
+    found(:found_running, 1000),
+  ]
+  _ = units[0].handle(:disable, 0s)
+  expect worst_spare(units, steady(each(0, 1800)), thresholds, 100s) == 0
+  expect worst_spare(units, steady(1801), thresholds, 100s) is none
+  expect worst_spare(units, steady(0), thresholds, 99s) is none
+
+  // Another that's leaving still carries its share.
+  _ = units[1].handle(:disable, 0s)
+  expect worst_spare(units, steady(1800), thresholds, 100s) == 1
+}
+
+test "no unit is stopped in favor of one that's leaving" {
+  var units = [found(:found_running, 500), found(:found_running, 2000)]
+  expect worst_spare(units, steady(600), thresholds, 100s) == 0
+  _ = units[1].handle(:disable, 0s)
+  expect worst_spare(units, steady(600), thresholds, 100s) is none
+}

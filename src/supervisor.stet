@@ -15,7 +15,7 @@ pub type News = Event
 pub type Input = tick | demand(Kw) | for_unit(Text, News) | status | quit
 
 // What the operator is told of a unit's handover.
-pub type Notice = out_of_service
+pub type Notice = out_of_service | no_relief
 
 pub type Output =
   | command(Command)
@@ -60,6 +60,7 @@ pub type Supervisor {
 type Turn {
   outputs: List<Output> = [],
   failed: List<Int> = [],                // the positions of the units that need a standby
+  lacks_relief: Bool = false,            // Demand calls for another unit, and none can start.
   listeners: ProofOnly<List<Listener>>,  // They've heard the input, and none of the outputs.
 }
 
@@ -258,11 +259,17 @@ fn Supervisor.report_handovers(edit self, edit turn: Turn) {
   for at, unit in @units {
     if unit.service is not :disabled {
       @announced[at] = none
-    } else if unit.phase is :idle and @announced[at] != :out_of_service {
-      @announced[at] = :out_of_service
-      turn.outputs.push(:handover(unit.config.name, :out_of_service))
+    } else if service_notice(unit, turn.lacks_relief) is some(notice) and @announced[at] != notice {
+      @announced[at] = notice
+      turn.outputs.push(:handover(unit.config.name, notice))
     }
   }
+}
+
+// What there is to say of a disabled unit. It stays idle once it is, so neither notice comes back.
+fn service_notice(unit: Unit, lacks_relief: Bool) -> Notice? {
+  if unit.phase is :idle { return :out_of_service }
+  if unit.is_on_duty() and lacks_relief { :no_relief } else { none }
 }
 
 fn Supervisor.tell(edit self, edit turn: Turn, at: Int, event: Event) {
@@ -364,6 +371,7 @@ fn Supervisor.stage(edit self, edit turn: Turn) {
   @replace_failed(edit turn, demand)
   @add_units(edit turn, demand)
   @remove_spares(edit turn, demand)
+  turn.lacks_relief = staging.needs_another(@units, demand, @thresholds)
 
   // Without readings for a whole start delay, nobody knows whether the plant is short.
   is_short = staging.is_short(@units, demand, @thresholds)
@@ -416,7 +424,7 @@ fn Supervisor.add_units(edit self, edit turn: Turn, demand: Lasting) {
   claim @has_started_enough()
   claim standby_notices(turn.outputs) == standby_notices(old turn.outputs)
 
-  while staging.is_short(@units, demand, @thresholds) {
+  while staging.needs_another(@units, demand, @thresholds) {
     decreases @units.count(unit => unit.phase is :idle)
     invariant every i, unit in @units {
       unit == (old @units)[i] or is_started((old @units)[i], unit, @now)

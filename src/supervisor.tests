@@ -184,3 +184,46 @@ test "a unit that's disabled while the plant quits is out of service before it f
   expect supervisor.answer("A", 4, :valve_closed, 2s)
     == [Output.handover("A", :out_of_service), :finished]
 }
+
+test "enabling a leaving unit keeps it running, and its relief goes on starting" {
+  var supervisor = plant(["A"], 800)
+  expect commands(supervisor.handle(:for_unit("A", :disable), 900s)) == "B open_valve"
+  expect supervisor.handle(:for_unit("A", :enable), 901s) == []
+  for at, answer in [Answer.valve_open, :pump_running, :flow_confirmed] {
+    expect supervisor.answer("B", 2 + at, answer, 902s).size == 1
+  }
+
+  expect supervisor.answer("B", 5, :chiller_running, 902s) == []
+  expect supervisor.handle(:tick, 5000s) == []
+}
+
+test "a unit with no relief raises its alarm once until it's enabled, and keeps waiting" {
+  var supervisor = plant(["A"], 800)
+  for news in [Event.enable, :enable] {
+    expect supervisor.handle(:for_unit("A", news), 300s) == []
+    expect supervisor.handle(:for_unit("A", :disable), 300s) == [Output.handover("A", :no_relief)]
+    expect supervisor.handle(:for_unit("A", :disable), 300s) == []
+  }
+
+  expect commands(supervisor.handle(:tick, 600s)) == "B open_valve"
+  expect notices(supervisor.handle(:for_unit("B", :tripped), 601s))
+    == [Output.alarm("B", :tripped), :standby("B", "C")]
+}
+
+test "a leaving unit that fails is backed out at once, and gets a standby" {
+  var supervisor = plant(["A"], 800)
+  _ = supervisor.handle(:for_unit("A", :disable), 600s)
+  outputs = supervisor.handle(:for_unit("A", :flow_lost), 601s)
+  expect commands(outputs) == "A stop_chiller, C open_valve"
+  expect notices(outputs) == [Output.alarm("A", :flow_lost), :standby("A", "C")]
+}
+
+test "a brief dip doesn't stop a leaving unit, and a brief spike starts no relief" {
+  var supervisor = plant(["A", "B"], 1000)
+  _ = supervisor.handle(:for_unit("A", :disable), 0s)
+  for start in 100..20_000 by 300 {
+    for (after, kw) in [(0, 0), (181, 2500), (299, 2500)] {
+      expect supervisor.handle(:demand(u32(kw)), (start + after) * 1s) == []
+    }
+  }
+}

@@ -75,6 +75,9 @@ pub fn Unit.is_on_duty(self) -> Bool {
   @phase is :running | :awaiting(:open_valve | :start_pump | :confirm_flow | :start_chiller)
 }
 
+// Whether the unit's duty is being handed over.
+pub fn Unit.is_leaving(self) -> Bool { @is_on_duty() and @service is not :normal }
+
 // The plant's claims rely on these two, so each is tied to the report that began the wait.
 pub fn Unit.can_start(self, now: Duration) -> Bool {
   claim every listener: Listener {
