@@ -1,7 +1,7 @@
 // Plays a whole plant against the session's text, a second at a time. The channel loses commands,
-// and loses, delays and repeats answers, and the meter falls silent at times. The plant checks each
-// command against its own state and its own record of demand, checks each second that nothing is
-// overdue, and calls none of the supervisor's rules.
+// and loses, delays and repeats answers, the meter falls silent at times, and the operator disables
+// units. The plant checks each command against its own state and its own record of demand, checks
+// each second that nothing is overdue, and calls none of the supervisor's rules.
 import random
 import ./config { Thresholds, Timeouts, UnitConfig }
 import ./unit { max_first_number }
@@ -80,6 +80,10 @@ type Machine {
   heard_at: Int = 0,
   faults: List<Text> = [],  // the alarms for them since the last reset
   run_time: Int = 0,        // the seconds between its reports of running and its commands to stop
+  is_disabled: Bool = false,
+  // Each has been said since it was last enabled.
+  is_out_of_service: Bool = false,
+  has_no_relief: Bool = false,
 }
 
 fn Machine.is_off(self) -> Bool { not (@is_valve_open or @is_pump_on or @is_chiller_on) }
@@ -91,10 +95,11 @@ fn Machine.is_on_duty(self) -> Bool {
   @is_running() or ["open_valve", "start_pump", "confirm_flow", "start_chiller"].has(@action)
 }
 
+fn Machine.is_leaving(self) -> Bool { @is_on_duty() and @is_disabled }
+fn Machine.is_idle(self) -> Bool { @heard == "valve_closed" or @heard == "found_off" }
+
 fn Machine.is_ready(self, now: Int) -> Bool {
-  (@heard == "valve_closed" or @heard == "found_off")
-    and now - @heard_at >= @min_rest
-    and not @has_failed()
+  @is_idle() and now - @heard_at >= @min_rest and not @has_failed() and not @is_disabled
 }
 
 // Carries out a command, and returns the answer if it's complete.
@@ -162,6 +167,7 @@ unique type Plant {
   mute_until: Int = 0,         // The meter sends nothing before this.
   now: Int = 0,
   is_unreliable: Bool = true,
+  is_serviced: Bool = false,  // The operator disables and enables units.
   is_quitting: Bool = false,
   has_finished: Bool = false,
   // An alarm has said each of these, and hasn't been cleared.
@@ -274,6 +280,15 @@ fn Plant.hear_replies(edit self, error_count: Int) {
         expect @has_no_reading or @is_meter_silent() or text.contains("cleared no_reading")
         @has_no_reading = not @has_no_reading
       }
+      ["out_of_service", unit] => {
+        edit machine = @machines[int(unit)]
+        expect machine.is_disabled and machine.is_off() and not machine.is_out_of_service
+        machine.is_out_of_service = true
+      }
+      ["alarm", "no_relief", unit] => {
+        expect @lacks_relief(@machines[int(unit)]) and not @machines[int(unit)].has_no_relief
+        @machines[int(unit)].has_no_relief = true
+      }
       ["alarm", kind, unit] => {
         expect kind == "tripped" or kind == "flow_lost" or @is_overdue(@machines[int(unit)])
         if @machines[int(unit)].is_on_duty() { failed_on_duty.push(int(unit)) }
@@ -291,7 +306,7 @@ fn Plant.hear_replies(edit self, error_count: Int) {
   for unit in failed_on_duty {
     expect text.contains("replaces {unit}")
       or text.contains("no_standby {unit}")
-      or @stayed_within(@kw_on_duty())
+      or @stayed_within(@kw_staying())
       or @is_quitting
   }
 
@@ -312,12 +327,14 @@ fn Plant.check_nothing_is_due(self) {
   for machine in @machines {
     expect machine.heard != "" or (@now - machine.sent_at) * 1s < @settings.timeouts.retry_seconds
     expect not @is_overdue(machine) or (machine.is_late and not machine.is_on_duty())
+    expect machine.is_out_of_service == (machine.is_disabled and machine.is_idle())
+    expect machine.has_no_relief or not @lacks_relief(machine)
   }
 
   if @is_quitting { return }
   expect @has_no_reading == @is_meter_silent()
-  needs_more = @stayed_above(@kw_on_duty())
-  expect @is_short == needs_more or not @knows_if_short()
+  expect @is_short == @stayed_above(@kw_on_duty()) or not @knows_if_short()
+  needs_more = @stayed_above(@kw_staying())
   expect not @machines.any(each => @is_spare(each) or (needs_more and each.is_ready(@now)))
 }
 
@@ -325,6 +342,14 @@ fn int(word: Str) -> Int { word.to_int() else panic("not a number") }
 
 fn Plant.kw_on_duty(self) -> Int {
   @machines.sum(each => if each.is_on_duty() { each.kw } else { 0 })
+}
+
+fn Plant.kw_staying(self) -> Int {
+  @kw_on_duty() - @machines.sum(each => if each.is_leaving() { each.kw } else { 0 })
+}
+
+fn Plant.kw_running(self) -> Int {
+  @machines.sum(each => if each.is_running() { each.kw } else { 0 })
 }
 
 // The most that all the units can carry within the start threshold.
@@ -352,11 +377,29 @@ fn Plant.stayed_within(self, capacity: Int) -> Bool {
   @has_lasted(@settings.staging.stop_delay_seconds, kw => kw * 100 <= limit)
 }
 
+fn Plant.is_carried_by(self, capacity: Int) -> Bool {
+  limit = capacity * @settings.staging.start_above_percent
+  @has_lasted(@settings.staging.stop_delay_seconds, kw => kw * 100 <= limit)
+}
+
 fn Plant.is_spare(self, machine: Machine) -> Bool {
-  running = @machines.sum(each => if each.is_running() { each.kw } else { 0 })
-  machine.is_running()
-    and @now - machine.heard_at >= machine.min_run
-    and @stayed_within(running - machine.kw)
+  if not machine.is_running() or @now - machine.heard_at < machine.min_run { return false }
+  others = @kw_running() - machine.kw
+  if machine.is_leaving() { return @is_carried_by(others) }
+  @stayed_within(
+    others
+      - @machines.sum(each => if each.is_running() and each.is_leaving() { each.kw } else { 0 })
+  )
+}
+
+fn Plant.wants_unit_in_vain(self) -> Bool {
+  not @is_quitting
+    and @stayed_above(@kw_staying())
+    and not @machines.any(each => each.is_ready(@now))
+}
+
+fn Plant.lacks_relief(self, machine: Machine) -> Bool {
+  machine.is_disabled and machine.is_on_duty() and @wants_unit_in_vain()
 }
 
 fn Plant.rank(self, unit: Int) -> (Int, Int, Int) {
@@ -369,7 +412,7 @@ fn Plant.check_new_command(self, unit: Int, action: Str, replies: Str) {
   match action {
     "open_valve" => {
       expect machine.is_ready(@now) and not @is_quitting
-      expect @stayed_above(@kw_on_duty()) or replies.contains("standby {unit} replaces")
+      expect @stayed_above(@kw_staying()) or replies.contains("standby {unit} replaces")
       for other, each in @machines {
         expect not each.is_ready(@now) or @rank(unit) <= @rank(other)
       }
@@ -380,13 +423,18 @@ fn Plant.check_new_command(self, unit: Int, action: Str, replies: Str) {
         or @is_quitting
         or machine.heard == "found_partway") {
       expect @is_spare(machine) and @now - machine.switched_on_at >= machine.min_run
-      for other, each in @machines { expect not @is_spare(each) or @rank(unit) >= @rank(other) }
+      expect @is_carried_by(@kw_running() - machine.kw)
+      for other, each in @machines {
+        expect not @is_spare(each)
+          or (machine.is_leaving(), @rank(unit)) >= (each.is_leaving(), @rank(other))
+      }
     }
     else => {}
   }
 }
 
 fn Plant.hear_command(edit self, unit: Int, number: Int, action: Str, replies: Str) {
+  expect not @machines[unit].is_out_of_service
   @last_command_at = @now
   if number == @machines[unit].number {
     expect action == @machines[unit].action
@@ -442,6 +490,10 @@ fn Plant.pass_second(edit self, kw: Int) {
   }
 
   if @is_unlucky(40) { @repair(unit) }
+  if @is_serviced and @is_unlucky(20) {
+    if @rng.below(3) == 0 { @disable(unit) } else { @enable(unit) }
+  }
+
   if @is_unlucky(150) {
     @machines[unit].is_blocked = true
     if @machines[unit].is_pump_on { @send_fault("flow_lost", unit) }
@@ -464,6 +516,23 @@ fn Plant.repair(edit self, unit: Int) {
   @send("reset {unit}")
 }
 
+fn Plant.disable(edit self, unit: Int) {
+  if @has_finished { return }
+  @machines[unit].is_disabled = true
+  @send("disable {unit}")
+}
+
+fn Plant.enable(edit self, unit: Int) {
+  @machines[unit] = Machine {
+    ..@machines[unit],
+    is_disabled: false,
+    is_out_of_service: false,
+    has_no_relief: false,
+  }
+
+  @send("enable {unit}")
+}
+
 // Demand swings briefly, and moves for longer.
 fn Plant.run_until(edit self, end: Int) {
   while @now < end {
@@ -472,6 +541,17 @@ fn Plant.run_until(edit self, end: Int) {
     longest = if @rng.below(2) == 0 { 20 } else { 100 }
     for _ in 0..=@rng.below(longest) { @pass_second(kw) }
   }
+}
+
+// Repairs every fault, and holds demand steady for long enough to meet it.
+fn Plant.settle(edit self, kw: Int) {
+  @is_unreliable = false
+
+  // A start that's underway may still time out, so the resets come later than the mending.
+  for edit machine in @machines { machine.is_blocked = false }
+  for _ in 0..20 { @pass_second(kw) }
+  for unit in 0..@machines.size { @repair(unit) }
+  for _ in 0..300 { @pass_second(kw) }
 }
 
 test "every command is safe, and quitting at any moment turns everything off" (seed: u64) {
@@ -490,16 +570,31 @@ test "once faults are repaired, a steady demand is met and nothing more moves" (
   var plant = Plant.new(seed, each(Design.all), each(Timing.all))
   steady_kw = kw % (plant.most_kw() + 1)
   plant.run_until(200)
-  plant.is_unreliable = false
-
-  // A start that's underway may still time out, so the resets come later than the mending.
-  for edit machine in plant.machines { machine.is_blocked = false }
-  for _ in 0..20 { plant.pass_second(steady_kw) }
-  for unit in 0..plant.machines.size { plant.repair(unit) }
-  for _ in 0..300 { plant.pass_second(steady_kw) }
+  plant.settle(steady_kw)
   cooling = plant.machines.sum(each => if each.is_chiller_on { each.kw } else { 0 })
   expect not plant.stayed_above(cooling) and plant.now - plant.last_command_at > 100
   expect plant.machines.all(
     each => each.is_off() or (each.is_chiller_on and not plant.stayed_within(cooling - each.kw))
   )
+}
+
+test "units are handed over safely, whatever else goes wrong" (seed: u64) {
+  var plant = Plant.new(seed, each(Design.all), each(Timing.all))
+  plant.is_serviced = true
+  plant.run_until(plant.rng.below(800))
+  plant.is_quitting = true
+  plant.send("quit")
+  plant.run_until(plant.now + 200)
+  expect plant.has_finished
+}
+
+test "a unit that the others can do without gets out of service" (seed: u64, kw: u16) {
+  var plant = Plant.new(seed, each(Design.all), each(Timing.all))
+  unit = plant.rng.below(plant.machines.size)
+  others = plant.machines.sum(each => each.kw) - plant.machines[unit].kw
+  steady_kw = kw % (others * plant.settings.staging.start_above_percent / 100 + 1)
+  plant.run_until(100)
+  plant.disable(unit)
+  plant.settle(steady_kw)
+  expect plant.machines[unit].is_out_of_service and not plant.stayed_above(plant.kw_running())
 }
