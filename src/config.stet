@@ -34,6 +34,7 @@ pub data Thresholds {
   stop_below_percent: Percent,
   stop_delay_seconds: Wait,
   max_reading_age_seconds: Wait? = none,  // Without it, a reading holds until the next one.
+  rotate_after_seconds: Wait? = none,     // Without it, nothing rotates.
 }
   where stop_below_percent < start_above_percent,
     "stop_below_percent must be less than start_above_percent",

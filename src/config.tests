@@ -36,6 +36,15 @@ test "a reading's maximum age is optional, above 0 and less than both delays" {
   expect complaint(": 300", ": 100").contains("max_reading_age_seconds must be less than both")
 }
 
+test "the time to rotate after is optional, and above 0" {
+  age = `"max_reading_age_seconds": 100`
+  setting = age + `, "rotate_after_seconds": `
+  expect parse(example).staging.rotate_after_seconds is none
+  expect parse(example.replace(age, setting + "null")).staging.rotate_after_seconds is none
+  expect parse(example.replace(age, setting + "0.5")).staging.rotate_after_seconds == 500ms
+  expect complaint(age, setting + each("0", "-1")).contains("rotate_after_seconds")
+}
+
 test "a plant needs a unit" {
   (settings, _) = example.cut('[')
   expect parse(concat([settings, "[]}"])) fails json.Error { path: "units", .. }

@@ -944,3 +944,143 @@ test "a handover's start and stop both wait for fresh readings" with scenarios {
     """
   expect_session(small_plant(2, 100), input, expected, 1)
 }
+
+fn with_rotation(settings: [u8], seconds: Int) -> List<u8> {
+  settings.replace(`"staging": {`, `"staging": { "rotate_after_seconds": ` + "{seconds},")
+}
+
+test "twins take turns under a steady load" with scenarios {
+  input = """
+    report A 1 found_running
+    report B 1 found_off
+    report C 1 found_off
+    demand 800
+    time 3599
+    status
+    time 3600
+    status
+    report B 2 valve_open
+    report B 3 pump_running
+    report B 4 flow_confirmed
+    report B 5 chiller_running
+    report A 2 run_down
+    report A 3 pump_stopped
+    report A 4 valve_closed
+    time 10799
+    status
+    time 10800
+    """
+  expected = """
+    command A 1 check
+    command B 1 check
+    command C 1 check
+    status A running
+    status B idle
+    status C idle
+    command B 2 open_valve
+    rotating A
+    status A running rotating
+    status B awaiting open_valve
+    status C idle
+    command B 3 start_pump
+    command B 4 confirm_flow
+    command B 5 start_chiller
+    command A 2 stop_chiller
+    command A 3 stop_pump
+    command A 4 close_valve
+    status A idle
+    status B running
+    status C idle
+    command C 2 open_valve
+    command A 5 open_valve
+    rotating B
+    command A 6 stop_chiller
+    command B 6 stop_chiller
+    command C 3 stop_chiller
+    """
+  expect_session(
+    with_rotation(plant_of([1000, 1000, 500], min_rest: 600), 3600),
+    input,
+    expected,
+    1,
+  )
+}
+
+test "a rotation whose relief fails is cancelled, and begins again after a reset" with scenarios {
+  input = """
+    report A 1 found_running
+    report B 1 found_off
+    demand 600
+    time 3600
+    time 3660
+    report B 3 run_down
+    report B 4 pump_stopped
+    report B 5 valve_closed
+    time 9000
+    status
+    reset B
+    disable A
+    status
+    """
+  expected = """
+    command A 1 check
+    command B 1 check
+    command B 2 open_valve
+    rotating A
+    alarm valve_not_open B
+    command B 3 stop_chiller
+    alarm no_standby B
+    rotation_cancelled A
+    command B 4 stop_pump
+    command B 5 close_valve
+    status A running
+    status B idle locked_out
+    command B 6 open_valve
+    rotating A
+    status A running disabled
+    status B awaiting open_valve
+    command A 2 stop_chiller
+    command B 7 stop_chiller
+    """
+  expect_session(with_rotation(small_plant(2, none), 3600), input, expected, 1)
+}
+
+test "rotating after 0 seconds is refused" with scenarios {
+  settings = with_rotation(small_plant(2, none), 0)
+  scenarios.run(main, autostart: false, files: [("plant.json", settings)], () => {
+    refused = run_manually("")
+    expect refused.exit_code == 2 and refused.stdout == ""
+    expect refused.stderr.contains("rotate_after_seconds")
+  })
+}
+
+test "a cancelled rotation's unit counts again, so another's relief is enough" with scenarios {
+  input = """
+    report A 1 found_off
+    report B 1 found_running
+    report C 1 found_running
+    report D 1 found_off
+    disable A
+    demand 1600
+    time 3600
+    disable B
+    tripped D
+    """
+  expected = """
+    command A 1 check
+    command B 1 check
+    command C 1 check
+    command D 1 check
+    out_of_service A
+    command D 2 open_valve
+    rotating C
+    rotation_cancelled C
+    alarm tripped D
+    command D 3 stop_chiller
+    alarm no_standby D
+    alarm no_relief B
+    command B 2 stop_chiller
+    command C 2 stop_chiller
+    """
+  expect_session(with_rotation(small_plant(4, none), 3600), input, expected, 1)
+}

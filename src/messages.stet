@@ -64,6 +64,8 @@ pub fn format(output: Output) -> Text {
       "status {name} {describe(phase)} locked_out{suffix(service)}"
     :handover(name, :out_of_service) => "out_of_service {name}"
     :handover(name, :no_relief) => "alarm no_relief {name}"
+    :handover(name, :rotating) => "rotating {name}"
+    :handover(name, :rotation_cancelled) => "rotation_cancelled {name}"
     :finished => "finished"
   }
 }
@@ -78,5 +80,6 @@ fn describe(phase: Phase) -> Text {
 
 table suffix(service: Service) -> Str {
   :normal   => ""
+  :rotating => " rotating"
   :disabled => " disabled"
 }

@@ -81,7 +81,7 @@ pub spec fn Listener.after_event(self, event: Event, now: Duration) -> Listener 
     :reset => Listener { ..later, has_tripped: false, has_lost_flow: false }
     :disable => Listener { ..later, is_disabled: true }
     :enable => Listener { ..later, is_disabled: false }
-    :report(_, _) | :tick | :start | :stop => later
+    :report(_, _) | :tick | :start | :stop | :rotate | :cancel_rotation => later
   }
 }
 
@@ -199,6 +199,7 @@ pub spec fn Unit.agrees_with(self, listener: Listener) -> Bool {
     and @faults.has(:tripped) == listener.has_tripped
     and @faults.has(:flow_lost) == listener.has_lost_flow
     and (@service is :disabled) == listener.is_disabled
+    and (@service is not :rotating or @phase is :running)
     and match @phase {
       :idle => listener.is_all_off() and listener.rest_began is some(began) and began <= @since
       :running | :awaiting(:check | :stop_chiller) => true

@@ -206,3 +206,42 @@ pub fn worst_spare(units: [Unit], demand: Lasting, thresholds: Thresholds, now: 
 
   worst
 }
+
+// Units that have the same key are twins.
+fn twin_key(unit: Unit) -> (Kw, Int) { (unit.config.capacity_kw, unit.config.priority) }
+
+// Returns the unit that should begin rotating now, if any should.
+pub fn next_to_rotate(
+  units: [Unit],
+  demand: Lasting,
+  thresholds: Thresholds,
+  now: Duration,
+) -> Int? {
+  lead = try thresholds.rotate_after_seconds
+  if units.any(unit => unit.is_leaving()) { return none }
+  if not carries_load(capacity_running(units), demand, thresholds) { return none }
+
+  least_run_times = least_run_times_of_standbys(units, now)
+  var worst: Int? = none
+  for at, unit in units {
+    if not unit.can_stop(now) { continue }
+    least = least_run_times.get(twin_key(unit)) else continue
+    if unit.run_time(now) - least < lead { continue }
+    if worst is some(other) and rank(units[other], other, now) > rank(unit, at, now) { continue }
+    worst = at
+  }
+
+  worst
+}
+
+// For each set of twins, returns the least run time of those that can start.
+fn least_run_times_of_standbys(units: [Unit], now: Duration) -> Map<(Kw, Int), Duration> {
+  var least = Map<(Kw, Int), Duration>()
+  for unit in units {
+    if not unit.can_start(now) { continue }
+    if least.get(twin_key(unit)) is some(time) and time <= unit.run_time(now) { continue }
+    least[twin_key(unit)] = unit.run_time(now)
+  }
+
+  least
+}

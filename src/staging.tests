@@ -1,5 +1,6 @@
 import ./config { Timeouts, UnitConfig }
 import ./equipment { Answer }
+import ./unit { Event }
 
 const thresholds = Thresholds {
   start_above_percent: 90,
@@ -106,4 +107,40 @@ test "no unit is stopped in favor of one that's leaving" {
   expect worst_spare(units, steady(600), thresholds, 100s) == 0
   _ = units[1].handle(:disable, 0s)
   expect worst_spare(units, steady(600), thresholds, 100s) is none
+}
+
+const rotating = Thresholds { ..thresholds, rotate_after_seconds: 500s }
+
+test "a unit is due once it has run for that much longer than a twin that can start" {
+  var units = [found(:found_running, 1000), found(:found_off, 1000)]
+  expect next_to_rotate(units, steady(900), rotating, 500s - 1ms) is none
+  expect next_to_rotate(units, steady(900), rotating, 500s) == 0
+  expect next_to_rotate(units, steady(901), rotating, 500s) is none
+  expect next_to_rotate(units, Lasting { at_least: 900, at_most: none }, rotating, 500s) is none
+  expect next_to_rotate(units, steady(900), thresholds, 24h) is none
+
+  _ = units[1].handle(each(Event.tripped, Event.disable, Event.start), 500s)
+  expect next_to_rotate(units, steady(900), rotating, 500s) is none
+}
+
+test "a twin has the same capacity and priority" {
+  units = [found(:found_running, 1000), found(:found_off, 1001), found(:found_off, 1000, -1)]
+  expect next_to_rotate(units, steady(900), rotating, 24h) is none
+}
+
+test "a unit has its minimum run before it rotates, and no other unit may be leaving" {
+  soon = Thresholds { ..thresholds, rotate_after_seconds: 1s }
+  var units = [found(:found_running, 1000), found(:found_off, 1000), found(:found_off, 1000)]
+  _ = units[1].handle(:start, 100s)
+  for at, answer in [Answer.valve_open, :pump_running, :flow_confirmed, :chiller_running] {
+    _ = units[1].handle(:report(2 + at, answer), 100s)
+  }
+
+  _ = units[0].handle(:quit, 100s)
+  expect next_to_rotate(units, steady(900), soon, 199s) is none
+  expect next_to_rotate(units, steady(900), soon, 200s) == 1
+  units[0] = found(:found_running, 1000)
+  expect next_to_rotate(units, steady(900), soon, 200s) == 0
+  _ = units[0].handle(each(Event.disable, Event.rotate), 200s)
+  expect next_to_rotate(units, steady(900), soon, 200s) is none
 }

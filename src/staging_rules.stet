@@ -157,7 +157,7 @@ spec fn has_handled(before: Unit, event: Event, now: Duration, after: Unit) -> B
     :quit => (is_same or is_stopping)
       and after.phase is :idle | :awaiting(:stop_chiller | :stop_pump | :close_valve)
     :tick | :flow_lost | :tripped => is_same or (is_stopping and after.is_locked_out())
-    :reset | :disable | :enable => is_same
+    :reset | :disable | :enable | :rotate | :cancel_rotation => is_same
     :report(_, answer) => is_same
       or (after.phase is not :awaiting(:open_valve)
         and (after.phase is not :idle or before.phase is :awaiting(:check | :close_valve))

@@ -15,7 +15,7 @@ pub type News = Event
 pub type Input = tick | demand(Kw) | for_unit(Text, News) | status | quit
 
 // What the operator is told of a unit's handover.
-pub type Notice = out_of_service | no_relief
+pub type Notice = out_of_service | no_relief | rotating | rotation_cancelled
 
 pub type Output =
   | command(Command)
@@ -60,6 +60,8 @@ pub type Supervisor {
 type Turn {
   outputs: List<Output> = [],
   failed: List<Int> = [],                // the positions of the units that need a standby
+  rotated: Int? = none,                  // the unit that began rotating
+  cancelled: Int? = none,                // the unit whose rotation was cancelled
   lacks_relief: Bool = false,            // Demand calls for another unit, and none can start.
   listeners: ProofOnly<List<Listener>>,  // They've heard the input, and none of the outputs.
 }
@@ -257,6 +259,11 @@ fn Supervisor.report_silence(edit self, edit turn: Turn, was_silent: Bool) {
 
 fn Supervisor.report_handovers(edit self, edit turn: Turn) {
   for at, unit in @units {
+    if turn.rotated == at { turn.outputs.push(:handover(unit.config.name, :rotating)) }
+    if turn.cancelled == at {
+      turn.outputs.push(:handover(unit.config.name, :rotation_cancelled))
+    }
+
     if unit.service is not :disabled {
       @announced[at] = none
     } else if service_notice(unit, turn.lacks_relief) is some(notice) and @announced[at] != notice {
@@ -369,7 +376,9 @@ fn Supervisor.stage(edit self, edit turn: Turn) {
 
   demand = @demand.lasting(@now)
   @replace_failed(edit turn, demand)
+  @begin_rotation(edit turn, demand)
   @add_units(edit turn, demand)
+  @cancel_rotation(edit turn, demand)
   @remove_spares(edit turn, demand)
   turn.lacks_relief = staging.needs_another(@units, demand, @thresholds)
 
@@ -410,6 +419,12 @@ fn Supervisor.replace_failed(edit self, edit turn: Turn, demand: Lasting) {
   }
 }
 
+fn Supervisor.begin_rotation(edit self, edit turn: Turn, demand: Lasting) {
+  at = staging.next_to_rotate(@units, demand, @thresholds, @now) else return
+  @tell(edit turn, at, :rotate)
+  turn.rotated = at
+}
+
 fn Supervisor.add_units(edit self, edit turn: Turn, demand: Lasting) {
   proved require @is_heard(turn) and @is_summed_up_by(demand)
   claim @extends(old turn, turn)
@@ -432,6 +447,14 @@ fn Supervisor.add_units(edit self, edit turn: Turn, demand: Lasting) {
 
     if @start_standby(edit turn) is none { break }
   }
+}
+
+// This follows the starts, so if another unit is still needed, none can start.
+fn Supervisor.cancel_rotation(edit self, edit turn: Turn, demand: Lasting) {
+  at = @units.find_where(unit => unit.service is :rotating) else return
+  if not staging.needs_another(@units, demand, @thresholds) { return }
+  @tell(edit turn, at, :cancel_rotation)
+  turn.cancelled = at
 }
 
 fn Supervisor.remove_spares(edit self, edit turn: Turn, demand: Lasting) {

@@ -8,7 +8,7 @@ import ./equipment { Action, Answer }
 pub type Phase = idle | running | awaiting(Action)
 
 // Whether the plant may go on using a unit. This is apart from any lockout.
-pub type Service = normal | disabled
+pub type Service = normal | rotating | disabled
 
 pub type Event =
   | tick   // Time has passed.
@@ -21,6 +21,9 @@ pub type Event =
   | reset    // The operator ends a failed unit's lockout.
   | disable  // The operator wants this unit off, to work on it.
   | enable
+  // Staging wants a twin to have a turn. It's ignored unless the unit is running normally.
+  | rotate
+  | cancel_rotation
 
 pub type Alarm =
   | no_answer
@@ -199,7 +202,9 @@ pub fn Unit.handle(edit self, event: Event, now: Duration) -> Reaction {
     :tripped => alarm = @back_out(:tripped, now)
     :reset => @faults.clear()
     :disable => @service = :disabled
-    :enable => @service = :normal
+    :enable => if @service is :disabled { @service = :normal }
+    :rotate => if @phase is :running and @service is :normal { @service = :rotating }
+    :cancel_rotation => @end_rotation()
   }
 
   Reaction { command: @command_due(now), alarm, needs_standby: was_on_duty and @is_locked_out() }
@@ -251,7 +256,12 @@ fn Unit.enter(edit self, phase: Phase, now: Duration) {
   @phase = phase
   @since = now
   @is_overdue = false
+  @end_rotation()
   if phase is :awaiting(_) { @begin_command() }
+}
+
+fn Unit.end_rotation(edit self) {
+  if @service is :rotating { @service = :normal }
 }
 
 fn Unit.begin_command(edit self) {

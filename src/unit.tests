@@ -196,3 +196,19 @@ test "a reset doesn't enable a unit, and enabling it doesn't end a lockout" {
   _ = unit.handle(second, 1s)
   expect unit.can_start(600s)
 }
+
+test "a rotation ends when the unit goes off duty or is disabled, but not when it's enabled" {
+  (event, service) = each(
+    (Event.stop, Service.normal),
+    (Event.quit, Service.normal),
+    (Event.tripped, Service.normal),
+    (Event.cancel_rotation, Service.normal),
+    (Event.disable, Service.disabled),
+    (Event.enable, Service.rotating),
+    (Event.reset, Service.rotating),
+  )
+  var unit = found(:found_running)
+  _ = unit.handle(:rotate, 900s)
+  _ = unit.handle(event, 900s)
+  expect unit.service == service
+}
