@@ -1084,3 +1084,41 @@ test "a cancelled rotation's unit counts again, so another's relief is enough" w
     """
   expect_session(with_rotation(small_plant(4, none), 3600), input, expected, 1)
 }
+
+test "each input begins one rotation at most, however the lines arrive" with scenarios {
+  input = """
+    report A 1 found_running
+    report B 1 found_running
+    report C 1 found_running
+    report D 1 found_off
+    demand 1600
+    time 3600
+    status
+    """
+  expected = """
+    command A 1 check
+    command B 1 check
+    command C 1 check
+    command D 1 check
+    command C 2 stop_chiller
+    rotating C
+    status A running
+    status B running
+    status C awaiting stop_chiller
+    status D idle
+    command D 2 open_valve
+    rotating B
+
+    """
+  pause = each(0s, 1s)
+  settings = with_rotation(small_plant(4, none), 3600)
+  scenarios.run(main, autostart: false, files: [("plant.json", settings)], () => {
+    process = start_command("plant.json --manual-clock")
+    for line in input.lines() {
+      process.type_text("{line}\n")
+      if pause > 0s { _ = tasks.sleep(pause) }
+    }
+
+    expect process.wait_for_exit(1s) is none and process.stdout() == expected
+  })
+}

@@ -18,10 +18,14 @@ pub unique type Session {
   supervisor: Supervisor,
   has_manual_clock: Bool,
   now: Duration = 0s,
-  elapsed: Duration = 0s,  // by the real clock, when that was last read
+  elapsed: Duration = 0s,        // by the real clock, when that was last read
+  handled_at: Duration? = none,  // when the supervisor last accepted an input
   lines: streams.LineReader = streams.LineReader.new(max_line_bytes),
   unsent: Text = "",
 }
+  claim if @handled_at is some(time) {
+    @supervisor.is_up_to_date(time) and @supervisor.has_reported_silence(time)
+  }
 
 // Whether every retry, timeout and silence that's due by the session's clock has been dealt with.
 pub spec fn Session.is_up_to_date(self) -> Bool {
@@ -59,7 +63,10 @@ pub fn Session.note_elapsed(edit self, elapsed: Duration) {
   @elapsed = elapsed
 }
 
+// Each input may begin a rotation. So a tick only counts as one if time has passed, or a session on
+// the manual clock would depend on how its lines happened to arrive.
 pub fn Session.tick(edit self) {
+  if @handled_at == @now { return }
   @handle(:tick) catch _ { panic("a tick names no unit") }
 }
 
@@ -112,7 +119,7 @@ fn Session.handle_line(edit self) {
       if not @has_manual_clock { fail ClockProblem.not_manual }
       if time < @now { fail ClockProblem.backward }
       @now = time
-      @tick()
+      @handle(:tick)
     }
   }
 }
@@ -139,4 +146,5 @@ fn Session.handle(edit self, input: Input) {
 
   if @is_finished() { return }
   add_lines(edit @unsent, @supervisor.handle(input, @now))
+  @handled_at = @now
 }
