@@ -80,6 +80,7 @@ type Machine {
   heard_at: Int = 0,
   faults: List<Text> = [],  // the alarms for them since the last reset
   run_time: Int = 0,        // the seconds between its reports of running and its commands to stop
+  is_rotating: Bool = false,
   is_disabled: Bool = false,
   // Each has been said since it was last enabled.
   is_out_of_service: Bool = false,
@@ -95,7 +96,7 @@ fn Machine.is_on_duty(self) -> Bool {
   @is_running() or ["open_valve", "start_pump", "confirm_flow", "start_chiller"].has(@action)
 }
 
-fn Machine.is_leaving(self) -> Bool { @is_on_duty() and @is_disabled }
+fn Machine.is_leaving(self) -> Bool { @is_on_duty() and (@is_disabled or @is_rotating) }
 fn Machine.is_idle(self) -> Bool { @heard == "valve_closed" or @heard == "found_off" }
 
 fn Machine.is_ready(self, now: Int) -> Bool {
@@ -179,7 +180,7 @@ unique type Plant {
 type Design = usual | drawn
 type Timing = manual_clock | real_clock
 
-fn Plant.new(seed: u64, design: Design, timing: Timing) -> Plant {
+fn Plant.new(seed: u64, design: Design, timing: Timing, rotates: Bool = false) -> Plant {
   var rng = random.new(seed)
   var settings = if design is :usual { usual_settings() } else { random_settings(edit rng) }
 
@@ -187,6 +188,17 @@ fn Plant.new(seed: u64, design: Design, timing: Timing) -> Plant {
   delay = min(settings.staging.start_delay_seconds, settings.staging.stop_delay_seconds).seconds()
   if delay > 2 and rng.below(2) == 0 {
     settings.staging.max_reading_age_seconds = (2 + rng.below(delay - 2)) * 1s
+  }
+
+  // Most units of a plant that rotates have a twin.
+  if rotates {
+    settings.staging.rotate_after_seconds = (1 + rng.below(60)) * 1s
+    for at in 1..settings.units.size {
+      twin = copy settings.units[rng.below(at)]
+      if rng.below(3) == 0 { continue }
+      settings.units[at].capacity_kw = twin.capacity_kw
+      settings.units[at].priority = twin.priority
+    }
   }
 
   machines = settings.units.map(unit => {
@@ -259,48 +271,14 @@ fn Plant.tell_time(edit self) {
   }
 }
 
+// Follows one input's decisions in their order: standbys, a rotation, starts, a cancellation,
+// stops.
 fn Plant.hear_replies(edit self, error_count: Int) {
   text = @session.take_unsent()
   expect if @has_finished { text == "" } else { text.count("error line") == error_count }
-  var failed_on_duty = List<Int>()
-  for reply in text.lines() {
-    match reply.words().list() {
-      ["command", unit, number, action] => @hear_command(int(unit), int(number), action, text)
-      ["alarm", "no_standby", _] => expect not @machines.any(each => each.is_ready(@now))
-      ["alarm", "no_answer" | "not_run_down" | "pump_not_stopped" | "valve_not_closed", unit] => {
-        expect @is_overdue(@machines[int(unit)]) and not @machines[int(unit)].is_late
-        @machines[int(unit)].is_late = true
-      }
-      ["alarm", "short_of_capacity"] | ["cleared", "short_of_capacity"] => {
-        expect @is_short == reply.starts_with("cleared") and @knows_if_short()
-        @is_short = not @is_short
-      }
-      ["alarm", "no_reading"] | ["cleared", "no_reading"] => {
-        expect @has_no_reading == reply.starts_with("cleared") and not @is_quitting
-        expect @has_no_reading or @is_meter_silent() or text.contains("cleared no_reading")
-        @has_no_reading = not @has_no_reading
-      }
-      ["out_of_service", unit] => {
-        edit machine = @machines[int(unit)]
-        expect machine.is_disabled and machine.is_off() and not machine.is_out_of_service
-        machine.is_out_of_service = true
-      }
-      ["alarm", "no_relief", unit] => {
-        expect @lacks_relief(@machines[int(unit)]) and not @machines[int(unit)].has_no_relief
-        @machines[int(unit)].has_no_relief = true
-      }
-      ["alarm", kind, unit] => {
-        expect kind == "tripped" or kind == "flow_lost" or @is_overdue(@machines[int(unit)])
-        if @machines[int(unit)].is_on_duty() { failed_on_duty.push(int(unit)) }
-        expect not @machines[int(unit)].faults.has(kind)
-        @machines[int(unit)].faults.push(kind)
-      }
-      ["finished"] => {
-        expect @is_quitting and @machines.all(each => each.is_off())
-        @has_finished = true
-      }
-      else => expect reply.starts_with("error line") or reply.starts_with("standby")
-    }
+  var replies = text.lines().reversed(), failed_on_duty = List<Int>()
+  while replies.last() is some(next) and not @is_for_demand(next, text) and not is_closing(next) {
+    @hear_next(edit replies, edit failed_on_duty, text)
   }
 
   for unit in failed_on_duty {
@@ -310,7 +288,96 @@ fn Plant.hear_replies(edit self, error_count: Int) {
       or @is_quitting
   }
 
+  rotated = @next_to_rotate()
+  if rotated is some(unit) { @machines[unit].is_rotating = true }
+  while replies.last() is some(next) and next.ends_with("open_valve") {
+    @hear_next(edit replies, edit failed_on_duty, text)
+  }
+
+  cancelled = if @wants_unit_in_vain() {
+    @machines.find_where(each => each.is_rotating)
+  } else {
+    none
+  }
+
+  if cancelled is some(unit) { @machines[unit].is_rotating = false }
+  while replies.last() is some(next) and not is_closing(next) {
+    @hear_next(edit replies, edit failed_on_duty, text)
+  }
+
+  for notice in @notices_due(rotated, cancelled) { expect replies.pop() == notice[..] }
+  if replies.last() == "finished" { @hear_next(edit replies, edit failed_on_duty, text) }
+  expect replies.is_empty()
   @check_nothing_is_due()
+}
+
+// Whether this reply begins a start that isn't a standby's, or a stop that isn't forced.
+fn Plant.is_for_demand(self, reply: Str, text: Str) -> Bool {
+  ["command", unit, _, action] = reply.words().list() else return false
+  machine = @machines[int(unit)]
+  if machine.is_idle() { return not text.contains("standby {unit} replaces") }
+  action == "stop_chiller"
+    and machine.is_running()
+    and not machine.has_failed()
+    and not @is_quitting
+}
+
+fn is_closing(reply: Str) -> Bool {
+  ["out_of_service", "alarm no_relief", "rotat", "finished"].any(start => reply.starts_with(start))
+}
+
+// Returns what has to be said of handovers, and notes that it has been.
+fn Plant.notices_due(edit self, rotated: Int?, cancelled: Int?) -> List<Text> {
+  var due = List<Text>()
+  lacks_relief = @wants_unit_in_vain()
+  for unit, edit machine in @machines {
+    if rotated == unit { due.push("rotating {unit}") }
+    if cancelled == unit { due.push("rotation_cancelled {unit}") }
+    if machine.is_disabled and machine.is_on_duty() and lacks_relief and not machine.has_no_relief {
+      due.push("alarm no_relief {unit}")
+      machine.has_no_relief = true
+    }
+
+    if machine.is_disabled and machine.is_idle() and not machine.is_out_of_service {
+      expect machine.is_off()
+      due.push("out_of_service {unit}")
+      machine.is_out_of_service = true
+    }
+  }
+
+  due
+}
+
+fn Plant.hear_next(edit self, edit replies: List<Str>, edit failed_on_duty: List<Int>, text: Str) {
+  reply = replies.pop() else panic("no reply is left")
+  match reply.words().list() {
+    ["command", unit, number, action] => @hear_command(int(unit), int(number), action, text)
+    ["alarm", "no_standby", _] => expect not @machines.any(each => each.is_ready(@now))
+    ["alarm", "no_answer" | "not_run_down" | "pump_not_stopped" | "valve_not_closed", unit] => {
+      expect @is_overdue(@machines[int(unit)]) and not @machines[int(unit)].is_late
+      @machines[int(unit)].is_late = true
+    }
+    ["alarm", "short_of_capacity"] | ["cleared", "short_of_capacity"] => {
+      expect @is_short == reply.starts_with("cleared") and @knows_if_short()
+      @is_short = not @is_short
+    }
+    ["alarm", "no_reading"] | ["cleared", "no_reading"] => {
+      expect @has_no_reading == reply.starts_with("cleared") and not @is_quitting
+      expect @has_no_reading or @is_meter_silent() or text.contains("cleared no_reading")
+      @has_no_reading = not @has_no_reading
+    }
+    ["alarm", kind, unit] => {
+      expect kind == "tripped" or kind == "flow_lost" or @is_overdue(@machines[int(unit)])
+      if @machines[int(unit)].is_on_duty() { failed_on_duty.push(int(unit)) }
+      expect not @machines[int(unit)].faults.has(kind)
+      @machines[int(unit)].faults.push(kind)
+    }
+    ["finished"] => {
+      expect @is_quitting and @machines.all(each => each.is_off())
+      @has_finished = true
+    }
+    else => expect reply.starts_with("error line") or reply.starts_with("standby")
+  }
 }
 
 fn Plant.is_overdue(self, machine: Machine) -> Bool {
@@ -327,8 +394,6 @@ fn Plant.check_nothing_is_due(self) {
   for machine in @machines {
     expect machine.heard != "" or (@now - machine.sent_at) * 1s < @settings.timeouts.retry_seconds
     expect not @is_overdue(machine) or (machine.is_late and not machine.is_on_duty())
-    expect machine.is_out_of_service == (machine.is_disabled and machine.is_idle())
-    expect machine.has_no_relief or not @lacks_relief(machine)
   }
 
   if @is_quitting { return }
@@ -398,8 +463,25 @@ fn Plant.wants_unit_in_vain(self) -> Bool {
     and not @machines.any(each => each.is_ready(@now))
 }
 
-fn Plant.lacks_relief(self, machine: Machine) -> Bool {
-  machine.is_disabled and machine.is_on_duty() and @wants_unit_in_vain()
+fn Plant.next_to_rotate(self) -> Int? {
+  lead = try @settings.staging.rotate_after_seconds
+  if @is_quitting or @machines.any(each => each.is_leaving()) { return none }
+  if not @is_carried_by(@kw_running()) { return none }
+  var due = List<Int>()
+  for unit, machine in @machines {
+    is_ahead = @machines.any(twin => {
+      twin.kw == machine.kw
+        and twin.priority == machine.priority
+        and twin.is_ready(@now)
+        and (machine.run_time - twin.run_time) * 1s >= lead
+    })
+
+    if is_ahead and machine.is_running() and @now - machine.heard_at >= machine.min_run {
+      due.push(unit)
+    }
+  }
+
+  due.sorted_by(unit => @rank(unit)).last()
 }
 
 fn Plant.rank(self, unit: Int) -> (Int, Int, Int) {
@@ -446,7 +528,7 @@ fn Plant.hear_command(edit self, unit: Int, number: Int, action: Str, replies: S
       @machines[unit] = Machine { ..@machines[unit], asked_at: @now, is_late: false }
     }
 
-    @machines[unit] = Machine { ..@machines[unit], number, action, heard: "" }
+    @machines[unit] = Machine { ..@machines[unit], number, action, heard: "", is_rotating: false }
   }
 
   @machines[unit].sent_at = @now
@@ -518,7 +600,7 @@ fn Plant.repair(edit self, unit: Int) {
 
 fn Plant.disable(edit self, unit: Int) {
   if @has_finished { return }
-  @machines[unit].is_disabled = true
+  @machines[unit] = Machine { ..@machines[unit], is_disabled: true, is_rotating: false }
   @send("disable {unit}")
 }
 
@@ -579,8 +661,10 @@ test "once faults are repaired, a steady demand is met and nothing more moves" (
 }
 
 test "units are handed over safely, whatever else goes wrong" (seed: u64) {
-  var plant = Plant.new(seed, each(Design.all), each(Timing.all))
-  plant.is_serviced = true
+  set_time_limit(120s)
+  (is_serviced, rotates) = each((true, false), (false, true), (true, true))
+  var plant = Plant.new(seed, each(Design.all), each(Timing.all), rotates)
+  plant.is_serviced = is_serviced
   plant.run_until(plant.rng.below(800))
   plant.is_quitting = true
   plant.send("quit")
