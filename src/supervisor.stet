@@ -377,13 +377,13 @@ fn Supervisor.stage(edit self, edit turn: Turn) {
   demand = @demand.lasting(@now)
   @replace_failed(edit turn, demand)
   @begin_rotation(edit turn, demand)
-  @add_units(edit turn, demand)
-  @cancel_rotation(edit turn, demand)
+  has_enough = @add_units(edit turn, demand)
+  if not has_enough { @cancel_rotation(edit turn) }
   @remove_spares(edit turn, demand)
   turn.lacks_relief = staging.needs_another(@units, demand, @thresholds)
 
   // Without readings for a whole start delay, nobody knows whether the plant is short.
-  is_short = staging.is_short(@units, demand, @thresholds)
+  is_short = turn.lacks_relief and staging.is_short(@units, demand, @thresholds)
   if demand.at_least is not none and is_short != @has_shortage {
     @has_shortage = is_short
     turn.outputs.push(if is_short { :shortage_began } else { :shortage_ended })
@@ -425,7 +425,8 @@ fn Supervisor.begin_rotation(edit self, edit turn: Turn, demand: Lasting) {
   turn.rotated = at
 }
 
-fn Supervisor.add_units(edit self, edit turn: Turn, demand: Lasting) {
+// Returns false if demand calls for another unit, and none can start.
+fn Supervisor.add_units(edit self, edit turn: Turn, demand: Lasting) -> Bool {
   proved require @is_heard(turn) and @is_summed_up_by(demand)
   claim @extends(old turn, turn)
   claim every i, unit in @units {
@@ -445,14 +446,14 @@ fn Supervisor.add_units(edit self, edit turn: Turn, demand: Lasting) {
       unit == (old @units)[i] or is_started((old @units)[i], unit, @now)
     }
 
-    if @start_standby(edit turn) is none { break }
+    if @start_standby(edit turn) is none { return false }
   }
+
+  true
 }
 
-// This follows the starts, so if another unit is still needed, none can start.
-fn Supervisor.cancel_rotation(edit self, edit turn: Turn, demand: Lasting) {
+fn Supervisor.cancel_rotation(edit self, edit turn: Turn) {
   at = @units.find_where(unit => unit.service is :rotating) else return
-  if not staging.needs_another(@units, demand, @thresholds) { return }
   @tell(edit turn, at, :cancel_rotation)
   turn.cancelled = at
 }
