@@ -30,6 +30,7 @@ pub data Listener {
 pub spec fn Listener.allows(self, command: Command, config: UnitConfig) -> Bool {
   // A number is never used for two commands, so an old report can't pass for a new one.
   is_retry = command.number == @number and command.action == @action and @is_awaited
+  if @is_out_of_service() { return false }
   command.unit == config.name and (is_retry or command.number > @number) and match command.action {
     :check | :open_valve | :confirm_flow => true
     :start_pump => @is_valve_open
@@ -51,6 +52,9 @@ pub spec fn Listener.allows(self, command: Command, config: UnitConfig) -> Bool 
 pub spec fn Listener.is_all_off(self) -> Bool {
   @has_run_down and @is_pump_stopped and @is_valve_closed
 }
+
+// Someone may be working on it.
+pub spec fn Listener.is_out_of_service(self) -> Bool { @is_disabled and @is_all_off() }
 
 // Whether the chiller is starting, running or stopping.
 spec fn Listener.needs_flow(self) -> Bool {
@@ -193,6 +197,7 @@ pub spec fn Unit.agrees_with(self, listener: Listener) -> Bool {
     and (not @is_on_duty() or not (@is_locked_out() or @is_overdue))
     // Neither a retry nor flow that flutters puts off a start's deadline.
     and (not @is_on_duty() or @phase is :running or listener.first_sent_at == @since)
+    and (@phase is :idle or not listener.is_valve_closed)
     and (@phase is not :idle or listener.action is :check | :close_valve)
     and (@phase is not :awaiting(:check) or (listener.action is :check and not @is_locked_out()))
     and (if @phase is :running { listener.run_began == @since } else { listener.run_began is none })

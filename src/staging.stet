@@ -210,6 +210,15 @@ pub fn worst_spare(units: [Unit], demand: Lasting, thresholds: Thresholds, now: 
 // Units that have the same key are twins.
 fn twin_key(unit: Unit) -> (Kw, Int) { (unit.config.capacity_kw, unit.config.priority) }
 
+pub spec fn is_due(unit: Unit, units: [Unit], lead: Duration, now: Duration) -> Bool {
+  unit.can_stop(now) and any twin in units {
+    twin.config.capacity_kw == unit.config.capacity_kw
+      and twin.config.priority == unit.config.priority
+      and twin.can_start(now)
+      and unit.run_time(now) - twin.run_time(now) >= lead
+  }
+}
+
 // Returns the unit that should begin rotating now, if any should.
 pub fn next_to_rotate(
   units: [Unit],
@@ -217,6 +226,15 @@ pub fn next_to_rotate(
   thresholds: Thresholds,
   now: Duration,
 ) -> Int? {
+  claim if result is some(chosen) {
+    0 <= chosen < units.size
+      and thresholds.rotate_after_seconds is some(setting)
+      and is_due(units[chosen], units, setting, now)
+      and demand.at_most is some(peak)
+      and peak * 100 <= thresholds.start_above_percent * running_kw(units)
+      and every unit in units { not unit.is_leaving() }
+  }
+
   lead = try thresholds.rotate_after_seconds
   if units.any(unit => unit.is_leaving()) { return none }
   if not carries_load(capacity_running(units), demand, thresholds) { return none }
@@ -236,6 +254,12 @@ pub fn next_to_rotate(
 
 // For each set of twins, returns the least run time of those that can start.
 fn least_run_times_of_standbys(units: [Unit], now: Duration) -> Map<(Kw, Int), Duration> {
+  claim every key, time in result {
+    any unit in units {
+      unit.can_start(now) and twin_key(unit) == key and unit.run_time(now) == time
+    }
+  }
+
   var least = Map<(Kw, Int), Duration>()
   for unit in units {
     if not unit.can_start(now) { continue }

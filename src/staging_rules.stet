@@ -27,6 +27,16 @@ spec fn Supervisor.stayed_within(self, capacity: Int) -> Bool {
   }
 }
 
+// Whether demand has been within the start threshold of this capacity for the whole stop delay.
+spec fn Supervisor.is_carried_by(self, capacity: Int) -> Bool {
+  delay = @thresholds.stop_delay_seconds
+  @has_fresh_readings(delay) and every i, reading in @demand.readings {
+    if is_recent(@demand.readings, i, delay, @now) {
+      reading.kw * 100 <= @thresholds.start_above_percent * capacity
+    }
+  }
+}
+
 spec fn is_told(outputs: [Output], unit: Unit, action: Action) -> Bool {
   any output in outputs {
     output is :command(command) and command.unit == unit.config.name and command.action == action
@@ -40,37 +50,52 @@ spec fn is_standby(outputs: [Output], unit: Unit) -> Bool {
 }
 
 // A start begins with the valve. Unless that's a retry, it's for a standby or for lasting demand.
-spec fn Supervisor.has_reason_for_starts(self, before: [Unit], outputs: [Output]) -> Bool {
+// A unit whose rotation has just been cancelled was still leaving when the starts were decided.
+spec fn Supervisor.has_reason_for_starts(
+  self,
+  before: [Unit],
+  cancelled: Int?,
+  outputs: [Output],
+) -> Bool {
   before.size == @units.size and every i, unit in @units {
     if is_told(outputs, unit, :open_valve) and before[i].phase is not :awaiting(:open_valve) {
-      not @is_quitting and (is_standby(outputs, unit) or @needs_all_started(before))
+      not @is_quitting and (is_standby(outputs, unit) or @needs_all_started(before, cancelled))
     }
   }
 }
 
 // Whether the plant would still be short with one fewer of the units that it has just started. So a
 // spike at the end of the delay doesn't start any extra.
-spec fn Supervisor.needs_all_started(self, before: [Unit]) -> Bool {
+spec fn Supervisor.needs_all_started(self, before: [Unit], cancelled: Int?) -> Bool {
   before.size == @units.size and any i, unit in @units {
     unit.phase is :awaiting(:open_valve)
       and before[i].phase is not :awaiting(:open_valve)
-      and @stayed_above(on_duty_kw(@units) - unit.config.capacity_kw)
+      and @stayed_above(staying_kw(@units) - @kw_of(cancelled) - unit.config.capacity_kw)
   }
 }
 
-// A stop begins with the chiller. Unless that's a retry or is forced, demand has stayed low enough
-// for the units that are left running.
+// A stop begins with the chiller. Unless that's a retry or is forced, the units that are left
+// running carry the load. Unless the unit was leaving, those that are staying do so with room to
+// spare.
 spec fn Supervisor.has_reason_for_stops(
   self,
   before: [Unit],
   input: Input,
+  rotated: Int?,
   outputs: [Output],
 ) -> Bool {
   before.size == @units.size and every i, unit in @units {
     if is_told(outputs, unit, :stop_chiller) and before[i].phase is not :awaiting(:stop_chiller) {
-      must_stop(before[i], input, unit) or @stayed_within(running_kw(@units))
+      must_stop(before[i], input, unit)
+        or @can_do_without(
+          unit.service is :disabled or before[i].service is :rotating or rotated == i
+        )
     }
   }
+}
+
+spec fn Supervisor.can_do_without(self, was_leaving: Bool) -> Bool {
+  @is_carried_by(running_kw(@units)) and (was_leaving or @stayed_within(staying_running_kw(@units)))
 }
 
 spec fn must_stop(before: Unit, input: Input, after: Unit) -> Bool {
@@ -84,7 +109,7 @@ spec fn must_stop(before: Unit, input: Input, after: Unit) -> Bool {
 spec fn Supervisor.follows_demand(self) -> Bool { @has_started_enough() and @has_stopped_enough() }
 
 spec fn Supervisor.has_started_enough(self) -> Bool {
-  if @stayed_above(on_duty_kw(@units)) {
+  if @stayed_above(staying_kw(@units)) {
     every unit in @units { not unit.can_start(@now) }
   }
 }
@@ -92,7 +117,11 @@ spec fn Supervisor.has_started_enough(self) -> Bool {
 spec fn Supervisor.has_stopped_enough(self) -> Bool {
   every unit in @units {
     if unit.can_stop(@now) {
-      not @stayed_within(running_kw(@units) - unit.config.capacity_kw)
+      if unit.service is :normal {
+        not @stayed_within(staying_running_kw(@units) - unit.config.capacity_kw)
+      } else {
+        not @is_carried_by(running_kw(@units) - unit.config.capacity_kw)
+      }
     }
   }
 }
@@ -113,14 +142,16 @@ spec fn is_unstaged(before: Unit, input: Input, after: Unit, outputs: [Output]) 
     and (before.phase is :awaiting(:stop_chiller)
       or not is_stopping
       or must_stop(before, input, after))
+    and (after.service is not :rotating or before.service is :rotating)
 }
 
-// What each part of a turn leaves true, apart from the one that reports on the meter.
+// What each part of a turn leaves true, apart from those that report on the meter and on handovers.
 spec fn Supervisor.extends(self, earlier: Turn, turn: Turn) -> Bool {
   @is_heard(turn)
     and turn.listeners == earlier.listeners
     and @is_in_effect(earlier.outputs, turn.outputs)
     and meter_notices(turn.outputs) == meter_notices(earlier.outputs)
+    and handover_notices(turn.outputs) == handover_notices(earlier.outputs)
 }
 
 // Whether outputs have only been added, and each new command is the one that its unit now awaits.
@@ -137,6 +168,7 @@ spec fn Supervisor.is_in_effect(self, earlier: [Output], outputs: [Output]) -> B
 spec fn is_started(before: Unit, after: Unit, now: Duration) -> Bool {
   before.can_start(now)
     and after.phase is :awaiting(:open_valve)
+    and after.service is :normal
     and not after.is_locked_out()
     and after.is_up_to_date(now)
 }
@@ -144,23 +176,65 @@ spec fn is_started(before: Unit, after: Unit, now: Duration) -> Bool {
 spec fn is_stopped(before: Unit, after: Unit, now: Duration) -> Bool {
   before.can_stop(now)
     and after.phase is :awaiting(:stop_chiller)
+    and after.service
+      == (if before.service is :disabled { Service.disabled } else { Service.normal })
     and not after.is_locked_out()
     and after.is_up_to_date(now)
+}
+
+// Whether nothing has changed but that a rotation has begun or ended.
+spec fn runs_on(before: Unit, after: Unit, now: Duration) -> Bool {
+  before.phase is :running
+    and after.phase is :running
+    and before.service is not :disabled
+    and after.service is not :disabled
+    and after.can_stop(now) == before.can_stop(now)
+}
+
+spec fn service_after(before: Unit, event: Event, phase: Phase) -> Service {
+  match (before.service, event) {
+    (_, :disable) => :disabled
+    (:disabled, :enable) | (:rotating, :cancel_rotation) => :normal
+    (:normal, :rotate) | (:rotating, _) => if phase is :running { :rotating } else { :normal }
+    else => before.service
+  }
 }
 
 spec fn has_handled(before: Unit, event: Event, now: Duration, after: Unit) -> Bool {
   is_same = after.phase == before.phase
   is_stopping = after.phase is :awaiting(:stop_chiller)
-  has_right_lockout(before, event, before.fault(event, now), after) and match event {
-    :start => if before.can_start(now) { is_started(before, after, now) }
-    :stop => if before.can_stop(now) { is_stopped(before, after, now) }
-    :quit => (is_same or is_stopping)
-      and after.phase is :idle | :awaiting(:stop_chiller | :stop_pump | :close_valve)
-    :tick | :flow_lost | :tripped => is_same or (is_stopping and after.is_locked_out())
-    :reset | :disable | :enable | :rotate | :cancel_rotation => is_same
-    :report(_, answer) => is_same
-      or (after.phase is not :awaiting(:open_valve)
-        and (after.phase is not :idle or before.phase is :awaiting(:check | :close_valve))
-        and is_stopping == (before.phase is :awaiting(:check) and answer is :found_partway))
+  has_right_lockout(before, event, before.fault(event, now), after)
+    and after.service == service_after(before, event, after.phase)
+    and match event {
+      :start => if before.can_start(now) { is_started(before, after, now) }
+      :stop => if before.can_stop(now) { is_stopped(before, after, now) }
+      :quit => (is_same or is_stopping)
+        and after.phase is :idle | :awaiting(:stop_chiller | :stop_pump | :close_valve)
+      :tick | :flow_lost | :tripped => is_same or (is_stopping and after.is_locked_out())
+      :reset | :disable | :enable => is_same
+      :rotate | :cancel_rotation => is_same and after.can_stop(now) == before.can_stop(now)
+      :report(_, answer) => is_same
+        or (after.phase is not :awaiting(:open_valve)
+          and (after.phase is not :idle or before.phase is :awaiting(:check | :close_valve))
+          and is_stopping == (before.phase is :awaiting(:check) and answer is :found_partway))
+    }
+}
+
+// Neither a cancellation nor a stop takes away the reason for the starts before it.
+proof fn stays_needed(earlier: Supervisor, later: Supervisor, before: [Unit], cancelled: Int?) {
+  require later.demand.readings == earlier.demand.readings
+    and later.thresholds == earlier.thresholds
+    and later.now == earlier.now
+  require staying_kw(later.units) - later.kw_of(cancelled) <= staying_kw(earlier.units)
+  require later.units.size == earlier.units.size and every i, unit in earlier.units {
+    if unit.phase is :awaiting(:open_valve) { later.units[i] == unit }
+  }
+
+  claim if earlier.needs_all_started(before, none) { later.needs_all_started(before, cancelled) }
+
+  prove every unit in earlier.units {
+    if earlier.stayed_above(staying_kw(earlier.units) - unit.config.capacity_kw) {
+      later.stayed_above(staying_kw(later.units) - later.kw_of(cancelled) - unit.config.capacity_kw)
+    }
   }
 }

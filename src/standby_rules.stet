@@ -40,14 +40,21 @@ spec fn Supervisor.has_raised_new_faults(
   }
 }
 
-spec fn Supervisor.has_dealt_with(self, at: Int, fault: Alarm?, outputs: [Output]) -> Bool {
+// A unit that has just begun rotating was still staying when the standbys were decided.
+spec fn Supervisor.has_dealt_with(
+  self,
+  at: Int,
+  fault: Alarm?,
+  rotated: Int?,
+  outputs: [Output],
+) -> Bool {
   require 0 <= at < @units.size
 
   cause = fault else return true
   is_backed_out(@units[at], cause, outputs)
     and (@is_quitting
       or standby_count(outputs, @units[at]) > 0
-      or @stayed_within(on_duty_kw(@units)))
+      or @stayed_within(staying_kw(@units) + @kw_of(rotated)))
 }
 
 // Only a unit's own faults lock it out, and only its own reset ends that.
@@ -116,9 +123,16 @@ spec fn Supervisor.has_noted_faults(
   }
 }
 
-spec fn Supervisor.has_replaced(self, before: [Unit], failed: [Int], outputs: [Output]) -> Bool {
+spec fn Supervisor.has_replaced(
+  self,
+  before: [Unit],
+  failed: [Int],
+  rotated: Int?,
+  outputs: [Output],
+) -> Bool {
   @are_standby_notices_true(before, outputs) and every i, unit in @units {
     standby_count(outputs, unit) <= failed.count_of(i)
-      and (standby_count(outputs, unit) == failed.count_of(i) or @stayed_within(on_duty_kw(@units)))
+      and (standby_count(outputs, unit) == failed.count_of(i)
+        or @stayed_within(staying_kw(@units) + @kw_of(rotated)))
   }
 }

@@ -1,11 +1,11 @@
 // The whole plant. It takes one input and the time, and returns what to send. It never waits, so
 // any number of sequences can be underway at once.
-part channel_rules, meter_rules, staging_rules, standby_rules
+part channel_rules, handover_rules, meter_rules, staging_rules, standby_rules
 
 import ./config { Config, Kw, Thresholds, UnitConfig }
 import ./demand { Demand, Lasting, Reading, covers, has_expired, is_highest, is_lowest, is_recent }
 import ./equipment { Action }
-import ./staging { on_duty_kw, running_kw }
+import ./staging { on_duty_kw, running_kw, staying_kw, staying_running_kw }
 import ./unit { Alarm, Command, Event, FirstNumber, Listener, Phase, Service, Unit }
 
 // What the channel can say about a unit. Only staging can start or stop one.
@@ -73,6 +73,7 @@ pub fn Supervisor.new(config: Config, first_number: FirstNumber) -> Supervisor {
   }
 
   claim every listener in result.listeners { listener == Listener {} }
+  claim every notice in result.announced { notice is none }
   claim result.demand.readings.size == 0 and not result.is_quitting and not result.has_silence
 
   Supervisor {
@@ -120,14 +121,19 @@ pub fn Supervisor.handle(edit self, input: Input, now: Duration) -> List<Output>
       old @demand.readings
     }
 
-  claim if succeeds { @has_reason_for_starts(old @units, result) }
-  claim if succeeds { @has_reason_for_stops(old @units, input, result) }
+  claim if succeeds {
+    @has_reason_for_starts(old @units, @subject(:rotation_cancelled, result), result)
+  }
+
+  claim if succeeds {
+    @has_reason_for_stops(old @units, input, @subject(:rotating, result), result)
+  }
 
   // A unit that fails is backed out, and gets a standby or an alarm. No other unit gets one.
   claim if succeeds {
     every i in 0..@units.size {
       cause = (old self).fault(i, input, now)
-      @has_dealt_with(i, cause, result)
+      @has_dealt_with(i, cause, @subject(:rotating, result), result)
         and standby_count(result, @units[i]) <= if cause is none { 0 } else { 1 }
         and has_right_lockout((old @units)[i], event_for(@units[i].config, input), cause, @units[i])
     }
@@ -144,6 +150,24 @@ pub fn Supervisor.handle(edit self, input: Input, now: Duration) -> List<Output>
   }
 
   claim if succeeds { @has_reported_silence(now) } else { @has_silence == old @has_silence }
+
+  // The operator is told when a disabled unit is off or has no relief, and it really is off.
+  claim if succeeds {
+    every i, unit in @units {
+      has_right_notices(unit, @lacks_relief(), (old @announced)[i], @announced[i], result)
+        and if has_notice(result, unit, :out_of_service) { @listeners[i].is_out_of_service() }
+    }
+  } else {
+    @announced == old @announced
+  }
+
+  claim if succeeds {
+    @has_reason_for_rotations(
+      old @units,
+      @subject(:rotating, result),
+      @subject(:rotation_cancelled, result),
+    )
+  }
 
   // Whatever the input, and whatever the other units are waiting for, nothing is left undone.
   claim terminates
@@ -222,14 +246,35 @@ pub fn Supervisor.handle(edit self, input: Input, now: Duration) -> List<Output>
   }
 
   if not @is_quitting { @stage(edit turn) }
-  @report_handovers(edit turn)
 
-  // These are quicker to prove before the last output is added.
-  prove @has_reason_for_starts(old @units, turn.outputs),
-    @has_reason_for_stops(old @units, input, turn.outputs),
+  // These are quicker to prove before the last outputs are added.
+  prove @has_reason_for_starts(old @units, turn.cancelled, turn.outputs),
+    @has_reason_for_stops(old @units, input, turn.rotated, turn.outputs),
+    @has_reason_for_rotations(old @units, turn.rotated, turn.cancelled),
+    @are_standby_notices_true(old @units, turn.outputs),
+    @has_raised_new_faults(old @listeners, input, turn.outputs),
+    turn.lacks_relief == @lacks_relief()
+  prove every i, unit in @units {
+    cause = (old self).fault(i, input, now)
+    @has_dealt_with(i, cause, turn.rotated, turn.outputs)
+      and standby_count(turn.outputs, unit) <= if cause is none { 0 } else { 1 }
+      and has_right_lockout((old @units)[i], event_for(unit.config, input), cause, unit)
+  }
+
+  @report_handovers(edit turn)
+  prove @has_reason_for_starts(old @units, turn.cancelled, turn.outputs),
+    @has_reason_for_stops(old @units, input, turn.rotated, turn.outputs),
     @are_standby_notices_true(old @units, turn.outputs),
     @has_raised_new_faults(old @listeners, input, turn.outputs)
+  prove every i in 0..@units.size {
+    @has_dealt_with(i, (old self).fault(i, input, now), turn.rotated, turn.outputs)
+  }
+
+  spec notices = handover_notices(turn.outputs)
   if @is_finished() { turn.outputs.push(:finished) }
+  prove handover_notices(turn.outputs) == notices
+  proof finds_subject(self, :rotating, turn.outputs, turn.rotated)
+  proof finds_subject(self, :rotation_cancelled, turn.outputs, turn.cancelled)
   turn.outputs
 }
 
@@ -249,6 +294,7 @@ fn Supervisor.report_silence(edit self, edit turn: Turn, was_silent: Bool) {
   claim meter_notices(turn.outputs)
     == silence_notices(was_silent and not old @has_silence, was_silent and not @has_silence)
   claim @is_heard(turn) and turn.listeners == old turn.listeners
+  claim handover_notices(turn.outputs) == handover_notices(old turn.outputs)
   claim @is_in_effect(old turn.outputs, turn.outputs)
   claim standby_notices(turn.outputs) == standby_notices(old turn.outputs)
 
@@ -258,7 +304,23 @@ fn Supervisor.report_silence(edit self, edit turn: Turn, was_silent: Bool) {
 }
 
 fn Supervisor.report_handovers(edit self, edit turn: Turn) {
+  proved require @is_heard(turn) and handover_notices(turn.outputs).size == 0
+  claim every i in 0..@units.size { @has_reported(i, (old @announced)[i], turn) }
+  claim @is_heard(turn) and (old turn.outputs).is_prefix_of(turn.outputs)
+  claim every k in (old turn.outputs).size..turn.outputs.size { turn.outputs[k] is :handover(_, _) }
+  claim meter_notices(turn.outputs) == meter_notices(old turn.outputs)
+  claim standby_notices(turn.outputs) == standby_notices(old turn.outputs)
+
   for at, unit in @units {
+    invariant every i, each in @units {
+      if i < at {
+        @has_reported(i, (old @announced)[i], turn)
+      } else {
+        @announced[i] == (old @announced)[i]
+          and every notice: Notice { not has_notice(turn.outputs, each, notice) }
+      }
+    }
+
     if turn.rotated == at { turn.outputs.push(:handover(unit.config.name, :rotating)) }
     if turn.cancelled == at {
       turn.outputs.push(:handover(unit.config.name, :rotation_cancelled))
@@ -287,6 +349,7 @@ fn Supervisor.tell(edit self, edit turn: Turn, at: Int, event: Event) {
   claim @heard(turn, at) == @listeners[at]
   claim @is_in_effect(old turn.outputs, turn.outputs)
   claim meter_notices(turn.outputs) == meter_notices(old turn.outputs)
+  claim handover_notices(turn.outputs) == handover_notices(old turn.outputs)
   claim has_handled((old @units)[at], event, @now, @units[at])
   claim if event is :tick or (old @units)[at].is_up_to_date(@now) { @units[at].is_up_to_date(@now) }
   claim standby_notices(turn.outputs) == standby_notices(old turn.outputs)
@@ -356,30 +419,53 @@ fn Supervisor.tell_all(edit self, edit turn: Turn, event: Event) {
 
 fn Supervisor.stage(edit self, edit turn: Turn) {
   proved require @is_heard(turn) and standby_notices(turn.outputs).size == 0
-  claim @has_replaced(old @units, old turn.failed, turn.outputs)
-  claim @follows_demand()
+  proved require turn.rotated is none and turn.cancelled is none and not @is_quitting
+  claim @has_replaced(old @units, old turn.failed, turn.rotated, turn.outputs)
+  claim @follows_demand() and turn.lacks_relief == @lacks_relief()
+  claim @has_reason_for_rotations(old @units, turn.rotated, turn.cancelled)
+  claim if turn.rotated is some(at) { 0 <= at < @units.size }
+  claim if turn.cancelled is some(at) { 0 <= at < @units.size }
   claim @extends(old turn, turn)
   claim every i, unit in @units {
     before = (old @units)[i]
-    unit == before or is_started(before, unit, @now) or is_stopped(before, unit, @now)
+    unit == before
+      or is_started(before, unit, @now)
+      or is_stopped(before, unit, @now)
+      or runs_on(before, unit, @now)
   }
 
   claim every i, unit in @units {
     if is_started((old @units)[i], unit, @now) {
-      is_standby(turn.outputs, unit) or @needs_all_started(old @units)
+      is_standby(turn.outputs, unit) or @needs_all_started(old @units, turn.cancelled)
     }
   }
 
   claim every i, unit in @units {
-    if is_stopped((old @units)[i], unit, @now) { @stayed_within(running_kw(@units)) }
+    if is_stopped((old @units)[i], unit, @now) {
+      @can_do_without((old @units)[i].service is not :normal or turn.rotated == i)
+    }
   }
 
   demand = @demand.lasting(@now)
   @replace_failed(edit turn, demand)
   @begin_rotation(edit turn, demand)
   has_enough = @add_units(edit turn, demand)
+  prove every i, unit in @units {
+    if is_started((old @units)[i], unit, @now) {
+      is_standby(turn.outputs, unit) or @needs_all_started(old @units, none)
+    }
+  }
+
+  spec started = self
   if not has_enough { @cancel_rotation(edit turn) }
   @remove_spares(edit turn, demand)
+  proof stays_needed(started, self, old @units, turn.cancelled)
+  prove every i, unit in @units {
+    if is_started((old @units)[i], unit, @now) {
+      is_standby(turn.outputs, unit) or @needs_all_started(old @units, turn.cancelled)
+    }
+  }
+
   turn.lacks_relief = staging.needs_another(@units, demand, @thresholds)
 
   // Without readings for a whole start delay, nobody knows whether the plant is short.
@@ -395,7 +481,7 @@ fn Supervisor.replace_failed(edit self, edit turn: Turn, demand: Lasting) {
   proved require @is_heard(turn)
     and @is_summed_up_by(demand)
     and standby_notices(turn.outputs).size == 0
-  claim @has_replaced(old @units, old turn.failed, turn.outputs)
+  claim @has_replaced(old @units, old turn.failed, none, turn.outputs)
   claim @extends(old turn, turn)
   claim every i, unit in @units {
     unit == (old @units)[i]
@@ -403,7 +489,7 @@ fn Supervisor.replace_failed(edit self, edit turn: Turn, demand: Lasting) {
   }
 
   for done, failed in replace(edit turn.failed, []) {
-    invariant @has_replaced(old @units, (old turn.failed)[..done], turn.outputs)
+    invariant @has_replaced(old @units, (old turn.failed)[..done], none, turn.outputs)
     invariant @extends(old turn, turn)
     invariant every i, unit in @units {
       unit == (old @units)[i]
@@ -420,6 +506,22 @@ fn Supervisor.replace_failed(edit self, edit turn: Turn, demand: Lasting) {
 }
 
 fn Supervisor.begin_rotation(edit self, edit turn: Turn, demand: Lasting) {
+  proved require @is_heard(turn) and @is_summed_up_by(demand) and turn.rotated is none
+  claim @extends(old turn, turn)
+  claim standby_notices(turn.outputs) == standby_notices(old turn.outputs)
+  claim staying_kw(@units) + @kw_of(turn.rotated) == staying_kw(old @units)
+  claim if turn.rotated is some(chosen) {
+    0 <= chosen < @units.size
+      and @thresholds.rotate_after_seconds is some(lead)
+      and staging.is_due((old @units)[chosen], old @units, lead, @now)
+      and @is_carried_by(running_kw(old @units))
+      and (every unit in old @units { not unit.is_leaving() })
+      and @units == (old @units).with_item_at(chosen, @units[chosen])
+      and runs_on((old @units)[chosen], @units[chosen], @now)
+  } else {
+    @units == old @units
+  }
+
   at = staging.next_to_rotate(@units, demand, @thresholds, @now) else return
   @tell(edit turn, at, :rotate)
   turn.rotated = at
@@ -434,10 +536,10 @@ fn Supervisor.add_units(edit self, edit turn: Turn, demand: Lasting) -> Bool {
   }
 
   // Each unit is needed when it starts, counting those that have just started before it.
-  claim before Supervisor.tell(plant, _, _, _) { plant.stayed_above(on_duty_kw(plant.units)) }
-  claim @units == old @units or @needs_all_started(old @units)
-  claim on_duty_kw(@units) >= on_duty_kw(old @units)
-  claim @has_started_enough()
+  claim before Supervisor.tell(plant, _, _, _) { plant.stayed_above(staying_kw(plant.units)) }
+  claim @units == old @units or @needs_all_started(old @units, none)
+  claim staying_kw(@units) >= staying_kw(old @units)
+  claim @has_started_enough() and result == not @stayed_above(staying_kw(@units))
   claim standby_notices(turn.outputs) == standby_notices(old turn.outputs)
 
   while staging.needs_another(@units, demand, @thresholds) {
@@ -453,6 +555,19 @@ fn Supervisor.add_units(edit self, edit turn: Turn, demand: Lasting) -> Bool {
 }
 
 fn Supervisor.cancel_rotation(edit self, edit turn: Turn) {
+  proved require @is_heard(turn) and turn.cancelled is none
+  claim @extends(old turn, turn)
+  claim standby_notices(turn.outputs) == standby_notices(old turn.outputs)
+  claim staying_kw(@units) - @kw_of(turn.cancelled) == staying_kw(old @units)
+  claim if turn.cancelled is some(chosen) {
+    0 <= chosen < @units.size
+      and @units == (old @units).with_item_at(chosen, @units[chosen])
+      and runs_on((old @units)[chosen], @units[chosen], @now)
+      and @units[chosen].service is :normal
+  } else {
+    @units == old @units and every unit in @units { unit.service is not :rotating }
+  }
+
   at = @units.find_where(unit => unit.service is :rotating) else return
   @tell(edit turn, at, :cancel_rotation)
   turn.cancelled = at
@@ -465,14 +580,23 @@ fn Supervisor.remove_spares(edit self, edit turn: Turn, demand: Lasting) {
     unit == (old @units)[i] or is_stopped((old @units)[i], unit, @now)
   }
 
-  claim @units == old @units or @stayed_within(running_kw(@units))
-  claim running_kw(@units) <= on_duty_kw(@units) <= on_duty_kw(old @units)
+  claim every i, unit in @units {
+    if unit != (old @units)[i] { @can_do_without((old @units)[i].service is not :normal) }
+  }
+
+  claim staying_kw(@units) == staying_kw(old @units) or @stayed_within(staying_running_kw(@units))
+  claim staying_running_kw(@units) <= staying_kw(@units) <= staying_kw(old @units)
   claim @has_stopped_enough()
   claim standby_notices(turn.outputs) == standby_notices(old turn.outputs)
 
   while staging.worst_spare(@units, demand, @thresholds, @now) is some(at) {
     decreases @units.count(unit => unit.phase is :running)
     invariant @extends(old turn, turn)
+    invariant every i, unit in @units {
+      unit == (old @units)[i]
+        or (is_stopped((old @units)[i], unit, @now)
+          and @can_do_without((old @units)[i].service is not :normal))
+    }
 
     @tell(edit turn, at, :stop)
   }
