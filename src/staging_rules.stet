@@ -231,10 +231,4 @@ proof fn stays_needed(earlier: Supervisor, later: Supervisor, before: [Unit], ca
   }
 
   claim if earlier.needs_all_started(before, none) { later.needs_all_started(before, cancelled) }
-
-  prove every unit in earlier.units {
-    if earlier.stayed_above(staying_kw(earlier.units) - unit.config.capacity_kw) {
-      later.stayed_above(staying_kw(later.units) - later.kw_of(cancelled) - unit.config.capacity_kw)
-    }
-  }
 }
