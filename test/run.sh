@@ -38,3 +38,24 @@ grep -v no_reading out > rest
   echo
 } | "$PROGRAM" "$example/plant.json" --manual-clock > out
 { printf 'command %s 1 check\n' A B C; echo finished; } | diff - out
+
+# Twins hand over 100,000 times, an hour's lead apart, and each handover is said once.
+sed 's/"max_reading_age_seconds": 100/"rotate_after_seconds": 3600/' "$example/plant.json" > twins.json
+{
+  printf 'report A 1 found_running\nreport B 1 found_off\nreport C 1 found_off\ndemand 800\n'
+  awk 'function answer(unit, words,  list, n, i) {
+         n = split(words, list)
+         for (i = 1; i <= n; i++) print "report", unit, 1 + ++sent[unit], list[i]
+       }
+       BEGIN {
+         for (turn = 0; turn < 100000; turn++) {
+           print "time " (2 * turn + 1) * 36 "00"
+           answer(turn % 2 ? "A" : "B", "valve_open pump_running flow_confirmed chiller_running")
+           answer(turn % 2 ? "B" : "A", "run_down pump_stopped valve_closed")
+         }
+       }'
+  printf 'quit\nreport A 350002 run_down\nreport A 350003 pump_stopped\nreport A 350004 valve_closed\n'
+} | "$PROGRAM" twins.json --manual-clock > out
+[ "$(grep -c '^command' out)" = 700006 ]
+grep -v '^command' out > rest
+awk 'BEGIN { for (i = 0; i < 50000; i++) print "rotating A\nrotating B"; print "finished" }' | diff - rest
