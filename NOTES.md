@@ -38,6 +38,7 @@
 - `tripped` locks a unit out in any state. A late stop raises its alarm even if the unit is locked out.
 - A further fault during a lockout brings no further standby, and doesn't restart a stop. `no_flow` and `flow_lost` are different kinds of fault, so one can follow the other.
 - `no_relief` is decided after an input's cancellation and stops. So a unit whose rotation was just cancelled counts, and a disabled unit that was just stopped raises no alarm.
+- A disabled unit that has raised `no_relief` gets no message when relief is found. `out_of_service` follows once it's off.
 - A rotation's relief is picked by the usual ranking, so it needn't be the twin. If the other running units already carry the load, the rotating unit stops at once with no relief, and `rotating` is still said.
 - `status` shows the units as they were before that input's own decisions.
 - With `--manual-clock`, only a line that's accepted is an input, so a rotation that follows another waits for the next one. On the real clock, each look at the timers is an input too.

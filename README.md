@@ -1,6 +1,6 @@
 # chillers
 
-Supervises a plant of chillers, each with its own valve and pump. It adds and removes units as cooling demand changes, brings in a standby when one fails, and shuts everything down in a safe order. It reads messages on standard input and writes them on standard output, so connect both to whatever drives the equipment.
+Supervises a plant of chillers, each with its own valve and pump. It adds and removes units as cooling demand changes, brings in a standby when one fails, hands duty over for service and rotation, and shuts everything down in a safe order. It reads messages on standard input and writes them on standard output, so connect both to whatever drives the equipment.
 
     stet build
     tmp/main example/plant.json --manual-clock < example/day.txt
@@ -8,20 +8,36 @@ Supervises a plant of chillers, each with its own valve and pump. It adds and re
 That replays a commented session, and prints example/day.out. Without `--manual-clock`, it uses the real clock.
 
 ## Configuration
-See example/plant.json. Times are in seconds, and may have fractions. Only `max_reading_age_seconds` and `priority` are optional.
+See example/plant.json. Times are in seconds, and may have fractions. Only `max_reading_age_seconds`, `rotate_after_seconds` and `priority` are optional.
 
 | Setting | Meaning |
 |-|-|
 | `start_above_percent`, `start_delay_seconds` | Units start while demand has been above this share of the capacity that's running or starting, for the whole delay. |
 | `stop_below_percent`, `stop_delay_seconds` | A unit stops if demand has been at or below this share of the other running units' capacity, for the whole delay. It has to be the lower share. |
 | `max_reading_age_seconds` | **Recommended.** The meter is silent once this long has passed since its last accepted reading, or since startup. It has to be above 0 and less than both delays, and should be a few times the meter's interval. Without it readings never expire, so a meter that dies during a dip stops every chiller, with no alarm. |
+| `rotate_after_seconds` | How much more run time than its twin a unit may have before it's rotated. It has to be above 0. Without it, or with `null`, nothing rotates. |
 | `retry_seconds` | How often an unanswered command is repeated. It has to be less than each timeout. |
 | `flow_seconds`, `run_down_seconds`, `answer_seconds` | The timeouts for `confirm_flow`, for `stop_chiller`, and for every other command. |
 | `name`, `capacity_kw`, `min_run_seconds`, `min_rest_seconds`, `priority` | For each unit. |
 
-The unit with the lowest `priority` (0 by default) starts first, then the one with the least run time, then the first in the file. A standby is chosen in the same way, from the units that are idle, rested and not locked out. Units stop in the opposite order.
+The unit with the lowest `priority` (0 by default) starts first, then the one with the least run time, then the first in the file. A standby is chosen in the same way, from the units that are idle, rested, enabled and not locked out. Units stop in the opposite order.
 
-While the meter is silent, no unit starts or stops for demand. Sequences underway, retries, faults and quitting go on as usual. Both delays begin afresh from the next reading. Until readings cover a whole stop delay again, a unit on duty that fails always gets a standby or `no_standby`. Until they cover a whole start delay, `short_of_capacity` is neither raised nor cleared.
+While the meter is silent, no unit starts or stops for demand or for a handover. Sequences underway, retries, faults and quitting go on as usual. Both delays begin afresh from the next reading. Until readings cover a whole stop delay again, a unit on duty that fails always gets a standby or `no_standby`. Until they cover a whole start delay, `short_of_capacity` is neither raised nor cleared.
+
+## Service and rotation
+To work on a unit, send `disable UNIT` and wait for `out_of_service UNIT`. Its chiller, pump and valve are then off, and it gets no command until `enable UNIT`. A disabled unit can't start, though a start that's underway finishes. `reset` doesn't enable a unit, and `enable` doesn't end a lockout.
+
+**Being disabled doesn't survive a restart.** A new run may start a unit that's being worked on, so send `disable UNIT` again at startup, before the first reading.
+
+A unit is *leaving* while it's on duty and either disabled or rotating. Units *carry the load* if demand has been at or below the start share of their capacity for the whole stop delay.
+- A leaving unit's capacity doesn't count toward starts, toward stopping a unit that isn't leaving, or toward doing without a standby. So its relief starts by the usual threshold and ranking. It still counts for `short_of_capacity`.
+- It stops once it has had its minimum run and the other running units, leaving or not, carry the load. Leaving units stop before the others. They fail and quit like any other.
+- If lasting demand calls for another unit and none can start, a disabled unit keeps running and raises `no_relief`. A rotating unit's rotation is cancelled, and it counts again.
+- Enabling a disabled unit makes it count again, and doesn't abandon its relief's start.
+
+A unit's *twin* has the same capacity and priority. A running unit is due once it has had its minimum run, and has run for at least `rotate_after_seconds` longer than a twin that can start. If no unit is leaving and the running units carry the load, the due unit that's first in the stopping order begins rotating. That ends silently when it goes off duty or is disabled.
+
+Each input decides standbys, then at most one new rotation, then starts, then any cancellation, then stops. `out_of_service`, `no_relief`, `rotating` and `rotation_cancelled` follow all its other messages but `finished`, in the order of the units in the configuration. Of those four, only `out_of_service` is said after `quit`.
 
 ## Messages
 Each is one line of words, of at most 1 MiB. Blank lines, and those that begin with `#`, are skipped.
@@ -46,6 +62,7 @@ If one of the four steps of a start is late, the unit is backed out by the three
 | `demand KW` | The demand from now on, such as `1600` or `1612.5`. It's rounded to the nearest whole kW, with a half going up, and then has to be at most 4294967295. A sign, an exponent or a point without digits on both sides is refused. |
 | `flow_lost UNIT`, `tripped UNIT` | Flow has stopped, or the chiller has a fault. A running unit is backed out and locked out. Each kind of fault raises its alarm once during a lockout. |
 | `reset UNIT` | Ends a lockout, so that each kind of fault can raise its alarm again. |
+| `disable UNIT`, `enable UNIT` | Takes a unit out of service by a handover, or puts it back. Repeating either changes nothing. |
 | `status` | Asks for each unit's state. |
 | `time SECONDS` | With `--manual-clock`, sets the time since startup. |
 | `quit` | Shuts every unit down, and then exits. So do SIGTERM, SIGINT, SIGHUP and SIGQUIT. |
@@ -56,7 +73,10 @@ If one of the four steps of a start is late, the unit is backed out by the three
 | `standby UNIT replaces UNIT`, `alarm no_standby UNIT` | What became of a failed unit's duty. |
 | `alarm short_of_capacity`, `cleared short_of_capacity` | Demand calls for another unit, and none can start. |
 | `alarm no_reading`, `cleared no_reading` | The meter has fallen silent, or has sent a reading again. Neither is said after `quit`. |
-| `status UNIT STATE` | `idle`, `running` or `awaiting ACTION`, and then `locked_out` if it is. |
+| `out_of_service UNIT` | A disabled unit is off. It's said once until the unit is enabled. |
+| `alarm no_relief UNIT` | A disabled unit is still needed, and no other can start. It's raised once until the unit is enabled. |
+| `rotating UNIT`, `rotation_cancelled UNIT` | A rotation has begun, or has ended because demand needs the unit. |
+| `status UNIT STATE` | `idle`, `running` or `awaiting ACTION`, then `locked_out` if it is, and then `disabled` or `rotating` if it is. |
 | `error line N: REASON` | That line of input was skipped. |
 | `finished` | Everything is off. |
 
@@ -74,15 +94,21 @@ Pumps, valves and chillers (src/safety.stet and src/channel_rules.stet):
 - After `quit`, every unit is idle or stopping, and no start begins. `finished` is said once they're all idle, and by then every chiller, pump and valve has been reported off.
 
 Demand (src/staging_rules.stet and src/meter_rules.stet):
-- A unit only starts as a standby, or because every reading for the whole start delay was above the start threshold. If several start together, each is needed after counting those before it, so a spike adds none.
-- A unit is only stopped if every reading for the whole stop delay was within the stop threshold of the units left running. The exceptions are quitting, a fault and a unit that's found partway.
+- A unit only starts as a standby, or because every reading for the whole start delay was above the start threshold of the units on duty that weren't leaving. If several start together, each is needed after counting those before it, so a spike adds none.
+- A unit is only stopped if every reading for the whole stop delay was within the stop threshold of the units left running, not counting any that are leaving. The exceptions are quitting, a fault, a unit that's found partway and a handover.
 - Until it quits, it starts units while lasting demand calls for one and any can start. It stops each that lasting demand can spare, once that has had its minimum run.
-- With `max_reading_age_seconds`, demand only counts as lasting if a fresh reading covered every moment of the delay. So while the meter is silent, nothing starts or stops for demand, and a unit on duty that fails gets a standby or `no_standby`.
+- With `max_reading_age_seconds`, demand only counts as lasting if a fresh reading covered every moment of the delay. So while the meter is silent, nothing starts or stops for demand or for a handover, and a unit on duty that fails gets a standby or `no_standby`.
 - Until it quits, the first accepted input that finds the meter silent raises `no_reading`, once, and the next reading clears it. Neither is said at any other time.
+
+Handovers (src/handover_rules.stet, and the files above):
+- When `out_of_service` is said, the unit is disabled, and its chiller, pump and valve have been reported off. A disabled unit that's off gets no command until it's enabled.
+- A handover only stops a chiller if the units left running carry the load, and does stop it once they do and it has had its minimum run. The rules above for minimum times and lasting demand hold during a handover too.
+- A disabled unit gets `out_of_service` when it's idle. Until quitting, it gets `no_relief` when it's on duty, lasting demand calls for another unit and none can start. Neither is said at any other time, or by a later input if it's still the last one said since the unit was disabled.
+- No unit rotates without `rotate_after_seconds`, or without `rotating` being said. `rotation_cancelled` is only said if lasting demand needs the unit and no other can start.
 
 Faults and timers (src/standby_rules.stet):
 - A unit that's starting or running is backed out and locked out, with the right alarm, if it trips, if it loses flow that was confirmed, or if any step of its start is late. An answer still counts if it's read before the supervisor next looks at its timers, which it does ten times a second.
-- Then a standby starts, or `no_standby` is raised and no unit can start. The exceptions are quitting, and demand that has been within the stop threshold of the units on duty for the whole stop delay.
+- Then a standby starts, or `no_standby` is raised and no unit can start. The exceptions are quitting, and demand that has been within the stop threshold of the units on duty that weren't leaving, for the whole stop delay.
 - A unit that hasn't failed gets no standby, and a failure gets at most one. Only a unit's own fault locks it out, and only its own `reset` ends that.
 - Every trip raises its alarm, unless one has been raised for that unit's trip since its last reset. So does a loss of flow while the chiller is starting, running or stopping. A further fault doesn't restart a stop.
 - Handling an input never hangs. After any that's accepted, every unanswered command has been sent within the retry interval, and no start is past its deadline, whatever the other units are waiting for.
@@ -92,7 +118,7 @@ Around the supervisor (src/session.stet and src/main.stet):
 - A message that's been parsed reaches the supervisor unchanged, and all that the supervisor says is queued in order. What's taken from that queue is written to standard output.
 - The main loop only exits with 0 once everything has been reported off.
 
-In staging, the unit that's picked to start has the best priority of those that can.
+In staging, the unit that's picked to start has the best priority of those that can. One that's picked to rotate is due, with no unit leaving and the running units carrying the load.
 
 ## Where the proofs stop
 They go by what the equipment reports, and by when each message is read. They take it that the equipment tells the truth, and carries out commands in order. They don't rule out a panic. That the time never goes back is checked at run time, on every input.
@@ -102,10 +128,12 @@ These are only tested:
 - that a report to an earlier run doesn't count, which it could by a chance of one in a billion for each command
 - that the session's clock follows the real one, counting a hold-up as a second at most, and that the main loop keeps going round and wakes by itself
 - the ranking by run time and position, and the order that units stop in
+- that a rotation does begin when a unit is due, one at a time and in the stopping order, and is cancelled when it should be
+- where the four messages about handovers come, that one input doesn't say any of them twice, and the words that `status` adds
 - that the plant sends no second `tripped` or `flow_lost` alarm during a lockout, which is proved of each unit alone
 - that units which fail together each get a different standby
 - that a retry never comes early, and that the alarms for a late check, a late stop and a shortage are sent
 - where `no_reading` comes among the other messages, and that `short_of_capacity` stays as it is while demand is unknown
 - that equipment which does answer gets all the way through a start or a shutdown
 
-src/session.tests plays whole plants of one to five units, with random settings, on both clocks. They have random faults, a meter that falls silent, and a channel that loses, delays and repeats messages. src/main.tests runs the program on a simulated machine, where it checks the real clock's timers under each kind of input, and pauses and restarts it. The scripts in test/ run the built program, with real time, real signals, a flood of skipped lines and a full pipe.
+src/session.tests plays whole plants of one to five units, with random settings, on both clocks. They have random faults, a meter that falls silent, units that are disabled or rotated, and a channel that loses, delays and repeats messages. src/main.tests runs the program on a simulated machine, where it checks the real clock's timers under each kind of input, and pauses and restarts it. The scripts in test/ run the built program, with real time, real signals, a flood of skipped lines and a full pipe.
