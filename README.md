@@ -127,7 +127,7 @@ These are only tested:
 - splitting the input into lines, the messages' text, rounding a reading, the configuration and signals
 - that a report to an earlier run doesn't count, which it could by a chance of one in a billion for each command
 - that the session's clock follows the real one, counting a hold-up as a second at most, and that the main loop keeps going round and wakes by itself
-- the ranking by run time and position, and the order that units stop in
+- counting run time, the ranking by run time and position, and the order that units stop in
 - that a rotation does begin when a unit is due, one at a time and in the stopping order, and is cancelled when it should be
 - where the four messages about handovers come, that one input doesn't say any of them twice, and the words that `status` adds
 - that the plant sends no second `tripped` or `flow_lost` alarm during a lockout, which is proved of each unit alone
