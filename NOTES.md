@@ -1,8 +1,7 @@
 # Notes
 
 ## Open questions
-1. Should `enable` end a rotation? The ticket says that enabling a leaving unit makes it count again, but also that repeating `enable` changes nothing. A rotating unit is enabled already, so for now it changes nothing.
-2. Should a handover that's stuck raise an alarm? If demand keeps swinging across the start threshold of the other units, it never lasts on either side. Then, as the ticket has it, no relief starts, the leaving unit keeps running, and nothing is said.
+None.
 
 ## Rules that must always hold
 1. A pump never stops, and its valve never closes, until its chiller has reported that it has run down. That holds when quitting too, and an old report doesn't count, even one from before a restart.
@@ -18,9 +17,11 @@
 11. A disabled unit never begins a start. When `out_of_service` is said, the unit's chiller, pump and valve are all off, and it gets no command until it's enabled or the supervisor is restarted.
 12. A handover never stops a chiller before the others that are running carry the load. That means that demand has been at or below the start share of their capacity for the whole stop delay.
 13. A handover never cuts a minimum run or rest short, and rule 3 holds during one too.
+14. With `start_gap_seconds`, no two chillers are switched on less than the gap apart. A chiller is switched on when its `start_chiller` is first sent.
+15. A queued unit waits only for the gap and for those queued before it.
 
 ## Other rules
-- Nothing is saved, so run times and rotations are forgotten at a restart.
+- Nothing is saved, so run times, rotations and a gap that's underway are forgotten at a restart.
 - A unit that's found running is kept running, and its minimum run begins then. One that's found off begins its minimum rest then, so a cold start waits for that. One that's found partway is shut down at once, and isn't locked out.
 - A minimum rest begins when the valve has closed, even after a back-out.
 - Nothing is staged until there have been readings for a whole delay.
@@ -29,21 +30,26 @@
 - `alarm no_reading` follows the units' own commands and alarms of that instant, and comes before any standby. If a reading is the first input after the last one expired, the alarm is raised and then cleared at once.
 - Any lasting demand above 0 starts the first unit, and the last one only stops at 0, even if it's disabled.
 - A start isn't abandoned because demand has fallen.
+- A `start_chiller` that doesn't have to wait directly follows its `flow_confirmed`, before that instant's retries and timeouts.
+- Units whose flow is confirmed in the same instant queue in the order of their reports. One that's backed out loses its place.
+- A gap runs its whole length, even if the chiller that began it fails.
 - A start doesn't skip a small unit that ranks first. It starts together with the large one that's needed, and may stop again after its minimum run.
 - Quitting overrides the minimum run.
 - A back-out waits for run-down, even if the chiller never started. So if that chiller's controller is dead, its pump stays on, and an alarm calls the operator.
 - A failed unit isn't replaced, and gets no `no_standby`, if demand has been low enough for the whole stop delay for the others to carry it within the stop threshold, not counting any that are leaving.
 - A standby starts at once, and doesn't wait for lasting demand. A unit that becomes eligible after `no_standby` starts by the usual thresholds.
-- `flow_lost` while flow is being confirmed, or the unit checked, repeats the question under a new number, with the same deadline. While the chiller is starting or stopping, it's a fault. At any other step, or when idle, it's ignored.
+- `flow_lost` while flow is being confirmed, or the unit checked, repeats the question under a new number, with the same deadline. While the unit is queued, or the chiller is starting or stopping, it's a fault. At any other step, or when idle, it's ignored.
 - `tripped` locks a unit out in any state. A late stop raises its alarm even if the unit is locked out.
 - A further fault during a lockout brings no further standby, and doesn't restart a stop. `no_flow` and `flow_lost` are different kinds of fault, so one can follow the other.
 - `no_relief` is decided after an input's cancellation and stops. So a unit whose rotation was just cancelled counts, and a disabled unit that was just stopped raises no alarm.
 - A disabled unit that has raised `no_relief` gets no message when relief is found. `out_of_service` follows once it's off.
+- `enable` doesn't end a rotation.
+- A handover raises no alarm while demand keeps swinging across the other units' start threshold.
 - A rotation's relief is picked by the usual ranking, so it needn't be the twin. If the other running units already carry the load, the rotating unit stops at once with no relief, and `rotating` is still said.
 - `status` shows the units as they were before that input's own decisions.
 - With `--manual-clock`, only a line that's accepted is an input, so a rotation that follows another waits for the next one. On the real clock, each look at the timers is an input too.
 - A report that isn't the awaited answer is ignored silently.
-- A message counts from when it's read. While the supervisor is paused, or its output's pipe is full, it reads nothing and sends nothing. Each such hold-up counts as a second at most, toward every delay, timeout and minimum time, and toward a reading's age. So it can make a swing or an answer seem up to a second longer or later than it was.
+- A message counts from when it's read. While the supervisor is paused, or its output's pipe is full, it reads nothing and sends nothing. Each such hold-up counts as a second at most, toward every delay, timeout, gap and minimum time, and toward a reading's age. So it can make a swing or an answer seem up to a second longer or later than it was.
 - A jump of the manual clock is one instant, so it brings at most one retry for each unit.
 - A second signal doesn't hurry a shutdown, and a unit that never answers keeps it waiting forever. SIGKILL ends the supervisor, and leaves the equipment as it is.
 - If the input ends, each chiller that may be on is told once to stop, unless it has been already, and its pump and valve are left as they are.
