@@ -73,6 +73,7 @@ pub fn format(output: Output) -> Text {
 fn describe(phase: Phase) -> Text {
   match phase {
     :idle => "idle"
+    :queued => "queued"
     :running => "running"
     :awaiting(action) => "awaiting {action.name}"
   }

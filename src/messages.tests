@@ -79,6 +79,7 @@ test "notices are written as words" {
   expect format(:no_standby("A")) == "alarm no_standby A"
   expect format(:shortage_began) == "alarm short_of_capacity"
   expect format(:shortage_ended) == "cleared short_of_capacity"
+  expect format(:status("A", :queued, false, :disabled)) == "status A queued disabled"
   expect format(:status("A", :running, false, :normal)) == "status A running"
   expect format(:status("A", :awaiting(:stop_pump), true, :normal))
     == "status A awaiting stop_pump locked_out"

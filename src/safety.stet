@@ -56,9 +56,12 @@ pub spec fn Listener.is_all_off(self) -> Bool {
 // Someone may be working on it.
 pub spec fn Listener.is_out_of_service(self) -> Bool { @is_disabled and @is_all_off() }
 
-// Whether the chiller is starting, running or stopping.
+// Whether flow has been confirmed, and nothing has been commanded since.
+pub spec fn Listener.is_queued(self) -> Bool { @action is :confirm_flow and not @is_awaited }
+
+// Whether the chiller is queued, starting, running or stopping.
 spec fn Listener.needs_flow(self) -> Bool {
-  @action is :start_chiller | :stop_chiller or @run_began is not none
+  @is_queued() or @action is :start_chiller | :stop_chiller or @run_began is not none
 }
 
 // The fault that this event reports, if it's the first of its kind since the last reset.
@@ -85,7 +88,7 @@ pub spec fn Listener.after_event(self, event: Event, now: Duration) -> Listener 
     :reset => Listener { ..later, has_tripped: false, has_lost_flow: false }
     :disable => Listener { ..later, is_disabled: true }
     :enable => Listener { ..later, is_disabled: false }
-    :report(_, _) | :tick | :start | :stop | :rotate | :cancel_rotation => later
+    :report(_, _) | :tick | :start | :stop | :switch_on | :rotate | :cancel_rotation => later
   }
 }
 
@@ -161,7 +164,7 @@ pub spec fn Unit.fault(self, event: Event, now: Duration) -> Alarm? {
   match (@phase, event) {
     (:idle | :awaiting(:check | :stop_chiller | :stop_pump | :close_valve), _) => none
     (_, :tripped) => :tripped
-    (:running | :awaiting(:start_chiller), :flow_lost) => :flow_lost
+    (:queued | :running | :awaiting(:start_chiller), :flow_lost) => :flow_lost
     (_, :tick) => @lateness(now)
     else => none
   }
@@ -188,7 +191,7 @@ pub spec fn Unit.agrees_with(self, listener: Listener) -> Bool {
       and listener.action == action
       and listener.sent_at == sent
     :awaiting(action) => action is :check and not listener.is_awaited and listener.number < @number
-    :idle | :running =>
+    :idle | :queued | :running =>
       not listener.is_awaited and listener.number == @number and listener.answered_at == @since
   }
 
@@ -196,7 +199,8 @@ pub spec fn Unit.agrees_with(self, listener: Listener) -> Bool {
     and 0s <= @since <= listener.now
     and (not @is_on_duty() or not (@is_locked_out() or @is_overdue))
     // Neither a retry nor flow that flutters puts off a start's deadline.
-    and (not @is_on_duty() or @phase is :running or listener.first_sent_at == @since)
+    and (not @is_on_duty() or @phase is :queued | :running or listener.first_sent_at == @since)
+    and (@phase is :queued) == listener.is_queued()
     and (@phase is :idle or not listener.is_valve_closed)
     and (@phase is not :idle or listener.action is :check | :close_valve)
     and (@phase is not :awaiting(:check) or (listener.action is :check and not @is_locked_out()))
@@ -211,7 +215,7 @@ pub spec fn Unit.agrees_with(self, listener: Listener) -> Bool {
       :awaiting(:open_valve) => has_rested
       :awaiting(:start_pump) => has_rested and listener.is_valve_open
       :awaiting(:confirm_flow) => has_rested and listener.is_valve_open and listener.is_pump_running
-      :awaiting(:start_chiller) =>
+      :queued | :awaiting(:start_chiller) =>
         has_rested and listener.is_valve_open and listener.is_pump_running and listener.has_flow
       :awaiting(:stop_pump) =>
         listener.has_run_down and listener.rest_began is some(began) and began <= @since

@@ -6,7 +6,8 @@ import ./unit { Unit }
 // These four are for the claims, so that those don't share a slip in the next four.
 pub spec fn on_duty_kw(units: [Unit]) -> Int {
   units.sum(
-    unit => if unit.phase is :running
+    unit => if unit.phase is :queued
+        | :running
         | :awaiting(:open_valve | :start_pump | :confirm_flow | :start_chiller) {
       Int(unit.config.capacity_kw)
     } else {
@@ -23,7 +24,8 @@ pub spec fn running_kw(units: [Unit]) -> Int {
 pub spec fn staying_kw(units: [Unit]) -> Int {
   units.sum(
     unit => if unit.service is :normal
-        and unit.phase is :running
+        and unit.phase is :queued
+          | :running
           | :awaiting(:open_valve | :start_pump | :confirm_flow | :start_chiller) {
       Int(unit.config.capacity_kw)
     } else {

@@ -134,6 +134,7 @@ test "a unit has its minimum run before it rotates, and no other unit may be lea
   _ = units[1].handle(:start, 100s)
   for at, answer in [Answer.valve_open, :pump_running, :flow_confirmed, :chiller_running] {
     _ = units[1].handle(:report(2 + at, answer), 100s)
+    _ = units[1].handle(:switch_on, 100s)
   }
 
   _ = units[0].handle(:quit, 100s)

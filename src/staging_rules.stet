@@ -208,6 +208,11 @@ spec fn has_handled(before: Unit, event: Event, now: Duration, after: Unit) -> B
     and match event {
       :start => if before.can_start(now) { is_started(before, after, now) }
       :stop => if before.can_stop(now) { is_stopped(before, after, now) }
+      :switch_on => if before.phase is :queued {
+        after.phase is :awaiting(:start_chiller)
+      } else {
+        is_same
+      }
       :quit => (is_same or is_stopping)
         and after.phase is :idle | :awaiting(:stop_chiller | :stop_pump | :close_valve)
       :tick | :flow_lost | :tripped => is_same or (is_stopping and after.is_locked_out())

@@ -205,6 +205,7 @@ pub fn Supervisor.handle(edit self, input: Input, now: Duration) -> List<Output>
     :for_unit(name, news) => {
       at = @units.find_where(unit => unit.config.name == name) else fail UnknownUnit { name }
       @tell(edit turn, at, news)
+      if @units[at].phase is :queued { @tell(edit turn, at, :switch_on) }
     }
     :status => @report_status(edit turn)
     :quit => {

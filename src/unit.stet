@@ -5,15 +5,17 @@ part safety
 import ./config { Timeouts, UnitConfig }
 import ./equipment { Action, Answer }
 
-pub type Phase = idle | running | awaiting(Action)
+// A queued unit has its flow confirmed, and waits for the plant to switch its chiller on.
+pub type Phase = idle | queued | running | awaiting(Action)
 
 // Whether the plant may go on using a unit. This is apart from any lockout.
 pub type Service = normal | rotating | disabled
 
 pub type Event =
-  | tick   // Time has passed.
-  | start  // Staging wants this unit. It's ignored unless `can_start`.
-  | stop   // Staging can spare this unit. It's ignored unless `can_stop`.
+  | tick       // Time has passed.
+  | start      // Staging wants this unit. It's ignored unless `can_start`.
+  | stop       // Staging can spare this unit. It's ignored unless `can_stop`.
+  | switch_on  // It's this unit's turn. It's ignored unless the unit is queued.
   | quit
   | report(Int, Answer)  // The equipment answers the command that has this number.
   | flow_lost
@@ -75,7 +77,9 @@ pub fn Unit.is_locked_out(self) -> Bool { not @faults.is_empty() }
 
 // Whether the unit is running or on its way to running.
 pub fn Unit.is_on_duty(self) -> Bool {
-  @phase is :running | :awaiting(:open_valve | :start_pump | :confirm_flow | :start_chiller)
+  @phase is :queued
+    | :running
+    | :awaiting(:open_valve | :start_pump | :confirm_flow | :start_chiller)
 }
 
 // Whether the unit's duty is being handed over.
@@ -120,7 +124,7 @@ table phase_after(action: Action, answer: Answer) -> Phase? {
   :check         | :found_partway   => :awaiting(:stop_chiller)
   :open_valve    | :valve_open      => :awaiting(:start_pump)
   :start_pump    | :pump_running    => :awaiting(:confirm_flow)
-  :confirm_flow  | :flow_confirmed  => :awaiting(:start_chiller)
+  :confirm_flow  | :flow_confirmed  => :queued
   :start_chiller | :chiller_running => :running
   :stop_chiller  | :run_down        => :awaiting(:stop_pump)
   :stop_pump     | :pump_stopped    => :awaiting(:close_valve)
@@ -196,6 +200,7 @@ pub fn Unit.handle(edit self, event: Event, now: Duration) -> Reaction {
     :tick => alarm = @check_timeout(now)
     :start => if @can_start(now) { @enter(:awaiting(:open_valve), now) }
     :stop => if @can_stop(now) { @enter(:awaiting(:stop_chiller), now) }
+    :switch_on => if @phase is :queued { @enter(:awaiting(:start_chiller), now) }
     :quit => @shut_down(now)
     :report(number, answer) => @hear(number, answer, now)
     :flow_lost => alarm = @lose_flow(now)
@@ -221,7 +226,8 @@ fn Unit.check_timeout(edit self, now: Duration) -> Alarm? {
 
 fn Unit.lose_flow(edit self, now: Duration) -> Alarm? {
   match @phase {
-    :running | :awaiting(:start_chiller | :stop_chiller) => return @back_out(:flow_lost, now)
+    :queued | :running | :awaiting(:start_chiller | :stop_chiller) =>
+      return @back_out(:flow_lost, now)
     // Flow may flutter as a pump starts. Asking anew voids any confirmation that's on its way, and
     // doesn't extend the timeout.
     :awaiting(:check | :confirm_flow) => @begin_command()

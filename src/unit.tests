@@ -32,11 +32,22 @@ fn found(answer: Answer) -> Unit {
 
 const start_answers: [Answer] = [:valve_open, :pump_running, :flow_confirmed, :chiller_running]
 
-// Returns a unit that was started at 600 s, and has had this many of its answers.
+// Returns a unit that was started at 600 s, and has had this many of its answers. It never has to
+// wait for its turn.
 fn started(answer_count: Size) -> Unit {
   var unit = found(:found_off)
   _ = unit.handle(:start, 600s)
-  for answer in start_answers[..answer_count] { _ = unit.answer(answer, 600s) }
+  for answer in start_answers[..answer_count] {
+    _ = unit.answer(answer, 600s)
+    _ = unit.handle(:switch_on, 600s)
+  }
+
+  unit
+}
+
+fn queued() -> Unit {
+  var unit = started(2)
+  _ = unit.answer(:flow_confirmed, 600s)
   unit
 }
 
@@ -52,7 +63,8 @@ test "a unit starts and stops in order, after its minimum times" {
   expect unit.action_at(:start, 600s) == :open_valve
   expect unit.answer(:valve_open, 601s) == :start_pump
   expect unit.answer(:pump_running, 602s) == :confirm_flow
-  expect unit.answer(:flow_confirmed, 603s) == :start_chiller
+  expect unit.answer(:flow_confirmed, 603s) is none and unit.phase == :queued
+  expect unit.action_at(:switch_on, 603s) == :start_chiller
   expect unit.answer(:chiller_running, 604s) is none and unit.phase == :running
 
   expect unit.action_at(:stop, 1503s) is none
@@ -184,7 +196,11 @@ test "a disabled unit can't start, but a start that's underway finishes" {
   answer_count = each(0..4)
   var unit = started(answer_count)
   expect unit.action_at(:disable, 601s) is none
-  for answer in start_answers[answer_count..] { _ = unit.answer(answer, 602s) }
+  for answer in start_answers[answer_count..] {
+    _ = unit.answer(answer, 602s)
+    _ = unit.handle(:switch_on, 602s)
+  }
+
   expect unit.phase == :running and unit.service == :disabled
 }
 
@@ -211,4 +227,23 @@ test "a rotation ends when the unit goes off duty or is disabled, but not when i
   _ = unit.handle(:rotate, 900s)
   _ = unit.handle(event, 900s)
   expect unit.service == service
+}
+
+test "a queued unit has no timeout and uses no number, and is timed from its switch-on" {
+  var unit = queued()
+  expect unit.handle(:tick, 24h) == Reaction { command: none, alarm: none, needs_standby: false }
+  expect unit.is_on_duty() and not unit.can_stop(24h) and unit.run_time(24h) == 0s
+  expect unit.handle(:switch_on, 24h).command
+    == Command { unit: "A", number: 5, action: :start_chiller }
+  expect unit.handle(:tick, 24h + 60s - 1ms).alarm is none
+  expect unit.handle(:tick, 24h + 60s).alarm == :chiller_not_running
+}
+
+test "a queued unit that trips or loses its flow is backed out, and can't be switched on" {
+  (event, alarm) = each((Event.flow_lost, Alarm.flow_lost), (Event.tripped, Alarm.tripped))
+  var unit = queued()
+  reaction = unit.handle(event, 601s)
+  expect reaction.command?.action == :stop_chiller
+  expect reaction.alarm == alarm and reaction.needs_standby
+  expect unit.action_at(:switch_on, 602s) is none
 }
