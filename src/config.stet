@@ -35,6 +35,7 @@ pub data Thresholds {
   stop_delay_seconds: Wait,
   max_reading_age_seconds: Wait? = none,  // Without it, a reading holds until the next one.
   rotate_after_seconds: Wait? = none,     // Without it, nothing rotates.
+  start_gap_seconds: Wait? = none,        // Without it, chillers may be switched on together.
 }
   where stop_below_percent < start_above_percent,
     "stop_below_percent must be less than start_above_percent",

@@ -45,6 +45,15 @@ test "the time to rotate after is optional, and above 0" {
   expect complaint(age, setting + each("0", "-1")).contains("rotate_after_seconds")
 }
 
+test "the start gap is optional, and above 0" {
+  age = `"max_reading_age_seconds": 100`
+  setting = age + `, "start_gap_seconds": `
+  expect parse(example).staging.start_gap_seconds is none
+  expect parse(example.replace(age, setting + "null")).staging.start_gap_seconds is none
+  expect parse(example.replace(age, setting + "0.5")).staging.start_gap_seconds == 500ms
+  expect complaint(age, setting + each("0", "-1")).contains("start_gap_seconds")
+}
+
 test "a plant needs a unit" {
   (settings, _) = example.cut('[')
   expect parse(concat([settings, "[]}"])) fails json.Error { path: "units", .. }

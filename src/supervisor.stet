@@ -40,6 +40,8 @@ pub type Supervisor {
   has_shortage: Bool = false,
   has_silence: Bool = false,
   announced: List<Notice?>,  // for each unit, the latest notice since it was disabled
+  queue: List<Int> = [],  // the positions of the queued units, in the order that they were queued
+  switched_on_at: Duration? = none,  // when the latest chiller was
   now: Duration = 0s,
   listeners: ProofOnly<List<Listener>>,  // one for each unit
 }
@@ -204,8 +206,11 @@ pub fn Supervisor.handle(edit self, input: Input, now: Duration) -> List<Output>
     :demand(kw) => @demand.record(kw, now)
     :for_unit(name, news) => {
       at = @units.find_where(unit => unit.config.name == name) else fail UnknownUnit { name }
+      had_queue = not @queue.is_empty()
       @tell(edit turn, at, news)
-      if @units[at].phase is :queued { @tell(edit turn, at, :switch_on) }
+
+      // A unit that needn't wait is switched on at once. One that has waited follows the timers.
+      if not had_queue { @switch_on_next(edit turn) }
     }
     :status => @report_status(edit turn)
     :quit => {
@@ -229,6 +234,7 @@ pub fn Supervisor.handle(edit self, input: Input, now: Duration) -> List<Output>
 
   prove @has_raised_new_faults(old @listeners, input, turn.outputs)
   @tell_all(edit turn, :tick)
+  @switch_on_next(edit turn)
   prove every i, unit in @units { has_noted(turn, i, unit, (old self).fault(i, input, now)) }
 
   // Nothing has been said of the meter yet, and only a reading can have ended its silence.
@@ -379,7 +385,11 @@ fn Supervisor.tell(edit self, edit turn: Turn, at: Int, event: Event) {
     }
   }
 
+  was_queued = @units[at].phase is :queued
   reaction = @units[at].handle(event, @now)
+  is_queued = @units[at].phase is :queued
+  if is_queued and not was_queued { @queue.push(at) }
+  if was_queued and not is_queued { @queue.retain(each => each != at) }
   @listeners = proof_only(
     @listeners.with_item_at(
       at,
@@ -416,6 +426,19 @@ fn Supervisor.tell_all(edit self, edit turn: Turn, event: Event) {
 
     @tell(edit turn, at, event)
   }
+}
+
+// Switches on the unit that was queued first, unless a gap is underway.
+fn Supervisor.switch_on_next(edit self, edit turn: Turn) {
+  at = @queue.first() else return
+  if @thresholds.start_gap_seconds is some(gap)
+      and @switched_on_at is some(last)
+      and @now - last < gap {
+    return
+  }
+
+  @tell(edit turn, at, :switch_on)
+  @switched_on_at = @now
 }
 
 fn Supervisor.stage(edit self, edit turn: Turn) {

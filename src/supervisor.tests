@@ -15,9 +15,10 @@ fn Supervisor.answer(
 
 // Returns the example plant, with these units found running at time 0 and the others off.
 // Its readings only expire if it's given a maximum age.
-fn plant(running: [Str], kw: Kw, max_age: Duration? = none) -> Supervisor {
+fn plant(running: [Str], kw: Kw, max_age: Duration? = none, gap: Duration? = none) -> Supervisor {
   var settings = config.parse(example)
   settings.staging.max_reading_age_seconds = max_age
+  settings.staging.start_gap_seconds = gap
   var made = Supervisor.new(settings, 1)
   expect commands(made.handle(:demand(kw), 0s)) == "A check, B check, C check"
   for name in ["A", "B", "C"] {
@@ -226,4 +227,71 @@ test "a brief dip doesn't stop a leaving unit, and a brief spike starts no relie
       expect supervisor.handle(:demand(u32(kw)), (start + after) * 1s) == []
     }
   }
+}
+
+// Answers a unit's first start as far as its flow, and returns what that last answer led to.
+fn Supervisor.bring_flow(edit self, name: Str, now: Duration) -> List<Output> {
+  _ = @answer(name, 2, :valve_open, now)
+  _ = @answer(name, 3, :pump_running, now)
+  @answer(name, 4, :flow_confirmed, now)
+}
+
+// All three units start at 600 s. C is switched on, which begins a gap of 20 s, and these queue.
+fn pull_down(queued: [Str]) -> Supervisor {
+  var made = plant([], 2000, gap: 20s)
+  expect commands(made.handle(:tick, 600s)) == "A open_valve, B open_valve, C open_valve"
+  expect commands(made.bring_flow("C", 600s)) == "C start_chiller"
+  expect made.answer("C", 5, :chiller_running, 600s) == []
+  for name in queued { expect made.bring_flow(name, 600s) == [] }
+  made
+}
+
+test "a unit whose flow is confirmed just as the gap ends doesn't jump the queue" {
+  var supervisor = pull_down(["B"])
+  _ = supervisor.answer("A", 2, :valve_open, 619s)
+  _ = supervisor.answer("A", 3, :pump_running, 619s)
+  expect commands(supervisor.answer("A", 4, :flow_confirmed, 620s)) == "B start_chiller"
+  _ = supervisor.answer("B", 5, :chiller_running, 625s)
+  expect supervisor.handle(:tick, 640s - 1ms) == []
+  expect commands(supervisor.handle(:tick, 640s)) == "A start_chiller"
+}
+
+test "a switch-on follows the retries if it has waited, and otherwise comes before them" {
+  var waiting = pull_down(["A"]), prompt = pull_down([])
+  expect commands(waiting.answer("A", 4, :flow_confirmed, 620s)) == "B open_valve, A start_chiller"
+  _ = prompt.answer("B", 2, :valve_open, 600s)
+  _ = prompt.answer("B", 3, :pump_running, 600s)
+  expect commands(prompt.answer("B", 4, :flow_confirmed, 620s)) == "B start_chiller, A open_valve"
+}
+
+test "a delayed switch-on follows the timeouts, and comes before no_reading and a standby" {
+  var supervisor = plant([], 1500, 100s, 20s)
+  for second in 60..=600 by 60 { _ = supervisor.handle(:demand(1500), second * 1s) }
+  for name in ["B", "A"] { _ = supervisor.bring_flow(name, 600s) }
+  outputs = supervisor.handle(:tick, 700s)
+  expect commands(outputs[1..3]) == "B stop_chiller, A start_chiller"
+  expect commands(outputs[4..]) == "C open_valve"
+  expect notices(outputs)
+    == [Output.alarm("B", :chiller_not_running), :silence_began, :standby("B", "C")]
+}
+
+test "a queued unit that fails as the gap ends isn't switched on, and the next one is" {
+  (news, alarm) = each((Event.flow_lost, Alarm.flow_lost), (Event.tripped, Alarm.tripped))
+  var supervisor = pull_down(["A", "B"])
+  outputs = supervisor.handle(:for_unit("A", news), 620s)
+  expect commands(outputs) == "A stop_chiller, B start_chiller"
+  expect notices(outputs) == [Output.alarm("A", alarm), :no_standby("A"), :shortage_began]
+}
+
+test "a gap runs on if its chiller fails, and a queued unit keeps its place if it's disabled" {
+  var supervisor = pull_down(["B", "A"])
+  expect commands(supervisor.handle(:for_unit("C", :tripped), 601s)) == "C stop_chiller"
+  expect commands(supervisor.handle(:for_unit("B", :disable), 602s)) == ""
+  expect commands(supervisor.handle(:tick, 620s)) == "C stop_chiller, B start_chiller"
+}
+
+test "quitting as the gap ends switches nothing on" {
+  var supervisor = pull_down(["A", "B"])
+  expect commands(supervisor.handle(:quit, 620s))
+    == "A stop_chiller, B stop_chiller, C stop_chiller"
 }
