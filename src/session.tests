@@ -175,12 +175,20 @@ unique type Plant {
   is_short: Bool = false,
   has_no_reading: Bool = false,
   last_command_at: Int = 0,
+  queue: List<Int> = [],  // the units that have confirmed their flow, and had no command since
+  gap_ends_at: Duration = 0s,
 }
 
 type Design = usual | drawn
 type Timing = manual_clock | real_clock
 
-fn Plant.new(seed: u64, design: Design, timing: Timing, rotates: Bool = false) -> Plant {
+fn Plant.new(
+  seed: u64,
+  design: Design,
+  timing: Timing,
+  rotates: Bool = false,
+  has_gap: Bool = false,
+) -> Plant {
   var rng = random.new(seed)
   var settings = if design is :usual { usual_settings() } else { random_settings(edit rng) }
 
@@ -199,6 +207,10 @@ fn Plant.new(seed: u64, design: Design, timing: Timing, rotates: Bool = false) -
       settings.units[at].capacity_kw = twin.capacity_kw
       settings.units[at].priority = twin.priority
     }
+  }
+
+  if has_gap {
+    settings.staging.start_gap_seconds = (1 + rng.below(60)) * 500ms
   }
 
   machines = settings.units.map(unit => {
@@ -396,6 +408,7 @@ fn Plant.check_nothing_is_due(self) {
     expect not @is_overdue(machine) or (machine.is_late and not machine.is_on_duty())
   }
 
+  expect @queue.is_empty() or @now * 1s < @gap_ends_at
   if @is_quitting { return }
   expect @has_no_reading == @is_meter_silent()
   expect @is_short == @stayed_above(@kw_on_duty()) or not @knows_if_short()
@@ -499,7 +512,10 @@ fn Plant.check_new_command(self, unit: Int, action: Str, replies: Str) {
         expect not each.is_ready(@now) or @rank(unit) <= @rank(other)
       }
     }
-    "start_chiller" => expect machine.heard == "flow_confirmed"
+    "start_chiller" => {
+      expect machine.heard == "flow_confirmed" and not machine.has_failed() and not @is_quitting
+      expect @queue.first() == unit and @now * 1s >= @gap_ends_at
+    }
     "stop_pump" => expect machine.heard == "run_down"
     "stop_chiller" => if not (machine.has_failed()
         or @is_quitting
@@ -524,6 +540,11 @@ fn Plant.hear_command(edit self, unit: Int, number: Int, action: Str, replies: S
   } else {
     expect number > @machines[unit].number
     @check_new_command(unit, action, replies)
+    @queue.retain(each => each != unit)
+    if action == "start_chiller" and @settings.staging.start_gap_seconds is some(gap) {
+      @gap_ends_at = @now * 1s + gap
+    }
+
     if action != @machines[unit].action {
       @machines[unit] = Machine { ..@machines[unit], asked_at: @now, is_late: false }
     }
@@ -560,6 +581,7 @@ fn Plant.pass_second(edit self, kw: Int) {
     if report.number == @machines[report.unit].number and @machines[report.unit].heard == "" {
       @machines[report.unit].heard = report.answer
       @machines[report.unit].heard_at = @now
+      if report.answer == "flow_confirmed" { @queue.push(report.unit) }
     }
 
     @send("report {report.unit} {report.number} {report.answer}")
@@ -568,6 +590,10 @@ fn Plant.pass_second(edit self, kw: Int) {
   unit = @rng.below(@machines.size)
   if @is_unlucky(300) { @send_fault("tripped", unit) }
   if @machines[unit].has_failed() and @is_unlucky(8) {
+    @send_fault(if @rng.below(2) == 0 { "tripped" } else { "flow_lost" }, unit)
+  }
+
+  if @queue.has(unit) and @is_unlucky(15) {
     @send_fault(if @rng.below(2) == 0 { "tripped" } else { "flow_lost" }, unit)
   }
 
@@ -585,7 +611,10 @@ fn Plant.pass_second(edit self, kw: Int) {
 // By now there has to have been an alarm of this kind, unless it's for flow that isn't needed.
 fn Plant.send_fault(edit self, kind: Str, unit: Int) {
   before = copy @machines[unit]
-  is_fault = kind == "tripped" or before.is_running() or before.action.ends_with("_chiller")
+  is_fault = kind == "tripped"
+    or @queue.has(unit)
+    or before.is_running()
+    or before.action.ends_with("_chiller")
   @send("{kind} {unit}")
   if @has_finished { return }
   expect @machines[unit].faults.has(kind) == (is_fault or before.faults.has(kind))
@@ -681,4 +710,23 @@ test "a unit that the others can do without gets out of service" (seed: u64, kw:
   plant.disable(unit)
   plant.settle(steady_kw)
   expect plant.machines[unit].is_out_of_service and not plant.stayed_above(plant.kw_running())
+}
+
+test "chillers are switched on in turn and a gap apart, whatever else goes wrong" (seed: u64) {
+  set_time_limit(120s)
+  hands_over = each(false, true)
+  var plant = Plant.new(seed, each(Design.all), each(Timing.all), hands_over, has_gap: true)
+  plant.is_serviced = hands_over
+  plant.run_until(plant.rng.below(800))
+  plant.is_quitting = true
+  plant.send("quit")
+  plant.run_until(plant.now + 200)
+  expect plant.has_finished
+}
+
+test "with a gap, a plant still gets up to its full load" (seed: u64) {
+  var plant = Plant.new(seed, each(Design.all), each(Timing.all), has_gap: true)
+  plant.run_until(100)
+  plant.settle(plant.most_kw())
+  expect plant.queue.is_empty() and not plant.stayed_above(plant.kw_running())
 }
