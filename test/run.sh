@@ -59,3 +59,32 @@ sed 's/"max_reading_age_seconds": 100/"rotate_after_seconds": 3600/' "$example/p
 [ "$(grep -c '^command' out)" = 700006 ]
 grep -v '^command' out > rest
 awk 'BEGIN { for (i = 0; i < 50000; i++) print "rotating A\nrotating B"; print "finished" }' | diff - rest
+
+# 1,000 units queue in the reverse of their order in the file, and one is switched on in each gap.
+# A skipped line marks the end of each second.
+{
+  sed -e 's/"max_reading_age_seconds": 100/"start_gap_seconds": 2/' -e '/"units"/q' "$example/plant.json"
+  awk 'BEGIN {
+         for (i = 1; i <= 1000; i++) {
+           printf "{\"name\": \"%d\", \"capacity_kw\": 1000, ", i
+           print "\"min_run_seconds\": 0, \"min_rest_seconds\": 0}" (i < 1000 ? "," : "]}")
+         }
+       }'
+} > large.json
+awk 'function answer(unit, words,  list, n, i) {
+       n = split(words, list)
+       for (i = 1; i <= n; i++) print "report", unit, ++sent[unit], list[i]
+     }
+     BEGIN {
+       for (unit = 1; unit <= 1000; unit++) answer(unit, "found_off")
+       print "demand 900000\ntime " (now = 120)
+       for (unit = 1000; unit >= 1; unit--) answer(unit, "valve_open pump_running flow_confirmed")
+       for (unit = 1000; unit >= 1; unit--) {
+         answer(unit, "chiller_running")
+         for (second = 0; second < 2; second++) print "mark\ntime", ++now
+       }
+       print "quit"
+       for (unit = 1; unit <= 1000; unit++) answer(unit, "run_down pump_stopped valve_closed")
+     }' | "$PROGRAM" large.json --manual-clock > out
+awk '/^error/ { seconds++ } /start_chiller/ { print $2, seconds + 0 } /^alarm/' out > rest
+awk 'BEGIN { for (i = 0; i < 1000; i++) print 1000 - i, 2 * i }' | diff - rest
