@@ -424,6 +424,8 @@ fn Supervisor.tell_all(edit self, edit turn: Turn, event: Event) {
       if i < at { has_handled((old @units)[i], event, @now, unit) } else { unit == (old @units)[i] }
     }
 
+    // Only a unit that awaits an answer has timers.
+    if event is :tick and @units[at].phase is not :awaiting(_) { continue }
     @tell(edit turn, at, event)
   }
 }
