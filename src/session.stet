@@ -23,13 +23,19 @@ pub unique type Session {
   lines: streams.LineReader = streams.LineReader.new(max_line_bytes),
   unsent: Text = "",
 }
+  claim @supervisor.only_queues_with_gap()
   claim if @handled_at is some(time) {
-    @supervisor.is_up_to_date(time) and @supervisor.has_reported_silence(time)
+    @supervisor.is_up_to_date(time)
+      and @supervisor.has_reported_silence(time)
+      and @supervisor.has_no_needless_wait(time)
   }
 
-// Whether every retry, timeout and silence that's due by the session's clock has been dealt with.
+// Whether every retry, timeout, silence and switch-on that's due by the session's clock has been
+// dealt with.
 pub spec fn Session.is_up_to_date(self) -> Bool {
-  @supervisor.is_up_to_date(@now) and @supervisor.has_reported_silence(@now)
+  @supervisor.is_up_to_date(@now)
+    and @supervisor.has_reported_silence(@now)
+    and @supervisor.has_no_needless_wait(@now)
 }
 
 pub fn Session.new(config: Config, has_manual_clock: Bool, first_number: FirstNumber) -> Session {

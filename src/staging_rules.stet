@@ -134,6 +134,39 @@ spec fn Supervisor.is_summed_up_by(self, demand: Lasting) -> Bool {
     and is_highest(demand.at_most, @demand.readings, @thresholds.stop_delay_seconds, max_age, @now)
 }
 
+spec fn Supervisor.is_new_turn(self, turn: Turn, input: Input) -> Bool {
+  turn.outputs.size == 0
+    and turn.failed.size == 0
+    and turn.listeners.size == @units.size
+    and every i, unit in @units {
+      turn.listeners[i] == after_input(@listeners[i], unit.config, input, @now)
+    }
+}
+
+// Whether a reading has been recorded, or quitting has begun, just if the input calls for it.
+spec fn Supervisor.has_taken(self, before: Supervisor, input: Input) -> Bool {
+  @is_quitting == (before.is_quitting or input is :quit)
+    and (if input is :quit {
+      every unit in @units {
+        unit.phase is :idle | :awaiting(:stop_chiller | :stop_pump | :close_valve)
+      }
+    })
+    and if input is :demand(kw) {
+      @demand.readings == before.demand.readings + [Reading { kw, at: @now }]
+    } else {
+      @demand.readings == before.demand.readings
+    }
+}
+
+// Whether the turn holds all that the units have done, and none of the plant's own notices.
+spec fn Supervisor.has_only_sequenced(self, earlier: Turn, turn: Turn) -> Bool {
+  @is_heard(turn)
+    and turn.listeners == earlier.listeners
+    and meter_notices(turn.outputs).size == 0
+    and handover_notices(turn.outputs).size == 0
+    and standby_notices(turn.outputs).size == 0
+}
+
 // Whether the outputs so far begin no start for this unit, and no stop but a forced one.
 spec fn is_unstaged(before: Unit, input: Input, after: Unit, outputs: [Output]) -> Bool {
   is_starting = is_told(outputs, after, :open_valve) or after.phase is :awaiting(:open_valve)
@@ -219,7 +252,7 @@ spec fn has_handled(before: Unit, event: Event, now: Duration, after: Unit) -> B
       :reset | :disable | :enable => is_same
       :rotate | :cancel_rotation => is_same and after.can_stop(now) == before.can_stop(now)
       :report(_, answer) => is_same
-        or (after.phase is not :awaiting(:open_valve)
+        or (after.phase is not :awaiting(:open_valve | :start_chiller)
           and (after.phase is not :idle or before.phase is :awaiting(:check | :close_valve))
           and is_stopping == (before.phase is :awaiting(:check) and answer is :found_partway))
     }

@@ -1,6 +1,6 @@
 // The whole plant. It takes one input and the time, and returns what to send. It never waits, so
 // any number of sequences can be underway at once.
-part channel_rules, handover_rules, meter_rules, staging_rules, standby_rules
+part channel_rules, gap_rules, handover_rules, meter_rules, staging_rules, standby_rules
 
 import ./config { Config, Kw, Thresholds, UnitConfig }
 import ./demand { Demand, Lasting, Reading, covers, has_expired, is_highest, is_lowest, is_recent }
@@ -46,6 +46,7 @@ pub type Supervisor {
   listeners: ProofOnly<List<Listener>>,  // one for each unit
 }
   claim are_named_apart(@units) and @announced.size == @units.size
+  claim is_queue_of(@queue, @units)
   claim @listeners.size == @units.size and every i, unit in @units {
     unit.agrees_with(@listeners[i]) and @listeners[i].now == @now
   }
@@ -77,6 +78,7 @@ pub fn Supervisor.new(config: Config, first_number: FirstNumber) -> Supervisor {
   claim every listener in result.listeners { listener == Listener {} }
   claim every notice in result.announced { notice is none }
   claim result.demand.readings.size == 0 and not result.is_quitting and not result.has_silence
+  claim result.queue.size == 0 and result.switched_on_at is none
 
   Supervisor {
     thresholds: config.staging,
@@ -106,6 +108,7 @@ pub spec fn Supervisor.is_up_to_date(self, now: Duration) -> Bool {
 // `now` is the time since the supervisor started.
 pub fn Supervisor.handle(edit self, input: Input, now: Duration) -> List<Output> {
   require now >= @now
+  proved require @only_queues_with_gap()
 
   // Each unit's listener hears just the messages that name it, and doesn't object to any.
   claim if succeeds {
@@ -171,6 +174,30 @@ pub fn Supervisor.handle(edit self, input: Input, now: Duration) -> List<Output>
     )
   }
 
+  // The unit that was queued first is switched on as soon as no gap is underway, and no other is.
+  claim if succeeds {
+    waiting = (old self).queue_after_input(input, now)
+    due = (old self).next_due(waiting, now)
+    switches_on_just(due, old @units, result)
+      and @queue == without(waiting, due)
+      and @switched_on_at == if due is none { old @switched_on_at } else { now }
+  } else {
+    @queue == old @queue and @switched_on_at == old @switched_on_at
+  }
+
+  // Starting currents never add up, and no unit is left waiting once the gap is over.
+  claim if succeeds and @thresholds.start_gap_seconds is some(gap) {
+    every i, unit in old @units {
+      if is_switched_on(unit, result) {
+        @switched_on_at == now
+          and (if old @switched_on_at is some(last) { now - last >= gap })
+          and every j, other in old @units { j == i or not is_switched_on(other, result) }
+      }
+    }
+  }
+
+  claim @only_queues_with_gap() and if succeeds { @has_no_needless_wait(now) }
+
   // Whatever the input, and whatever the other units are waiting for, nothing is left undone.
   claim terminates
   claim if succeeds { @is_up_to_date(now) }
@@ -199,42 +226,22 @@ pub fn Supervisor.handle(edit self, input: Input, now: Duration) -> List<Output>
     ),
   }
 
+  spec waiting = (old self).queue_after_input(input, now)
+  spec due = (old self).next_due(waiting, now)
+
   // A reading may be the first input since the last one expired, and mustn't hide that.
   was_silent = @demand.is_silent(now)
-  match input {
-    :tick => {}
-    :demand(kw) => @demand.record(kw, now)
-    :for_unit(name, news) => {
-      at = @units.find_where(unit => unit.config.name == name) else fail UnknownUnit { name }
-      had_queue = not @queue.is_empty()
-      @tell(edit turn, at, news)
-
-      // A unit that needn't wait is switched on at once. One that has waited follows the timers.
-      if not had_queue { @switch_on_next(edit turn) }
-    }
-    :status => @report_status(edit turn)
-    :quit => {
-      @is_quitting = true
-      @tell_all(edit turn, :quit)
-    }
+  spec ready = self
+  prove ready.queue_after_input(input, now) == waiting
+  prove every i in 0..@units.size {
+    ready.fault(i, input, now) == (old self).fault(i, input, now)
   }
 
-  // A fault has either come with the input, or is left for the tick to find.
-  prove every i, unit in @units {
-    event = event_for(unit.config, input)
-    cause = if event is :tick { none } else { (old @units)[i].fault(event, now) }
-    (if event is :tick {
-      unit == (old @units)[i]
-    } else {
-      has_handled((old @units)[i], event, now, unit)
-    })
-      and has_noted(turn, i, unit, cause)
-      and (old self).fault(i, input, now) == (cause else unit.fault(:tick, now))
-  }
-
+  @advance_sequences(edit turn, input)
   prove @has_raised_new_faults(old @listeners, input, turn.outputs)
-  @tell_all(edit turn, :tick)
-  @switch_on_next(edit turn)
+  prove @queue == without(waiting, due),
+    @switched_on_at == if due is none { old @switched_on_at } else { now },
+    switches_on_just(due, old @units, turn.outputs)
   prove every i, unit in @units { has_noted(turn, i, unit, (old self).fault(i, input, now)) }
 
   // Nothing has been said of the meter yet, and only a reading can have ended its silence.
@@ -260,6 +267,7 @@ pub fn Supervisor.handle(edit self, input: Input, now: Duration) -> List<Output>
     @has_reason_for_rotations(old @units, turn.rotated, turn.cancelled),
     @are_standby_notices_true(old @units, turn.outputs),
     @has_raised_new_faults(old @listeners, input, turn.outputs),
+    switches_on_just(due, old @units, turn.outputs),
     turn.lacks_relief == @lacks_relief()
   prove every i, unit in @units {
     cause = (old self).fault(i, input, now)
@@ -283,6 +291,152 @@ pub fn Supervisor.handle(edit self, input: Input, now: Duration) -> List<Output>
   proof finds_subject(self, :rotating, turn.outputs, turn.rotated)
   proof finds_subject(self, :rotation_cancelled, turn.outputs, turn.cancelled)
   turn.outputs
+}
+
+// Does all that an input means for the sequences that are underway, and begins no start.
+fn Supervisor.advance_sequences(edit self, edit turn: Turn, input: Input) {
+  proved require @is_new_turn(turn, input) and @only_queues_with_gap()
+  claim fails == (input is :for_unit(name, _) and every unit in @units { unit.config.name != name })
+  claim if fails { identical(self, old self) }
+  claim if succeeds {
+    @has_taken(old self, input) and @has_only_sequenced(old turn, turn)
+  }
+
+  claim if succeeds { @has_raised_new_faults(old @listeners, input, turn.outputs) }
+  claim if succeeds { @is_up_to_date(@now) }
+  claim if succeeds {
+    every i, unit in @units { has_noted(turn, i, unit, (old self).fault(i, input, @now)) }
+  }
+
+  claim if succeeds {
+    every i, unit in @units {
+      cause = (old self).fault(i, input, @now)
+      has_right_lockout((old @units)[i], event_for(unit.config, input), cause, unit)
+    }
+  }
+
+  claim if succeeds {
+    every i, unit in @units { is_unstaged((old @units)[i], input, unit, turn.outputs) }
+  }
+
+  claim if succeeds {
+    waiting = (old self).queue_after_input(input, @now)
+    due = (old self).next_due(waiting, @now)
+    switches_on_just(due, old @units, turn.outputs)
+      and @queue == without(waiting, due)
+      and @switched_on_at == if due is none { old @switched_on_at } else { @now }
+  }
+
+  claim if succeeds { @queue.size == 0 or @is_gap_underway(@now) }
+
+  had_queue = not @queue.is_empty()
+  @take_input(edit turn, input)
+  spec heard = self
+  spec said = turn.outputs
+  @run_timers(edit turn, had_queue)
+  prove every i, unit in @units {
+    every action: Action {
+      if is_told(turn.outputs, unit, action) {
+        is_told(said, heard.units[i], action) or unit.phase == :awaiting(action)
+      }
+    }
+  }
+}
+
+fn Supervisor.take_input(edit self, edit turn: Turn, input: Input) {
+  proved require @is_new_turn(turn, input)
+  claim fails == (input is :for_unit(name, _) and every unit in @units { unit.config.name != name })
+  claim if fails { identical(self, old self) }
+  claim if succeeds {
+    @has_taken(old self, input) and @has_only_sequenced(old turn, turn)
+  }
+
+  claim if succeeds { @has_raised_new_faults(old @listeners, input, turn.outputs) }
+  claim if succeeds { switches_on_just(none, old @units, turn.outputs) }
+  claim @queue == (old self).queue_after_input(input, @now) and @queue.size <= old @queue.size + 1
+  claim if succeeds {
+    every i, unit in @units {
+      event = event_for(unit.config, input)
+      if event is :tick {
+        unit == (old @units)[i]
+      } else {
+        has_handled((old @units)[i], event, @now, unit)
+      }
+    }
+  }
+
+  claim if succeeds {
+    every i, unit in @units { is_unstaged((old @units)[i], input, unit, turn.outputs) }
+  }
+
+  // A fault has either come with the input, or is left for the tick to find.
+  claim if succeeds {
+    every i, unit in @units {
+      event = event_for(unit.config, input)
+      cause = if event is :tick { none } else { (old @units)[i].fault(event, @now) }
+      has_noted(turn, i, unit, cause)
+        and (old self).fault(i, input, @now) == (cause else unit.fault(:tick, @now))
+    }
+  }
+
+  match input {
+    :tick => {}
+    :demand(kw) => @demand.record(kw, @now)
+    :for_unit(name, news) => {
+      at = @units.find_where(unit => unit.config.name == name) else fail UnknownUnit { name }
+      @tell(edit turn, at, news)
+    }
+    :status => @report_status(edit turn)
+    :quit => {
+      @is_quitting = true
+      @tell_all(edit turn, :quit)
+      prove every unit in @units { unit.phase is not :queued }
+      proof begins_with_queued_unit(@queue, @units)
+      prove @queue.size == 0
+    }
+  }
+}
+
+// Sends the retries and the switch-on that are due, and deals with any step that's late. A unit
+// that hasn't had to wait is switched on first, and one that has is switched on last.
+fn Supervisor.run_timers(edit self, edit turn: Turn, has_waited: Bool) {
+  proved require @is_heard(turn)
+  claim @extends(old turn, turn) and @is_up_to_date(@now)
+  claim standby_notices(turn.outputs) == standby_notices(old turn.outputs)
+  claim @has_noted_faults(old @units, old turn.failed, turn, @units.size, :tick)
+  claim every i, unit in @units {
+    if (old self).next_due(old @queue, @now) == i {
+      (old @units)[i].phase is :queued
+        and has_handled((old @units)[i], :switch_on, @now, unit)
+        and is_told(turn.outputs, unit, :start_chiller)
+    } else {
+      has_handled((old @units)[i], :tick, @now, unit)
+    }
+  }
+
+  claim if (old self).next_due(old @queue, @now) is some(due) {
+    @queue == without(old @queue, due) and @switched_on_at == @now
+  } else {
+    @queue == old @queue and @switched_on_at == old @switched_on_at
+  }
+
+  if has_waited {
+    @tell_all(edit turn, :tick)
+    @switch_on_next(edit turn)
+  } else {
+    @switch_on_next(edit turn)
+
+    // A chiller that has just been switched on isn't late, so the tick leaves it as it is.
+    prove every k in (old turn.outputs).size..turn.outputs.size {
+      every unit in @units {
+        if turn.outputs[k] is :command(command) and command.unit == unit.config.name {
+          unit.fault(:tick, @now) is none and not unit.is_locked_out()
+        }
+      }
+    }
+
+    @tell_all(edit turn, :tick)
+  }
 }
 
 fn Supervisor.report_status(self, edit turn: Turn) {
@@ -378,6 +532,11 @@ fn Supervisor.tell(edit self, edit turn: Turn, at: Int, event: Event) {
       == if is_waiting { (old @units)[at].fault(:tick, @now) } else { none }
   }
 
+  claim @queue == (old self).queue_after_event(at, event, @now)
+  claim if event is :switch_on and (old @units)[at].phase is :queued {
+    is_told(turn.outputs, @units[at], :start_chiller)
+  }
+
   claim @units == (old @units).with_item_at(at, @units[at])
   claim every i in 0..@units.size {
     if i != at {
@@ -408,10 +567,11 @@ fn Supervisor.tell_all(edit self, edit turn: Turn, event: Event) {
   claim every i, unit in @units { has_handled((old @units)[i], event, @now, unit) }
   claim standby_notices(turn.outputs) == standby_notices(old turn.outputs)
   claim @has_noted_faults(old @units, old turn.failed, turn, @units.size, event)
-  claim if event is :tick { @is_up_to_date(@now) }
+  claim if event is :tick { @is_up_to_date(@now) and @queue == old @queue }
 
   for at in 0..@units.size {
     invariant @is_heard_from(turn, at, event)
+    invariant if event is :tick { @queue == old @queue }
     invariant @is_in_effect(old turn.outputs, turn.outputs)
     invariant every k in (old turn.outputs).size..turn.outputs.size {
       if turn.outputs[k] is :command(command) {
@@ -432,6 +592,28 @@ fn Supervisor.tell_all(edit self, edit turn: Turn, event: Event) {
 
 // Switches on the unit that was queued first, unless a gap is underway.
 fn Supervisor.switch_on_next(edit self, edit turn: Turn) {
+  proved require @is_heard(turn)
+  claim @extends(old turn, turn) and turn.failed == old turn.failed
+  claim standby_notices(turn.outputs) == standby_notices(old turn.outputs)
+  claim if (old self).next_due(old @queue, @now) is some(due) {
+    0 <= due < @units.size
+      and @units == (old @units).with_item_at(due, @units[due])
+      and (old @units)[due].phase is :queued
+      and has_handled((old @units)[due], :switch_on, @now, @units[due])
+      and @units[due].is_up_to_date(@now)
+      and is_told(turn.outputs, @units[due], :start_chiller)
+      and (every k in (old turn.outputs).size..turn.outputs.size {
+        if turn.outputs[k] is :command(command) { command.unit == @units[due].config.name }
+      })
+      and @queue == without(old @queue, due)
+      and @switched_on_at == @now
+  } else {
+    turn.outputs == old turn.outputs
+      and @units == old @units
+      and @queue == old @queue
+      and @switched_on_at == old @switched_on_at
+  }
+
   at = @queue.first() else return
   if @thresholds.start_gap_seconds is some(gap)
       and @switched_on_at is some(last)
@@ -451,7 +633,7 @@ fn Supervisor.stage(edit self, edit turn: Turn) {
   claim @has_reason_for_rotations(old @units, turn.rotated, turn.cancelled)
   claim if turn.rotated is some(at) { 0 <= at < @units.size }
   claim if turn.cancelled is some(at) { 0 <= at < @units.size }
-  claim @extends(old turn, turn)
+  claim @extends(old turn, turn) and @queue == old @queue
   claim every i, unit in @units {
     before = (old @units)[i]
     unit == before
@@ -508,7 +690,7 @@ fn Supervisor.replace_failed(edit self, edit turn: Turn, demand: Lasting) {
     and @is_summed_up_by(demand)
     and standby_notices(turn.outputs).size == 0
   claim @has_replaced(old @units, old turn.failed, none, turn.outputs)
-  claim @extends(old turn, turn)
+  claim @extends(old turn, turn) and @queue == old @queue
   claim every i, unit in @units {
     unit == (old @units)[i]
       or (is_started((old @units)[i], unit, @now) and is_standby(turn.outputs, unit))
@@ -516,7 +698,7 @@ fn Supervisor.replace_failed(edit self, edit turn: Turn, demand: Lasting) {
 
   for done, failed in replace(edit turn.failed, []) {
     invariant @has_replaced(old @units, (old turn.failed)[..done], none, turn.outputs)
-    invariant @extends(old turn, turn)
+    invariant @extends(old turn, turn) and @queue == old @queue
     invariant every i, unit in @units {
       unit == (old @units)[i]
         or (is_started((old @units)[i], unit, @now) and is_standby(turn.outputs, unit))
@@ -533,7 +715,7 @@ fn Supervisor.replace_failed(edit self, edit turn: Turn, demand: Lasting) {
 
 fn Supervisor.begin_rotation(edit self, edit turn: Turn, demand: Lasting) {
   proved require @is_heard(turn) and @is_summed_up_by(demand) and turn.rotated is none
-  claim @extends(old turn, turn)
+  claim @extends(old turn, turn) and @queue == old @queue
   claim standby_notices(turn.outputs) == standby_notices(old turn.outputs)
   claim staying_kw(@units) + @kw_of(turn.rotated) == staying_kw(old @units)
   claim if turn.rotated is some(chosen) {
@@ -556,7 +738,7 @@ fn Supervisor.begin_rotation(edit self, edit turn: Turn, demand: Lasting) {
 // Returns false if demand calls for another unit, and none can start.
 fn Supervisor.add_units(edit self, edit turn: Turn, demand: Lasting) -> Bool {
   proved require @is_heard(turn) and @is_summed_up_by(demand)
-  claim @extends(old turn, turn)
+  claim @extends(old turn, turn) and @queue == old @queue
   claim every i, unit in @units {
     unit == (old @units)[i] or is_started((old @units)[i], unit, @now)
   }
@@ -582,7 +764,7 @@ fn Supervisor.add_units(edit self, edit turn: Turn, demand: Lasting) -> Bool {
 
 fn Supervisor.cancel_rotation(edit self, edit turn: Turn) {
   proved require @is_heard(turn) and turn.cancelled is none
-  claim @extends(old turn, turn)
+  claim @extends(old turn, turn) and @queue == old @queue
   claim standby_notices(turn.outputs) == standby_notices(old turn.outputs)
   claim staying_kw(@units) - @kw_of(turn.cancelled) == staying_kw(old @units)
   claim if turn.cancelled is some(chosen) {
@@ -601,7 +783,7 @@ fn Supervisor.cancel_rotation(edit self, edit turn: Turn) {
 
 fn Supervisor.remove_spares(edit self, edit turn: Turn, demand: Lasting) {
   proved require @is_heard(turn) and @is_summed_up_by(demand)
-  claim @extends(old turn, turn)
+  claim @extends(old turn, turn) and @queue == old @queue
   claim every i, unit in @units {
     unit == (old @units)[i] or is_stopped((old @units)[i], unit, @now)
   }
@@ -617,7 +799,7 @@ fn Supervisor.remove_spares(edit self, edit turn: Turn, demand: Lasting) {
 
   while staging.worst_spare(@units, demand, @thresholds, @now) is some(at) {
     decreases @units.count(unit => unit.phase is :running)
-    invariant @extends(old turn, turn)
+    invariant @extends(old turn, turn) and @queue == old @queue
     invariant every i, unit in @units {
       unit == (old @units)[i]
         or (is_stopped((old @units)[i], unit, @now)
@@ -631,7 +813,7 @@ fn Supervisor.remove_spares(edit self, edit turn: Turn, demand: Lasting) {
 // Starts the best unit that can start, and returns its position.
 fn Supervisor.start_standby(edit self, edit turn: Turn) -> Int? {
   proved require @is_heard(turn)
-  claim @extends(old turn, turn)
+  claim @extends(old turn, turn) and @queue == old @queue
   claim standby_notices(turn.outputs) == standby_notices(old turn.outputs)
   claim if result is some(at) {
     0 <= at < @units.size
