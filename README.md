@@ -8,7 +8,7 @@ Supervises a plant of chillers, each with its own valve and pump. It adds and re
 That replays a commented session, and prints example/day.out. Without `--manual-clock`, it uses the real clock.
 
 ## Configuration
-See example/plant.json. Times are in seconds, and may have fractions. Only `max_reading_age_seconds`, `rotate_after_seconds` and `priority` are optional.
+See example/plant.json. Times are in seconds, and may have fractions. Only `max_reading_age_seconds`, `rotate_after_seconds`, `start_gap_seconds` and `priority` are optional.
 
 | Setting | Meaning |
 |-|-|
@@ -16,6 +16,7 @@ See example/plant.json. Times are in seconds, and may have fractions. Only `max_
 | `stop_below_percent`, `stop_delay_seconds` | A unit stops if demand has been at or below this share of the other running units' capacity, for the whole delay. It has to be the lower share. |
 | `max_reading_age_seconds` | **Recommended.** The meter is silent once this long has passed since its last accepted reading, or since startup. It has to be above 0 and less than both delays, and should be a few times the meter's interval. Without it readings never expire, so a meter that dies during a dip stops every chiller, with no alarm. |
 | `rotate_after_seconds` | How much more run time than its twin a unit may have before it's rotated. It has to be above 0. Without it, or with `null`, nothing rotates. |
+| `start_gap_seconds` | The least time between switching two chillers on. It has to be above 0. Without it, or with `null`, each is switched on as soon as its flow is confirmed. |
 | `retry_seconds` | How often an unanswered command is repeated. It has to be less than each timeout. |
 | `flow_seconds`, `run_down_seconds`, `answer_seconds` | The timeouts for `confirm_flow`, for `stop_chiller`, and for every other command. |
 | `name`, `capacity_kw`, `min_run_seconds`, `min_rest_seconds`, `priority` | For each unit. |
@@ -23,6 +24,15 @@ See example/plant.json. Times are in seconds, and may have fractions. Only `max_
 The unit with the lowest `priority` (0 by default) starts first, then the one with the least run time, then the first in the file. A standby is chosen in the same way, from the units that are idle, rested, enabled and not locked out. Units stop in the opposite order.
 
 While the meter is silent, no unit starts or stops for demand or for a handover. Sequences underway, retries, faults and quitting go on as usual. Both delays begin afresh from the next reading. Until readings cover a whole stop delay again, a unit on duty that fails always gets a standby or `no_standby`. Until they cover a whole start delay, `short_of_capacity` is neither raised nor cleared.
+
+## The start gap
+A chiller is *switched on* when its `start_chiller` is first sent. With `start_gap_seconds`, that begins a gap for the whole plant, which ends at exactly its length. A retry begins none and isn't delayed, and a unit that's found running begins none.
+- Valves and pumps still start together. Once its flow is confirmed, a unit is *queued*, even if it's a standby or a relief. As soon as no gap is underway, the unit that was queued first is switched on, with no second flow check.
+- A queued unit counts as starting. So it's backed out if it trips or loses flow, and is shut down by `quit`, but it keeps its place if it's disabled or demand falls.
+- Waiting has no timeout and uses no command number. `answer_seconds` counts from the switch-on.
+- A delayed `start_chiller` follows that instant's retries and timeouts, and comes before `no_reading` and any standby. A jump of the manual clock switches on one chiller at most, and the next gap counts from the new time.
+
+**The gap spaces commands,** so one that's lost and retried can bring two real starts closer. So can one that's held up on its way. A gap doesn't survive a restart.
 
 ## Service and rotation
 To work on a unit, send `disable UNIT` and wait for `out_of_service UNIT`. Its chiller, pump and valve are then off, and it gets no command until `enable UNIT`. A disabled unit can't start, though a start that's underway finishes. `reset` doesn't enable a unit, and `enable` doesn't end a lockout.
@@ -33,7 +43,8 @@ A unit is *leaving* while it's on duty and either disabled or rotating. Units *c
 - A leaving unit's capacity doesn't count toward starts, toward stopping a unit that isn't leaving, or toward doing without a standby. So its relief starts by the usual threshold and ranking. It still counts for `short_of_capacity`.
 - It stops once it has had its minimum run and the other running units, leaving or not, carry the load. Leaving units stop before the others. They fail and quit like any other.
 - If lasting demand calls for another unit and none can start, a disabled unit keeps running and raises `no_relief`. A rotating unit's rotation is cancelled, and it counts again.
-- Enabling a disabled unit makes it count again, and doesn't abandon its relief's start.
+- If demand keeps swinging across the other units' start threshold, a handover waits for as long as that lasts, and raises no alarm.
+- Enabling a disabled unit makes it count again, and doesn't abandon its relief's start. `enable` doesn't end a rotation.
 
 A unit's *twin* has the same capacity and priority. A running unit is due once it has had its minimum run, and has run for at least `rotate_after_seconds` longer than a twin that can start. If no unit is leaving and the running units carry the load, the due unit that's first in the stopping order begins rotating. That ends silently when it goes off duty or is disabled.
 
@@ -76,7 +87,7 @@ If one of the four steps of a start is late, the unit is backed out by the three
 | `out_of_service UNIT` | A disabled unit is off. It's said once until the unit is enabled. |
 | `alarm no_relief UNIT` | A disabled unit is still needed, and no other can start. It's raised once until the unit is enabled. |
 | `rotating UNIT`, `rotation_cancelled UNIT` | A rotation has begun, or has ended because demand needs the unit. |
-| `status UNIT STATE` | `idle`, `running` or `awaiting ACTION`, then `locked_out` if it is, and then `disabled` or `rotating` if it is. |
+| `status UNIT STATE` | `idle`, `queued`, `running` or `awaiting ACTION`, then `locked_out` if it is, and then `disabled` or `rotating` if it is. |
 | `error line N: REASON` | That line of input was skipped. |
 | `finished` | Everything is off. |
 
@@ -106,6 +117,11 @@ Handovers (src/handover_rules.stet, and the files above):
 - A disabled unit gets `out_of_service` when it's idle. Until quitting, it gets `no_relief` when it's on duty, lasting demand calls for another unit and none can start. Neither is said at any other time, or by a later input if it's still the last one said since the unit was disabled.
 - No unit rotates without `rotate_after_seconds`, or without `rotating` being said. `rotation_cancelled` is only said if lasting demand needs the unit and no other can start.
 
+The start gap (src/gap_rules.stet):
+- With `start_gap_seconds`, no two chillers are switched on less than the gap apart.
+- A unit joins the back of the queue when its flow is confirmed, and only leaves when it's switched on, trips or loses flow, or the supervisor quits.
+- The first accepted input that finds no gap underway switches on the unit at the front, and no other unit is ever switched on. Only a switch-on begins a gap. Without the setting, no unit is left queued.
+
 Faults and timers (src/standby_rules.stet):
 - A unit that's starting or running is backed out and locked out, with the right alarm, if it trips, if it loses flow that was confirmed, or if any step of its start is late. An answer still counts if it's read before the supervisor next looks at its timers, which it does ten times a second.
 - Then a standby starts, or `no_standby` is raised and no unit can start. The exceptions are quitting, and demand that has been within the stop threshold of the units on duty that weren't leaving, for the whole stop delay.
@@ -114,7 +130,7 @@ Faults and timers (src/standby_rules.stet):
 - Handling an input never hangs. After any that's accepted, every unanswered command has been sent within the retry interval, and no start is past its deadline, whatever the other units are waiting for.
 
 Around the supervisor (src/session.stet and src/main.stet):
-- Before each wait for input, no retry, deadline or `no_reading` alarm is left due by the session's clock, even if what arrived held no message.
+- Before each wait for input, no retry, deadline, switch-on or `no_reading` alarm is left due by the session's clock, even if what arrived held no message.
 - A message that's been parsed reaches the supervisor unchanged, and all that the supervisor says is queued in order. What's taken from that queue is written to standard output.
 - The main loop only exits with 0 once everything has been reported off.
 
@@ -133,7 +149,8 @@ These are only tested:
 - that the plant sends no second `tripped` or `flow_lost` alarm during a lockout, which is proved of each unit alone
 - that units which fail together each get a different standby
 - that a retry never comes early, and that the alarms for a late check, a late stop and a shortage are sent
+- where a `start_chiller` comes among the other messages, and that waiting uses no command number
 - where `no_reading` comes among the other messages, and that `short_of_capacity` stays as it is while demand is unknown
 - that equipment which does answer gets all the way through a start or a shutdown
 
-src/session.tests plays whole plants of one to five units, with random settings, on both clocks. They have random faults, a meter that falls silent, units that are disabled or rotated, and a channel that loses, delays and repeats messages. src/main.tests runs the program on a simulated machine, where it checks the real clock's timers under each kind of input, and pauses and restarts it. The scripts in test/ run the built program, with real time, real signals, a flood of skipped lines and a full pipe.
+src/session.tests plays whole plants of one to five units, with random settings, on both clocks. They have random faults, a meter that falls silent, units that are queued, disabled or rotated, and a channel that loses, delays and repeats messages. src/main.tests runs the program on a simulated machine, where it checks the real clock's timers under each kind of input, and pauses and restarts it. The scripts in test/ run the built program, with real time, real signals, a flood of skipped lines and a full pipe.
