@@ -549,6 +549,11 @@ fn Supervisor.tell(edit self, edit turn: Turn, at: Int, event: Event) {
   is_queued = @units[at].phase is :queued
   if is_queued and not was_queued { @queue.push(at) }
   if was_queued and not is_queued { @queue.retain(each => each != at) }
+  prove every i in 0..@units.size {
+    @queue.has(i) == if i == at { is_queued } else { (old @queue).has(i) }
+  }
+
+  prove is_queue_of(@queue, @units)
   @listeners = proof_only(
     @listeners.with_item_at(
       at,
