@@ -96,7 +96,9 @@ A lockout doesn't survive a restart, so a unit that has failed could be started 
 It exits with 0 after `finished`, with 1 if the channel closed before that, and with 2 for a bad command line or configuration.
 
 ## What's proved
-These hold for the whole plant, with any configuration and any inputs in any order. They're the claims on `Supervisor.handle`, which takes one input and the time, and returns what to send.
+These hold for the whole plant **during one run, and by the supervisor's own clock,** with any configuration and any inputs in any order. Most are claims on `Supervisor.handle`, which takes one input and the time, and returns what to send.
+
+An *input* is a message or a look at the timers, and it's *accepted* unless it gets an `error`. A unit is *on duty* while it's starting, queued or running. Demand is *lasting* once it has stayed on one side of a threshold for the whole delay.
 
 Pumps, valves and chillers (src/safety.stet and src/channel_rules.stet):
 - A pump is only told to stop, and its valve to close, after its own chiller has reported that it has run down since it was last told to start. An answer with an older command's number, or from another unit, never counts.
@@ -114,35 +116,40 @@ Demand (src/staging_rules.stet and src/meter_rules.stet):
 Handovers (src/handover_rules.stet, and the files above):
 - When `out_of_service` is said, the unit is disabled, and its chiller, pump and valve have been reported off. A disabled unit that's off gets no command until it's enabled.
 - A handover only stops a chiller if the units left running carry the load, and does stop it once they do and it has had its minimum run. The rules above for minimum times and lasting demand hold during a handover too.
-- A disabled unit gets `out_of_service` when it's idle. Until quitting, it gets `no_relief` when it's on duty, lasting demand calls for another unit and none can start. Neither is said at any other time, or by a later input if it's still the last one said since the unit was disabled.
+- A disabled unit gets `out_of_service` when it's idle. Until quitting, it gets `no_relief` when it's on duty, lasting demand calls for another unit and none can start. Neither is said at any other time, and no later input repeats it until the unit has been enabled.
 - No unit rotates without `rotate_after_seconds`, or without `rotating` being said. `rotation_cancelled` is only said if lasting demand needs the unit and no other can start.
 
 The start gap (src/gap_rules.stet):
-- With `start_gap_seconds`, no two chillers are switched on less than the gap apart.
+- With `start_gap_seconds`, no two chillers are switched on less than the gap apart. That's proved of when the supervisor decides to send each `start_chiller`. If writing the first is held up, the two can be written up to a second closer, and a reader that stalls can get them together.
 - A unit joins the back of the queue when its flow is confirmed, and only leaves when it's switched on, trips or loses flow, or the supervisor quits.
 - The first accepted input that finds no gap underway switches on the unit at the front, and no other unit is ever switched on. Only a switch-on begins a gap. Without the setting, no unit is left queued.
 
 Faults and timers (src/standby_rules.stet):
-- A unit that's starting or running is backed out and locked out, with the right alarm, if it trips, if it loses flow that was confirmed, or if any step of its start is late. An answer still counts if it's read before the supervisor next looks at its timers, which it does ten times a second.
+- A unit on duty is backed out and locked out, with the right alarm, if it trips, if it loses flow that was confirmed, or if any step of its start is late. An answer still counts if it's read before the supervisor next looks at its timers, which it does after each message, and ten times a second while none arrives.
 - Then a standby starts, or `no_standby` is raised and no unit can start. The exceptions are quitting, and demand that has been within the stop threshold of the units on duty that weren't leaving, for the whole stop delay.
 - A unit that hasn't failed gets no standby, and a failure gets at most one. Only a unit's own fault locks it out, and only its own `reset` ends that.
-- Every trip raises its alarm, unless one has been raised for that unit's trip since its last reset. So does a loss of flow while the chiller is starting, running or stopping. A further fault doesn't restart a stop.
+- Every trip raises its alarm, unless one has been raised for that unit's trip since its last reset. So does a loss of flow while the unit is queued, or its chiller is starting, running or stopping. A further fault doesn't restart a stop.
 - Handling an input never hangs. After any that's accepted, every unanswered command has been sent within the retry interval, and no start is past its deadline, whatever the other units are waiting for.
 
 Around the supervisor (src/session.stet and src/main.stet):
-- Before each wait for input, no retry, deadline, switch-on or `no_reading` alarm is left due by the session's clock, even if what arrived held no message.
-- A message that's been parsed reaches the supervisor unchanged, and all that the supervisor says is queued in order. What's taken from that queue is written to standard output.
+- Before each wait for input, no retry, deadline, switch-on or `no_reading` alarm is left due, even if what arrived held no message.
+- Each message that's been parsed, other than `time`, reaches the supervisor unchanged. All that the supervisor says goes into a buffer in order, and what's taken from that buffer is written to standard output.
 - The main loop only exits with 0 once everything has been reported off.
 
-In staging, the unit that's picked to start has the best priority of those that can. One that's picked to rotate is due, with no unit leaving and the running units carrying the load.
+Choosing units (src/staging.stet):
+- The unit that's picked to start has the lowest `priority` of those that can start.
+- A unit is only picked to rotate if it's due, no unit is leaving and the running units carry the load.
 
 ## Where the proofs stop
-They go by what the equipment reports, and by when each message is read. They take it that the equipment tells the truth, and carries out commands in order. They don't rule out a panic. That the time never goes back is checked at run time, on every input.
+They go by what the equipment reports, and by when each message is read, one line at a time. So a loss of flow that's still waiting to be read doesn't stop a switch-on. They take it that the equipment tells the truth, and carries out commands in order. They don't rule out a panic. That the time never goes back is checked at run time, on every input.
+
+Nothing is proved across a restart, which forgets lockouts, which units are disabled and any gap that's underway.
 
 These are only tested:
 - splitting the input into lines, the messages' text, rounding a reading, the configuration and signals
 - that a report to an earlier run doesn't count, which it could by a chance of one in a billion for each command
-- that the session's clock follows the real one, counting a hold-up as a second at most, and that the main loop keeps going round and wakes by itself
+- that the supervisor's clock follows the `time` messages, or else the real clock, counting a hold-up as a second at most
+- that the main loop keeps going round and wakes by itself
 - counting run time, the ranking by run time and position, and the order that units stop in
 - that a rotation does begin when a unit is due, one at a time and in the stopping order, and is cancelled when it should be
 - where the four messages about handovers come, that one input doesn't say any of them twice, and the words that `status` adds
