@@ -22,3 +22,26 @@ Each of these follows README.md or NOTES.md, but could hurt. The worst come firs
 6. **After a pause, a chiller can be switched on with its `flow_lost` waiting.** B was queued, with a gap of 1 s. The supervisor was paused for 1.6 s, and `demand 1700` and then `flow_lost B` were sent. On resuming, it sent B's `start_chiller` and then backed B out. With `flow_lost B` alone, B wasn't switched on. This needs the pause to begin in a gap's last second. Should waiting lines be handled before a switch-on?
 7. **Without `max_reading_age_seconds`, a dead meter can stop the plant.** One `demand 0` and then silence stopped both chillers after the stop delay, with no alarm. Should the setting be required?
 8. **A loss of flow at startup raises no alarm.** `flow_lost A` during its check, and then `found_partway`, shut A down with no alarm, lockout or standby. Should that be a fault?
+
+## 2027-01-06, at 0716834 (a second look, away from the gap)
+**No bug was found.**
+
+### What was tried
+All of it was on the built program.
+- 1,500 random plants of mixed sizes, each at three steady loads, with some units disabled. They were judged by the outcome, with no model. Each settled with the load carried or every enabled unit on, and 40 minutes of brief swings then brought no command.
+- 30 days of rotation among two to six twins. The load was always carried, and run times stayed within 12 minutes of the allowed lead. A year of readings, one a second, took 31 s and under 3 MB.
+- The channel as a socket (blocking or not, half closed, reset), as a raw terminal fed a byte at a time and then hung up, closed from the start, and on a full disk.
+- 6,000 split lines and 900 signals, timed to land on a look at the timers, and a storm of 100,000 signals. No line or request to quit was lost. If SIGHUP is ignored at launch, as `nohup` does, it stays ignored, which README.md doesn't say.
+- Configurations that were cut short, doubled or out of range, or had repeated or misspelled keys. Odd numbers and spaces in messages, and a message at the end of a line around the 1 MiB limit.
+
+### For the owner to decide
+Each of these follows README.md or NOTES.md, but could hurt. The worst come first, and the numbers go on from the last review's. The plant is example/plant.json, except as noted.
+
+9. **A meter that keeps dropping out leaves the building uncooled, with no alarm.** Readings were 2,400 kW every 10 s, with one `demand 0` every two minutes. In 24 hours nothing started and nothing was said. With A running and dips to 900 kW, A was left alone with the load. Should demand that's mostly too high raise an alarm?
+10. **A report that contradicts a unit's state is ignored silently.** With A running, `report A 1 run_down` and `report A 1 pump_stopped` brought nothing, and a day later `status` still said `running`. Nor did `report B 1 chiller_running` after `out_of_service B`. Units aren't checked after startup, so a chiller that's stopped at its own panel gets no standby unless the equipment sends `tripped` or `flow_lost`. Should units be checked again?
+11. **A unit with no twin can end rotation.** With `rotate_after_seconds` of 3600, C's `priority` left out and a steady 400 kW, A handed over to B, and B to C at 11,400 s. C then ran for the rest of the week, and the twins never. With C ranked first and 600 kW, C was instead started at each rotation and stopped 15 minutes later, 13 starts in a day under a steady load. Should a rotation's relief be the twin?
+12. **While the meter is silent, a failure gets just one try at a standby.** A tripped while the others were resting. After `no_reading` and `no_standby`, nothing ran for a day, though all three units were soon rested and A was reset. With B ranked last, a trip at 850 kW got only the 500 kW unit C, while B stayed idle. Should lost capacity be made up as units become free?
+13. **Three minutes of unanswered commands lock out the whole plant.** As A began to start for 800 kW, the equipment stopped answering while the meter went on. A, B and C each got `valve_not_open` in turn, and then `no_standby` was raised. Answers came back, but nothing ran for the rest of the day, since each unit needs a `reset`. Should a standby wait while nothing answers?
+14. **A rotation or a restart leaves no standby for a minimum rest.** With only A and B, the relief B tripped 10 s after A was rotated out, and nothing cooled for 590 s. The same followed when A tripped 10 s after a restart, since a unit that's found off rests anew. Both raised `no_standby`. Should a relief have to run for a while before the leaving unit stops?
+15. **Two messages can mislead.** At 3,000 kW with every unit on, one `demand 0` said `cleared short_of_capacity`, and the alarm came back 130 s later. With only A and B at 800 kW, the disabled A tripped while its relief B was already running, and `no_standby A` was raised though B could carry the load. Should clearing wait for lasting demand, and should a relief count as the standby?
+16. **Answering `confirm_flow` with `flow_lost` floods the channel.** Each one repeats the question at once, whatever `retry_seconds` is. A driver that answered so, for one unit on the real clock, got 981,422 commands in the 30 s before `no_flow`. One that sent `flow_lost` before each `found_off` never got past `check`. Should the repeat wait for the next retry?
