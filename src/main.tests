@@ -1490,3 +1490,84 @@ test "on the real clock, a gap ends on time, whatever the input is doing" with s
     expect chat(process, text, 250ms) == ["command B 5 start_chiller"]
   })
 }
+
+test "after a second loss of flow, the question waits for its retry" with scenarios {
+  input = """
+    report A 1 found_off
+    demand 800
+    time 120
+    report A 2 valve_open
+    report A 3 pump_running
+    time 121
+    flow_lost A
+    flow_lost A
+    flow_lost A
+    report A 5 flow_confirmed
+    report A 6 flow_confirmed
+    time 130.5
+    status
+    time 131
+    flow_lost A
+    report A 6 flow_confirmed
+    status
+    time 141
+    report A 7 flow_confirmed
+    """
+  expected = """
+    command A 1 check
+    command A 2 open_valve
+    command A 3 start_pump
+    command A 4 confirm_flow
+    command A 5 confirm_flow
+    status A awaiting confirm_flow
+    command A 6 confirm_flow
+    status A awaiting confirm_flow
+    command A 7 confirm_flow
+    command A 8 start_chiller
+    command A 9 stop_chiller
+    """
+  expect_session(small_plant(1, none), input, expected, 1)
+}
+
+test "flow that keeps being lost doesn't hold up a check, or move a deadline" with scenarios {
+  input = """
+    flow_lost A
+    report A 1 found_off
+    flow_lost A
+    report A 2 found_off
+    flow_lost B
+    flow_lost B
+    report B 2 found_running
+    status
+    time 10
+    report B 3 found_off
+    demand 800
+    time 130
+    report A 3 valve_open
+    report A 4 pump_running
+    flow_lost A
+    time 155
+    flow_lost A
+    time 160
+    """
+  expected = """
+    command A 1 check
+    command B 1 check
+    command A 2 check
+    command B 2 check
+    status A idle
+    status B awaiting check
+    command B 3 check
+    command A 3 open_valve
+    command A 4 start_pump
+    command A 5 confirm_flow
+    command A 6 confirm_flow
+    command A 6 confirm_flow
+    alarm no_flow A
+    command A 7 stop_chiller
+    command B 4 open_valve
+    standby B replaces A
+    command B 5 stop_chiller
+    """
+  expect_session(small_plant(2, none), input, expected, 1)
+}
