@@ -10,6 +10,8 @@ pub data Listener {
   action: Action = :check,
   sent_at: Duration = 0s,
   first_sent_at: Duration = 0s,  // when that action was first asked for
+  is_renumbered: Bool = false,   // That action has been asked for under an earlier number too.
+  is_doubted: Bool = false,      // Flow has been lost since that number was first sent.
   is_awaited: Bool = false,
   answered_at: Duration = 0s,
   // Each is set by a report, and cleared by anything that could undo it.
@@ -30,8 +32,9 @@ pub data Listener {
 pub spec fn Listener.allows(self, command: Command, config: UnitConfig) -> Bool {
   // A number is never used for two commands, so an old report can't pass for a new one.
   is_retry = command.number == @number and command.action == @action and @is_awaited
+  is_next = if @number == 0 { command.number > 0 } else { command.number == @number + 1 }
   if @is_out_of_service() { return false }
-  command.unit == config.name and (is_retry or command.number > @number) and match command.action {
+  command.unit == config.name and (is_retry or is_next) and match command.action {
     :check | :open_valve | :confirm_flow => true
     :start_pump => @is_valve_open
     :start_chiller => @is_valve_open
@@ -46,6 +49,14 @@ pub spec fn Listener.allows(self, command: Command, config: UnitConfig) -> Bool 
     }
     :stop_pump => @has_run_down
     :close_valve => @has_run_down and @is_pump_stopped
+  }
+}
+
+// Nothing that the equipment says can flood the channel. A step's command is only repeated when its
+// retry is due, apart from once after a loss of flow.
+spec fn Listener.is_paced(self, command: Command, timeouts: Timeouts) -> Bool {
+  if @is_awaited and command.action == @action and @now - @sent_at < timeouts.retry_seconds {
+    @is_doubted and command.number != @number and not @is_renumbered
   }
 }
 
@@ -79,6 +90,7 @@ pub spec fn Listener.after_event(self, event: Event, now: Duration) -> Listener 
     :report(number, answer) if @is_awaited and number == @number => later.after_answer(answer)
     :flow_lost => Listener {
       ..later,
+      is_doubted: true,
       has_flow: false,
       run_began: none,
       has_lost_flow: @has_lost_flow or @needs_flow(),
@@ -95,6 +107,8 @@ pub spec fn Listener.after_event(self, event: Event, now: Duration) -> Listener 
 spec fn Listener.after_answer(self, answer: Answer) -> Listener {
   done = Listener { ..self, is_awaited: false, answered_at: @now }
   match (@action, answer) {
+    // It may have been sent before the flow was lost.
+    (_, :found_running | :flow_confirmed) if @is_doubted => self
     (:check, :found_off) => Listener {
       ..done,
       has_run_down: true,
@@ -128,6 +142,10 @@ pub spec fn Listener.after_command(self, sent: Command?) -> Listener {
     action: command.action,
     sent_at: @now,
     first_sent_at: if command.action == @action { @first_sent_at } else { @now },
+    is_renumbered: @is_awaited
+      and command.action == @action
+      and (@is_renumbered or command.number != @number),
+    is_doubted: @is_doubted and command.number == @number,
     is_awaited: true,
   }
 
@@ -190,7 +208,9 @@ pub spec fn Unit.agrees_with(self, listener: Listener) -> Bool {
       and listener.number == @number
       and listener.action == action
       and listener.sent_at == sent
-    :awaiting(action) => action is :check and not listener.is_awaited and listener.number < @number
+      and (action is not :check | :confirm_flow or not listener.is_doubted)
+    :awaiting(action) =>
+      action is :check and not listener.is_awaited and 0 == listener.number < @number
     :idle | :queued | :running =>
       not listener.is_awaited and listener.number == @number and listener.answered_at == @since
   }

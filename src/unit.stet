@@ -162,7 +162,9 @@ pub fn Unit.handle(edit self, event: Event, now: Duration) -> Reaction {
         // Every command is safe, and a unit is only idle once all of it has been reported off.
         and (if result.command is some(command) { heard.allows(command, @config) })
         and (if @phase is :idle { next.is_all_off() })
-        // An unanswered command is never left for a whole retry interval.
+        // An unanswered command isn't repeated too soon, and is never left for a whole retry
+        // interval.
+        and (if result.command is some(command) { heard.is_paced(command, @timeouts) })
         and (if next.is_awaited { now - next.sent_at < @timeouts.retry_seconds })
         // Any step that's late raises its alarm, once.
         and (if event is :tick {
