@@ -19,6 +19,7 @@ None.
 13. A handover never cuts a minimum run or rest short, and rule 3 holds during one too.
 14. With `start_gap_seconds`, no two chillers are switched on less than the gap apart. A chiller is switched on when its `start_chiller` is first sent.
 15. A queued unit waits only for the gap and for those queued before it.
+16. `flow_lost` makes at most one command early in each step, and no confirmation from before a loss of flow ever counts.
 
 ## Other rules
 - Nothing is saved, so run times, rotations and a gap that's underway are forgotten at a restart.
@@ -38,7 +39,7 @@ None.
 - A back-out waits for run-down, even if the chiller never started. So if that chiller's controller is dead, its pump stays on, and an alarm calls the operator.
 - A failed unit isn't replaced, and gets no `no_standby`, if demand has been low enough for the whole stop delay for the others to carry it within the stop threshold, not counting any that are leaving.
 - A standby starts at once, and doesn't wait for lasting demand. A unit that becomes eligible after `no_standby` starts by the usual thresholds.
-- `flow_lost` while flow is being confirmed, or the unit checked, repeats the question under a new number, with the same deadline. While the unit is queued, or the chiller is starting or stopping, it's a fault. At any other step, or when idle, it's ignored.
+- `flow_lost` is a fault while the unit is queued, or its chiller is starting, running or stopping. It's ignored while a valve or a pump is awaited, and when the unit is idle.
 - `tripped` locks a unit out in any state. A late stop raises its alarm even if the unit is locked out.
 - A further fault during a lockout brings no further standby, and doesn't restart a stop. `no_flow` and `flow_lost` are different kinds of fault, so one can follow the other.
 - `no_relief` is decided after an input's cancellation and stops. So a unit whose rotation was just cancelled counts, and a disabled unit that was just stopped raises no alarm.

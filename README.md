@@ -53,7 +53,7 @@ Each input decides standbys, then at most one new rotation, then starts, then an
 ## Messages
 Each is one line of words, of at most 1 MiB. Blank lines, and those that begin with `#`, are skipped.
 
-The supervisor sends `command UNIT NUMBER ACTION`, and the equipment sends `report UNIT NUMBER ANSWER` once that's done. A retry has the same number, and only an answer to a unit's latest command counts. Each run counts up from a random number of at most a billion, so that a report to an earlier run won't match. With `--manual-clock`, it counts from 1. Commands may be lost, but the equipment has to carry out those that arrive in order.
+The supervisor sends `command UNIT NUMBER ACTION`, and the equipment sends `report UNIT NUMBER ANSWER` once that's done. A retry has the same number, except after a loss of flow, and only an answer to a unit's latest command counts. Each run counts up from a random number of at most a billion, so that a report to an earlier run won't match. With `--manual-clock`, it counts from 1. Commands may be lost, but the equipment has to carry out those that arrive in order.
 
 | Action | Answer | Alarm if it's late |
 |-|-|-|
@@ -67,6 +67,8 @@ The supervisor sends `command UNIT NUMBER ACTION`, and the equipment sends `repo
 | `close_valve` | `valve_closed` | `valve_not_closed` |
 
 If one of the four steps of a start is late, the unit is backed out by the three steps of a stop, and locked out. Any other step is retried until it's answered.
+
+The first `flow_lost` during a `check` or a `confirm_flow` asks again at once, under the next number. After a later one, the question waits for its next retry, which then takes the next number. Until then `flow_confirmed` and `found_running` are ignored, but `found_off` and `found_partway` count. The step's deadline stays.
 
 | Other input | Meaning |
 |-|-|

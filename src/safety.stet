@@ -208,9 +208,12 @@ pub spec fn Unit.agrees_with(self, listener: Listener) -> Bool {
       and listener.number == @number
       and listener.action == action
       and listener.sent_at == sent
-      and (action is not :check | :confirm_flow or not listener.is_doubted)
-    :awaiting(action) =>
-      action is :check and not listener.is_awaited and 0 == listener.number < @number
+      and (@question is not :first or not listener.is_renumbered)
+      and (@question is :stale) == (listener.is_doubted and action is :check | :confirm_flow)
+    :awaiting(action) => action is :check
+      and not listener.is_awaited
+      and 0 == listener.number < @number
+      and @question is :first
     :idle | :queued | :running =>
       not listener.is_awaited and listener.number == @number and listener.answered_at == @since
   }

@@ -78,8 +78,10 @@ type Machine {
   is_late: Bool = false,  // An alarm has said so.
   heard: Text = "",       // the delivered answer to that command
   heard_at: Int = 0,
-  faults: List<Text> = [],  // the alarms for them since the last reset
-  run_time: Int = 0,        // the seconds between its reports of running and its commands to stop
+  flutters: Int = 0,         // the losses of flow during this check or confirmation of flow
+  is_doubted: Bool = false,  // One has come since that command's number was first sent.
+  faults: List<Text> = [],   // the alarms for them since the last reset
+  run_time: Int = 0,         // the seconds between its reports of running and its commands to stop
   is_rotating: Bool = false,
   is_disabled: Bool = false,
   // Each has been said since it was last enabled.
@@ -98,6 +100,10 @@ fn Machine.is_on_duty(self) -> Bool {
 
 fn Machine.is_leaving(self) -> Bool { @is_on_duty() and (@is_disabled or @is_rotating) }
 fn Machine.is_idle(self) -> Bool { @heard == "valve_closed" or @heard == "found_off" }
+
+fn Machine.is_asked_of_flow(self) -> Bool {
+  @heard == "" and (@action == "check" or @action == "confirm_flow")
+}
 
 fn Machine.is_ready(self, now: Int) -> Bool {
   @is_idle() and now - @heard_at >= @min_rest and not @has_failed() and not @is_disabled
@@ -153,6 +159,11 @@ fn Machine.obey(edit self, action: Str, now: Int, run_down_time: Int) -> Text? {
 }
 
 data Report { due: Int, unit: Int, number: Int, answer: Text }
+
+fn Machine.is_answered_by(self, report: Report) -> Bool {
+  tells_of_flow = report.answer == "flow_confirmed" or report.answer == "found_running"
+  report.number == @number and @heard == "" and not (tells_of_flow and @is_doubted)
+}
 
 unique type Plant {
   session: Session,
@@ -505,6 +516,11 @@ fn Plant.rank(self, unit: Int) -> (Int, Int, Int) {
 fn Plant.check_new_command(self, unit: Int, action: Str, replies: Str) {
   machine = @machines[unit]
   match action {
+    "check" | "confirm_flow" if action == machine.action => {
+      expect machine.is_doubted
+      expect machine.flutters == 1
+        or (@now - machine.sent_at) * 1s == @settings.timeouts.retry_seconds
+    }
     "open_valve" => {
       expect machine.is_ready(@now) and not @is_quitting
       expect @stayed_above(@kw_staying()) or replies.contains("standby {unit} replaces")
@@ -535,10 +551,10 @@ fn Plant.hear_command(edit self, unit: Int, number: Int, action: Str, replies: S
   expect not @machines[unit].is_out_of_service
   @last_command_at = @now
   if number == @machines[unit].number {
-    expect action == @machines[unit].action
+    expect action == @machines[unit].action and not @machines[unit].is_doubted
     expect (@now - @machines[unit].sent_at) * 1s == @settings.timeouts.retry_seconds
   } else {
-    expect number > @machines[unit].number
+    expect number == @machines[unit].number + 1 or 0 == @machines[unit].number < number
     @check_new_command(unit, action, replies)
     @queue.retain(each => each != unit)
     if action == "start_chiller" and @settings.staging.start_gap_seconds is some(gap) {
@@ -546,13 +562,14 @@ fn Plant.hear_command(edit self, unit: Int, number: Int, action: Str, replies: S
     }
 
     if action != @machines[unit].action {
-      @machines[unit] = Machine { ..@machines[unit], asked_at: @now, is_late: false }
+      @machines[unit] = Machine { ..@machines[unit], asked_at: @now, is_late: false, flutters: 0 }
     }
 
     @machines[unit] = Machine { ..@machines[unit], number, action, heard: "", is_rotating: false }
   }
 
   @machines[unit].sent_at = @now
+  @machines[unit].is_doubted = false
   if @is_unlucky(5) { return }
   run_down_time = @rng.below(25)
   answer = @machines[unit].obey(action, @now, run_down_time) else return
@@ -578,7 +595,7 @@ fn Plant.pass_second(edit self, kw: Int) {
   due = @in_transit.filter(report => report.due <= @now)
   @in_transit.retain(report => report.due > @now)
   for report in due {
-    if report.number == @machines[report.unit].number and @machines[report.unit].heard == "" {
+    if @machines[report.unit].is_answered_by(report) {
       @machines[report.unit].heard = report.answer
       @machines[report.unit].heard_at = @now
       if report.answer == "flow_confirmed" { @queue.push(report.unit) }
@@ -595,6 +612,10 @@ fn Plant.pass_second(edit self, kw: Int) {
 
   if @queue.has(unit) and @is_unlucky(15) {
     @send_fault(if @rng.below(2) == 0 { "tripped" } else { "flow_lost" }, unit)
+  }
+
+  if @machines[unit].is_asked_of_flow() and @is_unlucky(4) {
+    for _ in 0..=@rng.below(3) { @send_fault("flow_lost", unit) }
   }
 
   if @is_unlucky(40) { @repair(unit) }
@@ -615,8 +636,14 @@ fn Plant.send_fault(edit self, kind: Str, unit: Int) {
     or @queue.has(unit)
     or before.is_running()
     or before.action.ends_with("_chiller")
+  is_flutter = kind == "flow_lost" and before.is_asked_of_flow()
+  if is_flutter {
+    @machines[unit] = Machine { ..before, flutters: before.flutters + 1, is_doubted: true }
+  }
+
   @send("{kind} {unit}")
   if @has_finished { return }
+  expect not is_flutter or (@machines[unit].number != before.number) == (before.flutters == 0)
   expect @machines[unit].faults.has(kind) == (is_fault or before.faults.has(kind))
   expect @machines[unit].number == before.number or not before.has_failed()
 }

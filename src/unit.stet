@@ -52,6 +52,12 @@ pub data Reaction {
   needs_standby: Bool,  // The unit was on duty, and has just failed.
 }
 
+// What losses of flow have done to the question of a check or of a confirmation of flow.
+type Question =
+  | first
+  | renewed  // It has been asked again, under a new number.
+  | stale    // Flow has been lost since then, so its next retry takes a new number too.
+
 pub type Unit {
   pub readonly config: UnitConfig,
   pub readonly timeouts: Timeouts,
@@ -60,6 +66,7 @@ pub type Unit {
   since: Duration = 0s,  // when this phase began
   number: Int,           // of the latest command
   sent_at: Duration? = none,
+  question: Question = :first,
   is_overdue: Bool = false,  // This phase's timeout has already raised its alarm.
   faults: List<Alarm> = [],  // each kind that it has had since it was last reset
   // The time that it has spent running, apart from the current run.
@@ -231,8 +238,12 @@ fn Unit.lose_flow(edit self, now: Duration) -> Alarm? {
     :queued | :running | :awaiting(:start_chiller | :stop_chiller) =>
       return @back_out(:flow_lost, now)
     // Flow may flutter as a pump starts. Asking anew voids any confirmation that's on its way, and
-    // doesn't extend the timeout.
-    :awaiting(:check | :confirm_flow) => @begin_command()
+    // doesn't extend the timeout. Doing that at once every time could flood the channel.
+    :awaiting(:check | :confirm_flow) => if @question is :first {
+      @renew_question()
+    } else {
+      @question = :stale
+    }
     :idle | :awaiting(:open_valve | :start_pump | :stop_pump | :close_valve) => {}
   }
 
@@ -251,6 +262,7 @@ fn Unit.back_out(edit self, cause: Alarm, now: Duration) -> Alarm? {
 fn Unit.hear(edit self, number: Int, answer: Answer, now: Duration) {
   :awaiting(action) = @phase else return
   if number != @number or @sent_at is none { return }
+  if @question is :stale and answer is :flow_confirmed | :found_running { return }
   if phase_after(action, answer) is some(next) { @enter(next, now) }
 }
 
@@ -263,6 +275,7 @@ fn Unit.enter(edit self, phase: Phase, now: Duration) {
   @earlier_run_time = @run_time(now)
   @phase = phase
   @since = now
+  @question = :first
   @is_overdue = false
   @end_rotation()
   if phase is :awaiting(_) { @begin_command() }
@@ -277,10 +290,16 @@ fn Unit.begin_command(edit self) {
   @sent_at = none
 }
 
+fn Unit.renew_question(edit self) {
+  @question = :renewed
+  @begin_command()
+}
+
 // Returns the awaited command if it hasn't been sent yet, or it's time to repeat it.
 fn Unit.command_due(edit self, now: Duration) -> Command? {
   :awaiting(action) = @phase else return none
   if @sent_at is some(sent) and now - sent < @timeouts.retry_seconds { return none }
+  if @question is :stale { @renew_question() }
   @sent_at = now
   Command { unit: @config.name, number: @number, action }
 }
