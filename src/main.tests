@@ -991,12 +991,10 @@ test "twins take turns under a steady load" with scenarios {
     status A idle
     status B running
     status C idle
-    command C 2 open_valve
     command A 5 open_valve
     rotating B
     command A 6 stop_chiller
     command B 6 stop_chiller
-    command C 3 stop_chiller
     """
   expect_session(
     with_rotation(plant_of([1000, 1000, 500], min_rest: 600), 3600),
@@ -1570,4 +1568,85 @@ test "flow that keeps being lost doesn't hold up a check, or move a deadline" wi
     command B 5 stop_chiller
     """
   expect_session(small_plant(2, none), input, expected, 1)
+}
+
+// A and B are twins that rotate, and the small unit C ranks before them.
+fn twins_behind_small_unit() -> List<u8> {
+  with_rotation(plant_of([1000, 1000, 500]), 3600).replace(`"C",`, `"C", "priority": -1,`)
+}
+
+test "a rotation starts the twin, and not a small unit that ranks first" with scenarios {
+  input = """
+    report A 1 found_running
+    report B 1 found_off
+    report C 1 found_off
+    demand 600
+    time 3600
+    report B 2 valve_open
+    report B 3 pump_running
+    report B 4 flow_confirmed
+    report B 5 chiller_running
+    report A 2 run_down
+    report A 3 pump_stopped
+    report A 4 valve_closed
+    status
+    """
+  expected = """
+    command A 1 check
+    command B 1 check
+    command C 1 check
+    command B 2 open_valve
+    rotating A
+    command B 3 start_pump
+    command B 4 confirm_flow
+    command B 5 start_chiller
+    command A 2 stop_chiller
+    command A 3 stop_pump
+    command A 4 close_valve
+    status A idle
+    status B running
+    status C idle
+    command B 6 stop_chiller
+    """
+  expect_session(twins_behind_small_unit(), input, expected, 1)
+}
+
+test "a rotating unit's twin is preferred, but a disabled unit's isn't" with scenarios {
+  input = """
+    report A 1 found_running
+    report B 1 found_off
+    report C 1 found_off
+    demand 400
+    time 3600
+    report B 2 valve_open
+    report B 3 pump_running
+    report B 4 flow_confirmed
+    report B 5 chiller_running
+    report A 2 run_down
+    report A 3 pump_stopped
+    report A 4 valve_closed
+    time 4000
+    disable B
+    status
+    """
+  expected = """
+    command A 1 check
+    command B 1 check
+    command C 1 check
+    command B 2 open_valve
+    rotating A
+    command B 3 start_pump
+    command B 4 confirm_flow
+    command B 5 start_chiller
+    command A 2 stop_chiller
+    command A 3 stop_pump
+    command A 4 close_valve
+    command C 2 open_valve
+    status A idle
+    status B running disabled
+    status C awaiting open_valve
+    command B 6 stop_chiller
+    command C 3 stop_chiller
+    """
+  expect_session(twins_behind_small_unit(), input, expected, 1)
 }
