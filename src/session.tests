@@ -101,6 +101,10 @@ fn Machine.is_on_duty(self) -> Bool {
 fn Machine.is_leaving(self) -> Bool { @is_on_duty() and (@is_disabled or @is_rotating) }
 fn Machine.is_idle(self) -> Bool { @heard == "valve_closed" or @heard == "found_off" }
 
+fn Machine.is_twin_of(self, other: Machine) -> Bool {
+  @kw == other.kw and @priority == other.priority
+}
+
 fn Machine.is_asked_of_flow(self) -> Bool {
   @heard == "" and (@action == "check" or @action == "confirm_flow")
 }
@@ -494,8 +498,7 @@ fn Plant.next_to_rotate(self) -> Int? {
   var due = List<Int>()
   for unit, machine in @machines {
     is_ahead = @machines.any(twin => {
-      twin.kw == machine.kw
-        and twin.priority == machine.priority
+      twin.is_twin_of(machine)
         and twin.is_ready(@now)
         and (machine.run_time - twin.run_time) * 1s >= lead
     })
@@ -737,6 +740,27 @@ test "a unit that the others can do without gets out of service" (seed: u64, kw:
   plant.disable(unit)
   plant.settle(steady_kw)
   expect plant.machines[unit].is_out_of_service and not plant.stayed_above(plant.kw_running())
+}
+
+// For each unit, how many of it and its twins are on duty and not leaving.
+fn Plant.twins_staying(self) -> List<Int> {
+  @machines.map(machine => @machines.count(each => {
+    each.is_twin_of(machine) and each.is_on_duty() and not each.is_leaving()
+  }))
+}
+
+test "under a steady load, rotations never add a unit of any kind" (seed: u64) {
+  set_time_limit(120s)
+
+  // It takes a light load and several units to leave a choice of relief, so this tries many plants.
+  var plant = Plant.new(seed +% u64(each(0..8)), :drawn, :manual_clock, rotates: true)
+  steady_kw = plant.rng.below(plant.most_kw() / 2 + 1)
+  plant.settle(steady_kw)
+  settled = plant.twins_staying()
+  for _ in 0..300 {
+    plant.pass_second(steady_kw)
+    for unit, count in plant.twins_staying() { expect count <= settled[unit] }
+  }
 }
 
 test "chillers are switched on in turn and a gap apart, whatever else goes wrong" (seed: u64) {
