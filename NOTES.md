@@ -46,7 +46,7 @@ None.
 - A disabled unit that has raised `no_relief` gets no message when relief is found. `out_of_service` follows once it's off.
 - `enable` doesn't end a rotation.
 - A handover raises no alarm while demand keeps swinging across the other units' start threshold.
-- A rotation's relief is picked by the usual ranking, so it needn't be the twin. If the other running units already carry the load, the rotating unit stops at once with no relief, and `rotating` is still said.
+- If the other running units already carry the load, a rotating unit stops at once with no relief, and `rotating` is still said.
 - `status` shows the units as they were before that input's own decisions.
 - With `--manual-clock`, only a line that's accepted is an input, so a rotation that follows another waits for the next one. On the real clock, each look at the timers is an input too.
 - A report that isn't the awaited answer is ignored silently.

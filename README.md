@@ -40,13 +40,15 @@ To work on a unit, send `disable UNIT` and wait for `out_of_service UNIT`. Its c
 **Being disabled doesn't survive a restart.** A new run may start a unit that's being worked on, so send `disable UNIT` again at startup, before the first reading.
 
 A unit is *leaving* while it's on duty and either disabled or rotating. Units *carry the load* if demand has been at or below the start share of their capacity for the whole stop delay.
-- A leaving unit's capacity doesn't count toward starts, toward stopping a unit that isn't leaving, or toward doing without a standby. So its relief starts by the usual threshold and ranking. It still counts for `short_of_capacity`.
+- A leaving unit's capacity doesn't count toward starts, toward stopping a unit that isn't leaving, or toward doing without a standby. So its relief starts by the usual threshold. It still counts for `short_of_capacity`.
 - It stops once it has had its minimum run and the other running units, leaving or not, carry the load. Leaving units stop before the others. They fail and quit like any other.
 - If lasting demand calls for another unit and none can start, a disabled unit keeps running and raises `no_relief`. A rotating unit's rotation is cancelled, and it counts again.
 - If demand keeps swinging across the other units' start threshold, a handover waits for as long as that lasts, and raises no alarm.
 - Enabling a disabled unit makes it count again, and doesn't abandon its relief's start. `enable` doesn't end a rotation.
 
 A unit's *twin* has the same capacity and priority. A running unit is due once it has had its minimum run, and has run for at least `rotate_after_seconds` longer than a twin that can start. If no unit is leaving and the running units carry the load, the due unit that's first in the stopping order begins rotating. That ends silently when it goes off duty or is disabled.
+
+While a unit is rotating, its twins that can start rank before all other units for starting, in their usual order. A standby is still picked by the usual ranking, and a disabled unit's twin gets no preference.
 
 Each input decides standbys, then at most one new rotation, then starts, then any cancellation, then stops. `out_of_service`, `no_relief`, `rotating` and `rotation_cancelled` follow all its other messages but `finished`, in the order of the units in the configuration. Of those four, only `out_of_service` is said after `quit`.
 

@@ -1650,3 +1650,30 @@ test "a rotating unit's twin is preferred, but a disabled unit's isn't" with sce
     """
   expect_session(twins_behind_small_unit(), input, expected, 1)
 }
+
+test "a standby is picked by the usual ranking, even during a rotation" with scenarios {
+  input = """
+    report A 1 found_running
+    report B 1 found_off
+    report C 1 found_off
+    report D 1 found_off
+    demand 400
+    time 3600
+    tripped B
+    """
+  expected = """
+    command A 1 check
+    command B 1 check
+    command C 1 check
+    command D 1 check
+    command B 2 open_valve
+    rotating A
+    alarm tripped B
+    command B 3 stop_chiller
+    command C 2 open_valve
+    standby C replaces B
+    command A 2 stop_chiller
+    command C 3 stop_chiller
+    """
+  expect_session(with_rotation(plant_of([1000, 1000, 500, 1000]), 3600), input, expected, 1)
+}

@@ -515,6 +515,11 @@ fn Plant.rank(self, unit: Int) -> (Int, Int, Int) {
   (@machines[unit].priority, @machines[unit].run_time, unit)
 }
 
+fn Plant.starting_rank(self, unit: Int, is_standby: Bool) -> (Bool, (Int, Int, Int)) {
+  relieves_twin = @machines.any(each => each.is_rotating and each.is_twin_of(@machines[unit]))
+  (is_standby or not relieves_twin, @rank(unit))
+}
+
 // Checks that there's a reason for a command that isn't a retry.
 fn Plant.check_new_command(self, unit: Int, action: Str, replies: Str) {
   machine = @machines[unit]
@@ -526,9 +531,11 @@ fn Plant.check_new_command(self, unit: Int, action: Str, replies: Str) {
     }
     "open_valve" => {
       expect machine.is_ready(@now) and not @is_quitting
-      expect @stayed_above(@kw_staying()) or replies.contains("standby {unit} replaces")
+      is_standby = replies.contains("standby {unit} replaces")
+      expect @stayed_above(@kw_staying()) or is_standby
       for other, each in @machines {
-        expect not each.is_ready(@now) or @rank(unit) <= @rank(other)
+        expect not each.is_ready(@now)
+          or @starting_rank(unit, is_standby) <= @starting_rank(other, is_standby)
       }
     }
     "start_chiller" => {

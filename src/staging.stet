@@ -114,13 +114,23 @@ fn rank(unit: Unit, position: Int, now: Duration) -> (Int, Duration, Int) {
   (unit.config.priority, unit.run_time(now), position)
 }
 
+// The lowest starts first.
+fn starting_rank(
+  unit: Unit,
+  position: Int,
+  now: Duration,
+  preferred: TwinKey?,
+) -> (Bool, (Int, Duration, Int)) {
+  (preferred != twin_key(unit), rank(unit, position, now))
+}
+
 // The highest stops first.
 fn stopping_rank(unit: Unit, position: Int, now: Duration) -> (Bool, (Int, Duration, Int)) {
   (unit.is_leaving(), rank(unit, position, now))
 }
 
-// Returns the best unit that can start.
-pub fn best_standby(units: [Unit], now: Duration) -> Int? {
+// Returns the best unit that can start, taking any preferred twins first.
+pub fn best_standby(units: [Unit], now: Duration, preferred: TwinKey? = none) -> Int? {
   claim (result is not none) == any unit in units { unit.can_start(now) }
   claim if result is some(chosen) {
     0 <= chosen < units.size
@@ -128,14 +138,21 @@ pub fn best_standby(units: [Unit], now: Duration) -> Int? {
       and units[chosen].phase is :idle
       and not units[chosen].is_locked_out()
       and every unit in units {
-        if unit.can_start(now) { units[chosen].config.priority <= unit.config.priority }
+        if unit.can_start(now) and preferred != twin_key(units[chosen]) {
+          preferred != twin_key(unit) and units[chosen].config.priority <= unit.config.priority
+        }
       }
   }
 
   var best: Int? = none
   for at, unit in units {
     if not unit.can_start(now) { continue }
-    if best is some(other) and rank(units[other], other, now) < rank(unit, at, now) { continue }
+    if best is some(other)
+        and starting_rank(units[other], other, now, preferred)
+          < starting_rank(unit, at, now, preferred) {
+      continue
+    }
+
     best = at
   }
 
@@ -210,7 +227,14 @@ pub fn worst_spare(units: [Unit], demand: Lasting, thresholds: Thresholds, now: 
 }
 
 // Units that have the same key are twins.
-fn twin_key(unit: Unit) -> (Kw, Int) { (unit.config.capacity_kw, unit.config.priority) }
+pub type TwinKey = (Kw, Int)
+
+fn twin_key(unit: Unit) -> TwinKey { (unit.config.capacity_kw, unit.config.priority) }
+
+// Returns the key of the unit that's rotating, if one is.
+pub fn rotating_key(units: [Unit]) -> TwinKey? {
+  twin_key(try units.first_where(unit => unit.service is :rotating))
+}
 
 pub spec fn is_due(unit: Unit, units: [Unit], lead: Duration, now: Duration) -> Bool {
   unit.can_stop(now) and any twin in units {
@@ -255,14 +279,14 @@ pub fn next_to_rotate(
 }
 
 // For each set of twins, returns the least run time of those that can start.
-fn least_run_times_of_standbys(units: [Unit], now: Duration) -> Map<(Kw, Int), Duration> {
+fn least_run_times_of_standbys(units: [Unit], now: Duration) -> Map<TwinKey, Duration> {
   claim every key, time in result {
     any unit in units {
       unit.can_start(now) and twin_key(unit) == key and unit.run_time(now) == time
     }
   }
 
-  var least = Map<(Kw, Int), Duration>()
+  var least = Map<TwinKey, Duration>()
   for unit in units {
     if not unit.can_start(now) { continue }
     if least.get(twin_key(unit)) is some(time) and time <= unit.run_time(now) { continue }

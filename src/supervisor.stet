@@ -711,7 +711,7 @@ fn Supervisor.replace_failed(edit self, edit turn: Turn, demand: Lasting) {
 
     if staging.is_covered(@units, demand, @thresholds) { break }
     name = @units[failed].config.name
-    turn.outputs.push(match @start_standby(edit turn) {
+    turn.outputs.push(match @start_standby(edit turn, none) {
       some(at) => :standby(name, @units[at].config.name)
       none => :no_standby(name)
     })
@@ -761,7 +761,7 @@ fn Supervisor.add_units(edit self, edit turn: Turn, demand: Lasting) -> Bool {
       unit == (old @units)[i] or is_started((old @units)[i], unit, @now)
     }
 
-    if @start_standby(edit turn) is none { return false }
+    if @start_standby(edit turn, staging.rotating_key(@units)) is none { return false }
   }
 
   true
@@ -816,7 +816,7 @@ fn Supervisor.remove_spares(edit self, edit turn: Turn, demand: Lasting) {
 }
 
 // Starts the best unit that can start, and returns its position.
-fn Supervisor.start_standby(edit self, edit turn: Turn) -> Int? {
+fn Supervisor.start_standby(edit self, edit turn: Turn, preferred: staging.TwinKey?) -> Int? {
   proved require @is_heard(turn)
   claim @extends(old turn, turn) and @queue == old @queue
   claim standby_notices(turn.outputs) == standby_notices(old turn.outputs)
@@ -828,7 +828,7 @@ fn Supervisor.start_standby(edit self, edit turn: Turn) -> Int? {
     @units == old @units and every unit in @units { not unit.can_start(@now) }
   }
 
-  at = try staging.best_standby(@units, @now)
+  at = try staging.best_standby(@units, @now, preferred)
   @tell(edit turn, at, :start)
   at
 }
