@@ -509,7 +509,7 @@ test "a unit that fails while the meter is silent gets a standby or an alarm" wi
   expect_session(small_plant(3, 100), input, expected, 1)
 }
 
-test "a shortage isn't cleared until readings cover a whole start delay again" with scenarios {
+test "after a silence, a start delay of low readings doesn't clear a shortage" with scenarios {
   input = """
     report A 1 found_running
     demand 2000
@@ -536,7 +536,6 @@ test "a shortage isn't cleared until readings cover a whole start delay again" w
     alarm no_reading
     cleared no_reading
     status A running
-    cleared short_of_capacity
     command A 2 stop_chiller
     command A 3 stop_pump
     command A 4 close_valve
@@ -1676,4 +1675,54 @@ test "a standby is picked by the usual ranking, even during a rotation" with sce
     command C 3 stop_chiller
     """
   expect_session(with_rotation(plant_of([1000, 1000, 500, 1000]), 3600), input, expected, 1)
+}
+
+test "a shortage is only cleared by a load that's carried, or a unit that can start"
+    with scenarios {
+  input = """
+    report A 1 found_running
+    report B 1 found_off
+    tripped B
+    demand 1500
+    time 120
+    time 990
+    demand 0
+    time 1000
+    demand 1500
+    time 2000
+    demand 900
+    time 2299
+    status
+    time 2300
+    demand 1500
+    time 2420
+    time 2490
+    demand 0
+    time 2500
+    demand 1500
+    status
+    reset B
+    time 2619
+    status
+    time 2620
+    """
+  expected = """
+    command A 1 check
+    command B 1 check
+    alarm tripped B
+    alarm short_of_capacity
+    status A running
+    status B idle locked_out
+    cleared short_of_capacity
+    alarm short_of_capacity
+    status A running
+    status B idle locked_out
+    cleared short_of_capacity
+    status A running
+    status B idle
+    command B 2 open_valve
+    command A 2 stop_chiller
+    command B 3 stop_chiller
+    """
+  expect_session(small_plant(2, none), input, expected, 1)
 }

@@ -131,6 +131,18 @@ test "after a silence, a failed unit is replaced until readings cover a whole st
   expect supervisor.handle(:for_unit("A", :tripped), at).has(:standby("A", "C")) == is_replaced
 }
 
+test "a shortage isn't cleared until readings cover a whole start delay again" {
+  var supervisor = plant(["A"], 2000, 100s)
+  _ = supervisor.handle(:demand(2000), 90s)
+  expect supervisor.handle(:tick, 120s) == [Output.shortage_began]
+
+  // B and C have had their rest by now.
+  expect supervisor.handle(:demand(500), 600s) == [Output.silence_began, :silence_ended]
+  expect supervisor.handle(:demand(500), 690s) == []
+  expect supervisor.handle(:tick, 720s - 1ms) == []
+  expect supervisor.handle(:tick, 720s) == [Output.shortage_ended]
+}
+
 test "nothing is said of the meter after quitting" {
   var supervisor = plant(["A"], 800, 100s)
   if each(true, false) {
