@@ -1,6 +1,12 @@
 // The whole plant. It takes one input and the time, and returns what to send. It never waits, so
 // any number of sequences can be underway at once.
-part channel_rules, gap_rules, handover_rules, meter_rules, staging_rules, standby_rules
+part capacity_rules
+part channel_rules
+part gap_rules
+part handover_rules
+part meter_rules
+part staging_rules
+part standby_rules
 
 import ./config { Config, Kw, Thresholds, UnitConfig }
 import ./demand { Demand, Lasting, Reading, covers, has_expired, is_highest, is_lowest, is_recent }
@@ -155,6 +161,10 @@ pub fn Supervisor.handle(edit self, input: Input, now: Duration) -> List<Output>
   }
 
   claim if succeeds { @has_reported_silence(now) } else { @has_silence == old @has_silence }
+
+  // A shortage raises its alarm, and a dip in demand doesn't clear it.
+  claim @has_shortage
+    == if succeeds { @is_shortage_due(old @has_shortage) } else { old @has_shortage }
 
   // The operator is told when a disabled unit is off or has no relief, and it really is off.
   claim if succeeds {
@@ -635,6 +645,7 @@ fn Supervisor.stage(edit self, edit turn: Turn) {
   proved require turn.rotated is none and turn.cancelled is none and not @is_quitting
   claim @has_replaced(old @units, old turn.failed, turn.rotated, turn.outputs)
   claim @follows_demand() and turn.lacks_relief == @lacks_relief()
+  claim @has_shortage == @is_shortage_due(old @has_shortage)
   claim @has_reason_for_rotations(old @units, turn.rotated, turn.cancelled)
   claim if turn.rotated is some(at) { 0 <= at < @units.size }
   claim if turn.cancelled is some(at) { 0 <= at < @units.size }

@@ -1,3 +1,4 @@
+import random
 import ./equipment { Action, Answer }
 
 // A and B have 1000 kW each, and C, which ranks last, has 500.
@@ -129,6 +130,17 @@ test "after a silence, a failed unit is replaced until readings cover a whole st
   var supervisor = plant(["A", "B"], 100, 100s)
   for second in 600..900 by 60 { _ = supervisor.handle(:demand(100), second * 1s) }
   expect supervisor.handle(:for_unit("A", :tripped), at).has(:standby("A", "C")) == is_replaced
+}
+
+test "with every unit on, no noise between high readings makes a shortage flap" (seed: u64) {
+  var supervisor = plant(["A", "B", "C"], 2350), rng = random.new(seed)
+  expect supervisor.handle(:tick, 120s) == [Output.shortage_began]
+
+  // The units carry 2250 kW, and at least one reading in each stop delay is above that.
+  for second in 130..3000 by 10 {
+    kw = if second % 290 == 0 { 2251 } else { rng.below(2501) }
+    expect supervisor.handle(:demand(u32(kw)), second * 1s) == []
+  }
 }
 
 test "a shortage isn't cleared until readings cover a whole start delay again" {
