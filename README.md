@@ -86,7 +86,7 @@ The first `flow_lost` during a `check` or a `confirm_flow` asks again at once, u
 |-|-|
 | `alarm KIND UNIT` | One of the alarms above, or `flow_lost` or `tripped`. |
 | `standby UNIT replaces UNIT`, `alarm no_standby UNIT` | What became of a failed unit's duty. |
-| `alarm short_of_capacity`, `cleared short_of_capacity` | Demand calls for another unit, and none can start. |
+| `alarm short_of_capacity`, `cleared short_of_capacity` | Lasting demand calls for another unit, and none can start. It's cleared once, after an input's starts and stops, some unit can still start or the units on duty carry the load. |
 | `alarm no_reading`, `cleared no_reading` | The meter has fallen silent, or has sent a reading again. Neither is said after `quit`. |
 | `out_of_service UNIT` | A disabled unit is off. It's said once until the unit is enabled. |
 | `alarm no_relief UNIT` | A disabled unit is still needed, and no other can start. It's raised once until the unit is enabled. |
@@ -110,11 +110,12 @@ Pumps, valves and chillers (src/safety.stet and src/channel_rules.stet):
 - A chiller that has reported running gets its minimum run, unless it trips, loses flow or the supervisor quits.
 - After `quit`, every unit is idle or stopping, and no start begins. `finished` is said once they're all idle, and by then every chiller, pump and valve has been reported off.
 
-Demand (src/staging_rules.stet and src/meter_rules.stet):
+Demand (src/staging_rules.stet, src/capacity_rules.stet and src/meter_rules.stet):
 - A unit only starts as a standby, or because every reading for the whole start delay was above the start threshold of the units on duty that weren't leaving. If several start together, each is needed after counting those before it, so a spike adds none.
 - A unit is only stopped if every reading for the whole stop delay was within the stop threshold of the units left running, not counting any that are leaving. The exceptions are quitting, a fault, a unit that's found partway and a handover.
 - Until it quits, it starts units while lasting demand calls for one and any can start. It stops each that lasting demand can spare, once that has had its minimum run.
 - With `max_reading_age_seconds`, demand only counts as lasting if a fresh reading covered every moment of the delay. So while the meter is silent, nothing starts or stops for demand or for a handover, and a unit on duty that fails gets a standby or `no_standby`.
+- Until it quits, a shortage begins when lasting demand is above the start threshold of the units on duty. It ends just when some unit can start or the units on duty carry the load, so no dip ends it. Both need readings that cover a whole start delay. Saying so with `short_of_capacity` is only tested.
 - Until it quits, the first accepted input that finds the meter silent raises `no_reading`, once, and the next reading clears it. Neither is said at any other time.
 
 Handovers (src/handover_rules.stet, and the files above):
@@ -161,7 +162,7 @@ These are only tested:
 - that units which fail together each get a different standby
 - that a retry never comes early, and that the alarms for a late check, a late stop and a shortage are sent
 - where a `start_chiller` comes among the other messages, and that waiting uses no command number
-- where `no_reading` comes among the other messages, and that `short_of_capacity` stays as it is while demand is unknown
+- where `no_reading` comes among the other messages
 - that equipment which does answer gets all the way through a start or a shutdown
 
 src/session.tests plays whole plants of one to five units, with random settings, on both clocks. They have random faults, a meter that falls silent, units that are queued, disabled or rotated, and a channel that loses, delays and repeats messages. src/main.tests runs the program on a simulated machine, where it checks the real clock's timers under each kind of input, and pauses and restarts it. The scripts in test/ run the built program, with real time, real signals, a flood of skipped lines and a full pipe.

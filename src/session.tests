@@ -386,6 +386,7 @@ fn Plant.hear_next(edit self, edit replies: List<Str>, edit failed_on_duty: List
     }
     ["alarm", "short_of_capacity"] | ["cleared", "short_of_capacity"] => {
       expect @is_short == reply.starts_with("cleared") and @knows_if_short()
+      expect if @is_short { @has_room() } else { @stayed_above(@kw_on_duty()) }
       @is_short = not @is_short
     }
     ["alarm", "no_reading"] | ["cleared", "no_reading"] => {
@@ -426,7 +427,10 @@ fn Plant.check_nothing_is_due(self) {
   expect @queue.is_empty() or @now * 1s < @gap_ends_at
   if @is_quitting { return }
   expect @has_no_reading == @is_meter_silent()
-  expect @is_short == @stayed_above(@kw_on_duty()) or not @knows_if_short()
+  if @knows_if_short() {
+    expect if @is_short { not @has_room() } else { not @stayed_above(@kw_on_duty()) }
+  }
+
   needs_more = @stayed_above(@kw_staying())
   expect not @machines.any(each => @is_spare(each) or (needs_more and each.is_ready(@now)))
 }
@@ -473,6 +477,10 @@ fn Plant.stayed_within(self, capacity: Int) -> Bool {
 fn Plant.is_carried_by(self, capacity: Int) -> Bool {
   limit = capacity * @settings.staging.start_above_percent
   @has_lasted(@settings.staging.stop_delay_seconds, kw => kw * 100 <= limit)
+}
+
+fn Plant.has_room(self) -> Bool {
+  @machines.any(each => each.is_ready(@now)) or @is_carried_by(@kw_on_duty())
 }
 
 fn Plant.is_spare(self, machine: Machine) -> Bool {

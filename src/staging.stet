@@ -94,6 +94,12 @@ pub fn is_short(units: [Unit], demand: Lasting, thresholds: Thresholds) -> Bool 
   is_too_little(capacity_on_duty(units), demand, thresholds)
 }
 
+// Whether a shortage is over. A dip in demand isn't enough, or a noisy meter would make it flap.
+pub fn has_room(units: [Unit], demand: Lasting, thresholds: Thresholds, now: Duration) -> Bool {
+  units.any(unit => unit.can_start(now))
+    or carries_load(capacity_on_duty(units), demand, thresholds)
+}
+
 // Whether demand has been within the start threshold of this capacity for the whole stop delay.
 fn carries_load(capacity: Int, demand: Lasting, thresholds: Thresholds) -> Bool {
   demand.at_most is some(kw) and not is_above(kw, thresholds.start_above_percent, capacity)

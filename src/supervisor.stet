@@ -691,13 +691,27 @@ fn Supervisor.stage(edit self, edit turn: Turn) {
   }
 
   turn.lacks_relief = staging.needs_another(@units, demand, @thresholds)
+  @report_shortage(edit turn, demand)
+}
+
+fn Supervisor.report_shortage(edit self, edit turn: Turn, demand: Lasting) {
+  proved require @is_heard(turn) and @is_summed_up_by(demand) and not @is_quitting
+  proved require turn.lacks_relief == @lacks_relief()
+  claim @has_shortage == @is_shortage_due(old @has_shortage)
+  claim @extends(old turn, turn)
+  claim standby_notices(turn.outputs) == standby_notices(old turn.outputs)
 
   // Without readings for a whole start delay, nobody knows whether the plant is short.
-  is_short = turn.lacks_relief and staging.is_short(@units, demand, @thresholds)
-  if demand.at_least is not none and is_short != @has_shortage {
-    @has_shortage = is_short
-    turn.outputs.push(if is_short { :shortage_began } else { :shortage_ended })
+  if demand.at_least is none { return }
+  is_short = if @has_shortage {
+    not staging.has_room(@units, demand, @thresholds, @now)
+  } else {
+    turn.lacks_relief and staging.is_short(@units, demand, @thresholds)
   }
+
+  if is_short == @has_shortage { return }
+  @has_shortage = is_short
+  turn.outputs.push(if is_short { :shortage_began } else { :shortage_ended })
 }
 
 // A standby doesn't wait for the start delay, which the failed unit has already served.
