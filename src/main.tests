@@ -1488,6 +1488,32 @@ test "on the real clock, a gap ends on time, whatever the input is doing" with s
   })
 }
 
+// Runs the scene on the real clock, just after A has been switched on, with B queued for a second.
+fn with_b_queued(scene: fn(HostProcess)) {
+  settings = with_gap(quick_example(), "1")
+  scenarios.run(main, autostart: false, files: [("plant.json", settings)], () => {
+    process = start_command("plant.json")
+    send(process, "{a_is_running.replace("running", "off")}demand 1700\n")
+    _ = chat(process, "", 2150ms)
+    flow = "report A 2 valve_open\nreport A 3 pump_running\nreport A 4 flow_confirmed\n"
+    send(process, "{flow}{flow.replace("A", "B")}report A 5 chiller_running\n")
+    expect chat(process, "", 50ms).last() == "command B 4 confirm_flow"
+    scene(process)
+  })
+}
+
+test "after a pause, a queued unit isn't switched on while its fault is waiting" with scenarios {
+  fault = each("flow_lost B", "tripped B", "quit")
+  with_b_queued(process => {
+    process.signal(:stop)
+    send(process, "demand 1700\n{fault}\n")
+    _ = tasks.sleep(1600ms)
+    process.signal(:cont)
+    expect chat(process, "", 50ms).filter(line => line.starts_with("command B"))
+      == ["command B 5 stop_chiller"]
+  })
+}
+
 test "after a second loss of flow, the question waits for its retry" with scenarios {
   input = """
     report A 1 found_off
