@@ -1514,6 +1514,39 @@ test "after a pause, a queued unit isn't switched on while its fault is waiting"
   })
 }
 
+type Ending = no_fault | flow_lost | tripped | quit | signal | closed_input
+type ChatterIndex = Int where 0 <= it < 9
+type TenthOfGap = Int where 0 <= it <= 8
+type Padding = Int where 0 <= it <= 1_000_000
+
+test "after any hold-up, a queued unit is switched on just if nothing that waits is a fault" (
+  begins: TenthOfGap,
+  length: Tenths,
+  lines: [ChatterIndex; 4],
+  padding: Padding,
+  ending: Ending,
+) with scenarios {
+  with_b_queued(process => {
+    _ = tasks.sleep(begins * 100ms)
+    process.signal(:stop)
+    for line in lines { send(process, chatter[line]) }
+    process.type_text("{" ".repeat(padding)}\n")
+    match ending {
+      :no_fault => {}
+      :flow_lost | :tripped => send(process, "{ending.name} B\n")
+      :quit => send(process, "quit\n")
+      :signal => process.signal(:term)
+      :closed_input => process.close_input()
+    }
+
+    _ = tasks.sleep(1s + length * 100ms)
+    process.signal(:cont)
+    _ = tasks.sleep(50ms)
+    action = if ending is :no_fault { "start_chiller" } else { "stop_chiller" }
+    expect output(process).contains("command B 5 {action}\n")
+  })
+}
+
 test "after a second loss of flow, the question waits for its retry" with scenarios {
   input = """
     report A 1 found_off
