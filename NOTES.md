@@ -18,8 +18,9 @@ None.
 12. A handover never stops a chiller before the others that are running carry the load. That means that demand has been at or below the start share of their capacity for the whole stop delay.
 13. A handover never cuts a minimum run or rest short, and rule 3 holds during one too.
 14. With `start_gap_seconds`, no two chillers are switched on less than the gap apart. A chiller is switched on when its `start_chiller` is first sent.
-15. A queued unit waits only for the gap and for those queued before it.
+15. A queued unit waits only for the gap, for those queued before it and, on the real clock, for up to 1 MiB of input that's already waiting.
 16. `flow_lost` makes at most one command early in each step, and no confirmation from before a loss of flow ever counts.
+17. A queued chiller isn't switched on after a hold-up while its fault is waiting, within that 1 MiB.
 
 ## Other rules
 - Nothing is saved, so run times, rotations and a gap that's underway are forgotten at a restart.
@@ -32,6 +33,7 @@ None.
 - Any lasting demand above 0 starts the first unit, and the last one only stops at 0, even if it's disabled.
 - A start isn't abandoned because demand has fallen.
 - A `start_chiller` that doesn't have to wait directly follows its `flow_confirmed`, before that instant's retries and timeouts.
+- On the real clock, a delayed `start_chiller` also follows all that the waiting lines lead to, even `no_reading` or a standby. A signal to quit or the end of the input that's waiting keeps the unit from being switched on, as `quit` does.
 - Units whose flow is confirmed in the same instant queue in the order of their reports. One that's backed out loses its place.
 - A gap runs its whole length, even if the chiller that began it fails.
 - A start doesn't skip a small unit that ranks first. It starts together with the large one that's needed, and may stop again after its minimum run.

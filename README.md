@@ -30,6 +30,7 @@ A chiller is *switched on* when its `start_chiller` is first sent. With `start_g
 - Valves and pumps still start together. Once its flow is confirmed, a unit is *queued*, even if it's a standby or a relief. As soon as no gap is underway, the unit that was queued first is switched on, with no second flow check.
 - A queued unit counts as starting. So it's backed out if it trips or loses flow, and is shut down by `quit`, but it keeps its place if it's disabled or demand falls.
 - Waiting has no timeout and uses no command number. `answer_seconds` counts from the switch-on.
+- On the real clock, the lines and signals that are already waiting are handled before a queued unit is switched on, so a fault that was sent during a hold-up is heard first. **The limit is 1 MiB:** once that much has been read since the gap was found to be over, the unit is switched on even if more is waiting. A `start_chiller` that needn't wait still directly follows its `flow_confirmed`.
 - A delayed `start_chiller` follows that instant's retries and timeouts, and comes before `no_reading` and any standby. A jump of the manual clock switches on one chiller at most, and the next gap counts from the new time.
 
 **The gap spaces commands,** so one that's lost and retried can bring two real starts closer. So can one that's held up on its way. A gap doesn't survive a restart.
@@ -127,7 +128,7 @@ Handovers (src/handover_rules.stet, and the files above):
 The start gap (src/gap_rules.stet):
 - With `start_gap_seconds`, no two chillers are switched on less than the gap apart. That's proved of when the supervisor decides to send each `start_chiller`. If writing the first is held up, the two can be written up to a second closer, and a reader that stalls can get them together.
 - A unit joins the back of the queue when its flow is confirmed, and only leaves when it's switched on, trips or loses flow, or the supervisor quits.
-- The first accepted input that finds no gap underway switches on the unit at the front, and no other unit is ever switched on. Only a switch-on begins a gap. Without the setting, no unit is left queued.
+- The first accepted input that finds no gap underway switches on the unit at the front, and no other unit is ever switched on. But if the supervisor is told that more input may be waiting, no unit that was already queued is switched on. Only a switch-on begins a gap. Without the setting, no unit is left queued.
 
 Faults and timers (src/standby_rules.stet):
 - A unit on duty is backed out and locked out, with the right alarm, if it trips, if it loses flow that was confirmed, or if any step of its start is late. An answer still counts if it's read before the supervisor next looks at its timers, which it does after each message, and ten times a second while none arrives.
@@ -137,7 +138,8 @@ Faults and timers (src/standby_rules.stet):
 - Handling an input never hangs. After any that's accepted, every unanswered command has been sent within the retry interval, and no start is past its deadline, whatever the other units are waiting for.
 
 Around the supervisor (src/session.stet and src/main.stet):
-- Before each wait for input, no retry, deadline, switch-on or `no_reading` alarm is left due, even if what arrived held no message.
+- Before each wait for input, no retry, deadline or `no_reading` alarm is left due, even if what arrived held no message. Nor is a switch-on, except on the real clock, while its count of the input that was read ahead of it is under 1 MiB.
+- On the real clock, the supervisor is told with each line that more may be waiting, until that count reaches 1 MiB. Keeping the count, and finding out that nothing is waiting, are only tested.
 - Each message that's been parsed, other than `time`, reaches the supervisor unchanged. All that the supervisor says goes into a buffer in order, and what's taken from that buffer is written to standard output.
 - The main loop only exits with 0 once everything has been reported off.
 
@@ -146,7 +148,7 @@ Choosing units (src/staging.stet):
 - A unit is only picked to rotate if it's due, no unit is leaving and the running units carry the load.
 
 ## Where the proofs stop
-They go by what the equipment reports, and by when each message is read, one line at a time. So a loss of flow that's still waiting to be read doesn't stop a switch-on. They take it that the equipment tells the truth, and carries out commands in order. They don't rule out a panic. That the time never goes back is checked at run time, on every input.
+They go by what the equipment reports, and by when each message is read, one line at a time. So a loss of flow doesn't stop a switch-on if it arrives after the last look at the input, or waits behind the `flow_confirmed` of a unit that needn't queue. They take it that the equipment tells the truth, and carries out commands in order. They don't rule out a panic. That the time never goes back is checked at run time, on every input.
 
 Nothing is proved across a restart, which forgets lockouts, which units are disabled and any gap that's underway.
 
@@ -165,4 +167,4 @@ These are only tested:
 - where `no_reading` comes among the other messages
 - that equipment which does answer gets all the way through a start or a shutdown
 
-src/session.tests plays whole plants of one to five units, with random settings, on both clocks. They have random faults, a meter that falls silent, units that are queued, disabled or rotated, and a channel that loses, delays and repeats messages. src/main.tests runs the program on a simulated machine, where it checks the real clock's timers under each kind of input, and pauses and restarts it. The scripts in test/ run the built program, with real time, real signals, a flood of skipped lines and a full pipe.
+src/session.tests plays whole plants of one to five units, with random settings, on both clocks. They have random faults, a meter that falls silent, units that are queued, disabled or rotated, and a channel that loses, delays and repeats messages. src/main.tests runs the program on a simulated machine, where it checks the real clock's timers under each kind of input, and pauses and restarts it. The scripts in test/ run the built program, with real time, real signals, floods, a full pipe, and a pause that leaves a fault waiting.

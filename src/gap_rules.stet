@@ -44,8 +44,8 @@ spec fn Supervisor.queue_after_input(self, input: Input, now: Duration) -> [Int]
 }
 
 // The unit in this queue whose turn has come, if any's has.
-spec fn Supervisor.next_due(self, queue: [Int], now: Duration) -> Int? {
-  if @is_gap_underway(now) { none } else { queue.first() }
+spec fn Supervisor.next_due(self, queue: [Int], now: Duration, is_held: Bool) -> Int? {
+  if is_held or @is_gap_underway(now) { none } else { queue.first() }
 }
 
 spec fn switches_on_just(due: Int?, before: [Unit], outputs: [Output]) -> Bool {

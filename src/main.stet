@@ -45,10 +45,14 @@ fn supervise(edit session: Session, signals: sockets.SignalQueue) -> u8 {
     if session.is_finished() { return 0 }
     if not is_input_open { return abandon("the input has ended") }
 
-    (input, signal, _) =
-      tasks.race(() => Stdin.read(1 << 16), () => signals.next(), () => tasks.sleep(tick_interval))
+    // A switch-on that's due only waits for input that has already arrived.
+    wait = if session.is_switch_on_due() { 0s } else { tick_interval }
+    (arrived, signal, _) = tasks.race(read_input, () => signals.next(), () => tasks.sleep(wait))
     session.note_elapsed(Clock.monotonic() - started)
-    if signal is not none { session.quit() }
+
+    // A hold-up may have come between that wait and the clock's reading, so look again.
+    input = if arrived is :timed_out | :canceled { read_waiting_input() } else { arrived }
+    if (signal else signals.next(wait: 0s)) is not none { session.quit() }
     match take input {
       :ok(bytes) => session.receive(bytes, false)
       :timed_out | :canceled => session.tick()
@@ -61,6 +65,11 @@ fn supervise(edit session: Session, signals: sockets.SignalQueue) -> u8 {
     }
   }
 }
+
+fn read_input() -> Stdin.read { Stdin.read(1 << 16) }
+
+// It's canceled if there's nothing to read at once.
+fn read_waiting_input() -> Stdin.read { tasks.race(read_input, () => tasks.sleep(0s)).0 }
 
 fn abandon(reason: LogLine) -> u8 {
   io.report(1, "chillers: {reason}, so equipment may have been left on")

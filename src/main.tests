@@ -1,4 +1,5 @@
 // These tests run the real main on a simulated machine.
+import sim
 import tasks
 import unix
 import server/scenarios { CommandResult, HostProcess, becomes_true, run_command, start_command }
@@ -1490,6 +1491,9 @@ test "on the real clock, a gap ends on time, whatever the input is doing" with s
 
 // Runs the scene on the real clock, just after A has been switched on, with B queued for a second.
 fn with_b_queued(scene: fn(HostProcess)) {
+  // A simulated read that's late can't be told from input that hadn't arrived yet. A real one
+  // returns what's waiting at once, which test/waiting_fault.py relies on.
+  sim.set_max_delay(0ms)
   settings = with_gap(quick_example(), "1")
   scenarios.run(main, autostart: false, files: [("plant.json", settings)], () => {
     process = start_command("plant.json")
@@ -1544,6 +1548,35 @@ test "after any hold-up, a queued unit is switched on just if nothing that waits
     _ = tasks.sleep(50ms)
     action = if ending is :no_fault { "start_chiller" } else { "stop_chiller" }
     expect output(process).contains("command B 5 {action}\n")
+  })
+}
+
+test "a switch-on waits for a MiB of input, and no more" with scenarios {
+  (size, action) = each((1 << 20, "stop_chiller"), ((1 << 20) + (1 << 17), "start_chiller"))
+  with_b_queued(process => {
+    process.signal(:stop)
+    process.type_text("\nflow_lost B\n".pad_start(size, '\n'))
+    _ = tasks.sleep(2s)
+    process.signal(:cont)
+    _ = tasks.sleep(50ms)
+    expect output(process).contains("command B 5 {action}\n")
+  })
+}
+
+test "with input waiting, a start_chiller that needn't wait directly follows its flow_confirmed"
+    with scenarios {
+  with_b_queued(process => {
+    process.signal(:stop)
+    flow = "report C 2 valve_open\nreport C 3 pump_running\nreport C 4 flow_confirmed\n"
+    send(process, "demand 1700\nflow_lost B\n{flow}status\n")
+    _ = tasks.sleep(2s)
+    process.signal(:cont)
+    expect chat(process, "", 50ms).last_items(4) == [
+      "command C 5 start_chiller",
+      "status A running",
+      "status B awaiting stop_chiller locked_out",
+      "status C awaiting start_chiller",
+    ]
   })
 }
 

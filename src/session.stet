@@ -14,12 +14,17 @@ const max_line_bytes = 1 << 20
 // input far more often, unless it's paused or nobody is reading its output.
 const longest_step = 1s
 
+// How much waiting input is handled ahead of a switch-on that's due. A flood mustn't put it off for
+// good.
+const max_backlog_bytes = 1 << 20
+
 pub unique type Session {
   supervisor: Supervisor,
   has_manual_clock: Bool,
   now: Duration = 0s,
   elapsed: Duration = 0s,        // by the real clock, when that was last read
   handled_at: Duration? = none,  // when the supervisor last accepted an input
+  backlog_bytes: Int = 0,        // what has been read while a switch-on was due
   lines: streams.LineReader = streams.LineReader.new(max_line_bytes),
   unsent: Text = "",
 }
@@ -27,15 +32,16 @@ pub unique type Session {
   claim if @handled_at is some(time) {
     @supervisor.is_up_to_date(time)
       and @supervisor.has_reported_silence(time)
-      and @supervisor.has_no_needless_wait(time)
+      and (@supervisor.has_no_needless_wait(time) or not @has_manual_clock)
   }
 
 // Whether every retry, timeout, silence and switch-on that's due by the session's clock has been
-// dealt with.
+// dealt with. On the real clock, a switch-on may be left for the input that's waiting, up to a MiB.
 pub spec fn Session.is_up_to_date(self) -> Bool {
   @supervisor.is_up_to_date(@now)
     and @supervisor.has_reported_silence(@now)
-    and @supervisor.has_no_needless_wait(@now)
+    and (@supervisor.has_no_needless_wait(@now)
+      or (not @has_manual_clock and @backlog_bytes < 1 << 20))
 }
 
 pub fn Session.new(config: Config, has_manual_clock: Bool, first_number: FirstNumber) -> Session {
@@ -51,6 +57,8 @@ pub fn Session.is_finished(self) -> Bool {
 
   @supervisor.is_finished()
 }
+
+pub fn Session.is_switch_on_due(self) -> Bool { @supervisor.is_switch_on_due(@now) }
 
 // The main loop calls this before each wait, so it can't leave the timers out of any round.
 pub fn Session.take_unsent(edit self) -> Text {
@@ -69,15 +77,25 @@ pub fn Session.note_elapsed(edit self, elapsed: Duration) {
   @elapsed = elapsed
 }
 
-// Each input may begin a rotation. So a tick only counts as one if time has passed, or a session on
-// the manual clock would depend on how its lines happened to arrive.
+// Tells the session that no input is waiting, so that it can switch a queued unit on.
 pub fn Session.tick(edit self) {
-  if @handled_at == @now { return }
-  @handle(:tick) catch _ { panic("a tick names no unit") }
+  claim @is_up_to_date() and not @is_switch_on_due()
+
+  @look_at_timers(false)
+  @backlog_bytes = 0
+}
+
+// Each input may begin a rotation. So a tick only counts as one if time has passed or it has a unit
+// to switch on, or a session on the manual clock would depend on how its lines happened to arrive.
+fn Session.look_at_timers(edit self, is_behind: Bool) {
+  proved require not (is_behind and @has_manual_clock)
+
+  if @handled_at == @now and (is_behind or not @is_switch_on_due()) { return }
+  @handle(:tick, is_behind) catch _ { panic("a tick names no unit") }
 }
 
 pub fn Session.quit(edit self) {
-  @handle(:quit) catch _ { panic("quitting names no unit") }
+  @handle(:quit, false) catch _ { panic("quitting names no unit") }
 }
 
 // Handles each line that these bytes complete. A bad line is reported and skipped, since the plant
@@ -86,6 +104,12 @@ pub fn Session.receive(edit self, take bytes: List<u8>, is_last: Bool) {
   claim @is_up_to_date()
   claim (old @unsent).bytes.is_prefix_of(@unsent.bytes)
 
+  // On the real clock, more lines may be waiting, so only a whole MiB of them lets a queue move.
+  claim before Session.handle(session, _, is_behind) {
+    is_behind or session.has_manual_clock or session.backlog_bytes >= 1 << 20
+  }
+
+  size = bytes.size
   while not @is_finished() {
     {
       if not @lines.next_from_buffer(edit bytes, is_last) { break }
@@ -104,28 +128,29 @@ pub fn Session.receive(edit self, take bytes: List<u8>, is_last: Bool) {
   }
 
   // Time has passed even if the bytes held no message, and more of them may always be waiting.
-  @tick()
+  @backlog_bytes = if @is_switch_on_due() { @backlog_bytes + size } else { 0 }
+  if @backlog_bytes < max_backlog_bytes { @look_at_timers(not @has_manual_clock) } else { @tick() }
 }
 
 fn Session.handle_line(edit self) {
   // A line that holds an input is passed on as it was read, and no other input is made up.
   claim Session.handle.calls.size <= 1
   claim if messages.parse((old @lines).line()) returns some(:input(input)) {
-    Session.handle(_, input) called
+    Session.handle(_, input, _) called
   }
 
-  claim before Session.handle(_, input) {
+  claim before Session.handle(_, input, _) {
     input is :tick
       or (messages.parse((old @lines).line()) returns some(:input(parsed)) and parsed == input)
   }
 
   match messages.parse(@lines.line()) else return {
-    :input(input) => @handle(input)
+    :input(input) => @handle(input, not @has_manual_clock)
     :time(time) => {
       if not @has_manual_clock { fail ClockProblem.not_manual }
       if time < @now { fail ClockProblem.backward }
       @now = time
-      @handle(:tick)
+      @handle(:tick, false)
     }
   }
 }
@@ -140,17 +165,25 @@ fn add_lines(edit text: Text, outputs: [Output]) {
   for output in outputs { text.add("{messages.format(output)}\n") }
 }
 
-fn Session.handle(edit self, input: Input) {
-  claim if succeeds { @is_up_to_date() }
+fn Session.handle(edit self, input: Input, is_behind: Bool) {
+  proved require not (is_behind and @has_manual_clock)
+  claim if succeeds {
+    @supervisor.is_up_to_date(@now)
+      and @supervisor.has_reported_silence(@now)
+      and (is_behind or @supervisor.has_no_needless_wait(@now))
+  }
 
   // The supervisor gets the input once, and all that it says is sent on, in order.
   claim Supervisor.handle.calls.size == if (old self).is_finished() { 0 } else { 1 }
-  claim before Supervisor.handle(_, given, time) { given == input and time == old @now }
-  claim every Supervisor.handle(_, _, _) returned outputs {
+  claim before Supervisor.handle(_, given, time, is_held) {
+    given == input and time == old @now and is_held == is_behind
+  }
+
+  claim every Supervisor.handle(_, _, _, _) returned outputs {
     @unsent.bytes == (old @unsent).bytes + as_lines(outputs)
   }
 
   if @is_finished() { return }
-  add_lines(edit @unsent, @supervisor.handle(input, @now))
+  add_lines(edit @unsent, @supervisor.handle(input, @now, is_behind))
   @handled_at = @now
 }

@@ -280,10 +280,7 @@ fn Plant.tell_time(edit self) {
   if @timing is :manual_clock { return @send("time {@now}") }
   @session.note_elapsed(@now * 1s)
   match @rng.below(6) {
-    0 => {
-      @session.tick()
-      @hear_replies(0)
-    }
+    0 => @tick()
     1 => @send(if @rng.below(2) == 0 { "" } else { "# alive" })
     2 => {
       bad_lines = ["demand -1", "tripped Z", "time 5"]
@@ -298,9 +295,25 @@ fn Plant.tell_time(edit self) {
   }
 }
 
+// On the real clock, a unit that has had to wait is only switched on once main has found that no
+// more input is waiting.
+fn Plant.hear_replies(edit self, error_count: Int) {
+  @hear_turn(error_count)
+  if @timing is :real_clock and @is_switch_on_due() { @tick() }
+  expect not @is_switch_on_due()
+}
+
+fn Plant.is_switch_on_due(self) -> Bool { not @queue.is_empty() and @now * 1s >= @gap_ends_at }
+
+fn Plant.tick(edit self) {
+  @session.tick()
+  @hear_turn(0)
+  expect not @is_switch_on_due()
+}
+
 // Follows one input's decisions in their order: standbys, a rotation, starts, a cancellation,
 // stops.
-fn Plant.hear_replies(edit self, error_count: Int) {
+fn Plant.hear_turn(edit self, error_count: Int) {
   text = @session.take_unsent()
   expect if @has_finished { text == "" } else { text.count("error line") == error_count }
   var replies = text.lines().reversed(), failed_on_duty = List<Int>()
@@ -424,7 +437,6 @@ fn Plant.check_nothing_is_due(self) {
     expect not @is_overdue(machine) or (machine.is_late and not machine.is_on_duty())
   }
 
-  expect @queue.is_empty() or @now * 1s < @gap_ends_at
   if @is_quitting { return }
   expect @has_no_reading == @is_meter_silent()
   if @knows_if_short() {
@@ -613,13 +625,21 @@ fn Plant.pass_second(edit self, kw: Int) {
   due = @in_transit.filter(report => report.due <= @now)
   @in_transit.retain(report => report.due > @now)
   for report in due {
-    if @machines[report.unit].is_answered_by(report) {
+    is_first = @queue.is_empty() and @now * 1s >= @gap_ends_at
+    is_answer = @machines[report.unit].is_answered_by(report)
+    if is_answer {
       @machines[report.unit].heard = report.answer
       @machines[report.unit].heard_at = @now
       if report.answer == "flow_confirmed" { @queue.push(report.unit) }
     }
 
-    @send("report {report.unit} {report.number} {report.answer}")
+    line = "report {report.unit} {report.number} {report.answer}\n"
+    @session.receive(line.into_bytes(), false)
+    if is_answer and is_first and report.answer == "flow_confirmed" {
+      expect @session.unsent.starts_with("command {report.unit} {report.number + 1} start_chiller")
+    }
+
+    @hear_replies(0)
   }
 
   unit = @rng.below(@machines.size)

@@ -111,8 +111,25 @@ pub spec fn Supervisor.is_up_to_date(self, now: Duration) -> Bool {
   every unit in @units { unit.is_up_to_date(now) }
 }
 
-// `now` is the time since the supervisor started.
-pub fn Supervisor.handle(edit self, input: Input, now: Duration) -> List<Output> {
+// Whether a unit is queued, and no gap is underway.
+pub fn Supervisor.is_switch_on_due(self, now: Duration) -> Bool {
+  claim result == not @has_no_needless_wait(now)
+
+  proof begins_with_queued_unit(@queue, @units)
+  if @queue.is_empty() { return false }
+  gap = @thresholds.start_gap_seconds else return true
+  last = @switched_on_at else return true
+  now - last >= gap
+}
+
+// `now` is the time since the supervisor started. It's behind if more input may be waiting, which
+// could tell of a queued unit's fault.
+pub fn Supervisor.handle(
+  edit self,
+  input: Input,
+  now: Duration,
+  is_behind: Bool = false,
+) -> List<Output> {
   require now >= @now
   proved require @only_queues_with_gap()
 
@@ -185,14 +202,22 @@ pub fn Supervisor.handle(edit self, input: Input, now: Duration) -> List<Output>
   }
 
   // The unit that was queued first is switched on as soon as no gap is underway, and no other is.
+  // But a queue that has formed stands still while the supervisor is behind.
   claim if succeeds {
     waiting = (old self).queue_after_input(input, now)
-    due = (old self).next_due(waiting, now)
+    due = (old self).next_due(waiting, now, is_behind and old @queue.size > 0)
     switches_on_just(due, old @units, result)
       and @queue == without(waiting, due)
       and @switched_on_at == if due is none { old @switched_on_at } else { now }
   } else {
     @queue == old @queue and @switched_on_at == old @switched_on_at
+  }
+
+  // No queued unit is switched on while news of its fault may be waiting.
+  claim if succeeds and is_behind {
+    every unit in old @units {
+      if unit.phase is :queued { not is_switched_on(unit, result) }
+    }
   }
 
   // Starting currents never add up, and no unit is left waiting once the gap is over.
@@ -206,7 +231,7 @@ pub fn Supervisor.handle(edit self, input: Input, now: Duration) -> List<Output>
     }
   }
 
-  claim @only_queues_with_gap() and if succeeds { @has_no_needless_wait(now) }
+  claim @only_queues_with_gap() and if succeeds and not is_behind { @has_no_needless_wait(now) }
 
   // Whatever the input, and whatever the other units are waiting for, nothing is left undone.
   claim terminates
@@ -237,7 +262,7 @@ pub fn Supervisor.handle(edit self, input: Input, now: Duration) -> List<Output>
   }
 
   spec waiting = (old self).queue_after_input(input, now)
-  spec due = (old self).next_due(waiting, now)
+  spec due = (old self).next_due(waiting, now, is_behind and old @queue.size > 0)
 
   // A reading may be the first input since the last one expired, and mustn't hide that.
   was_silent = @demand.is_silent(now)
@@ -247,7 +272,7 @@ pub fn Supervisor.handle(edit self, input: Input, now: Duration) -> List<Output>
     ready.fault(i, input, now) == (old self).fault(i, input, now)
   }
 
-  @advance_sequences(edit turn, input)
+  @advance_sequences(edit turn, input, is_behind)
   prove @has_raised_new_faults(old @listeners, input, turn.outputs)
   prove @queue == without(waiting, due),
     @switched_on_at == if due is none { old @switched_on_at } else { now },
@@ -304,7 +329,7 @@ pub fn Supervisor.handle(edit self, input: Input, now: Duration) -> List<Output>
 }
 
 // Does all that an input means for the sequences that are underway, and begins no start.
-fn Supervisor.advance_sequences(edit self, edit turn: Turn, input: Input) {
+fn Supervisor.advance_sequences(edit self, edit turn: Turn, input: Input, is_behind: Bool) {
   proved require @is_new_turn(turn, input) and @only_queues_with_gap()
   claim fails == (input is :for_unit(name, _) and every unit in @units { unit.config.name != name })
   claim if fails { identical(self, old self) }
@@ -331,19 +356,21 @@ fn Supervisor.advance_sequences(edit self, edit turn: Turn, input: Input) {
 
   claim if succeeds {
     waiting = (old self).queue_after_input(input, @now)
-    due = (old self).next_due(waiting, @now)
+    due = (old self).next_due(waiting, @now, is_behind and old @queue.size > 0)
     switches_on_just(due, old @units, turn.outputs)
       and @queue == without(waiting, due)
       and @switched_on_at == if due is none { old @switched_on_at } else { @now }
   }
 
-  claim if succeeds { @queue.size == 0 or @is_gap_underway(@now) }
+  claim if succeeds {
+    @queue.size == 0 or @is_gap_underway(@now) or (is_behind and old @queue.size > 0)
+  }
 
   had_queue = not @queue.is_empty()
   @take_input(edit turn, input)
   spec heard = self
   spec said = turn.outputs
-  @run_timers(edit turn, had_queue)
+  @run_timers(edit turn, had_queue, is_behind)
   prove every i, unit in @units {
     every action: Action {
       if is_told(turn.outputs, unit, action) {
@@ -409,13 +436,13 @@ fn Supervisor.take_input(edit self, edit turn: Turn, input: Input) {
 
 // Sends the retries and the switch-on that are due, and deals with any step that's late. A unit
 // that hasn't had to wait is switched on first, and one that has is switched on last.
-fn Supervisor.run_timers(edit self, edit turn: Turn, has_waited: Bool) {
+fn Supervisor.run_timers(edit self, edit turn: Turn, has_waited: Bool, is_behind: Bool) {
   proved require @is_heard(turn)
   claim @extends(old turn, turn) and @is_up_to_date(@now)
   claim standby_notices(turn.outputs) == standby_notices(old turn.outputs)
   claim @has_noted_faults(old @units, old turn.failed, turn, @units.size, :tick)
   claim every i, unit in @units {
-    if (old self).next_due(old @queue, @now) == i {
+    if (old self).next_due(old @queue, @now, has_waited and is_behind) == i {
       (old @units)[i].phase is :queued
         and has_handled((old @units)[i], :switch_on, @now, unit)
         and is_told(turn.outputs, unit, :start_chiller)
@@ -424,7 +451,7 @@ fn Supervisor.run_timers(edit self, edit turn: Turn, has_waited: Bool) {
     }
   }
 
-  claim if (old self).next_due(old @queue, @now) is some(due) {
+  claim if (old self).next_due(old @queue, @now, has_waited and is_behind) is some(due) {
     @queue == without(old @queue, due) and @switched_on_at == @now
   } else {
     @queue == old @queue and @switched_on_at == old @switched_on_at
@@ -432,7 +459,7 @@ fn Supervisor.run_timers(edit self, edit turn: Turn, has_waited: Bool) {
 
   if has_waited {
     @tell_all(edit turn, :tick)
-    @switch_on_next(edit turn)
+    if not is_behind { @switch_on_next(edit turn) }
   } else {
     @switch_on_next(edit turn)
 
@@ -610,7 +637,7 @@ fn Supervisor.switch_on_next(edit self, edit turn: Turn) {
   proved require @is_heard(turn)
   claim @extends(old turn, turn) and turn.failed == old turn.failed
   claim standby_notices(turn.outputs) == standby_notices(old turn.outputs)
-  claim if (old self).next_due(old @queue, @now) is some(due) {
+  claim if (old self).next_due(old @queue, @now, false) is some(due) {
     0 <= due < @units.size
       and @units == (old @units).with_item_at(due, @units[due])
       and (old @units)[due].phase is :queued
@@ -629,14 +656,8 @@ fn Supervisor.switch_on_next(edit self, edit turn: Turn) {
       and @switched_on_at == old @switched_on_at
   }
 
-  at = @queue.first() else return
-  if @thresholds.start_gap_seconds is some(gap)
-      and @switched_on_at is some(last)
-      and @now - last < gap {
-    return
-  }
-
-  @tell(edit turn, at, :switch_on)
+  if not @is_switch_on_due(@now) { return }
+  @tell(edit turn, @queue[0], :switch_on)
   @switched_on_at = @now
 }
 
