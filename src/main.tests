@@ -1818,3 +1818,145 @@ test "a shortage is only cleared by a load that's carried, or a unit that can st
     """
   expect_session(small_plant(2, none), input, expected, 1)
 }
+
+test "demand that's mostly unmet raises an alarm, until the tally is back at 0" with scenarios {
+  input = """
+    report A 1 found_running
+    report B 1 found_off
+    demand 1500
+    time 110
+    demand 0
+    time 120
+    demand 1500
+    time 230
+    demand 0
+    time 240
+    demand 1500
+    time 350
+    demand 0
+    time 360
+    demand 1500
+    time 470
+    demand 0
+    time 480
+    demand 1500
+    time 590
+    demand 0
+    time 600
+    demand 1500
+    time 699.5
+    status
+    time 700
+    time 710
+    demand 900
+    time 1309.5
+    status
+    time 1310
+    """
+  expected = """
+    command A 1 check
+    command B 1 check
+    status A running
+    status B idle
+    alarm unmet_demand
+    status A running
+    status B idle
+    cleared unmet_demand
+    command A 2 stop_chiller
+    """
+  expect_session(small_plant(2, none), input, expected, 1)
+}
+
+test "the tally of unmet demand stands still from the moment that a reading expires"
+    with scenarios {
+  input = """
+    report A 1 found_off
+    demand 800
+    time 110
+    demand 0
+    time 120
+    demand 800
+    time 230
+    demand 0
+    time 240
+    demand 800
+    time 350
+    demand 0
+    time 360
+    demand 800
+    time 470
+    demand 0
+    time 480
+    demand 800
+    time 5000
+    demand 800
+    time 5084
+    status
+    time 5085
+    demand 800
+    time 5120
+    """
+  expected = """
+    command A 1 check
+    alarm no_reading
+    cleared no_reading
+    status A idle
+    alarm unmet_demand
+    command A 2 open_valve
+    command A 3 stop_chiller
+    """
+  expect_session(small_plant(1, 115), input, expected, 1)
+}
+
+test "demand isn't unmet if it's within the whole capacity, or a unit has just started"
+    with scenarios {
+  input = """
+    report A 1 found_running
+    report B 1 found_off
+    demand 1000
+    time 110
+    demand 900
+    time 120
+    demand 1000
+    time 230
+    demand 900
+    time 240
+    demand 1000
+    time 350
+    demand 900
+    time 360
+    demand 1000
+    time 470
+    demand 900
+    time 480
+    demand 1000
+    time 590
+    demand 900
+    time 600
+    demand 1000
+    time 710
+    demand 900
+    time 720
+    demand 1000
+    time 830
+    demand 900
+    time 840
+    demand 1000
+    status
+    demand 1500
+    time 9000
+    status
+    """
+  expected = """
+    command A 1 check
+    command B 1 check
+    status A running
+    status B idle
+    command B 2 open_valve
+    status A running
+    status B awaiting open_valve
+    command A 2 stop_chiller
+    command B 3 stop_chiller
+    """
+  expect_session(small_plant(2, none), input, expected, 1)
+}
