@@ -816,3 +816,32 @@ test "with a gap, a plant still gets up to its full load" (seed: u64) {
   plant.settle(plant.most_kw())
   expect plant.queue.is_empty() and not plant.stayed_above(plant.kw_running())
 }
+
+test "demand that's unmet most of the time brings an alarm, wherever its dips fall" (seed: u64) {
+  var rng = random.new(seed)
+  settings = random_settings(edit rng)
+  var session = Session.new(settings, false, 1), now = 0s
+  for unit in settings.units {
+    found = if rng.below(2) == 0 { "found_off" } else { "found_running" }
+    session.receive("report {unit.name} 1 {found}\n".into_bytes(), false)
+  }
+
+  // Demand is more than the whole plant could meet, for at least two thirds of the time.
+  too_much = settings.units.sum(unit => Int(unit.capacity_kw)) + 1
+  delay = settings.staging.start_delay_seconds
+  longest = 1 + rng.below(2 * (delay / 100ms))
+  while now < 16 * delay {
+    tenths = 1 + rng.below(longest)
+    for (kw, length) in [(rng.below(too_much), rng.below(tenths / 2 + 1)), (too_much, tenths)] {
+      session.receive("demand {kw}\n".into_bytes(), false)
+      for _ in 0..length {
+        now += 100ms
+        session.note_elapsed(now)
+        session.tick()
+      }
+    }
+  }
+
+  said = session.take_unsent()
+  expect said.contains("alarm unmet_demand") or said.contains("alarm short_of_capacity")
+}
