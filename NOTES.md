@@ -21,9 +21,10 @@ None.
 15. A queued unit waits only for the gap, for those queued before it and, on the real clock, for up to 1 MiB of input that's already waiting.
 16. `flow_lost` makes at most one command early in each step, and no confirmation from before a loss of flow ever counts.
 17. A queued chiller isn't switched on after a hold-up while its fault is waiting, within that 1 MiB.
+18. Demand that stays mostly unmet always brings an alarm, until the supervisor quits. It's `unmet_demand`, unless `short_of_capacity` or `no_reading` stands.
 
 ## Other rules
-- Nothing is saved, so run times, rotations and a gap that's underway are forgotten at a restart.
+- Nothing is saved, so run times, rotations, the tally of unmet demand and a gap that's underway are forgotten at a restart.
 - A unit that's found running is kept running, and its minimum run begins then. One that's found off begins its minimum rest then, so a cold start waits for that. One that's found partway is shut down at once, and isn't locked out.
 - A minimum rest begins when the valve has closed, even after a back-out.
 - Nothing is staged until there have been readings for a whole delay.
@@ -47,7 +48,8 @@ None.
 - `no_relief` is decided after an input's cancellation and stops. So a unit whose rotation was just cancelled counts, and a disabled unit that was just stopped raises no alarm.
 - A disabled unit that has raised `no_relief` gets no message when relief is found. `out_of_service` follows once it's off.
 - `enable` doesn't end a rotation.
-- A handover raises no alarm while demand keeps swinging across the other units' start threshold.
+- A handover raises no alarm of its own while demand keeps swinging across the other units' start threshold.
+- Over a jump of the manual clock, the tally of unmet demand goes by the reading and the units from before it. An `unmet_demand` that has been raised stays so during a shortage or a silence.
 - If the other running units already carry the load, a rotating unit stops at once with no relief, and `rotating` is still said.
 - `status` shows the units as they were before that input's own decisions.
 - With `--manual-clock`, only a line that's accepted is an input, so a rotation that follows another waits for the next one. On the real clock, each look at the timers is an input too.

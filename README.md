@@ -25,6 +25,12 @@ The unit with the lowest `priority` (0 by default) starts first, then the one wi
 
 While the meter is silent, no unit starts or stops for demand or for a handover. Sequences underway, retries, faults and quitting go on as usual. Both delays begin afresh from the next reading. Until readings cover a whole stop delay again, a unit on duty that fails always gets a standby or `no_standby`. Until they cover a whole start delay, `short_of_capacity` is neither raised nor cleared.
 
+## Unmet demand
+Demand is *unmet* while the latest reading is above the whole capacity of the units that are starting, queued or running, leaving or not. A meter that dips once in each start delay starts nothing, so the supervisor also keeps a tally of time, from 0 up to five start delays. It rises while demand is unmet, and otherwise falls equally fast.
+- `alarm unmet_demand` is said once, when an input leaves the tally full and demand still unmet. `cleared unmet_demand` is said when the tally is back at 0. Both come just after `short_of_capacity` in the order of messages.
+- Before the first reading, from the moment one expires, while `short_of_capacity` stands, and after `quit`, the tally stands still and neither is said.
+- The alarm starts and stops nothing. **Demand that's met half the time may never raise it.**
+
 ## The start gap
 A chiller is *switched on* when its `start_chiller` is first sent. With `start_gap_seconds`, that begins a gap for the whole plant, which ends at exactly its length. A retry begins none and isn't delayed, and a unit that's found running begins none.
 - Valves and pumps still start together. Once its flow is confirmed, a unit is *queued*, even if it's a standby or a relief. As soon as no gap is underway, the unit that was queued first is switched on, with no second flow check.
@@ -88,6 +94,7 @@ The first `flow_lost` during a `check` or a `confirm_flow` asks again at once, u
 | `alarm KIND UNIT` | One of the alarms above, or `flow_lost` or `tripped`. |
 | `standby UNIT replaces UNIT`, `alarm no_standby UNIT` | What became of a failed unit's duty. |
 | `alarm short_of_capacity`, `cleared short_of_capacity` | Lasting demand calls for another unit, and none can start. It's cleared once, after an input's starts and stops, some unit can still start or the units on duty carry the load. |
+| `alarm unmet_demand`, `cleared unmet_demand` | Demand has mostly been more than the units on duty can meet, or the tally of that is back at 0. |
 | `alarm no_reading`, `cleared no_reading` | The meter has fallen silent, or has sent a reading again. Neither is said after `quit`. |
 | `out_of_service UNIT` | A disabled unit is off. It's said once until the unit is enabled. |
 | `alarm no_relief UNIT` | A disabled unit is still needed, and no other can start. It's raised once until the unit is enabled. |
@@ -117,6 +124,7 @@ Demand (src/staging_rules.stet, src/capacity_rules.stet and src/meter_rules.stet
 - Until it quits, it starts units while lasting demand calls for one and any can start. It stops each that lasting demand can spare, once that has had its minimum run.
 - With `max_reading_age_seconds`, demand only counts as lasting if a fresh reading covered every moment of the delay. So while the meter is silent, nothing starts or stops for demand or for a handover, and a unit on duty that fails gets a standby or `no_standby`.
 - Until it quits, a shortage begins when lasting demand is above the start threshold of the units on duty. It ends just when some unit can start or the units on duty carry the load, so no dip ends it. Both need readings that cover a whole start delay. Saying so with `short_of_capacity` is only tested.
+- The tally of unmet demand rises, falls and stands still exactly as described above, and `unmet_demand` is raised and cleared by the first accepted input that should. That it's said at no other time is only tested.
 - Until it quits, the first accepted input that finds the meter silent raises `no_reading`, once, and the next reading clears it. Neither is said at any other time.
 
 Handovers (src/handover_rules.stet, and the files above):
@@ -164,7 +172,7 @@ These are only tested:
 - that units which fail together each get a different standby
 - that a retry never comes early, and that the alarms for a late check, a late stop and a shortage are sent
 - where a `start_chiller` comes among the other messages, and that waiting uses no command number
-- where `no_reading` comes among the other messages
+- where `no_reading` and `unmet_demand` come among the other messages
 - that equipment which does answer gets all the way through a start or a shutdown
 
 src/session.tests plays whole plants of one to five units, with random settings, on both clocks. They have random faults, a meter that falls silent, units that are queued, disabled or rotated, and a channel that loses, delays and repeats messages. src/main.tests runs the program on a simulated machine, where it checks the real clock's timers under each kind of input, and pauses and restarts it. The scripts in test/ run the built program, with real time, real signals, floods, a full pipe, and a pause that leaves a fault waiting.

@@ -34,6 +34,11 @@ pub spec fn has_expired(readings: [Reading], max_age: Duration?, now: Duration) 
   is_too_old(now - (readings.last()?.at else 0s), max_age)
 }
 
+pub spec fn expiry_or(now: Duration, readings: [Reading], max_age: Duration?) -> Duration {
+  limit = max_age else return now
+  if has_expired(readings, max_age, now) { (readings.last()?.at else 0s) + limit } else { now }
+}
+
 spec fn is_too_old(age: Duration, max_age: Duration?) -> Bool {
   max_age is some(limit) and age >= limit
 }
@@ -107,6 +112,19 @@ pub fn Demand.is_silent(self, now: Duration) -> Bool {
   claim result == has_expired(@readings, @max_age(), now)
 
   @lows.is_silent(now)
+}
+
+pub fn Demand.latest(self) -> Kw? {
+  claim result == @readings.last()?.kw
+
+  @lows.current
+}
+
+// Returns the time that the latest reading expired, or `now` if it hasn't.
+pub fn Demand.fresh_until(self, now: Duration) -> Duration {
+  claim result == expiry_or(now, @readings, @max_age())
+
+  if @is_silent(now) and @lows.max_age is some(limit) { @lows.now + limit } else { now }
 }
 
 pub fn Demand.lasting(self, now: Duration) -> Lasting {

@@ -57,6 +57,8 @@ pub fn format(output: Output) -> Text {
     :no_standby(name) => "alarm no_standby {name}"
     :shortage_began => "alarm short_of_capacity"
     :shortage_ended => "cleared short_of_capacity"
+    :unmet_demand_began => "alarm unmet_demand"
+    :unmet_demand_ended => "cleared unmet_demand"
     :silence_began => "alarm no_reading"
     :silence_ended => "cleared no_reading"
     :status(name, phase, false, service) => "status {name} {describe(phase)}{suffix(service)}"

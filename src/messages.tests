@@ -79,6 +79,8 @@ test "notices are written as words" {
   expect format(:no_standby("A")) == "alarm no_standby A"
   expect format(:shortage_began) == "alarm short_of_capacity"
   expect format(:shortage_ended) == "cleared short_of_capacity"
+  expect format(:unmet_demand_began) == "alarm unmet_demand"
+  expect format(:unmet_demand_ended) == "cleared unmet_demand"
   expect format(:status("A", :queued, false, :disabled)) == "status A queued disabled"
   expect format(:status("A", :running, false, :normal)) == "status A running"
   expect format(:status("A", :awaiting(:stop_pump), true, :normal))

@@ -189,6 +189,8 @@ unique type Plant {
   // An alarm has said each of these, and hasn't been cleared.
   is_short: Bool = false,
   has_no_reading: Bool = false,
+  has_unmet_demand: Bool = false,
+  unmet_seconds: Int = 0,  // the tally
   last_command_at: Int = 0,
   queue: List<Int> = [],  // the units that have confirmed their flow, and had no command since
   gap_ends_at: Duration = 0s,
@@ -363,12 +365,32 @@ fn Plant.is_for_demand(self, reply: Str, text: Str) -> Bool {
 }
 
 fn is_closing(reply: Str) -> Bool {
-  ["out_of_service", "alarm no_relief", "rotat", "finished"].any(start => reply.starts_with(start))
+  reply.ends_with("unmet_demand")
+    or ["out_of_service", "alarm no_relief", "rotat", "finished"].any(
+      start => reply.starts_with(start)
+    )
 }
 
-// Returns what has to be said of handovers, and notes that it has been.
+fn Plant.keeps_tally(self) -> Bool {
+  @trusted_since is not none and not (@is_meter_silent() or @is_short or @is_quitting)
+}
+
+fn Plant.full_tally(self) -> Int { 5 * @settings.staging.start_delay_seconds.seconds() }
+
+// Returns what has to be said of unmet demand and of handovers, and notes that it has been.
 fn Plant.notices_due(edit self, rotated: Int?, cancelled: Int?) -> List<Text> {
   var due = List<Text>()
+  if @keeps_tally() and @has_unmet_demand and @unmet_seconds == 0 {
+    due.push("cleared unmet_demand")
+    @has_unmet_demand = false
+  }
+
+  is_full = @unmet_seconds == @full_tally()
+  if @keeps_tally() and not @has_unmet_demand and is_full and @reading > @kw_on_duty() {
+    due.push("alarm unmet_demand")
+    @has_unmet_demand = true
+  }
+
   lacks_relief = @wants_unit_in_vain()
   for unit, edit machine in @machines {
     if rotated == unit { due.push("rotating {unit}") }
@@ -616,6 +638,11 @@ fn Plant.pass_second(edit self, kw: Int) {
   if @is_unlucky(60) { @mute_until = @now + @rng.below(30) }
   @demand_each_second.push(if @now >= @mute_until { kw } else { @reading })
   if @now >= @mute_until { @send_reading(kw) }
+  if @keeps_tally() {
+    change = if @reading > @kw_on_duty() { 1 } else { -1 }
+    @unmet_seconds = (@unmet_seconds + change).clamp(0, @full_tally())
+  }
+
   @now += 1
   for edit machine in @machines {
     if machine.is_running() { machine.run_time += 1 }
@@ -844,4 +871,19 @@ test "demand that's unmet most of the time brings an alarm, wherever its dips fa
 
   said = session.take_unsent()
   expect said.contains("alarm unmet_demand") or said.contains("alarm short_of_capacity")
+}
+
+test "the tally follows a meter that keeps dropping out, whatever else goes wrong" (seed: u64) {
+  set_time_limit(120s)
+  var plant = Plant.new(seed, each(Design.all), each(Timing.all), rotates: true)
+  plant.is_serviced = true
+  for _ in 0..4 {
+    period = 2 + plant.rng.below(plant.settings.staging.start_delay_seconds.seconds())
+    kw = plant.rng.below(2 * plant.most_kw() + 1)
+    for second in 0..plant.rng.below(250) {
+      plant.pass_second(if second % period == 0 { 0 } else { kw })
+    }
+
+    plant.run_until(plant.now + plant.rng.below(100))
+  }
 }

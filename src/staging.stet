@@ -94,6 +94,8 @@ pub fn is_short(units: [Unit], demand: Lasting, thresholds: Thresholds) -> Bool 
   is_too_little(capacity_on_duty(units), demand, thresholds)
 }
 
+pub fn is_unmet(units: [Unit], kw: Kw) -> Bool { kw > capacity_on_duty(units) }
+
 // Whether a shortage is over. A dip in demand isn't enough, or a noisy meter would make it flap.
 pub fn has_room(units: [Unit], demand: Lasting, thresholds: Thresholds, now: Duration) -> Bool {
   units.any(unit => unit.can_start(now))

@@ -9,7 +9,9 @@ part staging_rules
 part standby_rules
 
 import ./config { Config, Kw, Thresholds, UnitConfig }
-import ./demand { Demand, Lasting, Reading, covers, has_expired, is_highest, is_lowest, is_recent }
+import ./demand {
+  Demand, Lasting, Reading, covers, expiry_or, has_expired, is_highest, is_lowest, is_recent,
+}
 import ./equipment { Action }
 import ./staging { on_duty_kw, running_kw, staying_kw, staying_running_kw }
 import ./unit { Alarm, Command, Event, FirstNumber, Listener, Phase, Service, Unit }
@@ -30,6 +32,8 @@ pub type Output =
   | no_standby(Text)
   | shortage_began
   | shortage_ended
+  | unmet_demand_began
+  | unmet_demand_ended
   | silence_began
   | silence_ended
   | status(Text, Phase, is_locked_out: Bool, Service)
@@ -44,7 +48,9 @@ pub type Supervisor {
   demand: Demand,
   is_quitting: Bool = false,
   has_shortage: Bool = false,
+  has_unmet_demand: Bool = false,
   has_silence: Bool = false,
+  unmet_time: Duration = 0s,  // a tally, which rises while demand is unmet and otherwise falls
   announced: List<Notice?>,  // for each unit, the latest notice since it was disabled
   queue: List<Int> = [],  // the positions of the queued units, in the order that they were queued
   switched_on_at: Duration? = none,  // when the latest chiller was
@@ -53,6 +59,7 @@ pub type Supervisor {
 }
   claim are_named_apart(@units) and @announced.size == @units.size
   claim is_queue_of(@queue, @units)
+  claim 0s <= @unmet_time <= 5 * @thresholds.start_delay_seconds
   claim @listeners.size == @units.size and every i, unit in @units {
     unit.agrees_with(@listeners[i]) and @listeners[i].now == @now
   }
@@ -85,6 +92,7 @@ pub fn Supervisor.new(config: Config, first_number: FirstNumber) -> Supervisor {
   claim every notice in result.announced { notice is none }
   claim result.demand.readings.size == 0 and not result.is_quitting and not result.has_silence
   claim result.queue.size == 0 and result.switched_on_at is none
+  claim result.unmet_time == 0s and not result.has_unmet_demand and not result.has_shortage
 
   Supervisor {
     thresholds: config.staging,
@@ -183,6 +191,14 @@ pub fn Supervisor.handle(
   claim @has_shortage
     == if succeeds { @is_shortage_due(old @has_shortage) } else { old @has_shortage }
 
+  // Demand that stays mostly unmet raises its alarm, however its dips fall.
+  claim @unmet_time == (old self).tally_at(now)
+  claim if succeeds {
+    @has_reported_unmet_demand(old @has_unmet_demand, result)
+  } else {
+    @has_unmet_demand == old @has_unmet_demand
+  }
+
   // The operator is told when a disabled unit is off or has no relief, and it really is off.
   claim if succeeds {
     every i, unit in @units {
@@ -253,6 +269,7 @@ pub fn Supervisor.handle(
       and every i, listener in old @listeners { @listeners[i] == Listener { ..listener, now } }
   }
 
+  @tally_unmet_time(now)
   @now = now
   @listeners = proof_only(@listeners.map(listener => Listener { ..listener, now }))
   var turn = Turn {
@@ -327,6 +344,22 @@ pub fn Supervisor.handle(
   proof finds_subject(self, :rotation_cancelled, turn.outputs, turn.cancelled)
   turn.outputs
 }
+
+// Brings the tally up to `now`. Since the last input, nothing has changed but the reading's age.
+fn Supervisor.tally_unmet_time(edit self, now: Duration) {
+  claim @unmet_time == (old self).tally_at(now)
+
+  span = @demand.fresh_until(now) - @now
+  if span <= 0s or @has_shortage or @is_quitting { return }
+  kw = @demand.latest() else return
+  @unmet_time = if staging.is_unmet(@units, kw) {
+    min(@unmet_time + span, @full_tally())
+  } else {
+    max(@unmet_time - span, 0s)
+  }
+}
+
+fn Supervisor.full_tally(self) -> Duration { 5 * @thresholds.start_delay_seconds }
 
 // Does all that an input means for the sequences that are underway, and begins no start.
 fn Supervisor.advance_sequences(edit self, edit turn: Turn, input: Input, is_behind: Bool) {
@@ -667,6 +700,7 @@ fn Supervisor.stage(edit self, edit turn: Turn) {
   claim @has_replaced(old @units, old turn.failed, turn.rotated, turn.outputs)
   claim @follows_demand() and turn.lacks_relief == @lacks_relief()
   claim @has_shortage == @is_shortage_due(old @has_shortage)
+  claim @has_reported_unmet_demand(old @has_unmet_demand, turn.outputs)
   claim @has_reason_for_rotations(old @units, turn.rotated, turn.cancelled)
   claim if turn.rotated is some(at) { 0 <= at < @units.size }
   claim if turn.cancelled is some(at) { 0 <= at < @units.size }
@@ -713,6 +747,7 @@ fn Supervisor.stage(edit self, edit turn: Turn) {
 
   turn.lacks_relief = staging.needs_another(@units, demand, @thresholds)
   @report_shortage(edit turn, demand)
+  @report_unmet_demand(edit turn)
 }
 
 fn Supervisor.report_shortage(edit self, edit turn: Turn, demand: Lasting) {
@@ -733,6 +768,25 @@ fn Supervisor.report_shortage(edit self, edit turn: Turn, demand: Lasting) {
   if is_short == @has_shortage { return }
   @has_shortage = is_short
   turn.outputs.push(if is_short { :shortage_began } else { :shortage_ended })
+}
+
+fn Supervisor.report_unmet_demand(edit self, edit turn: Turn) {
+  proved require @is_heard(turn) and not @is_quitting
+  claim @has_reported_unmet_demand(old @has_unmet_demand, turn.outputs)
+  claim @extends(old turn, turn)
+  claim standby_notices(turn.outputs) == standby_notices(old turn.outputs)
+
+  if @has_shortage or @demand.is_silent(@now) { return }
+  kw = @demand.latest() else return
+  is_due = if @has_unmet_demand {
+    @unmet_time > 0s
+  } else {
+    @unmet_time == @full_tally() and staging.is_unmet(@units, kw)
+  }
+
+  if is_due == @has_unmet_demand { return }
+  @has_unmet_demand = is_due
+  turn.outputs.push(if is_due { :unmet_demand_began } else { :unmet_demand_ended })
 }
 
 // A standby doesn't wait for the start delay, which the failed unit has already served.

@@ -155,6 +155,53 @@ test "a shortage isn't cleared until readings cover a whole start delay again" {
   expect supervisor.handle(:tick, 720s) == [Output.shortage_ended]
 }
 
+// Reads 2400 kW from time 0, with a dip that takes no time every 100 s, and says nothing.
+fn dipping_until(end: Int) -> Supervisor {
+  var made = plant(["A"], 2400)
+  for second in 100..end by 100 {
+    for kw in [u32(0), 2400] { expect made.handle(:demand(kw), second * 1s) == [] }
+  }
+
+  made
+}
+
+test "unmet demand is only raised by an input that leaves it unmet, and only once" {
+  var supervisor = dipping_until(600)
+  expect supervisor.handle(:tick, 600s - 1ms) == []
+  expect supervisor.handle(:demand(1000), 600s) == []
+  expect supervisor.handle(:demand(1001), 600s) == [Output.unmet_demand_began]
+  expect supervisor.handle(:demand(0), 610s) == []
+  expect supervisor.handle(:demand(1001), 611s) == []
+  expect supervisor.handle(:tick, 620s) == []
+}
+
+test "a refused input doesn't lose the tally any time" {
+  var supervisor = dipping_until(600)
+  expect supervisor.handle(:for_unit("Z", :reset), 600s) fails UnknownUnit { name: "Z" }
+  expect supervisor.handle(:tick, 600s) == [Output.unmet_demand_began]
+}
+
+test "unmet demand isn't raised during a shortage, and follows its end" {
+  var supervisor = dipping_until(600)
+  for name in ["B", "C"] { _ = supervisor.handle(:for_unit(name, :tripped), 500s) }
+  expect supervisor.handle(:tick, 620s) == [Output.shortage_began]
+  expect supervisor.handle(:demand(0), 5000s) == []
+  expect supervisor.handle(:demand(2400), 5100s) == []
+  expect supervisor.handle(:for_unit("B", :reset), 5100s)
+    == [Output.shortage_ended, :unmet_demand_began]
+}
+
+test "nothing is said of unmet demand after quitting" {
+  var supervisor = dipping_until(600)
+  if each(true, false) {
+    expect supervisor.handle(:tick, 600s) == [Output.unmet_demand_began]
+  }
+
+  expect notices(supervisor.handle(:quit, 600s)) == []
+  expect notices(supervisor.handle(:demand(0), 601s)) == []
+  expect not supervisor.handle(:tick, 5000s).has(:unmet_demand_ended)
+}
+
 test "nothing is said of the meter after quitting" {
   var supervisor = plant(["A"], 800, 100s)
   if each(true, false) {

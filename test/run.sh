@@ -13,12 +13,13 @@ grep -q 'no such file' err
 "$PROGRAM" "$example/plant.json" --manual-clock < "$example/day.txt" > out
 diff "$example/day.out" out
 
-# A million readings, a second apart, in which no spike lasts for the start delay.
+# A million readings, a second apart, in which no spike lasts for the start delay. Nothing starts,
+# so most of that demand is unmet.
 {
   printf 'report %s 1 found_off\n' A B C
   awk 'BEGIN { for (t = 0; t < 1000000; t++) print "time " t "\ndemand " (t % 120) * 1000 }'
 } | "$PROGRAM" "$example/plant.json" --manual-clock > out
-{ printf 'command %s 1 check\n' A B C; echo finished; } | diff - out
+{ printf 'command %s 1 check\n' A B C; printf 'alarm unmet_demand\nfinished\n'; } | diff - out
 
 # A million readings with fractions, each of which expires just before the next.
 {
@@ -28,7 +29,7 @@ diff "$example/day.out" out
 [ "$(grep -c '^alarm no_reading$' out)" = 1000000 ]
 [ "$(grep -c '^cleared no_reading$' out)" = 1000000 ]
 grep -v no_reading out > rest
-{ printf 'command %s 1 check\n' A B C; echo finished; } | diff - rest
+{ printf 'command %s 1 check\n' A B C; printf 'alarm unmet_demand\nfinished\n'; } | diff - rest
 
 # A reading whose fraction nearly fills the longest line is still just under a half.
 {
