@@ -37,7 +37,7 @@ None.
 - On the real clock, a delayed `start_chiller` also follows all that the waiting lines lead to, even `no_reading` or a standby. A signal to quit or the end of the input that's waiting keeps the unit from being switched on, as `quit` does.
 - Units whose flow is confirmed in the same instant queue in the order of their reports. One that's backed out loses its place.
 - A gap runs its whole length, even if the chiller that began it fails.
-- A start doesn't skip a small unit that ranks first. It starts together with the large one that's needed, and may stop again after its minimum run.
+- Except for a rotating unit's twin, a start doesn't skip a small unit that ranks first. It starts together with the large one that's needed, and may stop again after its minimum run.
 - Quitting overrides the minimum run.
 - A back-out waits for run-down, even if the chiller never started. So if that chiller's controller is dead, its pump stays on, and an alarm calls the operator.
 - A failed unit isn't replaced, and gets no `no_standby`, if demand has been low enough for the whole stop delay for the others to carry it within the stop threshold, not counting any that are leaving.

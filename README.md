@@ -50,7 +50,7 @@ A unit is *leaving* while it's on duty and either disabled or rotating. Units *c
 - A leaving unit's capacity doesn't count toward starts, toward stopping a unit that isn't leaving, or toward doing without a standby. So its relief starts by the usual threshold. It still counts for `short_of_capacity`.
 - It stops once it has had its minimum run and the other running units, leaving or not, carry the load. Leaving units stop before the others. They fail and quit like any other.
 - If lasting demand calls for another unit and none can start, a disabled unit keeps running and raises `no_relief`. A rotating unit's rotation is cancelled, and it counts again.
-- If demand keeps swinging across the other units' start threshold, a handover waits for as long as that lasts, and raises no alarm.
+- If demand keeps swinging across the other units' start threshold, a handover waits for as long as that lasts, and raises no alarm of its own.
 - Enabling a disabled unit makes it count again, and doesn't abandon its relief's start. `enable` doesn't end a rotation.
 
 A unit's *twin* has the same capacity and priority. A running unit is due once it has had its minimum run, and has run for at least `rotate_after_seconds` longer than a twin that can start. If no unit is leaving and the running units carry the load, the due unit that's first in the stopping order begins rotating. That ends silently when it goes off duty or is disabled.
@@ -82,12 +82,12 @@ The first `flow_lost` during a `check` or a `confirm_flow` asks again at once, u
 | Other input | Meaning |
 |-|-|
 | `demand KW` | The demand from now on, such as `1600` or `1612.5`. It's rounded to the nearest whole kW, with a half going up, and then has to be at most 4294967295. A sign, an exponent or a point without digits on both sides is refused. |
-| `flow_lost UNIT`, `tripped UNIT` | Flow has stopped, or the chiller has a fault. A running unit is backed out and locked out. Each kind of fault raises its alarm once during a lockout. |
+| `flow_lost UNIT`, `tripped UNIT` | Flow has stopped, or the chiller has a fault. A running unit is backed out and locked out. Each kind of fault raises its alarm once during a lockout. **A chiller that's stopped at its own panel has to be reported as `tripped`,** or it still counts as running. |
 | `reset UNIT` | Ends a lockout, so that each kind of fault can raise its alarm again. |
 | `disable UNIT`, `enable UNIT` | Takes a unit out of service by a handover, or puts it back. Repeating either changes nothing. |
 | `status` | Asks for each unit's state. |
 | `time SECONDS` | With `--manual-clock`, sets the time since startup. |
-| `quit` | Shuts every unit down, and then exits. So do SIGTERM, SIGINT, SIGHUP and SIGQUIT. |
+| `quit` | Shuts every unit down, and then exits. So do SIGTERM, SIGINT, SIGHUP and SIGQUIT. But a SIGHUP that's ignored at launch, as under `nohup`, stays ignored. |
 
 | Other output | Meaning |
 |-|-|
@@ -113,8 +113,8 @@ These hold for the whole plant **during one run, and by the supervisor's own clo
 An *input* is a message or a look at the timers, and it's *accepted* unless it gets an `error`. A unit is *on duty* while it's starting, queued or running. Demand is *lasting* once it has stayed on one side of a threshold for the whole delay.
 
 Pumps, valves and chillers (src/safety.stet and src/channel_rules.stet):
-- A pump is only told to stop, and its valve to close, after its own chiller has reported that it has run down since it was last told to start. An answer with an older command's number, or from another unit, never counts.
-- A chiller is only told to start after its valve, its pump and then its flow were confirmed, with no loss of flow reported since, and after its minimum rest.
+- A pump is only told to stop, and its valve to close, after its own chiller has reported that it has run down since it was last told to start. An answer with an older command's number, or from another unit, never counts, and no number is skipped.
+- A chiller is only told to start after its valve, its pump and then its flow were confirmed, with no loss of flow reported since that confirmation's number was first sent, and after its minimum rest.
 - A chiller that has reported running gets its minimum run, unless it trips, loses flow or the supervisor quits.
 - After `quit`, every unit is idle or stopping, and no start begins. `finished` is said once they're all idle, and by then every chiller, pump and valve has been reported off.
 
@@ -152,7 +152,7 @@ Around the supervisor (src/session.stet and src/main.stet):
 - The main loop only exits with 0 once everything has been reported off.
 
 Choosing units (src/staging.stet):
-- The unit that's picked to start has the lowest `priority` of those that can start.
+- The unit that's picked to start has the lowest `priority` of those that can start, unless twins are preferred and one can start. Then it's one of those. That they're preferred just for a rotating unit, and never for a standby, is only tested.
 - A unit is only picked to rotate if it's due, no unit is leaving and the running units carry the load.
 
 ## Where the proofs stop
@@ -170,9 +170,10 @@ These are only tested:
 - where the four messages about handovers come, that one input doesn't say any of them twice, and the words that `status` adds
 - that the plant sends no second `tripped` or `flow_lost` alarm during a lockout, which is proved of each unit alone
 - that units which fail together each get a different standby
-- that a retry never comes early, and that the alarms for a late check, a late stop and a shortage are sent
+- that the plant repeats no command early, apart from once in a step after `flow_lost`, which is proved of each unit alone
+- that the alarms for a late check, a late stop and a shortage are sent
 - where a `start_chiller` comes among the other messages, and that waiting uses no command number
 - where `no_reading` and `unmet_demand` come among the other messages
 - that equipment which does answer gets all the way through a start or a shutdown
 
-src/session.tests plays whole plants of one to five units, with random settings, on both clocks. They have random faults, a meter that falls silent, units that are queued, disabled or rotated, and a channel that loses, delays and repeats messages. src/main.tests runs the program on a simulated machine, where it checks the real clock's timers under each kind of input, and pauses and restarts it. The scripts in test/ run the built program, with real time, real signals, floods, a full pipe, and a pause that leaves a fault waiting.
+src/session.tests plays whole plants of one to five units, with random settings, on both clocks. They have random faults, a meter that falls silent or keeps dipping, units that are queued, disabled or rotated, and a channel that loses, delays and repeats messages. src/main.tests runs the program on a simulated machine, where it checks the real clock's timers under each kind of input, and pauses and restarts it. The scripts in test/ run the built program, with real time, real signals, floods, a full pipe, and a pause that leaves a fault waiting.
