@@ -337,42 +337,54 @@ fn swinging_demand(tenth: Int) -> Int {
   }
 }
 
+// Returns each thing that the supervisor says, without the commands' numbers or any repeats.
+fn play_hold_ups(hold_ups: [HoldUp]) -> List<Text> {
+  process = start_command("quick.json")
+  var tenth = 0, seen = 0
+
+  // The plant carries on, whether or not the supervisor is there to hear it.
+  for hold_up in hold_ups {
+    for step in 0..hold_up.after + hold_up.length {
+      if step == hold_up.after { process.signal(:stop) }
+      process.type_text("demand {swinging_demand(tenth)}\n")
+      _ = answer_new_commands(process, edit seen, "found_off")
+      _ = tasks.sleep(100ms)
+      tenth += 1
+    }
+
+    process.signal(:cont)
+  }
+
+  for _ in 0..40 {
+    process.type_text("demand 800\n")
+    _ = answer_new_commands(process, edit seen, "found_off")
+    _ = tasks.sleep(100ms)
+  }
+
+  Set.of(process.stdout().lines().map(line => without_number(line))).keys()
+}
+
+const all_checks: List<Text> = ["A check", "B check", "C check"]
+const start_of_a: List<Text> = ["A open_valve", "A start_pump", "A confirm_flow", "A start_chiller"]
+
 test "however it's held up, no brief swing lasts and no prompt answer is late" (
   hold_ups: [HoldUp; 6],
 ) with scenarios {
+  // All that it does is to start the one unit that's needed, and to warn if that's long put off.
   with_tool(() => {
-    process = start_command("quick.json")
-    var tenth = 0, seen = 0
+    expect play_hold_ups(hold_ups).filter(line => not line.ends_with(" unmet_demand"))
+      == all_checks + start_of_a
+  })
+}
 
-    // The plant carries on, whether or not the supervisor is there to hear it.
-    for hold_up in hold_ups {
-      for step in 0..hold_up.after + hold_up.length {
-        if step == hold_up.after { process.signal(:stop) }
-        process.type_text("demand {swinging_demand(tenth)}\n")
-        _ = answer_new_commands(process, edit seen, "found_off")
-        _ = tasks.sleep(100ms)
-        tenth += 1
-      }
+test "hold-ups that keep putting off a start bring the alarm for unmet demand" with scenarios {
+  hold_ups = [(1, 45), (8, 44), (8, 44), (8, 44), (8, 9), (8, 44)].map(((after, length)) => HoldUp {
+    after,
+    length,
+  })
 
-      process.signal(:cont)
-    }
-
-    for _ in 0..40 {
-      process.type_text("demand 800\n")
-      _ = answer_new_commands(process, edit seen, "found_off")
-      _ = tasks.sleep(100ms)
-    }
-
-    // Apart from retries, all that it has done is to start the one unit that's needed.
-    expect Set.of(process.stdout().lines().map(line => without_number(line))).keys() == [
-      "A check",
-      "B check",
-      "C check",
-      "A open_valve",
-      "A start_pump",
-      "A confirm_flow",
-      "A start_chiller",
-    ]
+  with_tool(() => {
+    expect play_hold_ups(hold_ups) == all_checks + ["alarm unmet_demand"] + start_of_a
   })
 }
 
