@@ -123,7 +123,7 @@ Demand (src/staging_rules.stet, src/capacity_rules.stet and src/meter_rules.stet
 - A unit is only stopped if every reading for the whole stop delay was within the stop threshold of the units left running, not counting any that are leaving. The exceptions are quitting, a fault, a unit that's found partway and a handover.
 - Until it quits, it starts units while lasting demand calls for one and any can start. It stops each that lasting demand can spare, once that has had its minimum run.
 - With `max_reading_age_seconds`, demand only counts as lasting if a fresh reading covered every moment of the delay. So while the meter is silent, nothing starts or stops for demand or for a handover, and a unit on duty that fails gets a standby or `no_standby`.
-- Until it quits, a shortage begins when lasting demand is above the start threshold of the units on duty. It ends just when some unit can start or the units on duty carry the load, so no dip ends it. Both need readings that cover a whole start delay. Saying so with `short_of_capacity` is only tested.
+- Until it quits, a shortage begins when lasting demand is above the start threshold of the units on duty. It ends just when some unit can start or the units on duty carry the load, so a brief dip alone never ends it. Both need readings that cover a whole start delay. Saying so with `short_of_capacity` is only tested.
 - The tally of unmet demand rises, falls and stands still exactly as described above, and `unmet_demand` is raised and cleared by the first accepted input that should. That it's said at no other time is only tested.
 - Until it quits, the first accepted input that finds the meter silent raises `no_reading`, once, and the next reading clears it. Neither is said at any other time.
 
