@@ -1972,3 +1972,324 @@ test "demand isn't unmet if it's within the whole capacity, or a unit has just s
     """
   expect_session(small_plant(2, none), input, expected, 1)
 }
+
+test "a unit that's found partway is shut down, and a late check raises its alarm" with scenarios {
+  input = """
+    report A 1 found_partway
+    time 59
+    time 60
+    status
+    report B 1 found_off
+    report A 2 run_down
+    report A 3 pump_stopped
+    report A 4 valve_closed
+    demand 1500
+    time 179
+    status
+    time 180
+    """
+  expected = """
+    command A 1 check
+    command B 1 check
+    command A 2 stop_chiller
+    command A 2 stop_chiller
+    command B 1 check
+    alarm no_answer B
+    status A awaiting stop_chiller
+    status B awaiting check
+    command A 3 stop_pump
+    command A 4 close_valve
+    status A idle
+    status B idle
+    command A 5 open_valve
+    command B 2 open_valve
+    command A 6 stop_chiller
+    command B 3 stop_chiller
+    """
+  expect_session(plant_of([1000, 1000], min_rest: 100), input, expected, 1)
+}
+
+test "each late step of a stop raises its alarm, and is retried until it's answered"
+    with scenarios {
+  input = """
+    report A 1 found_running
+    quit
+    time 240
+    report A 1 run_down
+    time 250
+    report A 2 run_down
+    time 310
+    report A 3 pump_stopped
+    time 370
+    status
+    report A 4 valve_closed
+    status
+    """
+  expected = """
+    command A 1 check
+    command A 2 stop_chiller
+    alarm not_run_down A
+    command A 2 stop_chiller
+    command A 2 stop_chiller
+    command A 3 stop_pump
+    alarm pump_not_stopped A
+    command A 3 stop_pump
+    command A 4 close_valve
+    alarm valve_not_closed A
+    command A 4 close_valve
+    status A awaiting close_valve
+    finished
+    """
+  expect_session(small_plant(1, none), input, expected, 0)
+}
+
+test "starts that are late together each get a different standby" with scenarios {
+  input = """
+    report A 1 found_off
+    report B 1 found_off
+    report C 1 found_off
+    report D 1 found_off
+    demand 1500
+    time 120
+    report A 2 valve_open
+    report B 2 valve_open
+    report B 3 pump_running
+    report B 4 flow_confirmed
+    time 180
+    status
+    """
+  expected = """
+    command A 1 check
+    command B 1 check
+    command C 1 check
+    command D 1 check
+    command A 2 open_valve
+    command B 2 open_valve
+    command A 3 start_pump
+    command B 3 start_pump
+    command B 4 confirm_flow
+    command B 5 start_chiller
+    alarm pump_not_running A
+    command A 4 stop_chiller
+    alarm chiller_not_running B
+    command B 6 stop_chiller
+    command C 2 open_valve
+    standby C replaces A
+    command D 2 open_valve
+    standby D replaces B
+    status A awaiting stop_chiller locked_out
+    status B awaiting stop_chiller locked_out
+    status C awaiting open_valve
+    status D awaiting open_valve
+    command C 3 stop_chiller
+    command D 3 stop_chiller
+    """
+  expect_session(small_plant(4, none), input, expected, 1)
+}
+
+test "a bad time, number or answer is refused with its reason" with scenarios {
+  input = """
+    # a comment
+
+    time 5
+    time 4
+    time soon
+    start A
+    report A x found_off
+    report A 1 stopped
+    report A 1 found_off
+    status
+    """
+  expected = """
+    command A 1 check
+    error line 4: the time can't go back
+    error line 5: the time must be a number of seconds
+    error line 6: not a known message
+    error line 7: a command's number must be a whole number
+    error line 8: not a known answer
+    status A idle
+    finished
+    """
+  expect_session(small_plant(1, none), input, expected, 0)
+}
+
+test "a queued unit that's disabled is switched on, and one that loses flow isn't" with scenarios {
+  input = """
+    report A 1 found_off
+    report B 1 found_off
+    report C 1 found_off
+    demand 2500
+    time 120
+    report A 2 valve_open
+    report A 3 pump_running
+    report A 4 flow_confirmed
+    report B 2 valve_open
+    report B 3 pump_running
+    report B 4 flow_confirmed
+    report C 2 valve_open
+    report C 3 pump_running
+    report C 4 flow_confirmed
+    report A 5 chiller_running
+    disable C
+    flow_lost B
+    status
+    report B 5 run_down
+    report B 6 pump_stopped
+    report B 7 valve_closed
+    time 150
+    """
+  expected = """
+    command A 1 check
+    command B 1 check
+    command C 1 check
+    command A 2 open_valve
+    command B 2 open_valve
+    command C 2 open_valve
+    command A 3 start_pump
+    command A 4 confirm_flow
+    command A 5 start_chiller
+    command B 3 start_pump
+    command B 4 confirm_flow
+    command C 3 start_pump
+    command C 4 confirm_flow
+    alarm no_relief C
+    alarm flow_lost B
+    command B 5 stop_chiller
+    alarm no_standby B
+    alarm short_of_capacity
+    status A running
+    status B awaiting stop_chiller locked_out
+    status C queued disabled
+    command B 6 stop_pump
+    command B 7 close_valve
+    command C 5 start_chiller
+    command A 6 stop_chiller
+    command C 6 stop_chiller
+    """
+  expect_session(with_gap(small_plant(3, none), "30"), input, expected, 1)
+}
+
+test "a failed unit only goes without a standby while demand is within the stop threshold"
+    with scenarios {
+  input = """
+    report A 1 found_running
+    report B 1 found_running
+    report C 1 found_off
+    demand 700
+    time 300
+    tripped A
+    report A 2 run_down
+    report A 3 pump_stopped
+    report A 4 valve_closed
+    demand 701
+    reset A
+    tripped B
+    status
+    """
+  expected = """
+    command A 1 check
+    command B 1 check
+    command C 1 check
+    alarm tripped A
+    command A 2 stop_chiller
+    command A 3 stop_pump
+    command A 4 close_valve
+    alarm tripped B
+    command B 2 stop_chiller
+    command C 2 open_valve
+    standby C replaces B
+    status A idle
+    status B awaiting stop_chiller locked_out
+    status C awaiting open_valve
+    command C 3 stop_chiller
+    """
+  expect_session(plant_of([1000, 1000, 1000], min_run: 900), input, expected, 1)
+}
+
+test "enabling a unit doesn't end its rotation" with scenarios {
+  input = """
+    report A 1 found_running
+    report B 1 found_running
+    report C 1 found_off
+    demand 1500
+    time 3600
+    enable B
+    status
+    demand 900
+    time 3610
+    report C 2 valve_open
+    report C 3 pump_running
+    report C 4 flow_confirmed
+    report C 5 chiller_running
+    report B 2 run_down
+    report B 3 pump_stopped
+    report B 4 valve_closed
+    status
+    """
+  expected = """
+    command A 1 check
+    command B 1 check
+    command C 1 check
+    command C 2 open_valve
+    rotating B
+    status A running
+    status B running rotating
+    status C awaiting open_valve
+    command C 2 open_valve
+    command C 3 start_pump
+    command C 4 confirm_flow
+    command C 5 start_chiller
+    command B 2 stop_chiller
+    command B 3 stop_pump
+    command B 4 close_valve
+    status A running
+    status B idle
+    status C running
+    command A 2 stop_chiller
+    command C 6 stop_chiller
+    """
+  expect_session(with_rotation(small_plant(3, none), 3600), input, expected, 1)
+}
+
+test "a small unit that ranks first starts with the large one, and stops after its minimum run"
+    with scenarios {
+  input = """
+    report A 1 found_off
+    report B 1 found_off
+    demand 600
+    time 120
+    report A 2 valve_open
+    report A 3 pump_running
+    report A 4 flow_confirmed
+    report A 5 chiller_running
+    report B 2 valve_open
+    report B 3 pump_running
+    report B 4 flow_confirmed
+    report B 5 chiller_running
+    time 719
+    status
+    time 720
+    """
+  expected = """
+    command A 1 check
+    command B 1 check
+    command B 2 open_valve
+    command A 2 open_valve
+    command A 3 start_pump
+    command A 4 confirm_flow
+    command A 5 start_chiller
+    command B 3 start_pump
+    command B 4 confirm_flow
+    command B 5 start_chiller
+    status A running
+    status B running
+    command B 6 stop_chiller
+    command A 6 stop_chiller
+    """
+  expect_session(
+    plant_of([1000, 500], min_run: 600).replace(`"B",`, `"B", "priority": -1,`),
+    input,
+    expected,
+    1,
+  )
+}
