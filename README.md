@@ -112,13 +112,13 @@ These hold for the whole plant **during one run, and by the supervisor's own clo
 
 An *input* is a message or a look at the timers, and it's *accepted* unless it gets an `error`. A unit is *on duty* while it's starting, queued or running. Demand is *lasting* once it has stayed on one side of a threshold for the whole delay.
 
-Pumps, valves and chillers (src/safety.stet and src/channel_rules.stet):
+Pumps, valves and chillers (src/safety.stet and src/rules/channel_rules.stet):
 - A pump is only told to stop, and its valve to close, after its own chiller has reported that it has run down since it was last told to start. An answer with an older command's number, or from another unit, never counts, and no number is skipped.
 - A chiller is only told to start after its valve, its pump and then its flow were confirmed, with no loss of flow reported since that confirmation's number was first sent, and after its minimum rest.
 - A chiller that has reported running gets its minimum run, unless it trips, loses flow or the supervisor quits.
 - After `quit`, every unit is idle or stopping, and no start begins. `finished` is said once they're all idle, and by then every chiller, pump and valve has been reported off.
 
-Demand (src/staging_rules.stet, src/capacity_rules.stet and src/meter_rules.stet):
+Demand (src/rules/staging_rules.stet, src/rules/capacity_rules.stet and src/rules/meter_rules.stet):
 - A unit only starts as a standby, or because every reading for the whole start delay was above the start threshold of the units on duty that weren't leaving. If several start together, each is needed after counting those before it, so a spike adds none.
 - A unit is only stopped if every reading for the whole stop delay was within the stop threshold of the units left running, not counting any that are leaving. The exceptions are quitting, a fault, a unit that's found partway and a handover.
 - Until it quits, it starts units while lasting demand calls for one and any can start. It stops each that lasting demand can spare, once that has had its minimum run.
@@ -127,18 +127,18 @@ Demand (src/staging_rules.stet, src/capacity_rules.stet and src/meter_rules.stet
 - The tally of unmet demand rises, falls and stands still exactly as described above, and `unmet_demand` is raised and cleared by the first accepted input that should. That it's said at no other time is only tested.
 - Until it quits, the first accepted input that finds the meter silent raises `no_reading`, once, and the next reading clears it. Neither is said at any other time.
 
-Handovers (src/handover_rules.stet, and the files above):
+Handovers (src/rules/handover_rules.stet, and the files above):
 - When `out_of_service` is said, the unit is disabled, and its chiller, pump and valve have been reported off. A disabled unit that's off gets no command until it's enabled.
 - A handover only stops a chiller if the units left running carry the load, and does stop it once they do and it has had its minimum run. The rules above for minimum times and lasting demand hold during a handover too.
 - A disabled unit gets `out_of_service` when it's idle. Until quitting, it gets `no_relief` when it's on duty, lasting demand calls for another unit and none can start. Neither is said at any other time, and no later input repeats it until the unit has been enabled.
 - No unit rotates without `rotate_after_seconds`, or without `rotating` being said. `rotation_cancelled` is only said if lasting demand needs the unit and no other can start.
 
-The start gap (src/gap_rules.stet):
+The start gap (src/rules/gap_rules.stet):
 - With `start_gap_seconds`, no two chillers are switched on less than the gap apart. That's proved of when the supervisor decides to send each `start_chiller`. If writing the first is held up, the two can be written up to a second closer, and a reader that stalls can get them together.
 - A unit joins the back of the queue when its flow is confirmed, and only leaves when it's switched on, trips or loses flow, or the supervisor quits.
 - The first accepted input that finds no gap underway switches on the unit at the front, and no other unit is ever switched on. But if the supervisor is told that more input may be waiting, no unit that was already queued is switched on. Only a switch-on begins a gap. Without the setting, no unit is left queued.
 
-Faults and timers (src/standby_rules.stet):
+Faults and timers (src/rules/standby_rules.stet):
 - A unit on duty is backed out and locked out, with the right alarm, if it trips, if it loses flow that was confirmed, or if any step of its start is late. An answer still counts if it's read before the supervisor next looks at its timers, which it does after each message, and ten times a second while none arrives.
 - Then a standby starts, or `no_standby` is raised and no unit can start. The exceptions are quitting, and demand that has been within the stop threshold of the units on duty that weren't leaving, for the whole stop delay.
 - A unit that hasn't failed gets no standby, and a failure gets at most one. Only a unit's own fault locks it out, and only its own `reset` ends that.
