@@ -16,6 +16,7 @@ part rules/handover_rules
 part rules/meter_rules
 part rules/staging_rules
 part rules/standby_rules
+part rules/turn_rules
 
 import ./config { Config, Kw, Thresholds, UnitConfig }
 import ./demand {

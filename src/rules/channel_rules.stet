@@ -35,22 +35,8 @@ spec fn after_outputs(listener: Listener, config: UnitConfig, outputs: [Output])
   if earlier.allows(command, config) { earlier.after_command(command) } else { none }
 }
 
-// One unit's listener, once it has heard the turn so far.
-spec fn Supervisor.heard(self, turn: Turn, at: Int) -> Listener? {
-  require 0 <= at < @units.size == turn.listeners.size
-
-  after_outputs(turn.listeners[at], @units[at].config, turn.outputs)
-}
-
-spec fn Supervisor.is_heard(self, turn: Turn) -> Bool { @is_heard_from(turn, @units.size, :tick) }
-
-// Whether the turn holds all that the units have done, when those from `next` on have yet to be
-// told of the event.
-spec fn Supervisor.is_heard_from(self, turn: Turn, next: Int, event: Event) -> Bool {
-  turn.listeners.size == @units.size
-    and not turn.outputs.has(:finished)
-    and every i in 0..@units.size {
-      @heard(turn, i)
-        == if i < next { @listeners[i] } else { @listeners[i].after_event(event, @now) }
-    }
+spec fn is_told(outputs: [Output], unit: Unit, action: Action) -> Bool {
+  any output in outputs {
+    output is :command(command) and command.unit == unit.config.name and command.action == action
+  }
 }

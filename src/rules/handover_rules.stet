@@ -95,21 +95,3 @@ spec fn Supervisor.has_reason_for_rotations(
         and every unit in @units { not unit.can_start(@now) }
     }
 }
-
-// The rest of this file is what the parts of a turn tell each other.
-
-spec fn Supervisor.has_reported(self, at: Int, earlier: Notice?, turn: Turn) -> Bool {
-  require 0 <= at < @units.size
-
-  has_right_notices(@units[at], turn.lacks_relief, earlier, @announced[at], turn.outputs)
-    and has_notice(turn.outputs, @units[at], :rotating) == (turn.rotated == at)
-    and has_notice(turn.outputs, @units[at], :rotation_cancelled) == (turn.cancelled == at)
-}
-
-proof fn finds_subject(plant: Supervisor, notice: Notice, outputs: [Output], position: Int?) {
-  require if position is some(at) { 0 <= at < plant.units.size }
-  require every i, unit in plant.units { has_notice(outputs, unit, notice) == (position == i) }
-  claim plant.subject(notice, outputs) == position
-
-  prove if position is some(at) { has_notice(outputs, plant.units[at], notice) }
-}

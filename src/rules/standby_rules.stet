@@ -97,42 +97,3 @@ spec fn Supervisor.are_standby_notices_true(self, before: [Unit], outputs: [Outp
       }
   }
 }
-
-// The rest of this file is what the parts of a turn tell each other.
-
-spec fn has_noted(turn: Turn, at: Int, unit: Unit, fault: Alarm?) -> Bool {
-  cause = fault else return turn.failed.count_of(at) == 0
-  turn.failed.count_of(at) == 1 and is_backed_out(unit, cause, turn.outputs)
-}
-
-// Whether the units before `next` have been told of the event, and the turn has noted their faults.
-spec fn Supervisor.has_noted_faults(
-  self,
-  before: [Unit],
-  failed: [Int],
-  turn: Turn,
-  next: Int,
-  event: Event,
-) -> Bool {
-  before.size == @units.size and every i, unit in @units {
-    if i < next and before[i].fault(event, @now) is some(cause) {
-      is_backed_out(unit, cause, turn.outputs) and turn.failed.count_of(i) == failed.count_of(i) + 1
-    } else {
-      turn.failed.count_of(i) == failed.count_of(i)
-    }
-  }
-}
-
-spec fn Supervisor.has_replaced(
-  self,
-  before: [Unit],
-  failed: [Int],
-  rotated: Int?,
-  outputs: [Output],
-) -> Bool {
-  @are_standby_notices_true(before, outputs) and every i, unit in @units {
-    standby_count(outputs, unit) <= failed.count_of(i)
-      and (standby_count(outputs, unit) == failed.count_of(i)
-        or @stayed_within(staying_kw(@units) + @kw_of(rotated)))
-  }
-}

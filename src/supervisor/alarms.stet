@@ -6,10 +6,7 @@ fn Supervisor.report_silence(edit self, edit turn: Turn, was_silent: Bool) {
   claim @has_silence == @is_meter_silent(@now)
   claim meter_notices(turn.outputs)
     == silence_notices(was_silent and not old @has_silence, was_silent and not @has_silence)
-  claim @is_heard(turn) and turn.listeners == old turn.listeners
-  claim handover_notices(turn.outputs) == handover_notices(old turn.outputs)
-  claim @is_in_effect(old turn.outputs, turn.outputs)
-  claim standby_notices(turn.outputs) == standby_notices(old turn.outputs)
+  claim @extends_on(:meter, old turn, turn)
 
   if was_silent and not @has_silence { turn.outputs.push(:silence_began) }
   @has_silence = @demand.is_silent(@now)
@@ -21,7 +18,6 @@ fn Supervisor.report_shortage(edit self, edit turn: Turn, demand: Lasting) {
   proved require turn.lacks_relief == @lacks_relief()
   claim @has_shortage == @is_shortage_due(old @has_shortage)
   claim @extends(old turn, turn)
-  claim standby_notices(turn.outputs) == standby_notices(old turn.outputs)
 
   // Without readings for a whole start delay, nobody knows whether the plant is short.
   if demand.at_least is none { return }
@@ -40,7 +36,6 @@ fn Supervisor.report_unmet_demand(edit self, edit turn: Turn) {
   proved require @is_heard(turn) and not @is_quitting
   claim @has_reported_unmet_demand(old @has_unmet_demand, turn.outputs)
   claim @extends(old turn, turn)
-  claim standby_notices(turn.outputs) == standby_notices(old turn.outputs)
 
   if @has_shortage or @demand.is_silent(@now) { return }
   kw = @demand.latest() else return

@@ -4,7 +4,6 @@ part of supervisor
 fn Supervisor.begin_rotation(edit self, edit turn: Turn, demand: Lasting) {
   proved require @is_heard(turn) and @is_summed_up_by(demand) and turn.rotated is none
   claim @extends(old turn, turn) and @queue == old @queue
-  claim standby_notices(turn.outputs) == standby_notices(old turn.outputs)
   claim staying_kw(@units) + @kw_of(turn.rotated) == staying_kw(old @units)
   claim if turn.rotated is some(chosen) {
     0 <= chosen < @units.size
@@ -26,7 +25,6 @@ fn Supervisor.begin_rotation(edit self, edit turn: Turn, demand: Lasting) {
 fn Supervisor.cancel_rotation(edit self, edit turn: Turn) {
   proved require @is_heard(turn) and turn.cancelled is none
   claim @extends(old turn, turn) and @queue == old @queue
-  claim standby_notices(turn.outputs) == standby_notices(old turn.outputs)
   claim staying_kw(@units) - @kw_of(turn.cancelled) == staying_kw(old @units)
   claim if turn.cancelled is some(chosen) {
     0 <= chosen < @units.size
@@ -45,10 +43,8 @@ fn Supervisor.cancel_rotation(edit self, edit turn: Turn) {
 fn Supervisor.report_handovers(edit self, edit turn: Turn) {
   proved require @is_heard(turn) and handover_notices(turn.outputs).size == 0
   claim every i in 0..@units.size { @has_reported(i, (old @announced)[i], turn) }
-  claim @is_heard(turn) and (old turn.outputs).is_prefix_of(turn.outputs)
+  claim @extends_on(:handovers, old turn, turn)
   claim every k in (old turn.outputs).size..turn.outputs.size { turn.outputs[k] is :handover(_, _) }
-  claim meter_notices(turn.outputs) == meter_notices(old turn.outputs)
-  claim standby_notices(turn.outputs) == standby_notices(old turn.outputs)
 
   for at, unit in @units {
     invariant every i, each in @units {

@@ -16,7 +16,6 @@ pub fn Supervisor.is_switch_on_due(self, now: Duration) -> Bool {
 fn Supervisor.switch_on_next(edit self, edit turn: Turn) {
   proved require @is_heard(turn)
   claim @extends(old turn, turn) and turn.failed == old turn.failed
-  claim standby_notices(turn.outputs) == standby_notices(old turn.outputs)
   claim if (old self).next_due(old @queue, @now, false) is some(due) {
     0 <= due < @units.size
       and @units == (old @units).with_item_at(due, @units[due])

@@ -112,7 +112,6 @@ fn Supervisor.take_input(edit self, edit turn: Turn, input: Input) {
 fn Supervisor.run_timers(edit self, edit turn: Turn, has_waited: Bool, is_behind: Bool) {
   proved require @is_heard(turn)
   claim @extends(old turn, turn) and @is_up_to_date(@now)
-  claim standby_notices(turn.outputs) == standby_notices(old turn.outputs)
   claim @has_noted_faults(old @units, old turn.failed, turn, @units.size, :tick)
   claim every i, unit in @units {
     if (old self).next_due(old @queue, @now, has_waited and is_behind) == i {
@@ -152,7 +151,6 @@ fn Supervisor.run_timers(edit self, edit turn: Turn, has_waited: Bool, is_behind
 fn Supervisor.report_status(self, edit turn: Turn) {
   proved require @is_heard(turn)
   claim @extends(old turn, turn)
-  claim standby_notices(turn.outputs) == standby_notices(old turn.outputs)
 
   for unit in @units {
     turn.outputs.push(:status(unit.config.name, unit.phase, unit.is_locked_out(), unit.service))
@@ -166,11 +164,9 @@ fn Supervisor.tell(edit self, edit turn: Turn, at: Int, event: Event) {
     and turn.outputs.has(:finished) == (old turn.outputs).has(:finished)
   claim @heard(turn, at) == @listeners[at]
   claim @is_in_effect(old turn.outputs, turn.outputs)
-  claim meter_notices(turn.outputs) == meter_notices(old turn.outputs)
-  claim handover_notices(turn.outputs) == handover_notices(old turn.outputs)
+  claim only_adds_notices_on(none, old turn.outputs, turn.outputs)
   claim has_handled((old @units)[at], event, @now, @units[at])
   claim if event is :tick or (old @units)[at].is_up_to_date(@now) { @units[at].is_up_to_date(@now) }
-  claim standby_notices(turn.outputs) == standby_notices(old turn.outputs)
   claim if (old @units)[at].fault(event, @now) is some(cause) {
     is_backed_out(@units[at], cause, turn.outputs) and turn.failed == old turn.failed + [at]
   } else {
@@ -227,7 +223,6 @@ fn Supervisor.tell_all(edit self, edit turn: Turn, event: Event) {
   proved require @is_heard_from(turn, 0, event)
   claim @extends(old turn, turn)
   claim every i, unit in @units { has_handled((old @units)[i], event, @now, unit) }
-  claim standby_notices(turn.outputs) == standby_notices(old turn.outputs)
   claim @has_noted_faults(old @units, old turn.failed, turn, @units.size, event)
   claim if event is :tick { @is_up_to_date(@now) and @queue == old @queue }
 

@@ -7,7 +7,7 @@ fn Supervisor.replace_failed(edit self, edit turn: Turn, demand: Lasting) {
     and @is_summed_up_by(demand)
     and standby_notices(turn.outputs).size == 0
   claim @has_replaced(old @units, old turn.failed, none, turn.outputs)
-  claim @extends(old turn, turn) and @queue == old @queue
+  claim @extends_on(:standbys, old turn, turn) and @queue == old @queue
   claim every i, unit in @units {
     unit == (old @units)[i]
       or (is_started((old @units)[i], unit, @now) and is_standby(turn.outputs, unit))
@@ -15,7 +15,7 @@ fn Supervisor.replace_failed(edit self, edit turn: Turn, demand: Lasting) {
 
   for done, failed in replace(edit turn.failed, []) {
     invariant @has_replaced(old @units, (old turn.failed)[..done], none, turn.outputs)
-    invariant @extends(old turn, turn) and @queue == old @queue
+    invariant @extends_on(:standbys, old turn, turn) and @queue == old @queue
     invariant every i, unit in @units {
       unit == (old @units)[i]
         or (is_started((old @units)[i], unit, @now) and is_standby(turn.outputs, unit))

@@ -12,7 +12,7 @@ fn Supervisor.stage(edit self, edit turn: Turn) {
   claim @has_reason_for_rotations(old @units, turn.rotated, turn.cancelled)
   claim if turn.rotated is some(at) { 0 <= at < @units.size }
   claim if turn.cancelled is some(at) { 0 <= at < @units.size }
-  claim @extends(old turn, turn) and @queue == old @queue
+  claim @extends_on(:standbys, old turn, turn) and @queue == old @queue
   claim every i, unit in @units {
     before = (old @units)[i]
     unit == before
@@ -71,7 +71,6 @@ fn Supervisor.add_units(edit self, edit turn: Turn, demand: Lasting) -> Bool {
   claim @units == old @units or @needs_all_started(old @units, none)
   claim staying_kw(@units) >= staying_kw(old @units)
   claim @has_started_enough() and result == not @stayed_above(staying_kw(@units))
-  claim standby_notices(turn.outputs) == standby_notices(old turn.outputs)
 
   while staging.needs_another(@units, demand, @thresholds) {
     decreases @units.count(unit => unit.phase is :idle)
@@ -99,7 +98,6 @@ fn Supervisor.remove_spares(edit self, edit turn: Turn, demand: Lasting) {
   claim staying_kw(@units) == staying_kw(old @units) or @stayed_within(staying_running_kw(@units))
   claim staying_running_kw(@units) <= staying_kw(@units) <= staying_kw(old @units)
   claim @has_stopped_enough()
-  claim standby_notices(turn.outputs) == standby_notices(old turn.outputs)
 
   while staging.worst_spare(@units, demand, @thresholds, @now) is some(at) {
     decreases @units.count(unit => unit.phase is :running)
@@ -118,7 +116,6 @@ fn Supervisor.remove_spares(edit self, edit turn: Turn, demand: Lasting) {
 fn Supervisor.start_standby(edit self, edit turn: Turn, preferred: staging.TwinKey?) -> Int? {
   proved require @is_heard(turn)
   claim @extends(old turn, turn) and @queue == old @queue
-  claim standby_notices(turn.outputs) == standby_notices(old turn.outputs)
   claim if result is some(at) {
     0 <= at < @units.size
       and @units == (old @units).with_item_at(at, @units[at])
