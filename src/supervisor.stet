@@ -1,6 +1,7 @@
 // The whole plant. It takes one input and the time, and returns what to send. It never waits, so
 // any number of sequences can be underway at once. `Supervisor.handle` lists the steps of that
 // turn, and each concern has its code in supervisor/.
+part supervisor/turn
 part supervisor/sequences
 part supervisor/queue
 part supervisor/starts_and_stops
@@ -13,6 +14,7 @@ part rules/capacity_rules
 part rules/channel_rules
 part rules/gap_rules
 part rules/handover_rules
+part rules/input_rules
 part rules/meter_rules
 part rules/staging_rules
 part rules/standby_rules
@@ -82,16 +84,6 @@ pub type Supervisor {
     }
   }
 
-// What one input has led to so far.
-type Turn {
-  outputs: List<Output> = [],
-  failed: List<Int> = [],                // the positions of the units that need a standby
-  rotated: Int? = none,                  // the unit that began rotating
-  cancelled: Int? = none,                // the unit whose rotation was cancelled
-  lacks_relief: Bool = false,            // Demand calls for another unit, and none can start.
-  listeners: ProofOnly<List<Listener>>,  // They've heard the input, and none of the outputs.
-}
-
 pub fn Supervisor.new(config: Config, first_number: FirstNumber) -> Supervisor {
   claim result.thresholds == config.staging and result.units.size == config.units.size
   claim every i, unit in result.units {
@@ -139,207 +131,61 @@ pub fn Supervisor.handle(
 ) -> List<Output> {
   require now >= @now
   proved require @only_queues_with_gap()
+  claim terminates
+  claim @now == now and @has_taken(old self, input) and @only_queues_with_gap()
 
-  // Each unit's listener hears just the messages that name it, and doesn't object to any.
-  claim if succeeds {
-    every i, unit in @units {
-      heard = after_input((old @listeners)[i], unit.config, input, now)
-      after_outputs(heard, unit.config, result) == @listeners[i]
-    }
-  }
+  // Only news of a unit that doesn't exist is refused, and then only time passes.
+  claim fails == @is_unknown_unit(input)
+  claim if fails { @has_only_aged(old self) }
 
-  // A brief swing in demand never starts or stops a chiller.
-  claim @demand.readings
-    == if input is :demand(kw) {
-      old @demand.readings + [Reading { kw, at: now }]
-    } else {
-      old @demand.readings
-    }
+  // Every command is safe, as judged by each unit's listener.
+  claim if succeeds { @is_heard_without_objection(old @listeners, input, result) }
 
-  claim if succeeds {
-    @has_reason_for_starts(old @units, @subject(:rotation_cancelled, result), result)
-  }
-
-  claim if succeeds {
-    @has_reason_for_stops(old @units, input, @subject(:rotating, result), result)
-  }
+  // A brief swing in demand never starts or stops a chiller, and lasting demand always does.
+  claim if succeeds { @has_reason_for_staging(old @units, input, result) }
+  claim if succeeds and not @is_quitting { @follows_demand() }
 
   // A unit that fails is backed out, and gets a standby or an alarm. No other unit gets one.
   claim if succeeds {
-    every i in 0..@units.size {
-      cause = (old self).fault(i, input, now)
-      @has_dealt_with(i, cause, @subject(:rotating, result), result)
-        and standby_count(result, @units[i]) <= if cause is none { 0 } else { 1 }
-        and has_right_lockout((old @units)[i], event_for(@units[i].config, input), cause, @units[i])
-    }
+    @has_met_faults(old self, input, @subject(:rotating, result), result)
   }
 
-  claim if succeeds { @are_standby_notices_true(old @units, result) }
+  // The operator is told when a disabled unit is off or has no relief, and it really is off.
+  claim if succeeds { @has_told_of_disabled_units(old @announced, result) }
 
-  // No trip or loss of flow goes without an alarm, unless it has had one since the last reset.
-  claim if succeeds { @has_raised_new_faults(old @listeners, input, result) }
+  // The queue moves in its turn. Starting currents never add up, no queued unit is switched on
+  // while news of its fault may be waiting, and otherwise none waits once the gap is over.
+  claim if succeeds { @has_moved_queue(old self, input, is_behind, result) }
+  claim if succeeds { @keeps_starts_apart(old self, result) }
+  claim if succeeds and is_behind { switches_on_no_queued_unit(old @units, result) }
+  claim if succeeds and not is_behind { @has_no_needless_wait(now) }
 
-  // A silent meter raises its alarm once, and its next reading clears that.
+  // Each of the plant's three alarms is raised and cleared when it should be.
   claim if succeeds {
     meter_notices(result) == (old self).meter_notices_due(input, now)
   }
 
-  claim if succeeds { @has_reported_silence(now) } else { @has_silence == old @has_silence }
-
-  // A shortage raises its alarm, and a dip in demand doesn't clear it.
-  claim @has_shortage
-    == if succeeds { @is_shortage_due(old @has_shortage) } else { old @has_shortage }
-
-  // Demand that stays mostly unmet raises its alarm, however its dips fall.
+  claim if succeeds { @has_reported_silence(now) }
+  claim if succeeds { @has_shortage == @is_shortage_due(old @has_shortage) }
+  claim if succeeds { @has_reported_unmet_demand(old @has_unmet_demand, result) }
   claim @unmet_time == (old self).tally_at(now)
-  claim if succeeds {
-    @has_reported_unmet_demand(old @has_unmet_demand, result)
-  } else {
-    @has_unmet_demand == old @has_unmet_demand
-  }
-
-  // The operator is told when a disabled unit is off or has no relief, and it really is off.
-  claim if succeeds {
-    every i, unit in @units {
-      has_right_notices(unit, @lacks_relief(), (old @announced)[i], @announced[i], result)
-        and if has_notice(result, unit, :out_of_service) { @listeners[i].is_out_of_service() }
-    }
-  } else {
-    @announced == old @announced
-  }
-
-  claim if succeeds {
-    @has_reason_for_rotations(
-      old @units,
-      @subject(:rotating, result),
-      @subject(:rotation_cancelled, result),
-    )
-  }
-
-  // The unit that was queued first is switched on as soon as no gap is underway, and no other is.
-  // But a queue that has formed stands still while the supervisor is behind.
-  claim if succeeds {
-    waiting = (old self).queue_after_input(input, now)
-    due = (old self).next_due(waiting, now, is_behind and old @queue.size > 0)
-    switches_on_just(due, old @units, result)
-      and @queue == without(waiting, due)
-      and @switched_on_at == if due is none { old @switched_on_at } else { now }
-  } else {
-    @queue == old @queue and @switched_on_at == old @switched_on_at
-  }
-
-  // No queued unit is switched on while news of its fault may be waiting.
-  claim if succeeds and is_behind {
-    every unit in old @units {
-      if unit.phase is :queued { not is_switched_on(unit, result) }
-    }
-  }
-
-  // Starting currents never add up, and no unit is left waiting once the gap is over.
-  claim if succeeds and @thresholds.start_gap_seconds is some(gap) {
-    every i, unit in old @units {
-      if is_switched_on(unit, result) {
-        @switched_on_at == now
-          and (if old @switched_on_at is some(last) { now - last >= gap })
-          and every j, other in old @units { j == i or not is_switched_on(other, result) }
-      }
-    }
-  }
-
-  claim @only_queues_with_gap() and if succeeds and not is_behind { @has_no_needless_wait(now) }
 
   // Whatever the input, and whatever the other units are waiting for, nothing is left undone.
-  claim terminates
-  claim if succeeds { @is_up_to_date(now) }
-  claim if succeeds and not @is_quitting { @follows_demand() }
-  claim if input is :quit {
-    every unit in @units {
-      unit.phase is :idle | :awaiting(:stop_chiller | :stop_pump | :close_valve)
-    }
+  claim if succeeds {
+    @is_up_to_date(now) and result.has(:finished) == @is_finished()
   }
 
-  claim if succeeds { result.has(:finished) == @is_finished() }
-  claim @is_quitting == (old @is_quitting or input is :quit) and @now == now
-
-  // Only news of a unit that doesn't exist is refused, and it changes no unit.
-  claim fails == (input is :for_unit(name, _) and every unit in @units { unit.config.name != name })
-  claim if fails {
-    identical(@units, old @units)
-      and every i, listener in old @listeners { @listeners[i] == Listener { ..listener, now } }
-  }
-
-  @tally_unmet_time(now)
-  @now = now
-  @listeners = proof_only(@listeners.map(listener => Listener { ..listener, now }))
-  var turn = Turn {
-    listeners: proof_only(
-      range_list(0, @units.size).map(i => after_input(@listeners[i], @units[i].config, input, now))
-    ),
-  }
-
-  spec waiting = (old self).queue_after_input(input, now)
-  spec due = (old self).next_due(waiting, now, is_behind and old @queue.size > 0)
-
-  // A reading may be the first input since the last one expired, and mustn't hide that.
-  was_silent = @demand.is_silent(now)
-  spec ready = self
-  prove ready.queue_after_input(input, now) == waiting
-  prove every i in 0..@units.size {
-    ready.fault(i, input, now) == (old self).fault(i, input, now)
-  }
-
-  @advance_sequences(edit turn, input, is_behind)
-  prove @has_raised_new_faults(old @listeners, input, turn.outputs)
-  prove @queue == without(waiting, due),
-    @switched_on_at == if due is none { old @switched_on_at } else { now },
-    switches_on_just(due, old @units, turn.outputs)
-  prove every i, unit in @units { has_noted(turn, i, unit, (old self).fault(i, input, now)) }
-
-  // Nothing has been said of the meter yet, and only a reading can have ended its silence.
-  prove meter_notices(turn.outputs).size == 0
-  prove was_silent == (old self).is_meter_silent(now)
-  prove @is_meter_silent(now) == (was_silent and input is not :demand(_))
-  if not @is_quitting { @report_silence(edit turn, was_silent) }
-  prove meter_notices(turn.outputs) == (old self).meter_notices_due(input, now)
-
-  // Only staging is left, so the faults and the forced stops are known by now.
-  prove every i, unit in @units {
-    cause = (old self).fault(i, input, now)
-    has_noted(turn, i, unit, cause)
-      and has_right_lockout((old @units)[i], event_for(unit.config, input), cause, unit)
-      and is_unstaged((old @units)[i], input, unit, turn.outputs)
-  }
-
-  if not @is_quitting { @stage(edit turn) }
-
-  // These are quicker to prove before the last outputs are added.
-  prove @has_reason_for_starts(old @units, turn.cancelled, turn.outputs),
-    @has_reason_for_stops(old @units, input, turn.rotated, turn.outputs),
-    @has_reason_for_rotations(old @units, turn.rotated, turn.cancelled),
-    @are_standby_notices_true(old @units, turn.outputs),
-    @has_raised_new_faults(old @listeners, input, turn.outputs),
-    switches_on_just(due, old @units, turn.outputs),
-    turn.lacks_relief == @lacks_relief()
-  prove every i, unit in @units {
-    cause = (old self).fault(i, input, now)
-    @has_dealt_with(i, cause, turn.rotated, turn.outputs)
-      and standby_count(turn.outputs, unit) <= if cause is none { 0 } else { 1 }
-      and has_right_lockout((old @units)[i], event_for(unit.config, input), cause, unit)
+  var turn = @begin_turn(input, now, is_behind)
+  @advance_sequences(edit turn, input)
+  if not @is_quitting {
+    @report_silence(edit turn)
+    demand = @demand.lasting(now)
+    @stage(edit turn, demand)
+    @report_shortage(edit turn, demand)
+    @report_unmet_demand(edit turn)
   }
 
   @report_handovers(edit turn)
-  prove @has_reason_for_starts(old @units, turn.cancelled, turn.outputs),
-    @has_reason_for_stops(old @units, input, turn.rotated, turn.outputs),
-    @are_standby_notices_true(old @units, turn.outputs),
-    @has_raised_new_faults(old @listeners, input, turn.outputs)
-  prove every i in 0..@units.size {
-    @has_dealt_with(i, (old self).fault(i, input, now), turn.rotated, turn.outputs)
-  }
-
-  spec notices = handover_notices(turn.outputs)
-  if @is_finished() { turn.outputs.push(:finished) }
-  prove handover_notices(turn.outputs) == notices
-  proof finds_subject(self, :rotating, turn.outputs, turn.rotated)
-  proof finds_subject(self, :rotation_cancelled, turn.outputs, turn.cancelled)
+  @report_finished(edit turn)
   turn.outputs
 }

@@ -40,3 +40,16 @@ spec fn is_told(outputs: [Output], unit: Unit, action: Action) -> Bool {
     output is :command(command) and command.unit == unit.config.name and command.action == action
   }
 }
+
+// Whether each unit's listener hears just the messages that name it, and doesn't object to any.
+spec fn Supervisor.is_heard_without_objection(
+  self,
+  before: [Listener],
+  input: Input,
+  outputs: [Output],
+) -> Bool {
+  before.size == @units.size and every i, unit in @units {
+    heard = after_input(before[i], unit.config, input, @now)
+    after_outputs(heard, unit.config, outputs) == @listeners[i]
+  }
+}

@@ -52,6 +52,44 @@ spec fn switches_on_just(due: Int?, before: [Unit], outputs: [Output]) -> Bool {
   every i, unit in before { is_switched_on(unit, outputs) == (due == i) }
 }
 
+// The unit that this input switches on, if any. A queue that has formed stands still while the
+// supervisor is behind.
+spec fn Supervisor.due_after_input(self, input: Input, now: Duration, is_behind: Bool) -> Int? {
+  @next_due(@queue_after_input(input, now), now, is_behind and @queue.size > 0)
+}
+
+// The unit that was queued first is switched on as soon as no gap is underway, and no other is.
+spec fn Supervisor.has_moved_queue(
+  self,
+  before: Supervisor,
+  input: Input,
+  is_behind: Bool,
+  outputs: [Output],
+) -> Bool {
+  due = before.due_after_input(input, @now, is_behind)
+  switches_on_just(due, before.units, outputs)
+    and @queue == without(before.queue_after_input(input, @now), due)
+    and @switched_on_at == if due is none { before.switched_on_at } else { @now }
+}
+
+// The harm that the gap prevents: no two chillers are switched on less than its length apart.
+spec fn Supervisor.keeps_starts_apart(self, before: Supervisor, outputs: [Output]) -> Bool {
+  gap = @thresholds.start_gap_seconds else return true
+  every i, unit in before.units {
+    if is_switched_on(unit, outputs) {
+      @switched_on_at == @now
+        and (if before.switched_on_at is some(last) { @now - last >= gap })
+        and every j, other in before.units { j == i or not is_switched_on(other, outputs) }
+    }
+  }
+}
+
+spec fn switches_on_no_queued_unit(before: [Unit], outputs: [Output]) -> Bool {
+  every unit in before {
+    if unit.phase is :queued { not is_switched_on(unit, outputs) }
+  }
+}
+
 pub spec fn Supervisor.has_no_needless_wait(self, now: Duration) -> Bool {
   @is_gap_underway(now) or every unit in @units { unit.phase is not :queued }
 }

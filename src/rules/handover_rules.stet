@@ -53,6 +53,13 @@ spec fn has_right_notices(
     }
 }
 
+spec fn Supervisor.has_told_of_disabled_units(self, earlier: [Notice?], outputs: [Output]) -> Bool {
+  earlier.size == @units.size and every i, unit in @units {
+    has_right_notices(unit, @lacks_relief(), earlier[i], @announced[i], outputs)
+      and if has_notice(outputs, unit, :out_of_service) { @listeners[i].is_out_of_service() }
+  }
+}
+
 // A unit that's out of service stays so until it's enabled, and its listener objects to any
 // command.
 pub proof fn is_left_alone(

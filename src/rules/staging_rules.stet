@@ -43,6 +43,20 @@ spec fn is_standby(outputs: [Output], unit: Unit) -> Bool {
   }
 }
 
+// Whether each start, stop, rotation and cancellation in the outputs has its reason.
+spec fn Supervisor.has_reason_for_staging(
+  self,
+  before: [Unit],
+  input: Input,
+  outputs: [Output],
+) -> Bool {
+  rotated = @subject(:rotating, outputs)
+  cancelled = @subject(:rotation_cancelled, outputs)
+  @has_reason_for_starts(before, cancelled, outputs)
+    and @has_reason_for_stops(before, input, rotated, outputs)
+    and @has_reason_for_rotations(before, rotated, cancelled)
+}
+
 // A start begins with the valve. Unless that's a retry, it's for a standby or for lasting demand.
 // A unit whose rotation has just been cancelled was still leaving when the starts were decided.
 spec fn Supervisor.has_reason_for_starts(

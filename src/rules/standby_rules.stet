@@ -1,6 +1,24 @@
 // What the plant has to do about a unit that fails. None of this runs.
 part of supervisor
 
+// Whether each unit that fails is dealt with once, no other is, and every new fault has its alarm.
+spec fn Supervisor.has_met_faults(
+  self,
+  before: Supervisor,
+  input: Input,
+  rotated: Int?,
+  outputs: [Output],
+) -> Bool {
+  @are_standby_notices_true(before.units, outputs)
+    and @has_raised_new_faults(before.listeners, input, outputs)
+    and every i, unit in @units {
+      cause = before.fault(i, input, @now)
+      @has_dealt_with(i, cause, rotated, outputs)
+        and standby_count(outputs, unit) <= (if cause is none { 0 } else { 1 })
+        and has_right_lockout(before.units[i], event_for(unit.config, input), cause, unit)
+    }
+}
+
 // How a unit on duty fails, if it does, when this input comes. Any input may find a start's step
 // late, unless it's that step's answer or it ends the start.
 spec fn Supervisor.fault(self, at: Int, input: Input, now: Duration) -> Alarm? {

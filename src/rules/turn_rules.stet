@@ -57,6 +57,80 @@ spec fn Supervisor.is_in_effect(self, earlier: [Output], outputs: [Output]) -> B
   }
 }
 
+// How far a turn has got. It begins, its sequences advance, and then staging decides.
+
+spec fn Supervisor.is_as_turn_began(self, turn: Turn) -> Bool {
+  @has_only_aged(turn.before)
+    and @thresholds == turn.before.thresholds
+    and turn.rotated is none
+    and turn.cancelled is none
+    and not turn.lacks_relief
+}
+
+// Whether the faults, the forced stops and the switch-on are known, and nothing has been staged.
+spec fn Supervisor.is_sequenced(self, turn: Turn) -> Bool {
+  opaque
+
+  before = turn.before
+  before.units.size == @units.size
+    and (every i, unit in @units { unit.config == before.units[i].config })
+    and turn.rotated is none
+    and turn.cancelled is none
+    and standby_notices(turn.outputs).size == 0
+    and @has_raised_new_faults(before.listeners, turn.input, turn.outputs)
+    and @has_moved_queue(before, turn.input, turn.is_behind, turn.outputs)
+    and every i, unit in @units {
+      cause = before.fault(i, turn.input, @now)
+      has_noted(turn, i, unit, cause)
+        and has_right_lockout(before.units[i], event_for(unit.config, turn.input), cause, unit)
+        and is_unstaged(before.units[i], turn.input, unit, turn.outputs)
+        and if unit.phase is :awaiting(:start_chiller) {
+          before.units[i].phase == unit.phase or is_told(turn.outputs, unit, :start_chiller)
+        }
+    }
+}
+
+// Whether every command has been given and keeps the rules, so that only notices are left to give.
+spec fn Supervisor.is_decided(self, turn: Turn) -> Bool {
+  opaque
+
+  before = turn.before
+  @has_reason_for_starts(before.units, turn.cancelled, turn.outputs)
+    and @has_reason_for_stops(before.units, turn.input, turn.rotated, turn.outputs)
+    and @has_reason_for_rotations(before.units, turn.rotated, turn.cancelled)
+    and @has_met_faults(before, turn.input, turn.rotated, turn.outputs)
+    and @has_moved_queue(before, turn.input, turn.is_behind, turn.outputs)
+}
+
+// A plant that's quitting stages nothing.
+proof fn quitting_decides(plant: Supervisor, turn: Turn) {
+  require plant.is_sequenced(turn)
+  claim if plant.is_quitting { plant.is_decided(turn) }
+}
+
+proof fn staging_decides(earlier: Supervisor, earlier_turn: Turn, plant: Supervisor, turn: Turn) {
+  require earlier.is_sequenced(earlier_turn) and plant.has_staged(earlier, earlier_turn, turn)
+  require identical(turn.before, earlier_turn.before)
+    and turn.input == earlier_turn.input
+    and turn.is_behind == earlier_turn.is_behind
+  claim plant.is_decided(turn)
+
+  before = turn.before
+  prove every i, unit in earlier.units {
+    cause = before.fault(i, turn.input, plant.now)
+    has_noted(earlier_turn, i, unit, cause)
+      and has_right_lockout(before.units[i], event_for(unit.config, turn.input), cause, unit)
+      and is_unstaged(before.units[i], turn.input, unit, earlier_turn.outputs)
+  }
+
+  prove plant.has_reason_for_starts(before.units, turn.cancelled, turn.outputs)
+  prove plant.has_reason_for_stops(before.units, turn.input, turn.rotated, turn.outputs)
+  prove plant.are_standby_notices_true(before.units, turn.outputs)
+  prove plant.has_raised_new_faults(before.listeners, turn.input, turn.outputs)
+  prove plant.has_met_faults(before, turn.input, turn.rotated, turn.outputs)
+  prove plant.has_moved_queue(before, turn.input, turn.is_behind, turn.outputs)
+}
+
 // What an event does to one unit.
 
 spec fn has_handled(before: Unit, event: Event, now: Duration, after: Unit) -> Bool {
@@ -122,26 +196,12 @@ spec fn runs_on(before: Unit, after: Unit, now: Duration) -> Bool {
 // The sequences.
 
 spec fn Supervisor.is_new_turn(self, turn: Turn, input: Input) -> Bool {
-  turn.outputs.size == 0
+  turn.input == input
+    and turn.outputs.size == 0
     and turn.failed.size == 0
     and turn.listeners.size == @units.size
     and every i, unit in @units {
       turn.listeners[i] == after_input(@listeners[i], unit.config, input, @now)
-    }
-}
-
-// Whether a reading has been recorded, or quitting has begun, just if the input calls for it.
-spec fn Supervisor.has_taken(self, before: Supervisor, input: Input) -> Bool {
-  @is_quitting == (before.is_quitting or input is :quit)
-    and (if input is :quit {
-      every unit in @units {
-        unit.phase is :idle | :awaiting(:stop_chiller | :stop_pump | :close_valve)
-      }
-    })
-    and if input is :demand(kw) {
-      @demand.readings == before.demand.readings + [Reading { kw, at: @now }]
-    } else {
-      @demand.readings == before.demand.readings
     }
 }
 
@@ -157,7 +217,7 @@ spec fn Supervisor.has_only_sequenced(self, earlier: Turn, turn: Turn) -> Bool {
 // Whether the outputs so far begin no start for this unit, and no stop but a forced one.
 spec fn is_unstaged(before: Unit, input: Input, after: Unit, outputs: [Output]) -> Bool {
   is_starting = is_told(outputs, after, :open_valve) or after.phase is :awaiting(:open_valve)
-  is_stopping = is_told(outputs, after, :stop_chiller)
+  is_stopping = is_told(outputs, after, :stop_chiller) or after.phase is :awaiting(:stop_chiller)
   (if before.phase is :awaiting(:open_valve) { after.phase is not :idle } else { not is_starting })
     and (before.phase is :awaiting(:stop_chiller)
       or not is_stopping
@@ -210,6 +270,31 @@ spec fn Supervisor.has_replaced(
   }
 }
 
+// What staging has done since the turn was sequenced, and its reasons.
+spec fn Supervisor.has_staged(self, earlier: Supervisor, earlier_turn: Turn, turn: Turn) -> Bool {
+  @now == earlier.now
+    and not @is_quitting
+    and @queue == earlier.queue
+    and @switched_on_at == earlier.switched_on_at
+    and @has_replaced(earlier.units, earlier_turn.failed, turn.rotated, turn.outputs)
+    and @has_reason_for_rotations(earlier.units, turn.rotated, turn.cancelled)
+    and @is_in_effect(earlier_turn.outputs, turn.outputs)
+    and every i, unit in @units {
+      before = earlier.units[i]
+      unit.config == before.config
+        and (unit == before
+          or is_started(before, unit, @now)
+          or is_stopped(before, unit, @now)
+          or runs_on(before, unit, @now))
+        and (if is_started(before, unit, @now) {
+          is_standby(turn.outputs, unit) or @needs_all_started(earlier.units, turn.cancelled)
+        })
+        and if is_stopped(before, unit, @now) {
+          @can_do_without(before.service is not :normal or turn.rotated == i)
+        }
+    }
+}
+
 // Neither a cancellation nor a stop takes away the reason for the starts before it.
 proof fn stays_needed(earlier: Supervisor, later: Supervisor, before: [Unit], cancelled: Int?) {
   require later.demand.readings == earlier.demand.readings
@@ -231,6 +316,15 @@ spec fn Supervisor.has_reported(self, at: Int, earlier: Notice?, turn: Turn) -> 
   has_right_notices(@units[at], turn.lacks_relief, earlier, @announced[at], turn.outputs)
     and has_notice(turn.outputs, @units[at], :rotating) == (turn.rotated == at)
     and has_notice(turn.outputs, @units[at], :rotation_cancelled) == (turn.cancelled == at)
+}
+
+spec fn Supervisor.has_told_of_rotations(self, turn: Turn) -> Bool {
+  (if turn.rotated is some(at) { 0 <= at < @units.size })
+    and (if turn.cancelled is some(at) { 0 <= at < @units.size })
+    and every i, unit in @units {
+      has_notice(turn.outputs, unit, :rotating) == (turn.rotated == i)
+        and has_notice(turn.outputs, unit, :rotation_cancelled) == (turn.cancelled == i)
+    }
 }
 
 proof fn finds_subject(plant: Supervisor, notice: Notice, outputs: [Output], position: Int?) {

@@ -1,23 +1,26 @@
 // The three alarms for the whole plant: a silent meter, a shortage and unmet demand.
 part of supervisor
 
-fn Supervisor.report_silence(edit self, edit turn: Turn, was_silent: Bool) {
+fn Supervisor.report_silence(edit self, edit turn: Turn) {
   proved require @is_heard(turn) and meter_notices(turn.outputs).size == 0
+  proved require @is_sequenced(turn)
   claim @has_silence == @is_meter_silent(@now)
-  claim meter_notices(turn.outputs)
-    == silence_notices(was_silent and not old @has_silence, was_silent and not @has_silence)
-  claim @extends_on(:meter, old turn, turn)
+  claim meter_notices(turn.outputs) == silence_notices(
+    turn.was_silent and not old @has_silence,
+    turn.was_silent and not @has_silence,
+  )
+  claim @extends_on(:meter, old turn, turn) and @is_sequenced(turn)
 
-  if was_silent and not @has_silence { turn.outputs.push(:silence_began) }
+  if turn.was_silent and not @has_silence { turn.outputs.push(:silence_began) }
   @has_silence = @demand.is_silent(@now)
-  if was_silent and not @has_silence { turn.outputs.push(:silence_ended) }
+  if turn.was_silent and not @has_silence { turn.outputs.push(:silence_ended) }
 }
 
 fn Supervisor.report_shortage(edit self, edit turn: Turn, demand: Lasting) {
   proved require @is_heard(turn) and @is_summed_up_by(demand) and not @is_quitting
-  proved require turn.lacks_relief == @lacks_relief()
+  proved require @is_decided(turn) and turn.lacks_relief == @lacks_relief()
   claim @has_shortage == @is_shortage_due(old @has_shortage)
-  claim @extends(old turn, turn)
+  claim @extends(old turn, turn) and @is_decided(turn)
 
   // Without readings for a whole start delay, nobody knows whether the plant is short.
   if demand.at_least is none { return }
@@ -33,9 +36,9 @@ fn Supervisor.report_shortage(edit self, edit turn: Turn, demand: Lasting) {
 }
 
 fn Supervisor.report_unmet_demand(edit self, edit turn: Turn) {
-  proved require @is_heard(turn) and not @is_quitting
+  proved require @is_heard(turn) and @is_decided(turn) and not @is_quitting
   claim @has_reported_unmet_demand(old @has_unmet_demand, turn.outputs)
-  claim @extends(old turn, turn)
+  claim @extends(old turn, turn) and @is_decided(turn)
 
   if @has_shortage or @demand.is_silent(@now) { return }
   kw = @demand.latest() else return

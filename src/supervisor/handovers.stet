@@ -41,9 +41,9 @@ fn Supervisor.cancel_rotation(edit self, edit turn: Turn) {
 }
 
 fn Supervisor.report_handovers(edit self, edit turn: Turn) {
-  proved require @is_heard(turn) and handover_notices(turn.outputs).size == 0
+  proved require @is_heard(turn) and @is_decided(turn) and handover_notices(turn.outputs).size == 0
   claim every i in 0..@units.size { @has_reported(i, (old @announced)[i], turn) }
-  claim @extends_on(:handovers, old turn, turn)
+  claim @extends_on(:handovers, old turn, turn) and @is_decided(turn)
   claim every k in (old turn.outputs).size..turn.outputs.size { turn.outputs[k] is :handover(_, _) }
 
   for at, unit in @units {

@@ -2,48 +2,28 @@
 part of supervisor
 
 // Does all that an input means for the sequences that are underway, and begins no start.
-fn Supervisor.advance_sequences(edit self, edit turn: Turn, input: Input, is_behind: Bool) {
-  proved require @is_new_turn(turn, input) and @only_queues_with_gap()
-  claim fails == (input is :for_unit(name, _) and every unit in @units { unit.config.name != name })
+fn Supervisor.advance_sequences(edit self, edit turn: Turn, input: Input) {
+  proved require @is_new_turn(turn, input) and @is_as_turn_began(turn) and @only_queues_with_gap()
+  claim fails == @is_unknown_unit(input)
   claim if fails { identical(self, old self) }
   claim if succeeds {
     @has_taken(old self, input) and @has_only_sequenced(old turn, turn)
   }
 
-  claim if succeeds { @has_raised_new_faults(old @listeners, input, turn.outputs) }
-  claim if succeeds { @is_up_to_date(@now) }
+  claim if succeeds { @is_up_to_date(@now) and @is_sequenced(turn) }
+  claim if succeeds and @is_quitting { @is_decided(turn) }
   claim if succeeds {
-    every i, unit in @units { has_noted(turn, i, unit, (old self).fault(i, input, @now)) }
+    @queue.size == 0 or @is_gap_underway(@now) or (turn.is_behind and old @queue.size > 0)
   }
 
-  claim if succeeds {
-    every i, unit in @units {
-      cause = (old self).fault(i, input, @now)
-      has_right_lockout((old @units)[i], event_for(unit.config, input), cause, unit)
-    }
-  }
-
-  claim if succeeds {
-    every i, unit in @units { is_unstaged((old @units)[i], input, unit, turn.outputs) }
-  }
-
-  claim if succeeds {
-    waiting = (old self).queue_after_input(input, @now)
-    due = (old self).next_due(waiting, @now, is_behind and old @queue.size > 0)
-    switches_on_just(due, old @units, turn.outputs)
-      and @queue == without(waiting, due)
-      and @switched_on_at == if due is none { old @switched_on_at } else { @now }
-  }
-
-  claim if succeeds {
-    @queue.size == 0 or @is_gap_underway(@now) or (is_behind and old @queue.size > 0)
-  }
+  prove @queue_after_input(input, @now) == turn.before.queue_after_input(input, @now)
+  prove every i in 0..@units.size { @fault(i, input, @now) == turn.before.fault(i, input, @now) }
 
   had_queue = not @queue.is_empty()
   @take_input(edit turn, input)
   spec heard = self
   spec said = turn.outputs
-  @run_timers(edit turn, had_queue, is_behind)
+  @run_timers(edit turn, had_queue, turn.is_behind)
   prove every i, unit in @units {
     every action: Action {
       if is_told(turn.outputs, unit, action) {
@@ -51,11 +31,22 @@ fn Supervisor.advance_sequences(edit self, edit turn: Turn, input: Input, is_beh
       }
     }
   }
+
+  prove @has_raised_new_faults(old @listeners, input, turn.outputs)
+  prove every i, unit in @units { has_noted(turn, i, unit, (old self).fault(i, input, @now)) }
+  prove every i, unit in @units {
+    cause = (old self).fault(i, input, @now)
+    has_right_lockout((old @units)[i], event_for(unit.config, input), cause, unit)
+  }
+
+  prove every i, unit in @units { is_unstaged((old @units)[i], input, unit, turn.outputs) }
+  prove @has_moved_queue(old self, input, turn.is_behind, turn.outputs)
+  proof quitting_decides(self, turn)
 }
 
 fn Supervisor.take_input(edit self, edit turn: Turn, input: Input) {
   proved require @is_new_turn(turn, input)
-  claim fails == (input is :for_unit(name, _) and every unit in @units { unit.config.name != name })
+  claim fails == @is_unknown_unit(input)
   claim if fails { identical(self, old self) }
   claim if succeeds {
     @has_taken(old self, input) and @has_only_sequenced(old turn, turn)

@@ -2,39 +2,18 @@
 // unit.
 part of supervisor
 
-fn Supervisor.stage(edit self, edit turn: Turn) {
-  proved require @is_heard(turn) and standby_notices(turn.outputs).size == 0
-  proved require turn.rotated is none and turn.cancelled is none and not @is_quitting
-  claim @has_replaced(old @units, old turn.failed, turn.rotated, turn.outputs)
+fn Supervisor.stage(edit self, edit turn: Turn, demand: Lasting) {
+  proved require @is_heard(turn) and @is_sequenced(turn)
+  proved require @is_summed_up_by(demand) and not @is_quitting
+  claim @extends_on(:standbys, old turn, turn) and @queue == old @queue
+  claim @is_decided(turn) by { staging_decides(old self, old turn, self, turn) }
   claim @follows_demand() and turn.lacks_relief == @lacks_relief()
-  claim @has_shortage == @is_shortage_due(old @has_shortage)
-  claim @has_reported_unmet_demand(old @has_unmet_demand, turn.outputs)
-  claim @has_reason_for_rotations(old @units, turn.rotated, turn.cancelled)
+  claim if old @is_up_to_date(@now) { @is_up_to_date(@now) }
   claim if turn.rotated is some(at) { 0 <= at < @units.size }
   claim if turn.cancelled is some(at) { 0 <= at < @units.size }
-  claim @extends_on(:standbys, old turn, turn) and @queue == old @queue
-  claim every i, unit in @units {
-    before = (old @units)[i]
-    unit == before
-      or is_started(before, unit, @now)
-      or is_stopped(before, unit, @now)
-      or runs_on(before, unit, @now)
-  }
 
-  claim every i, unit in @units {
-    if is_started((old @units)[i], unit, @now) {
-      is_standby(turn.outputs, unit) or @needs_all_started(old @units, turn.cancelled)
-    }
-  }
-
-  claim every i, unit in @units {
-    if is_stopped((old @units)[i], unit, @now) {
-      @can_do_without((old @units)[i].service is not :normal or turn.rotated == i)
-    }
-  }
-
-  demand = @demand.lasting(@now)
   @replace_failed(edit turn, demand)
+  spec notices = standby_notices(turn.outputs)
   @begin_rotation(edit turn, demand)
   has_enough = @add_units(edit turn, demand)
   prove every i, unit in @units {
@@ -47,6 +26,7 @@ fn Supervisor.stage(edit self, edit turn: Turn) {
   if not has_enough { @cancel_rotation(edit turn) }
   @remove_spares(edit turn, demand)
   proof stays_needed(started, self, old @units, turn.cancelled)
+  prove standby_notices(turn.outputs) == notices
   prove every i, unit in @units {
     if is_started((old @units)[i], unit, @now) {
       is_standby(turn.outputs, unit) or @needs_all_started(old @units, turn.cancelled)
@@ -54,8 +34,10 @@ fn Supervisor.stage(edit self, edit turn: Turn) {
   }
 
   turn.lacks_relief = staging.needs_another(@units, demand, @thresholds)
-  @report_shortage(edit turn, demand)
-  @report_unmet_demand(edit turn)
+  prove @follows_demand()
+  prove @is_in_effect(old turn.outputs, turn.outputs)
+  prove @has_reason_for_rotations(old @units, turn.rotated, turn.cancelled)
+  prove @has_replaced(old @units, old turn.failed, turn.rotated, turn.outputs)
 }
 
 // Returns false if demand calls for another unit, and none can start.
