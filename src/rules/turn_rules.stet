@@ -125,10 +125,8 @@ proof fn staging_decides(earlier: Supervisor, earlier_turn: Turn, plant: Supervi
 
   prove plant.has_reason_for_starts(before.units, turn.cancelled, turn.outputs)
   prove plant.has_reason_for_stops(before.units, turn.input, turn.rotated, turn.outputs)
-  prove plant.are_standby_notices_true(before.units, turn.outputs)
   prove plant.has_raised_new_faults(before.listeners, turn.input, turn.outputs)
   prove plant.has_met_faults(before, turn.input, turn.rotated, turn.outputs)
-  prove plant.has_moved_queue(before, turn.input, turn.is_behind, turn.outputs)
 }
 
 // What an event does to one unit.
@@ -270,6 +268,19 @@ spec fn Supervisor.has_replaced(
   }
 }
 
+spec fn Supervisor.needs_those_started(
+  self,
+  before: [Unit],
+  cancelled: Int?,
+  outputs: [Output],
+) -> Bool {
+  before.size == @units.size and every i, unit in @units {
+    if is_started(before[i], unit, @now) {
+      is_standby(outputs, unit) or @needs_all_started(before, cancelled)
+    }
+  }
+}
+
 // What staging has done since the turn was sequenced, and its reasons.
 spec fn Supervisor.has_staged(self, earlier: Supervisor, earlier_turn: Turn, turn: Turn) -> Bool {
   @now == earlier.now
@@ -278,6 +289,7 @@ spec fn Supervisor.has_staged(self, earlier: Supervisor, earlier_turn: Turn, tur
     and @switched_on_at == earlier.switched_on_at
     and @has_replaced(earlier.units, earlier_turn.failed, turn.rotated, turn.outputs)
     and @has_reason_for_rotations(earlier.units, turn.rotated, turn.cancelled)
+    and @needs_those_started(earlier.units, turn.cancelled, turn.outputs)
     and @is_in_effect(earlier_turn.outputs, turn.outputs)
     and every i, unit in @units {
       before = earlier.units[i]
@@ -286,9 +298,6 @@ spec fn Supervisor.has_staged(self, earlier: Supervisor, earlier_turn: Turn, tur
           or is_started(before, unit, @now)
           or is_stopped(before, unit, @now)
           or runs_on(before, unit, @now))
-        and (if is_started(before, unit, @now) {
-          is_standby(turn.outputs, unit) or @needs_all_started(earlier.units, turn.cancelled)
-        })
         and if is_stopped(before, unit, @now) {
           @can_do_without(before.service is not :normal or turn.rotated == i)
         }

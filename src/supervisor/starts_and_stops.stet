@@ -2,42 +2,33 @@
 // unit.
 part of supervisor
 
+// Decides which units should be on duty, always in this order.
 fn Supervisor.stage(edit self, edit turn: Turn, demand: Lasting) {
   proved require @is_heard(turn) and @is_sequenced(turn)
   proved require @is_summed_up_by(demand) and not @is_quitting
   claim @extends_on(:standbys, old turn, turn) and @queue == old @queue
-  claim @is_decided(turn) by { staging_decides(old self, old turn, self, turn) }
-  claim @follows_demand() and turn.lacks_relief == @lacks_relief()
+  claim @is_decided(turn) and @follows_demand() and turn.lacks_relief == @lacks_relief()
   claim if old @is_up_to_date(@now) { @is_up_to_date(@now) }
   claim if turn.rotated is some(at) { 0 <= at < @units.size }
   claim if turn.cancelled is some(at) { 0 <= at < @units.size }
 
   @replace_failed(edit turn, demand)
-  spec notices = standby_notices(turn.outputs)
+  spec replaced = turn.outputs
   @begin_rotation(edit turn, demand)
   has_enough = @add_units(edit turn, demand)
-  prove every i, unit in @units {
-    if is_started((old @units)[i], unit, @now) {
-      is_standby(turn.outputs, unit) or @needs_all_started(old @units, none)
-    }
-  }
-
   spec started = self
+  prove @needs_those_started(old @units, none, turn.outputs)
   if not has_enough { @cancel_rotation(edit turn) }
   @remove_spares(edit turn, demand)
-  proof stays_needed(started, self, old @units, turn.cancelled)
-  prove standby_notices(turn.outputs) == notices
-  prove every i, unit in @units {
-    if is_started((old @units)[i], unit, @now) {
-      is_standby(turn.outputs, unit) or @needs_all_started(old @units, turn.cancelled)
-    }
-  }
-
   turn.lacks_relief = staging.needs_another(@units, demand, @thresholds)
-  prove @follows_demand()
-  prove @is_in_effect(old turn.outputs, turn.outputs)
-  prove @has_reason_for_rotations(old @units, turn.rotated, turn.cancelled)
-  prove @has_replaced(old @units, old turn.failed, turn.rotated, turn.outputs)
+
+  proof stays_needed(started, self, old @units, turn.cancelled)
+  prove standby_notices(turn.outputs) == standby_notices(replaced),
+    @needs_those_started(old @units, turn.cancelled, turn.outputs),
+    @is_in_effect(old turn.outputs, turn.outputs),
+    @has_reason_for_rotations(old @units, turn.rotated, turn.cancelled),
+    @has_replaced(old @units, old turn.failed, turn.rotated, turn.outputs)
+  proof staging_decides(old self, old turn, self, turn)
 }
 
 // Returns false if demand calls for another unit, and none can start.
