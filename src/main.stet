@@ -54,12 +54,12 @@ fn supervise(edit session: Session, signals: sockets.SignalQueue) -> u8 {
     input = if arrived is :timed_out | :canceled { read_waiting_input() } else { arrived }
     if (signal else signals.next(wait: 0s)) is not none { session.quit() }
     match take input {
-      :ok(bytes) => session.receive(bytes, false)
-      :timed_out | :canceled => session.tick()
+      :ok(bytes) => session.receive(bytes)
+      :timed_out | :canceled => session.catch_up()
       // The chillers can be told to stop, but with no reports their pumps have to stay on.
       :closed | :failed(_) | :malformed => {
         is_input_open = false
-        session.receive([], true)
+        session.receive([], is_last: true)
         session.quit()
       }
     }

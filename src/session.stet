@@ -2,7 +2,7 @@
 import streams
 import ./config { Config }
 import ./messages
-import ./supervisor { Input, Output, Supervisor, UnknownUnit }
+import ./supervisor { Input, Output, QueueMode, Supervisor, UnknownUnit }
 import ./unit { FirstNumber }
 
 type ClockProblem = not_manual | backward
@@ -14,8 +14,7 @@ const max_line_bytes = 1 << 20
 // input far more often, unless it's paused or nobody is reading its output.
 const longest_step = 1s
 
-// How much waiting input is handled ahead of a switch-on that's due. A flood mustn't put it off for
-// good.
+// How much input the queue is held for once a switch-on is due. A flood mustn't hold it for good.
 const max_backlog_bytes = 1 << 20
 
 pub unique type Session {
@@ -48,7 +47,7 @@ pub fn Session.new(config: Config, has_manual_clock: Bool, first_number: FirstNu
   claim result.is_up_to_date()
 
   var session = Session { supervisor: Supervisor.new(config, first_number), has_manual_clock }
-  session.tick()  // This asks each unit what state it's in.
+  session.catch_up()  // This asks each unit what state it's in.
   session
 }
 
@@ -77,36 +76,36 @@ pub fn Session.note_elapsed(edit self, elapsed: Duration) {
   @elapsed = elapsed
 }
 
-// Tells the session that no input is waiting, so that it can switch a queued unit on.
-pub fn Session.tick(edit self) {
+// Looks at the timers with the queue free. The main loop calls this when no input is waiting.
+pub fn Session.catch_up(edit self) {
   claim @is_up_to_date() and not @is_switch_on_due()
 
-  @look_at_timers(false)
+  @look_at_timers(:free)
   @backlog_bytes = 0
 }
 
 // Each input may begin a rotation. So a tick only counts as one if time has passed or it has a unit
 // to switch on, or a session on the manual clock would depend on how its lines happened to arrive.
-fn Session.look_at_timers(edit self, is_behind: Bool) {
-  proved require not (is_behind and @has_manual_clock)
+fn Session.look_at_timers(edit self, queue_mode: QueueMode) {
+  proved require queue_mode is :free or not @has_manual_clock
 
-  if @handled_at == @now and (is_behind or not @is_switch_on_due()) { return }
-  @handle(:tick, is_behind) catch _ { panic("a tick names no unit") }
+  if @handled_at == @now and (queue_mode is :held or not @is_switch_on_due()) { return }
+  @handle(:tick, queue_mode) catch _ { panic("a tick names no unit") }
 }
 
 pub fn Session.quit(edit self) {
-  @handle(:quit, false) catch _ { panic("quitting names no unit") }
+  @handle(:quit, :free) catch _ { panic("quitting names no unit") }
 }
 
 // Handles each line that these bytes complete. A bad line is reported and skipped, since the plant
 // still needs its supervisor.
-pub fn Session.receive(edit self, take bytes: List<u8>, is_last: Bool) {
+pub fn Session.receive(edit self, take bytes: List<u8>, is_last: Bool = false) {
   claim @is_up_to_date()
   claim (old @unsent).bytes.is_prefix_of(@unsent.bytes)
 
-  // On the real clock, more lines may be waiting, so only a whole MiB of them lets a queue move.
-  claim before Session.handle(session, _, is_behind) {
-    is_behind or session.has_manual_clock or session.backlog_bytes >= 1 << 20
+  // On the real clock, only a whole MiB of input frees the queue.
+  claim before Session.handle(session, _, queue_mode) {
+    queue_mode is :held or session.has_manual_clock or session.backlog_bytes >= 1 << 20
   }
 
   size = bytes.size
@@ -129,7 +128,16 @@ pub fn Session.receive(edit self, take bytes: List<u8>, is_last: Bool) {
 
   // Time has passed even if the bytes held no message, and more of them may always be waiting.
   @backlog_bytes = if @is_switch_on_due() { @backlog_bytes + size } else { 0 }
-  if @backlog_bytes < max_backlog_bytes { @look_at_timers(not @has_manual_clock) } else { @tick() }
+  if @backlog_bytes < max_backlog_bytes {
+    @look_at_timers(@mode_while_reading())
+  } else {
+    @catch_up()
+  }
+}
+
+// More may be waiting behind any line, but a manual clock stands still while it waits.
+fn Session.mode_while_reading(self) -> QueueMode {
+  if @has_manual_clock { :free } else { :held }
 }
 
 fn Session.handle_line(edit self) {
@@ -145,12 +153,12 @@ fn Session.handle_line(edit self) {
   }
 
   match messages.parse(@lines.line()) else return {
-    :input(input) => @handle(input, not @has_manual_clock)
+    :input(input) => @handle(input, @mode_while_reading())
     :time(time) => {
       if not @has_manual_clock { fail ClockProblem.not_manual }
       if time < @now { fail ClockProblem.backward }
       @now = time
-      @handle(:tick, false)
+      @handle(:tick, :free)
     }
   }
 }
@@ -165,18 +173,18 @@ fn add_lines(edit text: Text, outputs: [Output]) {
   for output in outputs { text.add("{messages.format(output)}\n") }
 }
 
-fn Session.handle(edit self, input: Input, is_behind: Bool) {
-  proved require not (is_behind and @has_manual_clock)
+fn Session.handle(edit self, input: Input, queue_mode: QueueMode) {
+  proved require queue_mode is :free or not @has_manual_clock
   claim if succeeds {
     @supervisor.is_up_to_date(@now)
       and @supervisor.has_reported_silence(@now)
-      and (is_behind or @supervisor.has_no_needless_wait(@now))
+      and (queue_mode is :held or @supervisor.has_no_needless_wait(@now))
   }
 
   // The supervisor gets the input once, and all that it says is sent on, in order.
   claim Supervisor.handle.calls.size == if (old self).is_finished() { 0 } else { 1 }
-  claim before Supervisor.handle(_, given, time, is_held) {
-    given == input and time == old @now and is_held == is_behind
+  claim before Supervisor.handle(_, given, time, mode) {
+    given == input and time == old @now and mode == queue_mode
   }
 
   claim every Supervisor.handle(_, _, _, _) returned outputs {
@@ -184,6 +192,6 @@ fn Session.handle(edit self, input: Input, is_behind: Bool) {
   }
 
   if @is_finished() { return }
-  add_lines(edit @unsent, @supervisor.handle(input, @now, is_behind))
+  add_lines(edit @unsent, @supervisor.handle(input, @now, queue_mode))
   @handled_at = @now
 }

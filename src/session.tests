@@ -258,7 +258,7 @@ fn Plant.new(
 fn Plant.is_unlucky(edit self, odds: Int) -> Bool { @is_unreliable and @rng.below(odds) == 0 }
 
 fn Plant.send(edit self, line: Str) {
-  @session.receive("{line}\n".into_bytes(), false)
+  @session.receive("{line}\n".into_bytes())
   @hear_replies(0)
 }
 
@@ -271,7 +271,7 @@ fn Plant.send_reading(edit self, kw: Int) {
   if ends_silence or @trusted_since is none { @trusted_since = @now }
   @reading = kw
   @read_at = @now
-  @session.receive("demand {kw}\n".into_bytes(), false)
+  @session.receive("demand {kw}\n".into_bytes())
   expect @session.unsent.contains("cleared no_reading") == (ends_silence and not @is_quitting)
   @hear_replies(0)
 }
@@ -282,16 +282,16 @@ fn Plant.tell_time(edit self) {
   if @timing is :manual_clock { return @send("time {@now}") }
   @session.note_elapsed(@now * 1s)
   match @rng.below(6) {
-    0 => @tick()
+    0 => @catch_up()
     1 => @send(if @rng.below(2) == 0 { "" } else { "# alive" })
     2 => {
       bad_lines = ["demand -1", "tripped Z", "time 5"]
-      @session.receive("{bad_lines[@rng.below(3)]}\n".into_bytes(), false)
+      @session.receive("{bad_lines[@rng.below(3)]}\n".into_bytes())
       @hear_replies(1)
     }
     3 if @now >= @mute_until and @trusted_since is not none => @send_reading(@reading)
     else => {
-      @session.receive(copy " ".bytes, false)
+      @session.receive(copy " ".bytes)
       @hear_replies(0)
     }
   }
@@ -301,14 +301,14 @@ fn Plant.tell_time(edit self) {
 // more input is waiting.
 fn Plant.hear_replies(edit self, error_count: Int) {
   @hear_turn(error_count)
-  if @timing is :real_clock and @is_switch_on_due() { @tick() }
+  if @timing is :real_clock and @is_switch_on_due() { @catch_up() }
   expect not @is_switch_on_due()
 }
 
 fn Plant.is_switch_on_due(self) -> Bool { not @queue.is_empty() and @now * 1s >= @gap_ends_at }
 
-fn Plant.tick(edit self) {
-  @session.tick()
+fn Plant.catch_up(edit self) {
+  @session.catch_up()
   @hear_turn(0)
   expect not @is_switch_on_due()
 }
@@ -661,7 +661,7 @@ fn Plant.pass_second(edit self, kw: Int) {
     }
 
     line = "report {report.unit} {report.number} {report.answer}\n"
-    @session.receive(line.into_bytes(), false)
+    @session.receive(line.into_bytes())
     if is_answer and is_first and report.answer == "flow_confirmed" {
       expect @session.unsent.starts_with("command {report.unit} {report.number + 1} start_chiller")
     }
@@ -850,7 +850,7 @@ test "demand that's unmet most of the time brings an alarm, wherever its dips fa
   var session = Session.new(settings, false, 1), now = 0s
   for unit in settings.units {
     found = if rng.below(2) == 0 { "found_off" } else { "found_running" }
-    session.receive("report {unit.name} 1 {found}\n".into_bytes(), false)
+    session.receive("report {unit.name} 1 {found}\n".into_bytes())
   }
 
   // Demand is more than the whole plant could meet, for at least two thirds of the time.
@@ -860,11 +860,11 @@ test "demand that's unmet most of the time brings an alarm, wherever its dips fa
   while now < 16 * delay {
     tenths = 1 + rng.below(longest)
     for (kw, length) in [(rng.below(too_much), rng.below(tenths / 2 + 1)), (too_much, tenths)] {
-      session.receive("demand {kw}\n".into_bytes(), false)
+      session.receive("demand {kw}\n".into_bytes())
       for _ in 0..length {
         now += 100ms
         session.note_elapsed(now)
-        session.tick()
+        session.catch_up()
       }
     }
   }

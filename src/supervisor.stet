@@ -121,13 +121,12 @@ pub spec fn Supervisor.is_up_to_date(self, now: Duration) -> Bool {
   every unit in @units { unit.is_up_to_date(now) }
 }
 
-// `now` is the time since the supervisor started. It's behind if more input may be waiting, which
-// could tell of a queued unit's fault.
+// Takes one input, and returns what to send. `now` is the time since the supervisor started.
 pub fn Supervisor.handle(
   edit self,
   input: Input,
   now: Duration,
-  is_behind: Bool = false,
+  queue_mode: QueueMode = :free,
 ) -> List<Output> {
   require now >= @now
   proved require @only_queues_with_gap()
@@ -155,10 +154,10 @@ pub fn Supervisor.handle(
 
   // The queue moves in its turn. Starting currents never add up, no queued unit is switched on
   // while news of its fault may be waiting, and otherwise none waits once the gap is over.
-  claim if succeeds { @has_moved_queue(old self, input, is_behind, result) }
+  claim if succeeds { @has_moved_queue(old self, input, queue_mode, result) }
   claim if succeeds { @keeps_starts_apart(old self, result) }
-  claim if succeeds and is_behind { switches_on_no_queued_unit(old @units, result) }
-  claim if succeeds and not is_behind { @has_no_needless_wait(now) }
+  claim if succeeds and queue_mode is :held { switches_on_no_queued_unit(old @units, result) }
+  claim if succeeds and queue_mode is :free { @has_no_needless_wait(now) }
 
   // Each of the plant's three alarms is raised and cleared when it should be.
   claim if succeeds {
@@ -175,7 +174,7 @@ pub fn Supervisor.handle(
     @is_up_to_date(now) and result.has(:finished) == @is_finished()
   }
 
-  var turn = @begin_turn(input, now, is_behind)
+  var turn = @begin_turn(input, now, queue_mode)
   @advance_sequences(edit turn, input)
   if not @is_quitting {
     @report_silence(edit turn)

@@ -44,31 +44,31 @@ spec fn Supervisor.queue_after_input(self, input: Input, now: Duration) -> [Int]
 }
 
 // The unit in this queue whose turn has come, if any's has.
-spec fn Supervisor.next_due(self, queue: [Int], now: Duration, is_held: Bool) -> Int? {
-  if is_held or @is_gap_underway(now) { none } else { queue.first() }
+spec fn Supervisor.next_due(self, queue: [Int], now: Duration) -> Int? {
+  if @is_gap_underway(now) { none } else { queue.first() }
 }
 
 spec fn switches_on_just(due: Int?, before: [Unit], outputs: [Output]) -> Bool {
   every i, unit in before { is_switched_on(unit, outputs) == (due == i) }
 }
 
-// The unit that this input switches on, if any. A queue that has formed stands still while the
-// supervisor is behind.
-spec fn Supervisor.due_after_input(self, input: Input, now: Duration, is_behind: Bool) -> Int? {
-  @next_due(@queue_after_input(input, now), now, is_behind and @queue.size > 0)
+spec fn Supervisor.holds_queue(self, queue_mode: QueueMode) -> Bool {
+  queue_mode is :held and @queue.size > 0
 }
 
-// The unit that was queued first is switched on as soon as no gap is underway, and no other is.
+// Unless the queue is held, the unit that was queued first is switched on as soon as no gap is
+// underway. No other unit ever is.
 spec fn Supervisor.has_moved_queue(
   self,
   before: Supervisor,
   input: Input,
-  is_behind: Bool,
+  queue_mode: QueueMode,
   outputs: [Output],
 ) -> Bool {
-  due = before.due_after_input(input, @now, is_behind)
+  waiting = before.queue_after_input(input, @now)
+  due = if before.holds_queue(queue_mode) { none } else { before.next_due(waiting, @now) }
   switches_on_just(due, before.units, outputs)
-    and @queue == without(before.queue_after_input(input, @now), due)
+    and @queue == without(waiting, due)
     and @switched_on_at == if due is none { before.switched_on_at } else { @now }
 }
 

@@ -78,7 +78,7 @@ spec fn Supervisor.is_sequenced(self, turn: Turn) -> Bool {
     and turn.cancelled is none
     and standby_notices(turn.outputs).size == 0
     and @has_raised_new_faults(before.listeners, turn.input, turn.outputs)
-    and @has_moved_queue(before, turn.input, turn.is_behind, turn.outputs)
+    and @has_moved_queue(before, turn.input, turn.queue_mode, turn.outputs)
     and every i, unit in @units {
       cause = before.fault(i, turn.input, @now)
       has_noted(turn, i, unit, cause)
@@ -99,7 +99,7 @@ spec fn Supervisor.is_decided(self, turn: Turn) -> Bool {
     and @has_reason_for_stops(before.units, turn.input, turn.rotated, turn.outputs)
     and @has_reason_for_rotations(before.units, turn.rotated, turn.cancelled)
     and @has_met_faults(before, turn.input, turn.rotated, turn.outputs)
-    and @has_moved_queue(before, turn.input, turn.is_behind, turn.outputs)
+    and @has_moved_queue(before, turn.input, turn.queue_mode, turn.outputs)
 }
 
 // A plant that's quitting stages nothing.
@@ -112,7 +112,7 @@ proof fn staging_decides(earlier: Supervisor, earlier_turn: Turn, plant: Supervi
   require earlier.is_sequenced(earlier_turn) and plant.has_staged(earlier, earlier_turn, turn)
   require identical(turn.before, earlier_turn.before)
     and turn.input == earlier_turn.input
-    and turn.is_behind == earlier_turn.is_behind
+    and turn.queue_mode == earlier_turn.queue_mode
   claim plant.is_decided(turn)
 
   before = turn.before
@@ -221,6 +221,30 @@ spec fn is_unstaged(before: Unit, input: Input, after: Unit, outputs: [Output]) 
       or not is_stopping
       or must_stop(before, input, after))
     and (after.service is not :rotating or before.service is :rotating)
+}
+
+// Whether every unit has had its tick, apart from the one that was due and has been switched on.
+spec fn Supervisor.has_run_timers(
+  self,
+  earlier: Supervisor,
+  earlier_turn: Turn,
+  due: Int?,
+  turn: Turn,
+) -> Bool {
+  @extends(earlier_turn, turn)
+    and @is_up_to_date(@now)
+    and @has_noted_faults(earlier.units, earlier_turn.failed, turn, @units.size, :tick)
+    and @queue == without(earlier.queue, due)
+    and @switched_on_at == (if due is none { earlier.switched_on_at } else { @now })
+    and every i, unit in @units {
+      if due == i {
+        earlier.units[i].phase is :queued
+          and has_handled(earlier.units[i], :switch_on, @now, unit)
+          and is_told(turn.outputs, unit, :start_chiller)
+      } else {
+        has_handled(earlier.units[i], :tick, @now, unit)
+      }
+    }
 }
 
 spec fn has_noted(turn: Turn, at: Int, unit: Unit, fault: Alarm?) -> Bool {

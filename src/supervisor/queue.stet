@@ -1,6 +1,14 @@
 // Switches queued units on, one in each start gap.
 part of supervisor
 
+// Whether an input may switch on a unit that was already queued.
+//
+// A gap can end while the supervisor is held up, with news of a queued unit's fault waiting among
+// the input that it has yet to read. So the queue is held for as long as more input may be waiting,
+// and is freed when none is, or when a flood has gone on for too long. That's the session's to say.
+// An empty queue has nothing to hold: a unit that needn't wait is switched on in either mode.
+pub type QueueMode = held | free
+
 // Whether a unit is queued, and no gap is underway.
 pub fn Supervisor.is_switch_on_due(self, now: Duration) -> Bool {
   claim result == not @has_no_needless_wait(now)
@@ -16,7 +24,7 @@ pub fn Supervisor.is_switch_on_due(self, now: Duration) -> Bool {
 fn Supervisor.switch_on_next(edit self, edit turn: Turn) {
   proved require @is_heard(turn)
   claim @extends(old turn, turn) and turn.failed == old turn.failed
-  claim if (old self).next_due(old @queue, @now, false) is some(due) {
+  claim if (old self).next_due(old @queue, @now) is some(due) {
     0 <= due < @units.size
       and @units == (old @units).with_item_at(due, @units[due])
       and (old @units)[due].phase is :queued

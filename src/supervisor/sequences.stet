@@ -13,23 +13,20 @@ fn Supervisor.advance_sequences(edit self, edit turn: Turn, input: Input) {
   claim if succeeds { @is_up_to_date(@now) and @is_sequenced(turn) }
   claim if succeeds and @is_quitting { @is_decided(turn) }
   claim if succeeds {
-    @queue.size == 0 or @is_gap_underway(@now) or (turn.is_behind and old @queue.size > 0)
+    @queue.size == 0 or @is_gap_underway(@now) or (old self).holds_queue(turn.queue_mode)
   }
 
-  prove @queue_after_input(input, @now) == turn.before.queue_after_input(input, @now)
-  prove every i in 0..@units.size { @fault(i, input, @now) == turn.before.fault(i, input, @now) }
+  if @queue.is_empty() {
+    @take_input(edit turn, input)
+    @run_queue_then_timers(edit turn)
+  } else {
+    @take_input(edit turn, input)
+    @run_timers_then_queue(edit turn)
+  }
 
-  had_queue = not @queue.is_empty()
-  @take_input(edit turn, input)
-  spec heard = self
-  spec said = turn.outputs
-  @run_timers(edit turn, had_queue, turn.is_behind)
-  prove every i, unit in @units {
-    every action: Action {
-      if is_told(turn.outputs, unit, action) {
-        is_told(said, heard.units[i], action) or unit.phase == :awaiting(action)
-      }
-    }
+  prove (old self).queue_after_input(input, @now) == turn.before.queue_after_input(input, @now)
+  prove every i in 0..@units.size {
+    (old self).fault(i, input, @now) == turn.before.fault(i, input, @now)
   }
 
   prove @has_raised_new_faults(old @listeners, input, turn.outputs)
@@ -40,7 +37,7 @@ fn Supervisor.advance_sequences(edit self, edit turn: Turn, input: Input) {
   }
 
   prove every i, unit in @units { is_unstaged((old @units)[i], input, unit, turn.outputs) }
-  prove @has_moved_queue(old self, input, turn.is_behind, turn.outputs)
+  prove @has_moved_queue(old self, input, turn.queue_mode, turn.outputs)
   proof quitting_decides(self, turn)
 }
 
@@ -98,45 +95,37 @@ fn Supervisor.take_input(edit self, edit turn: Turn, input: Input) {
   }
 }
 
-// Sends the retries and the switch-on that are due, and deals with any step that's late. A unit
-// that hasn't had to wait is switched on first, and one that has is switched on last.
-fn Supervisor.run_timers(edit self, edit turn: Turn, has_waited: Bool, is_behind: Bool) {
+// Sends the retries that are due, deals with any step that's late, and only then moves the queue.
+fn Supervisor.run_timers_then_queue(edit self, edit turn: Turn) {
   proved require @is_heard(turn)
-  claim @extends(old turn, turn) and @is_up_to_date(@now)
-  claim @has_noted_faults(old @units, old turn.failed, turn, @units.size, :tick)
-  claim every i, unit in @units {
-    if (old self).next_due(old @queue, @now, has_waited and is_behind) == i {
-      (old @units)[i].phase is :queued
-        and has_handled((old @units)[i], :switch_on, @now, unit)
-        and is_told(turn.outputs, unit, :start_chiller)
-    } else {
-      has_handled((old @units)[i], :tick, @now, unit)
-    }
-  }
+  claim @has_run_timers(
+    old self,
+    old turn,
+    if turn.queue_mode is :held { none } else { (old self).next_due(old @queue, @now) },
+    turn,
+  )
 
-  claim if (old self).next_due(old @queue, @now, has_waited and is_behind) is some(due) {
-    @queue == without(old @queue, due) and @switched_on_at == @now
-  } else {
-    @queue == old @queue and @switched_on_at == old @switched_on_at
-  }
+  @tell_all(edit turn, :tick)
+  if turn.queue_mode is :free { @switch_on_next(edit turn) }
+}
 
-  if has_waited {
-    @tell_all(edit turn, :tick)
-    if not is_behind { @switch_on_next(edit turn) }
-  } else {
-    @switch_on_next(edit turn)
+// A unit that has only just joined an empty queue is switched on directly, if no gap is underway.
+fn Supervisor.run_queue_then_timers(edit self, edit turn: Turn) {
+  proved require @is_heard(turn)
+  claim @has_run_timers(old self, old turn, (old self).next_due(old @queue, @now), turn)
 
-    // A chiller that has just been switched on isn't late, so the tick leaves it as it is.
-    prove every k in (old turn.outputs).size..turn.outputs.size {
-      every unit in @units {
-        if turn.outputs[k] is :command(command) and command.unit == unit.config.name {
-          unit.fault(:tick, @now) is none and not unit.is_locked_out()
-        }
+  @switch_on_next(edit turn)
+
+  // A chiller that has just been switched on isn't late, so the tick leaves it as it is.
+  prove every k in (old turn.outputs).size..turn.outputs.size {
+    every unit in @units {
+      if turn.outputs[k] is :command(command) and command.unit == unit.config.name {
+        unit.fault(:tick, @now) is none and not unit.is_locked_out()
       }
     }
-
-    @tell_all(edit turn, :tick)
   }
+
+  @tell_all(edit turn, :tick)
 }
 
 fn Supervisor.report_status(self, edit turn: Turn) {

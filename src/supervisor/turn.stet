@@ -3,7 +3,7 @@ part of supervisor
 
 // What one input has led to so far.
 type Turn {
-  is_behind: Bool,
+  queue_mode: QueueMode,
   was_silent: Bool,  // The meter was silent as the input came, which a reading mustn't hide.
   outputs: List<Output> = [],
   failed: List<Int> = [],      // the positions of the units that need a standby
@@ -16,10 +16,10 @@ type Turn {
 }
 
 // Moves the plant's clock on to `now`.
-fn Supervisor.begin_turn(edit self, input: Input, now: Duration, is_behind: Bool) -> Turn {
+fn Supervisor.begin_turn(edit self, input: Input, now: Duration, queue_mode: QueueMode) -> Turn {
   require now >= @now
   claim @now == now and @has_only_aged(old self) and @unmet_time == (old self).tally_at(now)
-  claim identical(result.before, old self) and result.is_behind == is_behind
+  claim identical(result.before, old self) and result.queue_mode == queue_mode
   claim @is_new_turn(result, input) and @is_as_turn_began(result)
   claim result.was_silent == (old self).is_meter_silent(now)
 
@@ -27,7 +27,7 @@ fn Supervisor.begin_turn(edit self, input: Input, now: Duration, is_behind: Bool
   @now = now
   @listeners = proof_only(@listeners.map(listener => Listener { ..listener, now }))
   Turn {
-    is_behind,
+    queue_mode,
     was_silent: @demand.is_silent(now),
     input: proof_only(input),
     before: proof_only(old self),
