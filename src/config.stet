@@ -26,9 +26,9 @@ pub data UnitConfig {
   min_rest_seconds: Minimum,
 } where capacity_kw > 0, "capacity_kw must be more than 0"
 
-// When to add and remove chillers. The gap between the two thresholds keeps a steady demand from
-// starting a chiller that has just been stopped.
-pub data Thresholds {
+// When to add, remove, rotate and switch on chillers. The distance between the two thresholds keeps
+// a steady demand from starting a chiller that has just been stopped.
+pub data StagingSettings {
   start_above_percent: Percent,
   start_delay_seconds: Wait,
   stop_below_percent: Percent,
@@ -60,7 +60,7 @@ fn has_distinct_names(units: [UnitConfig]) -> Bool {
   Set.of(units.map(unit => unit.name)).size == units.size
 }
 
-pub data Config { staging: Thresholds, timeouts: Timeouts, units: Units }
+pub data Config { staging: StagingSettings, timeouts: Timeouts, units: Units }
 
 pub Config is Json
 

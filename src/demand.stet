@@ -1,6 +1,6 @@
 // Tells lasting demand from brief swings. Each reading holds until the next one, or until it's too
 // old. Then the meter is silent, and the delays begin afresh from its next reading.
-import ./config { Kw, Thresholds }
+import ./config { Kw, StagingSettings }
 
 // What demand has done for a whole delay. Each is none unless fresh readings cover that long.
 pub data Lasting {
@@ -82,16 +82,16 @@ pub spec fn Demand.start_delay(self) -> Duration { @lows.span }
 pub spec fn Demand.stop_delay(self) -> Duration { @highs.span }
 pub spec fn Demand.max_age(self) -> Duration? { @lows.max_age }
 
-pub fn Demand.new(thresholds: Thresholds) -> Demand {
+pub fn Demand.new(settings: StagingSettings) -> Demand {
   claim result.readings.size == 0
-    and result.start_delay() == thresholds.start_delay_seconds
-    and result.stop_delay() == thresholds.stop_delay_seconds
-    and result.max_age() == thresholds.max_reading_age_seconds
+    and result.start_delay() == settings.start_delay_seconds
+    and result.stop_delay() == settings.stop_delay_seconds
+    and result.max_age() == settings.max_reading_age_seconds
 
-  max_age = thresholds.max_reading_age_seconds
+  max_age = settings.max_reading_age_seconds
   Demand {
-    lows: Window { span: thresholds.start_delay_seconds, max_age },
-    highs: Window { span: thresholds.stop_delay_seconds, max_age },
+    lows: Window { span: settings.start_delay_seconds, max_age },
+    highs: Window { span: settings.stop_delay_seconds, max_age },
   }
 }
 
@@ -124,7 +124,7 @@ pub fn Demand.latest(self) -> Kw? {
 pub fn Demand.fresh_until(self, now: Duration) -> Duration {
   claim result == expiry_or(now, @readings, @max_age())
 
-  if @is_silent(now) and @lows.max_age is some(limit) { @lows.now + limit } else { now }
+  if @is_silent(now) and @lows.max_age is some(limit) { @lows.read_at + limit } else { now }
 }
 
 pub fn Demand.lasting(self, now: Duration) -> Lasting {
@@ -144,20 +144,20 @@ type Window {
   current: Kw? = none,
   // Oldest first, and so lowest first: a reading is dropped once a later one is as low.
   past: Deque<PastReading> = Deque(),
-  now: Duration = 0s,  // at the latest reading, or at startup
+  read_at: Duration = 0s,  // when the latest reading came, or startup if none has
   readings: ProofOnly<List<Reading>> = proof_only([]),
 }
-  claim 0s <= @first_at <= @now
+  claim 0s <= @first_at <= @read_at
   claim if @readings.size == 0 {
-    @current is none and @now == 0s
+    @current is none and @read_at == 0s
   } else {
     @current == @readings[@readings.size - 1].kw
-      and @now == @readings[@readings.size - 1].at
+      and @read_at == @readings[@readings.size - 1].at
       and is_last_fresh_start(@first_at, @readings, @max_age)
   }
-  claim is_rising(@past.items(), @now)
+  claim is_rising(@past.items(), @read_at)
   claim every i in 1..@readings.size {
-    is_accounted_for(ended_by(@readings, i), @past.items(), @now, @span)
+    is_accounted_for(ended_by(@readings, i), @past.items(), @read_at, @span)
   }
   claim every kept in @past.items() {
     any i in 1..@readings.size { kept == ended_by(@readings, i) }
@@ -184,9 +184,9 @@ spec fn ended_by(readings: [Reading], i: Int) -> PastReading {
   PastReading { kw: readings[i - 1].kw, until: readings[i].at }
 }
 
-spec fn is_rising(past: [PastReading], now: Duration) -> Bool {
+spec fn is_rising(past: [PastReading], read_at: Duration) -> Bool {
   every i in 0..past.size {
-    0s <= past[i].until <= now and every j in i..past.size { past[i].kw <= past[j].kw }
+    0s <= past[i].until <= read_at and every j in i..past.size { past[i].kw <= past[j].kw }
   }
 }
 
@@ -194,18 +194,20 @@ spec fn is_rising(past: [PastReading], now: Duration) -> Bool {
 spec fn is_accounted_for(
   reading: PastReading,
   past: [PastReading],
-  now: Duration,
+  read_at: Duration,
   span: Duration,
 ) -> Bool {
-  0s <= reading.until <= now
-    and (now - reading.until >= span
+  0s <= reading.until <= read_at
+    and (read_at - reading.until >= span
       or any kept in past { kept.kw <= reading.kw and kept.until >= reading.until })
 }
 
-fn Window.is_silent(self, now: Duration) -> Bool { @max_age is some(limit) and now - @now >= limit }
+fn Window.is_silent(self, now: Duration) -> Bool {
+  @max_age is some(limit) and now - @read_at >= limit
+}
 
 fn Window.record(edit self, kw: Kw, now: Duration) {
-  require now >= @now
+  require now >= @read_at
 
   claim @readings == old @readings + [Reading { kw, at: now }]
   claim @span == old @span and @max_age == old @max_age
@@ -219,12 +221,12 @@ fn Window.record(edit self, kw: Kw, now: Duration) {
 
   @readings = proof_only(@readings + [Reading { kw, at: now }])
   @current = kw
-  @now = now
+  @read_at = now
   while @past.first() is some(oldest) and now - oldest.until >= @span { _ = @past.pop_front() }
 }
 
 fn Window.lowest(self, now: Duration) -> Kw? {
-  require now >= @now
+  require now >= @read_at
 
   claim is_lowest(result, @readings, @span, @max_age, now)
 

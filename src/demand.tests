@@ -1,5 +1,5 @@
 fn new_demand(start_delay: Int, stop_delay: Int, max_age: Int? = none) -> Demand {
-  Demand.new(Thresholds {
+  Demand.new(StagingSettings {
     start_above_percent: 90,
     start_delay_seconds: start_delay * 1s,
     stop_below_percent: 70,

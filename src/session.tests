@@ -3,7 +3,7 @@
 // units. The plant checks each command against its own state and its own record of demand, checks
 // each second that nothing is overdue, and calls none of the supervisor's rules.
 import random
-import ./config { Thresholds, Timeouts, UnitConfig }
+import ./config { StagingSettings, Timeouts, UnitConfig }
 import ./unit { max_first_number }
 
 const capacities = [1000, 700, 400]
@@ -11,7 +11,7 @@ const capacities = [1000, 700, 400]
 // Each unit's name is its position.
 fn usual_settings() -> Config {
   Config {
-    staging: Thresholds {
+    staging: StagingSettings {
       start_above_percent: 90,
       start_delay_seconds: 12s,
       stop_below_percent: 70,
@@ -37,7 +37,7 @@ fn random_settings(edit rng: random.Rng) -> Config {
   start_percent = 2 + rng.below(99)
   retry = (1 + rng.below(3)) * 1s
   Config {
-    staging: Thresholds {
+    staging: StagingSettings {
       start_above_percent: start_percent,
       start_delay_seconds: (1 + rng.below(25)) * 1s,
       stop_below_percent: 1 + rng.below(start_percent - 1),

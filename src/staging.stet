@@ -1,5 +1,5 @@
 // Decides whether to add or remove a chiller, and which one. Units are named by their positions.
-import ./config { Kw, Thresholds }
+import ./config { Kw, StagingSettings }
 import ./demand { Lasting }
 import ./unit { Unit }
 
@@ -80,41 +80,40 @@ fn is_above(kw: Kw, percent: Int, capacity: Int) -> Bool {
 }
 
 // Whether demand has been above the start threshold of this capacity for the whole start delay.
-fn is_too_little(capacity: Int, demand: Lasting, thresholds: Thresholds) -> Bool {
-  demand.at_least is some(kw) and is_above(kw, thresholds.start_above_percent, capacity)
+fn is_too_little(capacity: Int, demand: Lasting, settings: StagingSettings) -> Bool {
+  demand.at_least is some(kw) and is_above(kw, settings.start_above_percent, capacity)
 }
 
 // A unit that's leaving doesn't count, so its relief starts as any unit would.
-pub fn needs_another(units: [Unit], demand: Lasting, thresholds: Thresholds) -> Bool {
-  is_too_little(capacity_staying(units), demand, thresholds)
+pub fn needs_another(units: [Unit], demand: Lasting, settings: StagingSettings) -> Bool {
+  is_too_little(capacity_staying(units), demand, settings)
 }
 
 // A unit that's leaving does count here, since it still cools the building.
-pub fn is_short(units: [Unit], demand: Lasting, thresholds: Thresholds) -> Bool {
-  is_too_little(capacity_on_duty(units), demand, thresholds)
+pub fn is_short(units: [Unit], demand: Lasting, settings: StagingSettings) -> Bool {
+  is_too_little(capacity_on_duty(units), demand, settings)
 }
 
 pub fn is_unmet(units: [Unit], kw: Kw) -> Bool { kw > capacity_on_duty(units) }
 
 // Whether a shortage is over. A dip in demand isn't enough, or a noisy meter would make it flap.
-pub fn has_room(units: [Unit], demand: Lasting, thresholds: Thresholds, now: Duration) -> Bool {
-  units.any(unit => unit.can_start(now))
-    or carries_load(capacity_on_duty(units), demand, thresholds)
+pub fn has_room(units: [Unit], demand: Lasting, settings: StagingSettings, now: Duration) -> Bool {
+  units.any(unit => unit.can_start(now)) or carries_load(capacity_on_duty(units), demand, settings)
 }
 
 // Whether demand has been within the start threshold of this capacity for the whole stop delay.
-fn carries_load(capacity: Int, demand: Lasting, thresholds: Thresholds) -> Bool {
-  demand.at_most is some(kw) and not is_above(kw, thresholds.start_above_percent, capacity)
+fn carries_load(capacity: Int, demand: Lasting, settings: StagingSettings) -> Bool {
+  demand.at_most is some(kw) and not is_above(kw, settings.start_above_percent, capacity)
 }
 
 // Whether demand has been within the stop threshold of this capacity for the whole stop delay.
-fn is_ample(capacity: Int, demand: Lasting, thresholds: Thresholds) -> Bool {
-  demand.at_most is some(kw) and not is_above(kw, thresholds.stop_below_percent, capacity)
+fn is_ample(capacity: Int, demand: Lasting, settings: StagingSettings) -> Bool {
+  demand.at_most is some(kw) and not is_above(kw, settings.stop_below_percent, capacity)
 }
 
 // Whether the units that are staying can do without one that has just failed.
-pub fn is_covered(units: [Unit], demand: Lasting, thresholds: Thresholds) -> Bool {
-  is_ample(capacity_staying(units), demand, thresholds)
+pub fn is_covered(units: [Unit], demand: Lasting, settings: StagingSettings) -> Bool {
+  is_ample(capacity_staying(units), demand, settings)
 }
 
 // The best unit has the lowest rank. Within a priority, this evens out the wear.
@@ -137,8 +136,9 @@ fn stopping_rank(unit: Unit, position: Int, now: Duration) -> (Bool, (Int, Durat
   (unit.is_leaving(), rank(unit, position, now))
 }
 
-// Returns the best unit that can start, taking any preferred twins first.
-pub fn best_standby(units: [Unit], now: Duration, preferred: TwinKey? = none) -> Int? {
+// Returns the best unit that can start, taking any preferred twins first. Every start is picked
+// here, and a standby is just one with no preference.
+pub fn best_to_start(units: [Unit], now: Duration, preferred: TwinKey? = none) -> Int? {
   claim (result is not none) == any unit in units { unit.can_start(now) }
   claim if result is some(chosen) {
     0 <= chosen < units.size
@@ -173,7 +173,7 @@ spec fn is_safe_to_lose(
   units: [Unit],
   chosen: Int,
   demand: Lasting,
-  thresholds: Thresholds,
+  settings: StagingSettings,
 ) -> Bool {
   if not 0 <= chosen < units.size { return false }
   peak = demand.at_most else return false
@@ -181,34 +181,39 @@ spec fn is_safe_to_lose(
     - units[chosen].config.capacity_kw
   units[chosen].phase is :running
     and peak <= left
-    and peak * 100 <= left * thresholds.start_above_percent
+    and peak * 100 <= left * settings.start_above_percent
 }
 
 spec fn is_spare(
   unit: Unit,
   units: [Unit],
   demand: Lasting,
-  thresholds: Thresholds,
+  settings: StagingSettings,
   now: Duration,
 ) -> Bool {
   unit.can_stop(now)
     and demand.at_most is some(peak)
     and if unit.service is :normal {
       peak * 100
-        <= thresholds.stop_below_percent * (staying_running_kw(units) - unit.config.capacity_kw)
+        <= settings.stop_below_percent * (staying_running_kw(units) - unit.config.capacity_kw)
     } else {
-      peak * 100 <= thresholds.start_above_percent * (running_kw(units) - unit.config.capacity_kw)
+      peak * 100 <= settings.start_above_percent * (running_kw(units) - unit.config.capacity_kw)
     }
 }
 
 // Returns the worst unit that can stop and isn't needed, taking those that are leaving first. Only
 // units that are already running can take over its load, since one that's starting may yet fail.
-pub fn worst_spare(units: [Unit], demand: Lasting, thresholds: Thresholds, now: Duration) -> Int? {
-  claim if result is some(chosen) { is_safe_to_lose(units, chosen, demand, thresholds) }
+pub fn worst_spare(
+  units: [Unit],
+  demand: Lasting,
+  settings: StagingSettings,
+  now: Duration,
+) -> Int? {
+  claim if result is some(chosen) { is_safe_to_lose(units, chosen, demand, settings) }
   claim if result is some(chosen) {
-    0 <= chosen < units.size and is_spare(units[chosen], units, demand, thresholds, now)
+    0 <= chosen < units.size and is_spare(units[chosen], units, demand, settings, now)
   } else {
-    every unit in units { not is_spare(unit, units, demand, thresholds, now) }
+    every unit in units { not is_spare(unit, units, demand, settings, now) }
   }
 
   running = capacity_running(units)
@@ -217,9 +222,9 @@ pub fn worst_spare(units: [Unit], demand: Lasting, thresholds: Thresholds, now: 
   for at, unit in units {
     if not unit.can_stop(now) { continue }
     can_be_spared = if unit.is_leaving() {
-      carries_load(running - unit.config.capacity_kw, demand, thresholds)
+      carries_load(running - unit.config.capacity_kw, demand, settings)
     } else {
-      is_ample(staying - unit.config.capacity_kw, demand, thresholds)
+      is_ample(staying - unit.config.capacity_kw, demand, settings)
     }
 
     if not can_be_spared { continue }
@@ -257,23 +262,23 @@ pub spec fn is_due(unit: Unit, units: [Unit], lead: Duration, now: Duration) -> 
 pub fn next_to_rotate(
   units: [Unit],
   demand: Lasting,
-  thresholds: Thresholds,
+  settings: StagingSettings,
   now: Duration,
 ) -> Int? {
   claim if result is some(chosen) {
     0 <= chosen < units.size
-      and thresholds.rotate_after_seconds is some(setting)
+      and settings.rotate_after_seconds is some(setting)
       and is_due(units[chosen], units, setting, now)
       and demand.at_most is some(peak)
-      and peak * 100 <= thresholds.start_above_percent * running_kw(units)
+      and peak * 100 <= settings.start_above_percent * running_kw(units)
       and every unit in units { not unit.is_leaving() }
   }
 
-  lead = try thresholds.rotate_after_seconds
+  lead = try settings.rotate_after_seconds
   if units.any(unit => unit.is_leaving()) { return none }
-  if not carries_load(capacity_running(units), demand, thresholds) { return none }
+  if not carries_load(capacity_running(units), demand, settings) { return none }
 
-  least_run_times = least_run_times_of_standbys(units, now)
+  least_run_times = least_run_times_of_startable(units, now)
   var worst: Int? = none
   for at, unit in units {
     if not unit.can_stop(now) { continue }
@@ -287,7 +292,7 @@ pub fn next_to_rotate(
 }
 
 // For each set of twins, returns the least run time of those that can start.
-fn least_run_times_of_standbys(units: [Unit], now: Duration) -> Map<TwinKey, Duration> {
+fn least_run_times_of_startable(units: [Unit], now: Duration) -> Map<TwinKey, Duration> {
   claim every key, time in result {
     any unit in units {
       unit.can_start(now) and twin_key(unit) == key and unit.run_time(now) == time

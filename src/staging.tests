@@ -2,7 +2,7 @@ import ./config { Timeouts, UnitConfig }
 import ./equipment { Answer }
 import ./unit { Event }
 
-const thresholds = Thresholds {
+const settings = StagingSettings {
   start_above_percent: 90,
   start_delay_seconds: 60s,
   stop_below_percent: 70,
@@ -25,27 +25,27 @@ fn steady(kw: Kw) -> Lasting { Lasting { at_least: kw, at_most: kw } }
 
 test "the plant is short above the start threshold, counting units that are starting" {
   var units = [found(:found_running, 1000), found(:found_off, 1000)]
-  expect not is_short(units, steady(900), thresholds) and is_short(units, steady(901), thresholds)
+  expect not is_short(units, steady(900), settings) and is_short(units, steady(901), settings)
   _ = units[1].handle(:start, 100s)
-  expect not is_short(units, steady(1800), thresholds) and is_short(units, steady(1801), thresholds)
+  expect not is_short(units, steady(1800), settings) and is_short(units, steady(1801), settings)
 }
 
 test "any lasting demand needs a first chiller, and only none releases the last" {
   off = [found(:found_off, 1000)]
-  expect not is_short(off, steady(0), thresholds) and is_short(off, steady(1), thresholds)
+  expect not is_short(off, steady(0), settings) and is_short(off, steady(1), settings)
   on = [found(:found_running, 1000)]
-  expect worst_spare(on, steady(1), thresholds, 100s) is none
-  expect worst_spare(on, steady(0), thresholds, 100s) == 0
+  expect worst_spare(on, steady(1), settings, 100s) is none
+  expect worst_spare(on, steady(0), settings, 100s) == 0
 }
 
 test "unknown demand changes nothing" {
   units = [found(each(Answer.found_off, Answer.found_running), 1000)]
   unknown = Lasting { at_least: none, at_most: none }
-  expect not is_short(units, unknown, thresholds) and not is_covered(units, unknown, thresholds)
-  expect worst_spare(units, unknown, thresholds, 100s) is none
+  expect not is_short(units, unknown, settings) and not is_covered(units, unknown, settings)
+  expect worst_spare(units, unknown, settings, 100s) is none
 }
 
-test "standbys rank by priority, then run time, then position" {
+test "units start in order of priority, then run time, then position" {
   var worn = found(:found_running, 1000)
   _ = worn.handle(:stop, 100s)
   for at, answer in [Answer.run_down, :pump_stopped, :valve_closed] {
@@ -53,37 +53,36 @@ test "standbys rank by priority, then run time, then position" {
   }
 
   var units = [found(:found_off, 1000, 1), worn, found(:found_off, 1000), found(:found_off, 1000)]
-  expect best_standby(units, 99s) is none
+  expect best_to_start(units, 99s) is none
   for expected in [2, 3, 1, 0] {
-    expect best_standby(units, 200s) == expected
+    expect best_to_start(units, 200s) == expected
     _ = units[expected].handle(:tripped, 200s)
   }
 
-  expect best_standby(units, 200s) is none
+  expect best_to_start(units, 200s) is none
 }
 
 test "the worst unit that the others can do without stops first" {
   units = [found(:found_running, 500), found(:found_running, 1000, 1)]
-  expect worst_spare(units, steady(350), thresholds, 99s) is none
-  expect worst_spare(units, steady(350), thresholds, 100s) == 1
-  expect worst_spare(units, steady(each(351, 700)), thresholds, 100s) == 0
-  expect worst_spare(units, steady(701), thresholds, 100s) is none
+  expect worst_spare(units, steady(350), settings, 99s) is none
+  expect worst_spare(units, steady(350), settings, 100s) == 1
+  expect worst_spare(units, steady(each(351, 700)), settings, 100s) == 0
+  expect worst_spare(units, steady(701), settings, 100s) is none
 }
 
 test "a unit that's still starting doesn't relieve one that's running" {
   var units = [found(:found_running, 500), found(:found_off, 1000)]
   _ = units[1].handle(:start, 100s)
-  expect worst_spare(units, steady(100), thresholds, 100s) is none
+  expect worst_spare(units, steady(100), settings, 100s) is none
 }
 
 test "a leaving unit counts for a shortage, but not for a start or a standby" {
   var units = [found(:found_running, 1000), found(:found_running, 1000)]
   _ = units[0].handle(:disable, 0s)
-  expect not is_short(units, steady(1800), thresholds) and is_short(units, steady(1801), thresholds)
-  expect not needs_another(units, steady(900), thresholds)
-    and needs_another(units, steady(901), thresholds)
-  expect is_covered(units, steady(700), thresholds)
-    and not is_covered(units, steady(701), thresholds)
+  expect not is_short(units, steady(1800), settings) and is_short(units, steady(1801), settings)
+  expect not needs_another(units, steady(900), settings)
+    and needs_another(units, steady(901), settings)
+  expect is_covered(units, steady(700), settings) and not is_covered(units, steady(701), settings)
 }
 
 test "a leaving unit stops first, once the others are within the start threshold" {
@@ -93,23 +92,23 @@ test "a leaving unit stops first, once the others are within the start threshold
     found(:found_running, 1000),
   ]
   _ = units[0].handle(:disable, 0s)
-  expect worst_spare(units, steady(each(0, 1800)), thresholds, 100s) == 0
-  expect worst_spare(units, steady(1801), thresholds, 100s) is none
-  expect worst_spare(units, steady(0), thresholds, 99s) is none
+  expect worst_spare(units, steady(each(0, 1800)), settings, 100s) == 0
+  expect worst_spare(units, steady(1801), settings, 100s) is none
+  expect worst_spare(units, steady(0), settings, 99s) is none
 
   // Another that's leaving still carries its share.
   _ = units[1].handle(:disable, 0s)
-  expect worst_spare(units, steady(1800), thresholds, 100s) == 1
+  expect worst_spare(units, steady(1800), settings, 100s) == 1
 }
 
 test "no unit is stopped in favor of one that's leaving" {
   var units = [found(:found_running, 500), found(:found_running, 2000)]
-  expect worst_spare(units, steady(600), thresholds, 100s) == 0
+  expect worst_spare(units, steady(600), settings, 100s) == 0
   _ = units[1].handle(:disable, 0s)
-  expect worst_spare(units, steady(600), thresholds, 100s) is none
+  expect worst_spare(units, steady(600), settings, 100s) is none
 }
 
-const rotating = Thresholds { ..thresholds, rotate_after_seconds: 500s }
+const rotating = StagingSettings { ..settings, rotate_after_seconds: 500s }
 
 test "a unit is due once it has run for that much longer than a twin that can start" {
   var units = [found(:found_running, 1000), found(:found_off, 1000)]
@@ -117,7 +116,7 @@ test "a unit is due once it has run for that much longer than a twin that can st
   expect next_to_rotate(units, steady(900), rotating, 500s) == 0
   expect next_to_rotate(units, steady(901), rotating, 500s) is none
   expect next_to_rotate(units, Lasting { at_least: 900, at_most: none }, rotating, 500s) is none
-  expect next_to_rotate(units, steady(900), thresholds, 24h) is none
+  expect next_to_rotate(units, steady(900), settings, 24h) is none
 
   _ = units[1].handle(each(Event.tripped, Event.disable, Event.start), 500s)
   expect next_to_rotate(units, steady(900), rotating, 500s) is none
@@ -129,7 +128,7 @@ test "a twin has the same capacity and priority" {
 }
 
 test "a unit has its minimum run before it rotates, and no other unit may be leaving" {
-  soon = Thresholds { ..thresholds, rotate_after_seconds: 1s }
+  soon = StagingSettings { ..settings, rotate_after_seconds: 1s }
   var units = [found(:found_running, 1000), found(:found_off, 1000), found(:found_off, 1000)]
   _ = units[1].handle(:start, 100s)
   for at, answer in [Answer.valve_open, :pump_running, :flow_confirmed, :chiller_running] {

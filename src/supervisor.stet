@@ -20,7 +20,7 @@ part rules/staging_rules
 part rules/standby_rules
 part rules/turn_rules
 
-import ./config { Config, Kw, Thresholds, UnitConfig }
+import ./config { Config, Kw, StagingSettings, UnitConfig }
 import ./demand {
   Demand, Lasting, Reading, covers, expiry_or, has_expired, is_highest, is_lowest, is_recent,
 }
@@ -35,7 +35,7 @@ pub type News = Event
 pub type Input = tick | demand(Kw) | for_unit(Text, News) | status | quit
 
 // What the operator is told of a unit's handover.
-pub type Notice = out_of_service | no_relief | rotating | rotation_cancelled
+pub type HandoverNotice = out_of_service | no_relief | rotating | rotation_cancelled
 
 pub type Output =
   | command(Command)
@@ -49,13 +49,13 @@ pub type Output =
   | silence_began
   | silence_ended
   | status(Text, Phase, is_locked_out: Bool, Service)
-  | handover(Text, Notice)
+  | handover(Text, HandoverNotice)
   | finished
 
 pub data UnknownUnit { name: Text }
 
 pub type Supervisor {
-  thresholds: Thresholds,
+  settings: StagingSettings,
   units: List<Unit>,
   demand: Demand,
   is_quitting: Bool = false,
@@ -63,7 +63,7 @@ pub type Supervisor {
   has_unmet_demand: Bool = false,
   has_silence: Bool = false,
   unmet_time: Duration = 0s,  // a tally, which rises while demand is unmet and otherwise falls
-  announced: List<Notice?>,  // for each unit, the latest notice since it was disabled
+  announced: List<HandoverNotice?>,  // for each unit, the latest notice since it was disabled
   queue: List<Int> = [],  // the positions of the queued units, in the order that they were queued
   switched_on_at: Duration? = none,  // when the latest chiller was
   now: Duration = 0s,
@@ -71,21 +71,21 @@ pub type Supervisor {
 }
   claim are_named_apart(@units) and @announced.size == @units.size
   claim is_queue_of(@queue, @units)
-  claim 0s <= @unmet_time <= 5 * @thresholds.start_delay_seconds
+  claim 0s <= @unmet_time <= 5 * @settings.start_delay_seconds
   claim @listeners.size == @units.size and every i, unit in @units {
     unit.agrees_with(@listeners[i]) and @listeners[i].now == @now
   }
-  claim @demand.start_delay() == @thresholds.start_delay_seconds
-    and @demand.stop_delay() == @thresholds.stop_delay_seconds
-    and @demand.max_age() == @thresholds.max_reading_age_seconds
+  claim @demand.start_delay() == @settings.start_delay_seconds
+    and @demand.stop_delay() == @settings.stop_delay_seconds
+    and @demand.max_age() == @settings.max_reading_age_seconds
   claim every method {
-    @thresholds == old @thresholds and @units.size == old @units.size and every i, unit in @units {
+    @settings == old @settings and @units.size == old @units.size and every i, unit in @units {
       unit.config == (old @units)[i].config and unit.timeouts == (old @units)[i].timeouts
     }
   }
 
 pub fn Supervisor.new(config: Config, first_number: FirstNumber) -> Supervisor {
-  claim result.thresholds == config.staging and result.units.size == config.units.size
+  claim result.settings == config.staging and result.units.size == config.units.size
   claim every i, unit in result.units {
     unit.config == config.units[i] and unit.timeouts == config.timeouts
   }
@@ -97,7 +97,7 @@ pub fn Supervisor.new(config: Config, first_number: FirstNumber) -> Supervisor {
   claim result.unmet_time == 0s and not result.has_unmet_demand and not result.has_shortage
 
   Supervisor {
-    thresholds: config.staging,
+    settings: config.staging,
     units: config.units.map(each => Unit.new(each, config.timeouts, first_number)),
     demand: Demand.new(config.staging),
     announced: config.units.map(_ => none),

@@ -277,8 +277,11 @@ fn Unit.enter(edit self, phase: Phase, now: Duration) {
   @since = now
   @question = :first
   @is_overdue = false
-  @end_rotation()
   if phase is :awaiting(_) { @begin_command() }
+
+  // Only a running unit rotates, so a change of phase takes it off duty, whether it has been
+  // relieved, has failed or is quitting. Left marked, it would count as leaving at its next start.
+  @end_rotation()
 }
 
 fn Unit.end_rotation(edit self) {

@@ -4,7 +4,7 @@ part of supervisor
 // Whether `short_of_capacity` should stand once an input has been handled. It's raised when lasting
 // demand is too much for the units on duty, and stands until there's room to spare.
 spec fn Supervisor.is_shortage_due(self, was_raised: Bool) -> Bool {
-  if @is_quitting or not @has_fresh_readings(@thresholds.start_delay_seconds) { return was_raised }
+  if @is_quitting or not @has_fresh_readings(@settings.start_delay_seconds) { return was_raised }
   if not was_raised { return @stayed_above(on_duty_kw(@units)) }
   not @is_carried_by(on_duty_kw(@units)) and every unit in @units { not unit.can_start(@now) }
 }
@@ -20,17 +20,17 @@ spec fn Supervisor.keeps_tally(self) -> Bool {
 
 // What the tally comes to by `now`, if no input comes first.
 spec fn Supervisor.tally_at(self, now: Duration) -> Duration {
-  until = expiry_or(now, @demand.readings, @thresholds.max_reading_age_seconds)
+  until = expiry_or(now, @demand.readings, @settings.max_reading_age_seconds)
   if not @keeps_tally() or until <= @now { return @unmet_time }
   change = if @is_over_capacity() { until - @now } else { @now - until }
-  max(0s, min(@unmet_time + change, 5 * @thresholds.start_delay_seconds))
+  max(0s, min(@unmet_time + change, 5 * @settings.start_delay_seconds))
 }
 
 // Whether `unmet_demand` should stand once an input has been handled.
 spec fn Supervisor.is_unmet_alarm_due(self, was_raised: Bool) -> Bool {
   if not @keeps_tally() or @is_meter_silent(@now) { return was_raised }
   if was_raised { return @unmet_time > 0s }
-  @unmet_time == 5 * @thresholds.start_delay_seconds and @is_over_capacity()
+  @unmet_time == 5 * @settings.start_delay_seconds and @is_over_capacity()
 }
 
 // Whether the outputs tell of any change in that alarm.

@@ -7,7 +7,7 @@ spec fn is_switched_on(before: Unit, outputs: [Output]) -> Bool {
 }
 
 spec fn Supervisor.is_gap_underway(self, now: Duration) -> Bool {
-  gap = @thresholds.start_gap_seconds else return false
+  gap = @settings.start_gap_seconds else return false
   began = @switched_on_at else return false
   now - began < gap
 }
@@ -74,7 +74,7 @@ spec fn Supervisor.has_moved_queue(
 
 // The harm that the gap prevents: no two chillers are switched on less than its length apart.
 spec fn Supervisor.keeps_starts_apart(self, before: Supervisor, outputs: [Output]) -> Bool {
-  gap = @thresholds.start_gap_seconds else return true
+  gap = @settings.start_gap_seconds else return true
   every i, unit in before.units {
     if is_switched_on(unit, outputs) {
       @switched_on_at == @now
@@ -96,7 +96,7 @@ pub spec fn Supervisor.has_no_needless_wait(self, now: Duration) -> Bool {
 
 // Without the setting, a unit never stays queued from one input to the next.
 pub spec fn Supervisor.only_queues_with_gap(self) -> Bool {
-  @queue.size == 0 or @thresholds.start_gap_seconds is not none
+  @queue.size == 0 or @settings.start_gap_seconds is not none
 }
 
 proof fn begins_with_queued_unit(queue: [Int], units: [Unit]) {

@@ -5,15 +5,15 @@ spec fn handover_notices(outputs: [Output]) -> [Output] {
   outputs.filter(output => output is :handover(_, _))
 }
 
-spec fn has_notice(outputs: [Output], unit: Unit, notice: Notice) -> Bool {
+spec fn has_handover_notice(outputs: [Output], unit: Unit, notice: HandoverNotice) -> Bool {
   handover_notices(outputs).has(:handover(unit.config.name, notice))
 }
 
 // The position of the unit that this notice is given for.
-spec fn Supervisor.subject(self, notice: Notice, outputs: [Output]) -> Int? {
+spec fn Supervisor.subject(self, notice: HandoverNotice, outputs: [Output]) -> Int? {
   opaque
 
-  @units.find_where(unit => has_notice(outputs, unit, notice))
+  @units.find_where(unit => has_handover_notice(outputs, unit, notice))
 }
 
 spec fn Supervisor.kw_of(self, position: Int?) -> Int {
@@ -34,14 +34,14 @@ spec fn Supervisor.lacks_relief(self) -> Bool {
 spec fn has_right_notices(
   unit: Unit,
   lacks_relief: Bool,
-  earlier: Notice?,
-  latest: Notice?,
+  earlier: HandoverNotice?,
+  latest: HandoverNotice?,
   outputs: [Output],
 ) -> Bool {
   is_off = unit.service is :disabled and unit.phase is :idle
   is_waiting = unit.service is :disabled and unit.is_on_duty() and lacks_relief
-  has_notice(outputs, unit, :out_of_service) == (is_off and earlier != :out_of_service)
-    and has_notice(outputs, unit, :no_relief) == (is_waiting and earlier != :no_relief)
+  has_handover_notice(outputs, unit, :out_of_service) == (is_off and earlier != :out_of_service)
+    and has_handover_notice(outputs, unit, :no_relief) == (is_waiting and earlier != :no_relief)
     and if is_off {
       latest == :out_of_service
     } else if is_waiting {
@@ -53,10 +53,16 @@ spec fn has_right_notices(
     }
 }
 
-spec fn Supervisor.has_told_of_disabled_units(self, earlier: [Notice?], outputs: [Output]) -> Bool {
+spec fn Supervisor.has_told_of_disabled_units(
+  self,
+  earlier: [HandoverNotice?],
+  outputs: [Output],
+) -> Bool {
   earlier.size == @units.size and every i, unit in @units {
     has_right_notices(unit, @lacks_relief(), earlier[i], @announced[i], outputs)
-      and if has_notice(outputs, unit, :out_of_service) { @listeners[i].is_out_of_service() }
+      and if has_handover_notice(outputs, unit, :out_of_service) {
+        @listeners[i].is_out_of_service()
+      }
   }
 }
 
@@ -95,7 +101,7 @@ spec fn Supervisor.has_reason_for_rotations(
       if unit.service is :rotating { before[i].service is :rotating or rotated == i }
     })
     and (if rotated is not none {
-      @thresholds.rotate_after_seconds is not none and not @is_quitting
+      @settings.rotate_after_seconds is not none and not @is_quitting
     })
     and if cancelled is not none {
       @stayed_above(staying_kw(@units) - @kw_of(cancelled))

@@ -2,7 +2,7 @@
 part of supervisor
 
 spec fn Supervisor.is_meter_silent(self, now: Duration) -> Bool {
-  has_expired(@demand.readings, @thresholds.max_reading_age_seconds, now)
+  has_expired(@demand.readings, @settings.max_reading_age_seconds, now)
 }
 
 // Whether the alarm stands just if the meter is silent. After quitting, it's left as it is.

@@ -4,35 +4,35 @@ part of supervisor
 
 // Nothing is known of demand during a delay unless fresh readings covered all of it.
 spec fn Supervisor.has_fresh_readings(self, delay: Duration) -> Bool {
-  covers(@demand.readings, delay, @thresholds.max_reading_age_seconds, @now)
+  covers(@demand.readings, delay, @settings.max_reading_age_seconds, @now)
 }
 
 // Whether demand has been above the start threshold of this capacity for the whole start delay.
 spec fn Supervisor.stayed_above(self, capacity: Int) -> Bool {
-  delay = @thresholds.start_delay_seconds
+  delay = @settings.start_delay_seconds
   @has_fresh_readings(delay) and every i, reading in @demand.readings {
     if is_recent(@demand.readings, i, delay, @now) {
-      reading.kw * 100 > @thresholds.start_above_percent * capacity
+      reading.kw * 100 > @settings.start_above_percent * capacity
     }
   }
 }
 
 // Whether demand has been within the stop threshold of this capacity for the whole stop delay.
 spec fn Supervisor.stayed_within(self, capacity: Int) -> Bool {
-  delay = @thresholds.stop_delay_seconds
+  delay = @settings.stop_delay_seconds
   @has_fresh_readings(delay) and every i, reading in @demand.readings {
     if is_recent(@demand.readings, i, delay, @now) {
-      reading.kw * 100 <= @thresholds.stop_below_percent * capacity
+      reading.kw * 100 <= @settings.stop_below_percent * capacity
     }
   }
 }
 
 // Whether demand has been within the start threshold of this capacity for the whole stop delay.
 spec fn Supervisor.is_carried_by(self, capacity: Int) -> Bool {
-  delay = @thresholds.stop_delay_seconds
+  delay = @settings.stop_delay_seconds
   @has_fresh_readings(delay) and every i, reading in @demand.readings {
     if is_recent(@demand.readings, i, delay, @now) {
-      reading.kw * 100 <= @thresholds.start_above_percent * capacity
+      reading.kw * 100 <= @settings.start_above_percent * capacity
     }
   }
 }

@@ -61,7 +61,7 @@ spec fn Supervisor.is_in_effect(self, earlier: [Output], outputs: [Output]) -> B
 
 spec fn Supervisor.is_as_turn_began(self, turn: Turn) -> Bool {
   @has_only_aged(turn.before)
-    and @thresholds == turn.before.thresholds
+    and @settings == turn.before.settings
     and turn.rotated is none
     and turn.cancelled is none
     and not turn.lacks_relief
@@ -127,6 +127,20 @@ proof fn staging_decides(earlier: Supervisor, earlier_turn: Turn, plant: Supervi
   prove plant.has_reason_for_stops(before.units, turn.input, turn.rotated, turn.outputs)
   prove plant.has_raised_new_faults(before.listeners, turn.input, turn.outputs)
   prove plant.has_met_faults(before, turn.input, turn.rotated, turn.outputs)
+}
+
+// The notices of handovers take nothing away from what has been decided.
+proof fn stays_decided(earlier: Supervisor, earlier_turn: Turn, plant: Supervisor, turn: Turn) {
+  require earlier.is_decided(earlier_turn)
+  require identical(plant, Supervisor { ..earlier, announced: plant.announced })
+  require identical(turn, Turn { ..earlier_turn, outputs: turn.outputs })
+  require earlier_turn.outputs.is_prefix_of(turn.outputs)
+  require standby_notices(turn.outputs) == standby_notices(earlier_turn.outputs)
+  require every k in earlier_turn.outputs.size..turn.outputs.size {
+    turn.outputs[k] is :handover(_, _)
+  }
+
+  claim plant.is_decided(turn)
 }
 
 // What an event does to one unit.
@@ -273,9 +287,9 @@ spec fn Supervisor.has_noted_faults(
 // Staging.
 
 spec fn Supervisor.is_summed_up_by(self, demand: Lasting) -> Bool {
-  max_age = @thresholds.max_reading_age_seconds
-  is_lowest(demand.at_least, @demand.readings, @thresholds.start_delay_seconds, max_age, @now)
-    and is_highest(demand.at_most, @demand.readings, @thresholds.stop_delay_seconds, max_age, @now)
+  max_age = @settings.max_reading_age_seconds
+  is_lowest(demand.at_least, @demand.readings, @settings.start_delay_seconds, max_age, @now)
+    and is_highest(demand.at_most, @demand.readings, @settings.stop_delay_seconds, max_age, @now)
 }
 
 spec fn Supervisor.has_replaced(
@@ -331,7 +345,7 @@ spec fn Supervisor.has_staged(self, earlier: Supervisor, earlier_turn: Turn, tur
 // Neither a cancellation nor a stop takes away the reason for the starts before it.
 proof fn stays_needed(earlier: Supervisor, later: Supervisor, before: [Unit], cancelled: Int?) {
   require later.demand.readings == earlier.demand.readings
-    and later.thresholds == earlier.thresholds
+    and later.settings == earlier.settings
     and later.now == earlier.now
   require staying_kw(later.units) - later.kw_of(cancelled) <= staying_kw(earlier.units)
   require later.units.size == earlier.units.size and every i, unit in earlier.units {
@@ -343,27 +357,35 @@ proof fn stays_needed(earlier: Supervisor, later: Supervisor, before: [Unit], ca
 
 // The notices of handovers.
 
-spec fn Supervisor.has_reported(self, at: Int, earlier: Notice?, turn: Turn) -> Bool {
+spec fn Supervisor.has_reported(self, at: Int, earlier: HandoverNotice?, turn: Turn) -> Bool {
   require 0 <= at < @units.size
 
   has_right_notices(@units[at], turn.lacks_relief, earlier, @announced[at], turn.outputs)
-    and has_notice(turn.outputs, @units[at], :rotating) == (turn.rotated == at)
-    and has_notice(turn.outputs, @units[at], :rotation_cancelled) == (turn.cancelled == at)
+    and has_handover_notice(turn.outputs, @units[at], :rotating) == (turn.rotated == at)
+    and has_handover_notice(turn.outputs, @units[at], :rotation_cancelled) == (turn.cancelled == at)
 }
 
 spec fn Supervisor.has_told_of_rotations(self, turn: Turn) -> Bool {
   (if turn.rotated is some(at) { 0 <= at < @units.size })
     and (if turn.cancelled is some(at) { 0 <= at < @units.size })
     and every i, unit in @units {
-      has_notice(turn.outputs, unit, :rotating) == (turn.rotated == i)
-        and has_notice(turn.outputs, unit, :rotation_cancelled) == (turn.cancelled == i)
+      has_handover_notice(turn.outputs, unit, :rotating) == (turn.rotated == i)
+        and has_handover_notice(turn.outputs, unit, :rotation_cancelled) == (turn.cancelled == i)
     }
 }
 
-proof fn finds_subject(plant: Supervisor, notice: Notice, outputs: [Output], position: Int?) {
+proof fn finds_subject(
+  plant: Supervisor,
+  notice: HandoverNotice,
+  outputs: [Output],
+  position: Int?,
+) {
   require if position is some(at) { 0 <= at < plant.units.size }
-  require every i, unit in plant.units { has_notice(outputs, unit, notice) == (position == i) }
+  require every i, unit in plant.units {
+    has_handover_notice(outputs, unit, notice) == (position == i)
+  }
+
   claim plant.subject(notice, outputs) == position
 
-  prove if position is some(at) { has_notice(outputs, plant.units[at], notice) }
+  prove if position is some(at) { has_handover_notice(outputs, plant.units[at], notice) }
 }

@@ -1,6 +1,7 @@
 // The three alarms for the whole plant: a silent meter, a shortage and unmet demand.
 part of supervisor
 
+// If a reading is the first input since the last one expired, the silence is both new and over.
 fn Supervisor.report_silence(edit self, edit turn: Turn) {
   proved require @is_heard(turn) and meter_notices(turn.outputs).size == 0
   proved require @is_sequenced(turn)
@@ -11,9 +12,12 @@ fn Supervisor.report_silence(edit self, edit turn: Turn) {
   )
   claim @extends_on(:meter, old turn, turn) and @is_sequenced(turn)
 
-  if turn.was_silent and not @has_silence { turn.outputs.push(:silence_began) }
-  @has_silence = @demand.is_silent(@now)
-  if turn.was_silent and not @has_silence { turn.outputs.push(:silence_ended) }
+  is_new = turn.was_silent and not @has_silence
+  is_silent = @demand.is_silent(@now)
+  is_over = turn.was_silent and not is_silent
+  if is_new { turn.outputs.push(:silence_began) }
+  if is_over { turn.outputs.push(:silence_ended) }
+  @has_silence = is_silent
 }
 
 fn Supervisor.report_shortage(edit self, edit turn: Turn, demand: Lasting) {
@@ -25,9 +29,9 @@ fn Supervisor.report_shortage(edit self, edit turn: Turn, demand: Lasting) {
   // Without readings for a whole start delay, nobody knows whether the plant is short.
   if demand.at_least is none { return }
   is_short = if @has_shortage {
-    not staging.has_room(@units, demand, @thresholds, @now)
+    not staging.has_room(@units, demand, @settings, @now)
   } else {
-    turn.lacks_relief and staging.is_short(@units, demand, @thresholds)
+    turn.lacks_relief and staging.is_short(@units, demand, @settings)
   }
 
   if is_short == @has_shortage { return }
@@ -67,4 +71,4 @@ fn Supervisor.tally_unmet_time(edit self, now: Duration) {
   }
 }
 
-fn Supervisor.full_tally(self) -> Duration { 5 * @thresholds.start_delay_seconds }
+fn Supervisor.full_tally(self) -> Duration { 5 * @settings.start_delay_seconds }

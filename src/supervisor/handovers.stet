@@ -7,7 +7,7 @@ fn Supervisor.begin_rotation(edit self, edit turn: Turn, demand: Lasting) {
   claim staying_kw(@units) + @kw_of(turn.rotated) == staying_kw(old @units)
   claim if turn.rotated is some(chosen) {
     0 <= chosen < @units.size
-      and @thresholds.rotate_after_seconds is some(lead)
+      and @settings.rotate_after_seconds is some(lead)
       and staging.is_due((old @units)[chosen], old @units, lead, @now)
       and @is_carried_by(running_kw(old @units))
       and (every unit in old @units { not unit.is_leaving() })
@@ -17,7 +17,7 @@ fn Supervisor.begin_rotation(edit self, edit turn: Turn, demand: Lasting) {
     @units == old @units
   }
 
-  at = staging.next_to_rotate(@units, demand, @thresholds, @now) else return
+  at = staging.next_to_rotate(@units, demand, @settings, @now) else return
   @tell(edit turn, at, :rotate)
   turn.rotated = at
 }
@@ -43,16 +43,18 @@ fn Supervisor.cancel_rotation(edit self, edit turn: Turn) {
 fn Supervisor.report_handovers(edit self, edit turn: Turn) {
   proved require @is_heard(turn) and @is_decided(turn) and handover_notices(turn.outputs).size == 0
   claim every i in 0..@units.size { @has_reported(i, (old @announced)[i], turn) }
-  claim @extends_on(:handovers, old turn, turn) and @is_decided(turn)
+  claim @extends_on(:handovers, old turn, turn)
+  claim @is_decided(turn) by { stays_decided(old self, old turn, self, turn) }
   claim every k in (old turn.outputs).size..turn.outputs.size { turn.outputs[k] is :handover(_, _) }
 
   for at, unit in @units {
+    invariant @is_heard(turn)
     invariant every i, each in @units {
       if i < at {
         @has_reported(i, (old @announced)[i], turn)
       } else {
         @announced[i] == (old @announced)[i]
-          and every notice: Notice { not has_notice(turn.outputs, each, notice) }
+          and every notice: HandoverNotice { not has_handover_notice(turn.outputs, each, notice) }
       }
     }
 
@@ -71,7 +73,7 @@ fn Supervisor.report_handovers(edit self, edit turn: Turn) {
 }
 
 // What there is to say of a disabled unit. It stays idle once it is, so neither notice comes back.
-fn service_notice(unit: Unit, lacks_relief: Bool) -> Notice? {
+fn service_notice(unit: Unit, lacks_relief: Bool) -> HandoverNotice? {
   if unit.phase is :idle { return :out_of_service }
   if unit.is_on_duty() and lacks_relief { :no_relief } else { none }
 }

@@ -15,7 +15,7 @@ pub fn Supervisor.is_switch_on_due(self, now: Duration) -> Bool {
 
   proof begins_with_queued_unit(@queue, @units)
   if @queue.is_empty() { return false }
-  gap = @thresholds.start_gap_seconds else return true
+  gap = @settings.start_gap_seconds else return true
   last = @switched_on_at else return true
   now - last >= gap
 }

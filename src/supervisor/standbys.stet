@@ -21,9 +21,9 @@ fn Supervisor.replace_failed(edit self, edit turn: Turn, demand: Lasting) {
         or (is_started((old @units)[i], unit, @now) and is_standby(turn.outputs, unit))
     }
 
-    if staging.is_covered(@units, demand, @thresholds) { break }
+    if staging.is_covered(@units, demand, @settings) { break }
     name = @units[failed].config.name
-    turn.outputs.push(match @start_standby(edit turn, none) {
+    turn.outputs.push(match @start_best(edit turn, none) {
       some(at) => :standby(name, @units[at].config.name)
       none => :no_standby(name)
     })

@@ -20,7 +20,7 @@ fn Supervisor.stage(edit self, edit turn: Turn, demand: Lasting) {
   prove @needs_those_started(old @units, none, turn.outputs)
   if not has_enough { @cancel_rotation(edit turn) }
   @remove_spares(edit turn, demand)
-  turn.lacks_relief = staging.needs_another(@units, demand, @thresholds)
+  turn.lacks_relief = staging.needs_another(@units, demand, @settings)
 
   proof stays_needed(started, self, old @units, turn.cancelled)
   prove standby_notices(turn.outputs) == standby_notices(replaced),
@@ -45,13 +45,13 @@ fn Supervisor.add_units(edit self, edit turn: Turn, demand: Lasting) -> Bool {
   claim staying_kw(@units) >= staying_kw(old @units)
   claim @has_started_enough() and result == not @stayed_above(staying_kw(@units))
 
-  while staging.needs_another(@units, demand, @thresholds) {
+  while staging.needs_another(@units, demand, @settings) {
     decreases @units.count(unit => unit.phase is :idle)
     invariant every i, unit in @units {
       unit == (old @units)[i] or is_started((old @units)[i], unit, @now)
     }
 
-    if @start_standby(edit turn, staging.rotating_key(@units)) is none { return false }
+    if @start_best(edit turn, staging.rotating_key(@units)) is none { return false }
   }
 
   true
@@ -72,7 +72,7 @@ fn Supervisor.remove_spares(edit self, edit turn: Turn, demand: Lasting) {
   claim staying_running_kw(@units) <= staying_kw(@units) <= staying_kw(old @units)
   claim @has_stopped_enough()
 
-  while staging.worst_spare(@units, demand, @thresholds, @now) is some(at) {
+  while staging.worst_spare(@units, demand, @settings, @now) is some(at) {
     decreases @units.count(unit => unit.phase is :running)
     invariant @extends(old turn, turn) and @queue == old @queue
     invariant every i, unit in @units {
@@ -86,7 +86,7 @@ fn Supervisor.remove_spares(edit self, edit turn: Turn, demand: Lasting) {
 }
 
 // Starts the best unit that can start, and returns its position.
-fn Supervisor.start_standby(edit self, edit turn: Turn, preferred: staging.TwinKey?) -> Int? {
+fn Supervisor.start_best(edit self, edit turn: Turn, preferred: staging.TwinKey?) -> Int? {
   proved require @is_heard(turn)
   claim @extends(old turn, turn) and @queue == old @queue
   claim if result is some(at) {
@@ -97,7 +97,7 @@ fn Supervisor.start_standby(edit self, edit turn: Turn, preferred: staging.TwinK
     @units == old @units and every unit in @units { not unit.can_start(@now) }
   }
 
-  at = try staging.best_standby(@units, @now, preferred)
+  at = try staging.best_to_start(@units, @now, preferred)
   @tell(edit turn, at, :start)
   at
 }
