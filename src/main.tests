@@ -4,49 +4,136 @@ import tasks
 import unix
 import server/scenarios { CommandResult, HostProcess, becomes_true, run_command, start_command }
 
-const example: [u8] = embed "../example/plant.json"
-
-fn without_expiry(settings: [u8]) -> List<u8> {
-  settings.replace(",\n    \"max_reading_age_seconds\": 100", "")
+// A plant's settings. The defaults are the example's delays and timeouts, with no minimum times and
+// none of the optional settings.
+pub data Plant {
+  capacities: List<Int>,       // of A, B, C and D, in kW
+  priorities: List<Int> = [],  // of the same units, if they have any
+  min_run: Duration = 0s,
+  min_rest: Duration = 0s,
+  start_delay: Duration = 120s,
+  stop_delay: Duration = 300s,
+  retry: Duration = 10s,
+  flow_timeout: Duration = 30s,
+  max_reading_age: Duration? = none,
+  rotate_after: Duration? = none,
+  start_gap: Duration? = none,
+  writes_nulls: Bool = false,  // Otherwise an optional setting that's none is left out.
 }
 
-// Returns the example with no minimum times, start and stop delays of 2 s, a retry after 1 s, 1.5 s
-// to confirm flow, and readings that never expire.
-fn quick_example() -> List<u8> {
-  without_expiry(example)
-    .replace(": 600", ": 0")
-    .replace(": 900", ": 0")
-    .replace(": 120", ": 2")
-    .replace(": 300", ": 2")
-    .replace(": 10,", ": 1,")
-    .replace(": 30,", ": 1.5,")
+// The same as example/plant.json.
+pub const example_plant = Plant {
+  capacities: [1000, 1000, 500],
+  priorities: [0, 0, 1],
+  min_run: 900s,
+  min_rest: 600s,
+  max_reading_age: 100s,
 }
 
-fn with_tool(scene: fn()) {
-  quick = quick_example()
-  scenarios.run(
-    main,
-    autostart: false,
-    files: [("plant.json", example), ("quick.json", quick), ("bad.json", "[]")],
-    scene,
-  )
+// The example's units, with times that suit the real clock.
+pub const quick_plant = Plant {
+  capacities: [1000, 1000, 500],
+  priorities: [0, 0, 1],
+  start_delay: 2s,
+  stop_delay: 2s,
+  retry: 1s,
+  flow_timeout: 1500ms,
 }
+
+// This spells out each setting's name, so that the tests notice if the program's changes.
+fn Plant.json(self) -> Text {
+  var staging = "\"start_above_percent\": 90, \"stop_below_percent\": 70"
+  times: List<(Str, Duration?)> = [
+    ("start_delay_seconds", @start_delay),
+    ("stop_delay_seconds", @stop_delay),
+    ("max_reading_age_seconds", @max_reading_age),
+    ("rotate_after_seconds", @rotate_after),
+    ("start_gap_seconds", @start_gap),
+  ]
+
+  for (name, time) in times {
+    if time is some(length) {
+      staging.add(", \"{name}\": {length.float_seconds()}")
+    } else if @writes_nulls {
+      staging.add(", \"{name}\": null")
+    }
+  }
+
+  units = List.filled_by(@capacities.size, at => @unit_json(at))
+  """
+    \{
+      "staging": \{ {staging} },
+      "timeouts": \{
+        "retry_seconds": {@retry.float_seconds()},
+        "answer_seconds": 60,
+        "flow_seconds": {@flow_timeout.float_seconds()},
+        "run_down_seconds": 240
+      },
+      "units": [{units.join(", ")}]
+    }
+    """
+}
+
+fn Plant.unit_json(self, at: Int) -> Text {
+  name = ["A", "B", "C", "D"][at]
+  priority = if @priorities.is_empty() { "" } else { "\"priority\": {@priorities[at]}," }
+  """
+    \{
+      "name": "{name}", "capacity_kw": {@capacities[at]}, {priority}
+      "min_run_seconds": {@min_run.float_seconds()}, "min_rest_seconds": {@min_rest.float_seconds()}
+    }
+    """
+}
+
+// Runs the scene on a machine that has the program, and this text in plant.json.
+pub fn with_settings(text: Str, scene: fn()) {
+  scenarios.run(main, autostart: false, files: [("plant.json", text.bytes)], scene)
+}
+
+pub fn with_plant(plant: Plant, scene: fn()) { with_settings(plant.json(), scene) }
+
+pub fn run_manually(input: Str) -> CommandResult {
+  run_command("plant.json --manual-clock", input: input)
+}
+
+// Runs a whole session on the manual clock. If the input ends while a chiller may be on, the
+// output ends with its `stop_chiller`, and the exit code is 1.
+pub fn expect_session(plant: Plant, input: Str, expected: Str, exit_code: u8) {
+  with_plant(plant, () => {
+    ended = run_manually("{input}\n")
+    expect ended.stdout == "{expected}\n" and ended.exit_code == exit_code
+  })
+}
+
+// How a run of three units begins, and two ways to answer.
+pub const checks = "command A 1 check\ncommand B 1 check\ncommand C 1 check\n"
+pub const all_off = "report A 1 found_off\nreport B 1 found_off\nreport C 1 found_off\n"
+pub const a_is_running = "report A 1 found_running\nreport B 1 found_off\nreport C 1 found_off\n"
 
 test "a bad command line or configuration exits with 2, and sends nothing" with scenarios {
-  with_tool(() => {
+  with_settings("[]", () => {
     expect run_command("x")
       == CommandResult { exit_code: 2, stderr: "chillers: \"x\": no such file or folder\n" }
-    bad = run_command("bad.json")
-    expect bad.exit_code == 2 and bad.stdout == "" and bad.stderr.contains("bad.json")
+    bad = run_command("plant.json")
+    expect bad.exit_code == 2 and bad.stdout == "" and bad.stderr.contains("plant.json")
     expect run_command("").exit_code == 2
   })
 }
 
-const checks = "command A 1 check\ncommand B 1 check\ncommand C 1 check\n"
-const a_is_running = "report A 1 found_running\nreport B 1 found_off\nreport C 1 found_off\n"
+test "an optional setting that's out of range is refused by its name" with scenarios {
+  (plant, setting) = each(
+    (
+      Plant { capacities: [1000], start_delay: 120s, max_reading_age: 120s },
+      "max_reading_age_seconds",
+    ),
+    (Plant { capacities: [1000, 1000], rotate_after: 0s }, "rotate_after_seconds"),
+    (Plant { capacities: [1000, 1000], start_gap: 0s }, "start_gap_seconds"),
+  )
 
-fn run_manually(input: Str) -> CommandResult {
-  run_command("plant.json --manual-clock", input: input)
+  with_plant(plant, () => {
+    refused = run_manually("")
+    expect refused.exit_code == 2 and refused.stdout == "" and refused.stderr.contains(setting)
+  })
 }
 
 fn expect_last_line(process: HostProcess, line: Str) {
@@ -88,28 +175,27 @@ fn output(process: HostProcess) -> Text {
 test "quitting shuts a unit down in order, and nothing is read afterward" with scenarios {
   answers = "report A 2 run_down\nreport A 3 pump_stopped\r\nreport A 4 valve_closed\nstatus\n"
   commands = "command A 2 stop_chiller\ncommand A 3 stop_pump\ncommand A 4 close_valve\n"
-  with_tool(() => {
+  with_plant(example_plant, () => {
     expect run_manually("{a_is_running}quit\n{answers}")
       == CommandResult { stdout: "{checks}{commands}finished\n" }
   })
 }
 
 test "when the input ends, chillers are stopped and their pumps are left on" with scenarios {
-  with_tool(() => {
+  with_plant(example_plant, () => {
     expect run_manually(a_is_running.trim()) == CommandResult {
       exit_code: 1,
       stdout: "{checks}command A 2 stop_chiller\n",
       stderr: "chillers: the input has ended, so equipment may have been left on\n",
     }
 
-    expect run_manually(a_is_running.replace("running", "off"))
-      == CommandResult { stdout: "{checks}finished\n" }
+    expect run_manually(all_off) == CommandResult { stdout: "{checks}finished\n" }
   })
 }
 
 test "bad lines are reported and skipped" with scenarios {
-  with_tool(() => {
-    input = "time 5\ntime 4\n\nreset Z\nhello\n{a_is_running.replace("running", "off")}status\n"
+  with_plant(example_plant, () => {
+    input = "time 5\ntime 4\n\nreset Z\nhello\n{all_off}status\n"
     expect run_manually(input).stdout == checks + """
       error line 2: the time can't go back
       error line 4: no unit has that name
@@ -127,7 +213,7 @@ test "bad lines are reported and skipped" with scenarios {
 
 test "signals, however many, wait for the chiller to run down" with scenarios {
   signal = each(unix.SignalKind.term, :int, :hup, :quit)
-  with_tool(() => {
+  with_plant(example_plant, () => {
     process = start_command("plant.json")
     send(process, "{a_is_running}status\n")
     expect_last_line(process, "status C idle")
@@ -150,7 +236,7 @@ test "signals, however many, wait for the chiller to run down" with scenarios {
 }
 
 test "a manual clock stands still until it's set" with scenarios {
-  with_tool(() => {
+  with_plant(example_plant, () => {
     process = start_command("plant.json --manual-clock")
     expect process.wait_for_exit(1m) is none and process.stdout() == checks
     process.type_text("time 10\n")
@@ -159,7 +245,7 @@ test "a manual clock stands still until it's set" with scenarios {
 }
 
 test "it exits with 1 if its commands can't be sent" with scenarios {
-  with_tool(() => {
+  with_plant(example_plant, () => {
     process = start_command("plant.json")
     process.close_output()
     expect process.wait_for_exit(1m) == 1 and process.stderr().contains("commands can't be sent")
@@ -196,10 +282,10 @@ fn chat(process: HostProcess, text: Str, span: Duration) -> List<Text> {
 
 test "the real clock's timers keep going, whatever the input is doing" with scenarios {
   text = chatter[each(0..chatter.size)]
-  with_tool(() => {
-    process = start_command("quick.json")
+  with_plant(quick_plant, () => {
+    process = start_command("plant.json")
     expect output(process) == checks
-    send(process, "{a_is_running.replace("running", "off")}demand 800\n")
+    send(process, "{all_off}demand 800\n")
     expect chat(process, text, 1900ms) == []
     expect chat(process, text, 250ms) == ["command A 2 open_valve"]
 
@@ -218,7 +304,7 @@ test "the real clock's timers keep going, whatever the input is doing" with scen
 }
 
 test "a report that was meant for an earlier run doesn't stop a pump" with scenarios {
-  with_tool(() => {
+  with_plant(example_plant, () => {
     earlier = start_command("plant.json")
     earlier.type_text("report A {number_of(earlier, "check")} found_running\nquit\n")
     held_up = "report A {number_of(earlier, "stop_chiller")} run_down\n"
@@ -273,7 +359,7 @@ data Run { rounds: List<List<Text>> = [], reports: Text = "" }
 // Takes every unit up and then down again, a step in each round, and types the noise before each
 // step. Returns what the supervisor sent in each round, and all the answers that it was given.
 fn play_run(found: Str, noise: Str) -> Run {
-  process = start_command("quick.json")
+  process = start_command("plant.json")
   var run = Run {}, seen = 0
   for round in 0..20 {
     process.type_text(noise + if round < 15 { "demand 2000\n" } else { "quit\n" })
@@ -292,15 +378,15 @@ const findings: [Str] = ["found_off", "found_running", "found_partway"]
 test "no report to an earlier run changes anything that a later one does" with scenarios {
   found_earlier = findings[each(0..3)]
   found_later = findings[each(0..3)]
-  with_tool(() => {
+  with_plant(quick_plant, () => {
     earlier = play_run(found_earlier, "")
     expect play_run(found_later, earlier.reports).rounds == play_run(found_later, "").rounds
   })
 }
 
 test "a spike doesn't start a chiller because the supervisor was paused" with scenarios {
-  with_tool(() => {
-    process = start_command("quick.json")
+  with_plant(quick_plant, () => {
+    process = start_command("plant.json")
     send(process, "{a_is_running}demand 2000\n")
     _ = tasks.sleep(100ms)
     process.signal(:stop)
@@ -313,8 +399,8 @@ test "a spike doesn't start a chiller because the supervisor was paused" with sc
 }
 
 test "a pause counts as a second, and then the timers carry on" with scenarios {
-  with_tool(() => {
-    process = start_command("quick.json")
+  with_plant(quick_plant, () => {
+    process = start_command("plant.json")
     send(process, "{a_is_running}demand 1000\n")
     expect chat(process, "", 500ms) == []
     process.signal(:stop)
@@ -339,7 +425,7 @@ fn swinging_demand(tenth: Int) -> Int {
 
 // Returns each thing that the supervisor says, without the commands' numbers or any repeats.
 fn play_hold_ups(hold_ups: [HoldUp]) -> List<Text> {
-  process = start_command("quick.json")
+  process = start_command("plant.json")
   var tenth = 0, seen = 0
 
   // The plant carries on, whether or not the supervisor is there to hear it.
@@ -371,7 +457,7 @@ test "however it's held up, no brief swing lasts and no prompt answer is late" (
   hold_ups: [HoldUp; 6],
 ) with scenarios {
   // All that it does is to start the one unit that's needed, and to warn if that's long put off.
-  with_tool(() => {
+  with_plant(quick_plant, () => {
     expect play_hold_ups(hold_ups).filter(line => not line.ends_with(" unmet_demand"))
       == all_checks + start_of_a
   })
@@ -383,15 +469,15 @@ test "hold-ups that keep putting off a start bring the alarm for unmet demand" w
     length,
   })
 
-  with_tool(() => {
+  with_plant(quick_plant, () => {
     expect play_hold_ups(hold_ups) == all_checks + ["alarm unmet_demand"] + start_of_a
   })
 }
 
 test "a line of more than a MiB is skipped, and the next one is read" with scenarios {
   longest = "status".pad_end((1 << 20) - 1)
-  with_tool(() => {
-    input = "{a_is_running.replace("running", "off")}{longest}\n{longest} \n"
+  with_plant(example_plant, () => {
+    input = "{all_off}{longest}\n{longest} \n"
     expect run_manually("{input}{longest.repeat(3)}quit\nhello\n{longest}  ").stdout == checks + """
       status A idle
       status B idle
@@ -410,44 +496,14 @@ test "a meter that dies during a dip leaves the chillers running, with an alarm"
   found = "report A 1 found_running\nreport B 1 found_running\nreport C 1 found_off\n"
   var readings = ""
   for second in 0..=900 by 60 { readings.add("time {second}\ndemand 1600\n") }
-  with_tool(() => {
+  with_plant(example_plant, () => {
     expect run_manually("{found}{readings}time 910\ndemand 0\ntime 1210\nstatus\n").stdout
       .starts_with("{checks}alarm no_reading\nstatus A running\nstatus B running\n")
   })
 }
 
-// Returns the example's delays and timeouts, with units of 1000 kW that have no minimum times.
-fn small_plant(unit_count: Int, max_age: Int?) -> List<u8> {
-  plant_of(List.filled(unit_count, 1000), max_age)
-}
-
-fn plant_of(
-  capacities: [Int],
-  max_age: Int? = none,
-  min_run: Int = 0,
-  min_rest: Int = 0,
-) -> List<u8> {
-  settings = match max_age {
-    some(age) => example.replace(`age_seconds": 100`, `age_seconds": ` + "{age}")
-    none => without_expiry(example)
-  }
-
-  minimums = "\"min_run_seconds\": {min_run}, \"min_rest_seconds\": {min_rest}"
-  units = List.filled_by(capacities.size, at => {
-    "\{ \"name\": \"{["A", "B", "C", "D"][at]}\", \"capacity_kw\": {capacities[at]}, {minimums} }"
-  })
-
-  concat([settings.cut('[').0, "[{units.join(", ")}]}"])
-}
-
-fn expect_session(settings: [u8], input: Str, expected: Str, exit_code: u8) {
-  scenarios.run(main, autostart: false, files: [("plant.json", settings)], () => {
-    ended = run_manually("{input}\n")
-    expect ended.stdout == "{expected}\n" and ended.exit_code == exit_code
-  })
-}
-
 test "after a silence, the stop delay begins afresh" with scenarios {
+  plant = Plant { capacities: [1000, 1000], max_reading_age: 100s }
   input = """
     report A 1 found_running
     report B 1 found_running
@@ -484,10 +540,11 @@ test "after a silence, the stop delay begins afresh" with scenarios {
     status B awaiting stop_chiller
     command A 2 stop_chiller
     """
-  expect_session(small_plant(2, 100), input, expected, 1)
+  expect_session(plant, input, expected, exit_code: 1)
 }
 
 test "a unit that fails while the meter is silent gets a standby or an alarm" with scenarios {
+  plant = Plant { capacities: [1000, 1000, 1000], max_reading_age: 100s }
   input = """
     report A 1 found_running
     report B 1 found_running
@@ -519,10 +576,11 @@ test "a unit that fails while the meter is silent gets a standby or an alarm" wi
     status C awaiting start_pump
     command C 4 stop_chiller
     """
-  expect_session(small_plant(3, 100), input, expected, 1)
+  expect_session(plant, input, expected, exit_code: 1)
 }
 
 test "after a silence, a start delay of low readings doesn't clear a shortage" with scenarios {
+  plant = Plant { capacities: [1000], max_reading_age: 100s }
   input = """
     report A 1 found_running
     demand 2000
@@ -554,22 +612,13 @@ test "after a silence, a start delay of low readings doesn't clear a shortage" w
     command A 4 close_valve
     finished
     """
-  expect_session(small_plant(1, 100), input, expected, 0)
-}
-
-test "a maximum age that's as long as a delay is refused" with scenarios {
-  settings = small_plant(1, 120)
-  scenarios.run(main, autostart: false, files: [("plant.json", settings)], () => {
-    refused = run_manually("")
-    expect refused.exit_code == 2 and refused.stdout == ""
-    expect refused.stderr.contains("max_reading_age_seconds")
-  })
+  expect_session(plant, input, expected, exit_code: 0)
 }
 
 test "on the real clock, skipped lines don't put off a silent meter's alarm" with scenarios {
   text = each("", "\n", "# alive\n", "demand -1\n", "tripped Z\n", "#")
-  settings = small_plant(1, 2)
-  scenarios.run(main, autostart: false, files: [("plant.json", settings)], () => {
+  plant = Plant { capacities: [1000], max_reading_age: 2s }
+  with_plant(plant, () => {
     process = start_command("plant.json")
     send(process, "report A 1 found_running\ndemand 800\n")
     expect chat(process, text, 1900ms) == []
@@ -591,10 +640,12 @@ test "readings with fractions end a dip, so the plant keeps running" with scenar
     command A 2 stop_chiller
     command B 2 stop_chiller
     """
-  expect_session(small_plant(2, none), "{found}{readings}time 400\nstatus", expected, 1)
+  input = "{found}{readings}time 400\nstatus"
+  expect_session(Plant { capacities: [1000, 1000] }, input, expected, exit_code: 1)
 }
 
 test "a reading is rounded to whole kW, and one that's malformed is refused" with scenarios {
+  plant = Plant { capacities: [1000, 1000] }
   input = """
     report A 1 found_running
     report B 1 found_off
@@ -625,10 +676,11 @@ test "a reading is rounded to whole kW, and one that's malformed is refused" wit
     command A 2 stop_chiller
     command B 3 stop_chiller
     """
-  expect_session(small_plant(2, none), input, expected, 1)
+  expect_session(plant, input, expected, exit_code: 1)
 }
 
 test "a meter is silent if it never starts, or if its lines are refused" with scenarios {
+  plant = Plant { capacities: [1000, 1000], max_reading_age: 100s }
   input = """
     report A 1 found_off
     report B 1 found_off
@@ -662,10 +714,11 @@ test "a meter is silent if it never starts, or if its lines are refused" with sc
     command A 2 open_valve
     command A 3 stop_chiller
     """
-  expect_session(small_plant(2, 100), input, expected, 1)
+  expect_session(plant, input, expected, exit_code: 1)
 }
 
 test "a trip after a loss of flow raises its own alarm, once until a reset" with scenarios {
+  plant = Plant { capacities: [1000, 1000] }
   input = """
     report A 1 found_running
     report B 1 found_off
@@ -700,10 +753,11 @@ test "a trip after a loss of flow raises its own alarm, once until a reset" with
     status B awaiting open_valve
     command B 3 stop_chiller
     """
-  expect_session(small_plant(2, none), input, expected, 1)
+  expect_session(plant, input, expected, exit_code: 1)
 }
 
 test "a trip that's sent at startup locks a unit out" with scenarios {
+  plant = Plant { capacities: [1000, 1000] }
   input = """
     tripped A
     report A 1 found_off
@@ -727,10 +781,11 @@ test "a trip that's sent at startup locks a unit out" with scenarios {
     status B awaiting open_valve
     command B 3 stop_chiller
     """
-  expect_session(small_plant(2, none), input, expected, 1)
+  expect_session(plant, input, expected, exit_code: 1)
 }
 
 test "a disabled unit stops once its relief runs, and stays off until it's enabled" with scenarios {
+  plant = Plant { capacities: [1000, 1000] }
   input = """
     report A 1 found_running
     report B 1 found_off
@@ -773,10 +828,11 @@ test "a disabled unit stops once its relief runs, and stays off until it's enabl
     command A 6 stop_chiller
     command B 6 stop_chiller
     """
-  expect_session(small_plant(2, none), input, expected, 1)
+  expect_session(plant, input, expected, exit_code: 1)
 }
 
 test "a disabled unit with too little relief waits for demand to fall" with scenarios {
+  plant = Plant { capacities: [1000, 1000, 500] }
   input = """
     report A 1 found_running
     report B 1 found_running
@@ -815,10 +871,11 @@ test "a disabled unit with too little relief waits for demand to fall" with scen
     command B 2 stop_chiller
     command C 6 stop_chiller
     """
-  expect_session(plant_of([1000, 1000, 500]), input, expected, 1)
+  expect_session(plant, input, expected, exit_code: 1)
 }
 
 test "a relief that fails gets a standby, and the leaving unit has its minimum run" with scenarios {
+  plant = Plant { capacities: [1000, 1000, 1000], min_run: 900s }
   input = """
     report A 1 found_running
     report B 1 found_off
@@ -862,10 +919,11 @@ test "a relief that fails gets a standby, and the leaving unit has its minimum r
     command A 2 stop_chiller
     command C 6 stop_chiller
     """
-  expect_session(plant_of([1000, 1000, 1000], min_run: 900), input, expected, 1)
+  expect_session(plant, input, expected, exit_code: 1)
 }
 
 test "disabling is apart from a lockout, and is still reported after quitting" with scenarios {
+  plant = Plant { capacities: [1000, 1000, 1000] }
   input = """
     disable A
     disable Z
@@ -913,10 +971,11 @@ test "disabling is apart from a lockout, and is still reported after quitting" w
     out_of_service B
     finished
     """
-  expect_session(small_plant(3, none), input, expected, 0)
+  expect_session(plant, input, expected, exit_code: 0)
 }
 
 test "a handover's start and stop both wait for fresh readings" with scenarios {
+  plant = Plant { capacities: [1000, 1000], max_reading_age: 100s }
   input = """
     report A 1 found_running
     report B 1 found_off
@@ -954,14 +1013,11 @@ test "a handover's start and stop both wait for fresh readings" with scenarios {
     command A 2 stop_chiller
     command B 6 stop_chiller
     """
-  expect_session(small_plant(2, 100), input, expected, 1)
-}
-
-fn with_rotation(settings: [u8], seconds: Int) -> List<u8> {
-  settings.replace(`"staging": {`, `"staging": { "rotate_after_seconds": ` + "{seconds},")
+  expect_session(plant, input, expected, exit_code: 1)
 }
 
 test "twins take turns under a steady load" with scenarios {
+  plant = Plant { capacities: [1000, 1000, 500], min_rest: 600s, rotate_after: 3600s }
   input = """
     report A 1 found_running
     report B 1 found_off
@@ -1008,15 +1064,11 @@ test "twins take turns under a steady load" with scenarios {
     command A 6 stop_chiller
     command B 6 stop_chiller
     """
-  expect_session(
-    with_rotation(plant_of([1000, 1000, 500], min_rest: 600), 3600),
-    input,
-    expected,
-    1,
-  )
+  expect_session(plant, input, expected, exit_code: 1)
 }
 
 test "a rotation whose relief fails is cancelled, and begins again after a reset" with scenarios {
+  plant = Plant { capacities: [1000, 1000], rotate_after: 3600s }
   input = """
     report A 1 found_running
     report B 1 found_off
@@ -1052,19 +1104,11 @@ test "a rotation whose relief fails is cancelled, and begins again after a reset
     command A 2 stop_chiller
     command B 7 stop_chiller
     """
-  expect_session(with_rotation(small_plant(2, none), 3600), input, expected, 1)
-}
-
-test "rotating after 0 seconds is refused" with scenarios {
-  settings = with_rotation(small_plant(2, none), 0)
-  scenarios.run(main, autostart: false, files: [("plant.json", settings)], () => {
-    refused = run_manually("")
-    expect refused.exit_code == 2 and refused.stdout == ""
-    expect refused.stderr.contains("rotate_after_seconds")
-  })
+  expect_session(plant, input, expected, exit_code: 1)
 }
 
 test "a cancelled rotation's unit counts again, so another's relief is enough" with scenarios {
+  plant = Plant { capacities: [1000, 1000, 1000, 1000], rotate_after: 3600s }
   input = """
     report A 1 found_off
     report B 1 found_running
@@ -1092,7 +1136,7 @@ test "a cancelled rotation's unit counts again, so another's relief is enough" w
     command B 2 stop_chiller
     command C 2 stop_chiller
     """
-  expect_session(with_rotation(small_plant(4, none), 3600), input, expected, 1)
+  expect_session(plant, input, expected, exit_code: 1)
 }
 
 test "each input begins one rotation at most, however the lines arrive" with scenarios {
@@ -1121,8 +1165,8 @@ test "each input begins one rotation at most, however the lines arrive" with sce
 
     """
   pause = each(0s, 1s)
-  settings = with_rotation(small_plant(4, none), 3600)
-  scenarios.run(main, autostart: false, files: [("plant.json", settings)], () => {
+  plant = Plant { capacities: [1000, 1000, 1000, 1000], rotate_after: 3600s }
+  with_plant(plant, () => {
     process = start_command("plant.json --manual-clock")
     for line in input.lines() {
       process.type_text("{line}\n")
@@ -1133,12 +1177,9 @@ test "each input begins one rotation at most, however the lines arrive" with sce
   })
 }
 
-fn with_gap(settings: [u8], seconds: Str) -> List<u8> {
-  settings.replace(`"staging": {`, `"staging": { "start_gap_seconds": ` + "{seconds},")
-}
-
 test "chillers are switched on a gap apart, in the order that their flow was confirmed"
     with scenarios {
+  plant = Plant { capacities: [1000, 1000, 1000], start_gap: 90s }
   input = """
     report A 1 found_off
     report B 1 found_off
@@ -1189,10 +1230,11 @@ test "chillers are switched on a gap apart, in the order that their flow was con
     command B 6 stop_chiller
     command C 6 stop_chiller
     """
-  expect_session(with_gap(small_plant(3, none), "90"), input, expected, 1)
+  expect_session(plant, input, expected, exit_code: 1)
 }
 
 test "a retry neither begins a gap nor waits for one" with scenarios {
+  plant = Plant { capacities: [1000, 1000, 1000], start_gap: 30s }
   input = """
     report A 1 found_off
     report B 1 found_off
@@ -1249,11 +1291,12 @@ test "a retry neither begins a gap nor waits for one" with scenarios {
     command B 6 stop_chiller
     command C 6 stop_chiller
     """
-  expect_session(with_gap(small_plant(3, none), "30"), input, expected, 1)
+  expect_session(plant, input, expected, exit_code: 1)
 }
 
 test "a jump of the clock switches on one chiller, and the next gap counts from there"
     with scenarios {
+  plant = Plant { capacities: [1000, 1000, 1000], start_gap: 30s }
   input = """
     report A 1 found_off
     report B 1 found_off
@@ -1299,10 +1342,11 @@ test "a jump of the clock switches on one chiller, and the next gap counts from 
     command B 6 stop_chiller
     command C 6 stop_chiller
     """
-  expect_session(with_gap(small_plant(3, none), "30"), input, expected, 1)
+  expect_session(plant, input, expected, exit_code: 1)
 }
 
 test "a standby queues, and a unit that's found running begins no gap" with scenarios {
+  plant = Plant { capacities: [1000, 1000, 1000], start_gap: 90s }
   input = """
     report A 1 found_running
     report B 1 found_off
@@ -1348,10 +1392,11 @@ test "a standby queues, and a unit that's found running begins no gap" with scen
     command B 6 stop_chiller
     command C 6 stop_chiller
     """
-  expect_session(with_gap(small_plant(3, none), "90"), input, expected, 1)
+  expect_session(plant, input, expected, exit_code: 1)
 }
 
 test "a relief queues, and the leaving unit waits for it" with scenarios {
+  plant = Plant { capacities: [1000, 1000, 1000], start_gap: 600s }
   input = """
     report A 1 found_running
     report B 1 found_off
@@ -1397,10 +1442,11 @@ test "a relief queues, and the leaving unit waits for it" with scenarios {
     command B 6 stop_chiller
     command C 6 stop_chiller
     """
-  expect_session(with_gap(small_plant(3, none), "600"), input, expected, 1)
+  expect_session(plant, input, expected, exit_code: 1)
 }
 
 test "quitting backs a queued unit out" with scenarios {
+  plant = Plant { capacities: [1000, 1000], start_gap: 30s }
   input = """
     report A 1 found_off
     report B 1 found_off
@@ -1442,10 +1488,11 @@ test "quitting backs a queued unit out" with scenarios {
     command B 7 close_valve
     finished
     """
-  expect_session(with_gap(small_plant(2, none), "30"), input, expected, 0)
+  expect_session(plant, input, expected, exit_code: 0)
 }
 
 test "with a gap of null, chillers are switched on together" with scenarios {
+  plant = Plant { capacities: [1000, 1000], start_gap: none, writes_nulls: true }
   input = """
     report A 1 found_off
     report B 1 found_off
@@ -1475,24 +1522,15 @@ test "with a gap of null, chillers are switched on together" with scenarios {
     command A 6 stop_chiller
     command B 6 stop_chiller
     """
-  expect_session(with_gap(small_plant(2, none), "null"), input, expected, 1)
-}
-
-test "a gap of 0 seconds is refused" with scenarios {
-  settings = with_gap(small_plant(2, none), "0")
-  scenarios.run(main, autostart: false, files: [("plant.json", settings)], () => {
-    refused = run_manually("")
-    expect refused.exit_code == 2 and refused.stdout == ""
-    expect refused.stderr.contains("start_gap_seconds")
-  })
+  expect_session(plant, input, expected, exit_code: 1)
 }
 
 test "on the real clock, a gap ends on time, whatever the input is doing" with scenarios {
   text = chatter[each(0..chatter.size)]
-  settings = with_gap(quick_example(), "3")
-  scenarios.run(main, autostart: false, files: [("plant.json", settings)], () => {
+  plant = Plant { ..quick_plant, start_gap: 3s }
+  with_plant(plant, () => {
     process = start_command("plant.json")
-    send(process, "{a_is_running.replace("running", "off")}demand 1500\n")
+    send(process, "{all_off}demand 1500\n")
     expect chat(process, "", 2150ms) == ["command A 2 open_valve", "command B 2 open_valve"]
     flow = "report A 2 valve_open\nreport A 3 pump_running\nreport A 4 flow_confirmed\n"
     send(process, "{flow}{flow.replace("A", "B")}report A 5 chiller_running\n")
@@ -1506,10 +1544,10 @@ fn with_b_queued(scene: fn(HostProcess)) {
   // A simulated read that's late can't be told from input that hadn't arrived yet. A real one
   // returns what's waiting at once, which test/waiting_fault.py relies on.
   sim.set_max_delay(0ms)
-  settings = with_gap(quick_example(), "1")
-  scenarios.run(main, autostart: false, files: [("plant.json", settings)], () => {
+  plant = Plant { ..quick_plant, start_gap: 1s }
+  with_plant(plant, () => {
     process = start_command("plant.json")
-    send(process, "{a_is_running.replace("running", "off")}demand 1700\n")
+    send(process, "{all_off}demand 1700\n")
     _ = chat(process, "", 2150ms)
     flow = "report A 2 valve_open\nreport A 3 pump_running\nreport A 4 flow_confirmed\n"
     send(process, "{flow}{flow.replace("A", "B")}report A 5 chiller_running\n")
@@ -1531,7 +1569,7 @@ test "after a pause, a queued unit isn't switched on while its fault is waiting"
 }
 
 type Ending = no_fault | flow_lost | tripped | quit | signal | closed_input
-type ChatterIndex = Int where 0 <= it < 9
+type ChatterIndex = Int where 0 <= it < chatter.size
 type TenthOfGap = Int where 0 <= it <= 8
 type Padding = Int where 0 <= it <= 1_000_000
 
@@ -1593,6 +1631,7 @@ test "with input waiting, a start_chiller that needn't wait directly follows its
 }
 
 test "after a second loss of flow, the question waits for its retry" with scenarios {
+  plant = Plant { capacities: [1000] }
   input = """
     report A 1 found_off
     demand 800
@@ -1627,10 +1666,11 @@ test "after a second loss of flow, the question waits for its retry" with scenar
     command A 8 start_chiller
     command A 9 stop_chiller
     """
-  expect_session(small_plant(1, none), input, expected, 1)
+  expect_session(plant, input, expected, exit_code: 1)
 }
 
 test "flow that keeps being lost doesn't hold up a check, or move a deadline" with scenarios {
+  plant = Plant { capacities: [1000, 1000] }
   input = """
     flow_lost A
     report A 1 found_off
@@ -1670,12 +1710,14 @@ test "flow that keeps being lost doesn't hold up a check, or move a deadline" wi
     standby B replaces A
     command B 5 stop_chiller
     """
-  expect_session(small_plant(2, none), input, expected, 1)
+  expect_session(plant, input, expected, exit_code: 1)
 }
 
 // A and B are twins that rotate, and the small unit C ranks before them.
-fn twins_behind_small_unit() -> List<u8> {
-  with_rotation(plant_of([1000, 1000, 500]), 3600).replace(`"C",`, `"C", "priority": -1,`)
+const twins_behind_small_unit = Plant {
+  capacities: [1000, 1000, 500],
+  priorities: [0, 0, -1],
+  rotate_after: 3600s,
 }
 
 test "a rotation starts the twin, and not a small unit that ranks first" with scenarios {
@@ -1711,7 +1753,7 @@ test "a rotation starts the twin, and not a small unit that ranks first" with sc
     status C idle
     command B 6 stop_chiller
     """
-  expect_session(twins_behind_small_unit(), input, expected, 1)
+  expect_session(twins_behind_small_unit, input, expected, exit_code: 1)
 }
 
 test "a rotating unit's twin is preferred, but a disabled unit's isn't" with scenarios {
@@ -1751,10 +1793,11 @@ test "a rotating unit's twin is preferred, but a disabled unit's isn't" with sce
     command B 6 stop_chiller
     command C 3 stop_chiller
     """
-  expect_session(twins_behind_small_unit(), input, expected, 1)
+  expect_session(twins_behind_small_unit, input, expected, exit_code: 1)
 }
 
 test "a standby is picked by the usual ranking, even during a rotation" with scenarios {
+  plant = Plant { capacities: [1000, 1000, 500, 1000], rotate_after: 3600s }
   input = """
     report A 1 found_running
     report B 1 found_off
@@ -1778,11 +1821,12 @@ test "a standby is picked by the usual ranking, even during a rotation" with sce
     command A 2 stop_chiller
     command C 3 stop_chiller
     """
-  expect_session(with_rotation(plant_of([1000, 1000, 500, 1000]), 3600), input, expected, 1)
+  expect_session(plant, input, expected, exit_code: 1)
 }
 
 test "a shortage is only cleared by a load that's carried, or a unit that can start"
     with scenarios {
+  plant = Plant { capacities: [1000, 1000] }
   input = """
     report A 1 found_running
     report B 1 found_off
@@ -1828,10 +1872,11 @@ test "a shortage is only cleared by a load that's carried, or a unit that can st
     command A 2 stop_chiller
     command B 3 stop_chiller
     """
-  expect_session(small_plant(2, none), input, expected, 1)
+  expect_session(plant, input, expected, exit_code: 1)
 }
 
 test "demand that's mostly unmet raises an alarm, until the tally is back at 0" with scenarios {
+  plant = Plant { capacities: [1000, 1000] }
   input = """
     report A 1 found_running
     report B 1 found_off
@@ -1876,11 +1921,12 @@ test "demand that's mostly unmet raises an alarm, until the tally is back at 0" 
     cleared unmet_demand
     command A 2 stop_chiller
     """
-  expect_session(small_plant(2, none), input, expected, 1)
+  expect_session(plant, input, expected, exit_code: 1)
 }
 
 test "the tally of unmet demand stands still from the moment that a reading expires"
     with scenarios {
+  plant = Plant { capacities: [1000], max_reading_age: 115s }
   input = """
     report A 1 found_off
     demand 800
@@ -1917,11 +1963,12 @@ test "the tally of unmet demand stands still from the moment that a reading expi
     command A 2 open_valve
     command A 3 stop_chiller
     """
-  expect_session(small_plant(1, 115), input, expected, 1)
+  expect_session(plant, input, expected, exit_code: 1)
 }
 
 test "demand isn't unmet if it's within the whole capacity, or a unit has just started"
     with scenarios {
+  plant = Plant { capacities: [1000, 1000] }
   input = """
     report A 1 found_running
     report B 1 found_off
@@ -1970,10 +2017,11 @@ test "demand isn't unmet if it's within the whole capacity, or a unit has just s
     command A 2 stop_chiller
     command B 3 stop_chiller
     """
-  expect_session(small_plant(2, none), input, expected, 1)
+  expect_session(plant, input, expected, exit_code: 1)
 }
 
 test "a unit that's found partway is shut down, and a late check raises its alarm" with scenarios {
+  plant = Plant { capacities: [1000, 1000], min_rest: 100s }
   input = """
     report A 1 found_partway
     time 59
@@ -2006,11 +2054,12 @@ test "a unit that's found partway is shut down, and a late check raises its alar
     command A 6 stop_chiller
     command B 3 stop_chiller
     """
-  expect_session(plant_of([1000, 1000], min_rest: 100), input, expected, 1)
+  expect_session(plant, input, expected, exit_code: 1)
 }
 
 test "each late step of a stop raises its alarm, and is retried until it's answered"
     with scenarios {
+  plant = Plant { capacities: [1000] }
   input = """
     report A 1 found_running
     quit
@@ -2040,10 +2089,11 @@ test "each late step of a stop raises its alarm, and is retried until it's answe
     status A awaiting close_valve
     finished
     """
-  expect_session(small_plant(1, none), input, expected, 0)
+  expect_session(plant, input, expected, exit_code: 0)
 }
 
 test "starts that are late together each get a different standby" with scenarios {
+  plant = Plant { capacities: [1000, 1000, 1000, 1000] }
   input = """
     report A 1 found_off
     report B 1 found_off
@@ -2084,10 +2134,11 @@ test "starts that are late together each get a different standby" with scenarios
     command C 3 stop_chiller
     command D 3 stop_chiller
     """
-  expect_session(small_plant(4, none), input, expected, 1)
+  expect_session(plant, input, expected, exit_code: 1)
 }
 
 test "a bad time, number or answer is refused with its reason" with scenarios {
+  plant = Plant { capacities: [1000] }
   input = """
     # a comment
 
@@ -2110,10 +2161,11 @@ test "a bad time, number or answer is refused with its reason" with scenarios {
     status A idle
     finished
     """
-  expect_session(small_plant(1, none), input, expected, 0)
+  expect_session(plant, input, expected, exit_code: 0)
 }
 
 test "a queued unit that's disabled is switched on, and one that loses flow isn't" with scenarios {
+  plant = Plant { capacities: [1000, 1000, 1000], start_gap: 30s }
   input = """
     report A 1 found_off
     report B 1 found_off
@@ -2166,11 +2218,12 @@ test "a queued unit that's disabled is switched on, and one that loses flow isn'
     command A 6 stop_chiller
     command C 6 stop_chiller
     """
-  expect_session(with_gap(small_plant(3, none), "30"), input, expected, 1)
+  expect_session(plant, input, expected, exit_code: 1)
 }
 
 test "a failed unit only goes without a standby while demand is within the stop threshold"
     with scenarios {
+  plant = Plant { capacities: [1000, 1000, 1000], min_run: 900s }
   input = """
     report A 1 found_running
     report B 1 found_running
@@ -2203,10 +2256,11 @@ test "a failed unit only goes without a standby while demand is within the stop 
     status C awaiting open_valve
     command C 3 stop_chiller
     """
-  expect_session(plant_of([1000, 1000, 1000], min_run: 900), input, expected, 1)
+  expect_session(plant, input, expected, exit_code: 1)
 }
 
 test "enabling a unit doesn't end its rotation" with scenarios {
+  plant = Plant { capacities: [1000, 1000, 1000], rotate_after: 3600s }
   input = """
     report A 1 found_running
     report B 1 found_running
@@ -2248,11 +2302,12 @@ test "enabling a unit doesn't end its rotation" with scenarios {
     command A 2 stop_chiller
     command C 6 stop_chiller
     """
-  expect_session(with_rotation(small_plant(3, none), 3600), input, expected, 1)
+  expect_session(plant, input, expected, exit_code: 1)
 }
 
 test "a small unit that ranks first starts with the large one, and stops after its minimum run"
     with scenarios {
+  plant = Plant { capacities: [1000, 500], priorities: [0, -1], min_run: 600s }
   input = """
     report A 1 found_off
     report B 1 found_off
@@ -2286,10 +2341,5 @@ test "a small unit that ranks first starts with the large one, and stops after i
     command B 6 stop_chiller
     command A 6 stop_chiller
     """
-  expect_session(
-    plant_of([1000, 500], min_run: 600).replace(`"B",`, `"B", "priority": -1,`),
-    input,
-    expected,
-    1,
-  )
+  expect_session(plant, input, expected, exit_code: 1)
 }
