@@ -3,61 +3,8 @@
 // units. The plant checks each command against its own state and its own record of demand, checks
 // each second that nothing is overdue, and calls none of the supervisor's rules.
 import random
-import ./config { StagingSettings, Timeouts, UnitConfig }
+import ./played/setup { Setup, each_setup, random_settings }
 import ./unit { max_first_number }
-
-const capacities = [1000, 700, 400]
-
-// Each unit's name is its position.
-fn usual_settings() -> Config {
-  Config {
-    staging: StagingSettings {
-      start_above_percent: 90,
-      start_delay_seconds: 12s,
-      stop_below_percent: 70,
-      stop_delay_seconds: 20s,
-    },
-    timeouts: Timeouts {
-      retry_seconds: 2s,
-      answer_seconds: 12s,
-      flow_seconds: 9s,
-      run_down_seconds: 15s,
-    },
-    units: List.filled_by(3, at => UnitConfig {
-      name: "{at}",
-      capacity_kw: u32(capacities[at]),
-      min_run_seconds: 40s,
-      min_rest_seconds: 30s,
-    }),
-  }
-}
-
-// Returns a plant of one to five units. Ties are common, and so are minimum times of 0.
-fn random_settings(edit rng: random.Rng) -> Config {
-  start_percent = 2 + rng.below(99)
-  retry = (1 + rng.below(3)) * 1s
-  Config {
-    staging: StagingSettings {
-      start_above_percent: start_percent,
-      start_delay_seconds: (1 + rng.below(25)) * 1s,
-      stop_below_percent: 1 + rng.below(start_percent - 1),
-      stop_delay_seconds: (1 + rng.below(25)) * 1s,
-    },
-    timeouts: Timeouts {
-      retry_seconds: retry,
-      answer_seconds: retry + (1 + rng.below(15)) * 1s,
-      flow_seconds: retry + (1 + rng.below(15)) * 1s,
-      run_down_seconds: retry + (1 + rng.below(15)) * 1s,
-    },
-    units: List.filled_by(1 + rng.below(5), at => UnitConfig {
-      name: "{at}",
-      capacity_kw: u32(100 + 300 * rng.below(5)),
-      priority: rng.below(3) - 1,
-      min_run_seconds: max(rng.below(80) - 20, 0) * 1s,
-      min_rest_seconds: max(rng.below(60) - 15, 0) * 1s,
-    }),
-  }
-}
 
 type Machine {
   kw: Int,
@@ -172,7 +119,7 @@ fn Machine.is_answered_by(self, report: Report) -> Bool {
 unique type Plant {
   session: Session,
   settings: Config,
-  timing: Timing,
+  setup: Setup,
   rng: random.Rng,
   machines: List<Machine>,
   in_transit: List<Report> = [],
@@ -183,7 +130,6 @@ unique type Plant {
   mute_until: Int = 0,         // The meter sends nothing before this.
   now: Int = 0,
   is_unreliable: Bool = true,
-  is_serviced: Bool = false,  // The operator disables and enables units.
   is_quitting: Bool = false,
   has_finished: Bool = false,
   // An alarm has said each of these, and hasn't been cleared.
@@ -196,40 +142,9 @@ unique type Plant {
   gap_ends_at: Duration = 0s,
 }
 
-type Design = usual | drawn
-type Timing = manual_clock | real_clock
-
-fn Plant.new(
-  seed: u64,
-  design: Design,
-  timing: Timing,
-  rotates: Bool = false,
-  has_gap: Bool = false,
-) -> Plant {
+fn Plant.new(seed: u64, setup: Setup) -> Plant {
   var rng = random.new(seed)
-  var settings = if design is :usual { usual_settings() } else { random_settings(edit rng) }
-
-  // Readings expire in about half of the plants. A sound meter sends one each second.
-  delay = min(settings.staging.start_delay_seconds, settings.staging.stop_delay_seconds).seconds()
-  if delay > 2 and rng.below(2) == 0 {
-    settings.staging.max_reading_age_seconds = (2 + rng.below(delay - 2)) * 1s
-  }
-
-  // Most units of a plant that rotates have a twin.
-  if rotates {
-    settings.staging.rotate_after_seconds = (1 + rng.below(60)) * 1s
-    for at in 1..settings.units.size {
-      twin = copy settings.units[rng.below(at)]
-      if rng.below(3) == 0 { continue }
-      settings.units[at].capacity_kw = twin.capacity_kw
-      settings.units[at].priority = twin.priority
-    }
-  }
-
-  if has_gap {
-    settings.staging.start_gap_seconds = (1 + rng.below(60)) * 500ms
-  }
-
+  settings = setup.draw_settings(edit rng)
   machines = settings.units.map(unit => {
     stage = rng.below(4)
     Machine {
@@ -244,9 +159,9 @@ fn Plant.new(
   })
 
   var plant = Plant {
-    session: Session.new(settings, timing is :manual_clock, 1 + rng.below(max_first_number)),
+    session: Session.new(settings, setup.timing is :manual_clock, 1 + rng.below(max_first_number)),
     settings,
-    timing,
+    setup,
     rng,
     machines,
   }
@@ -279,7 +194,7 @@ fn Plant.send_reading(edit self, kw: Int) {
 // Moves the session's clock on, as main does. A real clock may be read because of a wait that
 // ended, a line that's skipped, a piece of a line, or a reading that may be just too late.
 fn Plant.tell_time(edit self) {
-  if @timing is :manual_clock { return @send("time {@now}") }
+  if @setup.timing is :manual_clock { return @send("time {@now}") }
   @session.note_elapsed(@now * 1s)
   match @rng.below(6) {
     0 => @catch_up()
@@ -301,7 +216,7 @@ fn Plant.tell_time(edit self) {
 // more input is waiting.
 fn Plant.hear_replies(edit self, error_count: Int) {
   @hear_turn(error_count)
-  if @timing is :real_clock and @is_switch_on_due() { @catch_up() }
+  if @setup.timing is :real_clock and @is_switch_on_due() { @catch_up() }
   expect not @is_switch_on_due()
 }
 
@@ -684,7 +599,7 @@ fn Plant.pass_second(edit self, kw: Int) {
   }
 
   if @is_unlucky(40) { @repair(unit) }
-  if @is_serviced and @is_unlucky(20) {
+  if @setup.is_serviced and @is_unlucky(20) {
     if @rng.below(3) == 0 { @disable(unit) } else { @enable(unit) }
   }
 
@@ -757,8 +672,9 @@ fn Plant.settle(edit self, kw: Int) {
   for _ in 0..300 { @pass_second(kw) }
 }
 
-test "every command is safe, and quitting at any moment turns everything off" (seed: u64) {
-  var plant = Plant.new(seed, each(Design.all), each(Timing.all))
+// Quits at a random moment, and expects everything to be off in good time.
+fn run_and_quit(seed: u64, setup: Setup) {
+  var plant = Plant.new(seed, setup)
   plant.run_until(plant.rng.below(800))
   plant.is_quitting = true
   plant.send("quit")
@@ -766,11 +682,15 @@ test "every command is safe, and quitting at any moment turns everything off" (s
   expect plant.has_finished and plant.session.is_finished()
 }
 
+test "every command is safe, and quitting at any moment turns everything off" (seed: u64) {
+  run_and_quit(seed, each_setup())
+}
+
 test "once faults are repaired, a steady demand is met and nothing more moves" (
   seed: u64,
   kw: u16,
 ) {
-  var plant = Plant.new(seed, each(Design.all), each(Timing.all))
+  var plant = Plant.new(seed, each_setup())
   steady_kw = kw % (plant.most_kw() + 1)
   plant.run_until(200)
   plant.settle(steady_kw)
@@ -784,17 +704,11 @@ test "once faults are repaired, a steady demand is met and nothing more moves" (
 test "units are handed over safely, whatever else goes wrong" (seed: u64) {
   set_time_limit(120s)
   (is_serviced, rotates) = each((true, false), (false, true), (true, true))
-  var plant = Plant.new(seed, each(Design.all), each(Timing.all), rotates)
-  plant.is_serviced = is_serviced
-  plant.run_until(plant.rng.below(800))
-  plant.is_quitting = true
-  plant.send("quit")
-  plant.run_until(plant.now + 200)
-  expect plant.has_finished
+  run_and_quit(seed, Setup { ..each_setup(), rotates, is_serviced })
 }
 
 test "a unit that the others can do without gets out of service" (seed: u64, kw: u16) {
-  var plant = Plant.new(seed, each(Design.all), each(Timing.all))
+  var plant = Plant.new(seed, each_setup())
   unit = plant.rng.below(plant.machines.size)
   others = plant.machines.sum(each => each.kw) - plant.machines[unit].kw
   steady_kw = kw % (others * plant.settings.staging.start_above_percent / 100 + 1)
@@ -815,7 +729,8 @@ test "under a steady load, rotations never add a unit of any kind" (seed: u64) {
   set_time_limit(120s)
 
   // It takes a light load and several units to leave a choice of relief, so this tries many plants.
-  var plant = Plant.new(seed +% u64(each(0..8)), :drawn, :manual_clock, rotates: true)
+  setup = Setup { design: :drawn, timing: :manual_clock, rotates: true }
+  var plant = Plant.new(seed +% u64(each(0..8)), setup)
   steady_kw = plant.rng.below(plant.most_kw() / 2 + 1)
   plant.settle(steady_kw)
   settled = plant.twins_staying()
@@ -828,17 +743,12 @@ test "under a steady load, rotations never add a unit of any kind" (seed: u64) {
 test "chillers are switched on in turn and a gap apart, whatever else goes wrong" (seed: u64) {
   set_time_limit(120s)
   hands_over = each(false, true)
-  var plant = Plant.new(seed, each(Design.all), each(Timing.all), hands_over, has_gap: true)
-  plant.is_serviced = hands_over
-  plant.run_until(plant.rng.below(800))
-  plant.is_quitting = true
-  plant.send("quit")
-  plant.run_until(plant.now + 200)
-  expect plant.has_finished
+  setup = Setup { ..each_setup(), has_gap: true, rotates: hands_over, is_serviced: hands_over }
+  run_and_quit(seed, setup)
 }
 
 test "with a gap, a plant still gets up to its full load" (seed: u64) {
-  var plant = Plant.new(seed, each(Design.all), each(Timing.all), has_gap: true)
+  var plant = Plant.new(seed, Setup { ..each_setup(), has_gap: true })
   plant.run_until(100)
   plant.settle(plant.most_kw())
   expect plant.queue.is_empty() and not plant.stayed_above(plant.kw_running())
@@ -875,8 +785,7 @@ test "demand that's unmet most of the time brings an alarm, wherever its dips fa
 
 test "the tally follows a meter that keeps dropping out, whatever else goes wrong" (seed: u64) {
   set_time_limit(120s)
-  var plant = Plant.new(seed, each(Design.all), each(Timing.all), rotates: true)
-  plant.is_serviced = true
+  var plant = Plant.new(seed, Setup { ..each_setup(), rotates: true, is_serviced: true })
   for _ in 0..4 {
     period = 2 + plant.rng.below(plant.settings.staging.start_delay_seconds.seconds())
     kw = plant.rng.below(2 * plant.most_kw() + 1)
