@@ -3,6 +3,7 @@
 // units. The plant checks each command against its own state and its own record of demand, checks
 // each second that nothing is overdue, and calls none of the supervisor's rules.
 import random
+import ./played/replies { Reply, names_as_standby, read_replies, tells_of_duty }
 import ./played/setup { Setup, each_setup, random_settings }
 import ./unit { max_first_number }
 
@@ -231,24 +232,27 @@ fn Plant.catch_up(edit self) {
 // Follows one input's decisions in their order: standbys, a rotation, starts, a cancellation,
 // stops.
 fn Plant.hear_turn(edit self, error_count: Int) {
-  text = @session.take_unsent()
-  expect if @has_finished { text == "" } else { text.count("error line") == error_count }
-  var replies = text.lines().reversed(), failed_on_duty = List<Int>()
-  while replies.last() is some(next) and not @is_for_demand(next, text) and not is_closing(next) {
-    @hear_next(edit replies, edit failed_on_duty, text)
+  replies = read_replies(@session.take_unsent())
+  expect if @has_finished {
+    replies.is_empty()
+  } else {
+    replies.count(reply => reply is :error) == error_count
+  }
+
+  var left = replies.reversed(), failed_on_duty = List<Int>()
+  while left.last() is some(next) and not @is_for_demand(next, replies) and not next.is_closing() {
+    if next is :alarm(_, unit) and @machines[unit].is_on_duty() { failed_on_duty.push(unit) }
+    @hear_next(edit left, replies)
   }
 
   for unit in failed_on_duty {
-    expect text.contains("replaces {unit}")
-      or text.contains("no_standby {unit}")
-      or @stayed_within(@kw_staying())
-      or @is_quitting
+    expect tells_of_duty(replies, unit) or @stayed_within(@kw_staying()) or @is_quitting
   }
 
   rotated = @next_to_rotate()
   if rotated is some(unit) { @machines[unit].is_rotating = true }
-  while replies.last() is some(next) and next.ends_with("open_valve") {
-    @hear_next(edit replies, edit failed_on_duty, text)
+  while left.last() is some(:command(command)) and command.action == "open_valve" {
+    @hear_next(edit left, replies)
   }
 
   cancelled = if @wants_unit_in_vain() {
@@ -258,32 +262,23 @@ fn Plant.hear_turn(edit self, error_count: Int) {
   }
 
   if cancelled is some(unit) { @machines[unit].is_rotating = false }
-  while replies.last() is some(next) and not is_closing(next) {
-    @hear_next(edit replies, edit failed_on_duty, text)
-  }
+  while left.last() is some(next) and not next.is_closing() { @hear_next(edit left, replies) }
 
-  for notice in @notices_due(rotated, cancelled) { expect replies.pop() == notice[..] }
-  if replies.last() == "finished" { @hear_next(edit replies, edit failed_on_duty, text) }
-  expect replies.is_empty()
+  for notice in @notices_due(rotated, cancelled) { expect left.pop() == notice }
+  if left.last() is some(:finished) { @hear_next(edit left, replies) }
+  expect left.is_empty()
   @check_nothing_is_due()
 }
 
 // Whether this reply begins a start that isn't a standby's, or a stop that isn't forced.
-fn Plant.is_for_demand(self, reply: Str, text: Str) -> Bool {
-  ["command", unit, _, action] = reply.words().list() else return false
-  machine = @machines[int(unit)]
-  if machine.is_idle() { return not text.contains("standby {unit} replaces") }
-  action == "stop_chiller"
+fn Plant.is_for_demand(self, reply: Reply, replies: [Reply]) -> Bool {
+  :command(command) = reply else return false
+  machine = @machines[command.unit]
+  if machine.is_idle() { return not names_as_standby(replies, command.unit) }
+  command.action == "stop_chiller"
     and machine.is_running()
     and not machine.has_failed()
     and not @is_quitting
-}
-
-fn is_closing(reply: Str) -> Bool {
-  reply.ends_with("unmet_demand")
-    or ["out_of_service", "alarm no_relief", "rotat", "finished"].any(
-      start => reply.starts_with(start)
-    )
 }
 
 fn Plant.keeps_tally(self) -> Bool {
@@ -293,31 +288,31 @@ fn Plant.keeps_tally(self) -> Bool {
 fn Plant.full_tally(self) -> Int { 5 * @settings.staging.start_delay_seconds.seconds() }
 
 // Returns what has to be said of unmet demand and of handovers, and notes that it has been.
-fn Plant.notices_due(edit self, rotated: Int?, cancelled: Int?) -> List<Text> {
-  var due = List<Text>()
+fn Plant.notices_due(edit self, rotated: Int?, cancelled: Int?) -> List<Reply> {
+  var due = List<Reply>()
   if @keeps_tally() and @has_unmet_demand and @unmet_seconds == 0 {
-    due.push("cleared unmet_demand")
+    due.push(:unmet_demand(:cleared))
     @has_unmet_demand = false
   }
 
   is_full = @unmet_seconds == @full_tally()
   if @keeps_tally() and not @has_unmet_demand and is_full and @reading > @kw_on_duty() {
-    due.push("alarm unmet_demand")
+    due.push(:unmet_demand(:raised))
     @has_unmet_demand = true
   }
 
   lacks_relief = @wants_unit_in_vain()
   for unit, edit machine in @machines {
-    if rotated == unit { due.push("rotating {unit}") }
-    if cancelled == unit { due.push("rotation_cancelled {unit}") }
+    if rotated == unit { due.push(:rotating(unit)) }
+    if cancelled == unit { due.push(:rotation_cancelled(unit)) }
     if machine.is_disabled and machine.is_on_duty() and lacks_relief and not machine.has_no_relief {
-      due.push("alarm no_relief {unit}")
+      due.push(:no_relief(unit))
       machine.has_no_relief = true
     }
 
     if machine.is_disabled and machine.is_idle() and not machine.is_out_of_service {
       expect machine.is_off()
-      due.push("out_of_service {unit}")
+      due.push(:out_of_service(unit))
       machine.is_out_of_service = true
     }
   }
@@ -325,36 +320,40 @@ fn Plant.notices_due(edit self, rotated: Int?, cancelled: Int?) -> List<Text> {
   due
 }
 
-fn Plant.hear_next(edit self, edit replies: List<Str>, edit failed_on_duty: List<Int>, text: Str) {
-  reply = replies.pop() else panic("no reply is left")
-  match reply.words().list() {
-    ["command", unit, number, action] => @hear_command(int(unit), int(number), action, text)
-    ["alarm", "no_standby", _] => expect not @machines.any(each => each.is_ready(@now))
-    ["alarm", "no_answer" | "not_run_down" | "pump_not_stopped" | "valve_not_closed", unit] => {
-      expect @is_overdue(@machines[int(unit)]) and not @machines[int(unit)].is_late
-      @machines[int(unit)].is_late = true
-    }
-    ["alarm", "short_of_capacity"] | ["cleared", "short_of_capacity"] => {
-      expect @is_short == reply.starts_with("cleared") and @knows_if_short()
+// Takes the next of a turn's replies from the end of those that are left.
+fn Plant.hear_next(edit self, edit left: List<Reply>, replies: [Reply]) {
+  match left.pop() else panic("no reply is left") {
+    :command(command) => @hear_command(command.unit, command.number, command.action, replies)
+    :alarm(kind, unit) => @hear_alarm(kind, unit)
+    :no_standby(_) => expect not @machines.any(each => each.is_ready(@now))
+    :short_of_capacity(change) => {
+      expect @is_short == (change is :cleared) and @knows_if_short()
       expect if @is_short { @has_room() } else { @stayed_above(@kw_on_duty()) }
       @is_short = not @is_short
     }
-    ["alarm", "no_reading"] | ["cleared", "no_reading"] => {
-      expect @has_no_reading == reply.starts_with("cleared") and not @is_quitting
-      expect @has_no_reading or @is_meter_silent() or text.contains("cleared no_reading")
+    :no_reading(change) => {
+      expect @has_no_reading == (change is :cleared) and not @is_quitting
+      expect @has_no_reading or @is_meter_silent() or replies.has(:no_reading(:cleared))
       @has_no_reading = not @has_no_reading
     }
-    ["alarm", kind, unit] => {
-      expect kind == "tripped" or kind == "flow_lost" or @is_overdue(@machines[int(unit)])
-      if @machines[int(unit)].is_on_duty() { failed_on_duty.push(int(unit)) }
-      expect not @machines[int(unit)].faults.has(kind)
-      @machines[int(unit)].faults.push(kind)
-    }
-    ["finished"] => {
+    :finished => {
       expect @is_quitting and @machines.all(each => each.is_off())
       @has_finished = true
     }
-    else => expect reply.starts_with("error line") or reply.starts_with("standby")
+    :error | :standby(_, _) => {}
+    :unmet_demand(_) | :out_of_service(_) | :no_relief(_) | :rotating(_) | :rotation_cancelled(_) =>
+      panic("that notice has to be matched with those that are due")
+  }
+}
+
+fn Plant.hear_alarm(edit self, kind: Str, unit: Int) {
+  if ["no_answer", "not_run_down", "pump_not_stopped", "valve_not_closed"].has(kind) {
+    expect @is_overdue(@machines[unit]) and not @machines[unit].is_late
+    @machines[unit].is_late = true
+  } else {
+    expect kind == "tripped" or kind == "flow_lost" or @is_overdue(@machines[unit])
+    expect not @machines[unit].faults.has(kind)
+    @machines[unit].faults.push(kind)
   }
 }
 
@@ -383,8 +382,6 @@ fn Plant.check_nothing_is_due(self) {
   needs_more = @stayed_above(@kw_staying())
   expect not @machines.any(each => @is_spare(each) or (needs_more and each.is_ready(@now)))
 }
-
-fn int(word: Str) -> Int { word.to_int() else panic("not a number") }
 
 fn Plant.kw_on_duty(self) -> Int {
   @machines.sum(each => if each.is_on_duty() { each.kw } else { 0 })
@@ -478,7 +475,7 @@ fn Plant.starting_rank(self, unit: Int, is_standby: Bool) -> (Bool, (Int, Int, I
 }
 
 // Checks that there's a reason for a command that isn't a retry.
-fn Plant.check_new_command(self, unit: Int, action: Str, replies: Str) {
+fn Plant.check_new_command(self, unit: Int, action: Str, replies: [Reply]) {
   machine = @machines[unit]
   match action {
     "check" | "confirm_flow" if action == machine.action => {
@@ -488,7 +485,7 @@ fn Plant.check_new_command(self, unit: Int, action: Str, replies: Str) {
     }
     "open_valve" => {
       expect machine.is_ready(@now) and not @is_quitting
-      is_standby = replies.contains("standby {unit} replaces")
+      is_standby = names_as_standby(replies, unit)
       expect @stayed_above(@kw_staying()) or is_standby
       for other, each in @machines {
         expect not each.is_ready(@now)
@@ -514,7 +511,7 @@ fn Plant.check_new_command(self, unit: Int, action: Str, replies: Str) {
   }
 }
 
-fn Plant.hear_command(edit self, unit: Int, number: Int, action: Str, replies: Str) {
+fn Plant.hear_command(edit self, unit: Int, number: Int, action: Str, replies: [Reply]) {
   expect not @machines[unit].is_out_of_service
   @last_command_at = @now
   if number == @machines[unit].number {
