@@ -10,7 +10,6 @@ def play(chatter):
     actions, notices = [], []
     with Supervisor("A", 100, start_delay=0.3, retry=0.3, flow_timeout=2) as supervisor:
         supervisor.send("demand 50\n")
-        # A pipe doesn't split a write of up to 512 bytes, so the two writers' lines stay whole.
         supervisor.flood(chatter * (512 // len(chatter)))
         for line in supervisor.lines:
             if line.startswith("command"):

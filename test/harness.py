@@ -2,6 +2,7 @@
 # isn't a script itself.
 import json
 import os
+import queue
 import signal
 import subprocess
 import threading
@@ -39,6 +40,7 @@ class Supervisor:
         self.lines = (line.rstrip("\n")
                       for line in open(self.process.stdout.fileno(), closefd=False))
         self.answered = set()
+        self.unsent = None  # During a flood, what `send` has left for its writer.
 
     def __enter__(self):
         return self
@@ -48,7 +50,10 @@ class Supervisor:
         self.process.wait()
 
     def send(self, text):
-        self.process.stdin.write(text.encode())
+        if self.unsent is None:
+            self.process.stdin.write(text.encode())
+        else:
+            self.unsent.put(text.encode())
 
     def answer(self, unit, number, action):
         """Reports that a command is done. Returns False, and doesn't, if it's a retry of one."""
@@ -59,13 +64,18 @@ class Supervisor:
         return True
 
     def flood(self, text):
-        """Keeps sending the text, in the background, until the program ends."""
+        """Keeps sending the text, in the background, until the program ends.
+
+        From then on the flood is the only writer. If the script waited for room in the input, it
+        would stop reading the output, and the program could be waiting for room in that.
+        """
         data = text.encode()
+        self.unsent = queue.SimpleQueue()
 
         def write():
             try:
                 while True:
-                    self.process.stdin.write(data)
+                    self.process.stdin.write(data if self.unsent.empty() else self.unsent.get())
             except BrokenPipeError:
                 pass
 
