@@ -19,10 +19,8 @@ None.
 
 ## Other rules
 Starting and stopping:
-- A restart forgets run times, rotations and the tally of unmet demand.
 - A unit that's found running is kept running, and its minimum run begins then. One that's found off begins its minimum rest then, so a cold start waits for that. One that's found partway is shut down at once, and isn't locked out.
 - A minimum rest begins when the valve has closed, even after a back-out.
-- Nothing is staged until there have been readings for a whole delay.
 - Any lasting demand above 0 starts the first unit, and the last one only stops at 0, even if it's disabled.
 - A start isn't abandoned because demand has fallen.
 - Except for a rotating unit's twin, a start doesn't skip a small unit that ranks first. It starts together with the large one that's needed, and may stop again after its minimum run.
@@ -30,12 +28,11 @@ Starting and stopping:
 Faults:
 - `flow_lost` is ignored while a valve or a pump is awaited, and when the unit is idle.
 - `tripped` locks a unit out in any state. A late stop raises its alarm even if the unit is locked out.
-- `no_flow` and `flow_lost` are different kinds of fault, so one can follow the other during a lockout.
+- `no_flow` and `flow_lost` are different kinds of fault, so one can follow the other during a lockout. The second fault brings no further standby.
 - A back-out waits for run-down, even if the chiller never started. So if that chiller's controller is dead, its pump stays on, and an alarm calls the operator.
 - A standby starts at once, and doesn't wait for lasting demand. A unit that becomes eligible after `no_standby` starts by the usual thresholds.
 
 The meter and unmet demand:
-- A `max_reading_age_seconds` of `null` is the same as leaving it out.
 - A reading that's exactly `max_reading_age_seconds` old has expired. A jump of the clock that expires it stages nothing, even if a delay would have ended first.
 - `alarm no_reading` follows the units' own commands and alarms of that instant, and comes before any standby. If a reading is the first input after the last one expired, the alarm is raised and then cleared at once.
 - Over a jump of the manual clock, the tally of unmet demand goes by the reading and the units from before it.
