@@ -16,6 +16,7 @@ fn Supervisor.advance_sequences(edit self, edit turn: Turn, input: Input) {
     @queue.size == 0 or @is_gap_underway(@now) or (old self).holds_queue(turn.queue_mode)
   }
 
+  // Whether a unit has had to wait goes by the queue as it was before the input.
   if @queue.is_empty() {
     @take_input(edit turn, input)
     @run_queue_then_timers(edit turn)
